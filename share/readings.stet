@@ -1,0 +1,43 @@
+// The eight readings of a window opening, in whole millimetres.
+
+// The lower limit also catches most readings that were typed in centimetres or inches.
+pub type Length = Int
+  where 100 <= it <= 5_000, "Enter whole millimetres, from 100 to 5000. For 60.5 cm, type 605."
+
+pub type Direction = width | height | diagonal
+
+// Where the tape is held. The form, the drawings and the mail all call a line by its letter.
+pub table Line  | letter: Str | direction: Direction | title: Str {
+  top           | "A"         | :width               | "Width at the top"
+  across_middle | "B"         | :width               | "Width at the middle"
+  bottom        | "C"         | :width               | "Width at the bottom"
+  left          | "D"         | :height              | "Height on the left"
+  down_middle   | "E"         | :height              | "Height at the middle"
+  right         | "F"         | :height              | "Height on the right"
+  from_left     | "G"         | :diagonal            | "Diagonal from top left"
+  from_right    | "H"         | :diagonal            | "Diagonal from top right"
+}
+
+pub data Readings {
+  top: Length,
+  across_middle: Length,
+  bottom: Length,
+  left: Length,
+  down_middle: Length,
+  right: Length,
+  from_left: Length,
+  from_right: Length,
+}
+
+pub fn Readings.at(self, line: Line) -> Length {
+  match line {
+    :top => @top
+    :across_middle => @across_middle
+    :bottom => @bottom
+    :left => @left
+    :down_middle => @down_middle
+    :right => @right
+    :from_left => @from_left
+    :from_right => @from_right
+  }
+}
