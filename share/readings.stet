@@ -41,3 +41,19 @@ pub fn Readings.at(self, line: Line) -> Length {
     :from_right => @from_right
   }
 }
+
+pub fn Readings.set(edit self, line: Line, length: Length) {
+  claim @at(line) == length
+  claim every other: Line { other == line or @at(other) == old @at(other) }
+
+  match line {
+    :top => @top = length
+    :across_middle => @across_middle = length
+    :bottom => @bottom = length
+    :left => @left = length
+    :down_middle => @down_middle = length
+    :right => @right = length
+    :from_left => @from_left = length
+    :from_right => @from_right = length
+  }
+}

@@ -1,8 +1,151 @@
-// One pane, as it's saved.
-import ../share/details { Details }
-import ../share/readings { Readings }
+// One pane as it's saved, and each step of its life. access.stet says who may take a step.
+import calls
+import ../share/cutting { Clearance, Cutting, propose }
+import ../share/details { Details, Message }
+import ../share/history { Entry, Event, Remeasure }
+import ../share/readings { Length, Line, Readings }
 
 // Who to ask for, and where to write. The account that owns a pane is on its row.
 pub data Contact { name: Text, email: Text }
 
-pub data Pane { contact: Contact, details: Details, readings: Readings, sent: Moment }
+// Only an open pane has remeasures, so an approved one can't have any outstanding.
+pub type Stage = open(List<Remeasure>) | approved(Cutting) | cut(Cutting) | cancelled
+
+pub data Pane {
+  contact: Contact,
+  details: Details,
+  readings: Readings,
+  sent: Moment,
+  stage: Stage = :open([]),
+  history: List<Entry>,
+}
+
+pub fn Pane.new(contact: Contact, details: Details, readings: Readings, now: Moment) -> Pane {
+  Pane { contact, details, readings, sent: now, history: [Entry { at: now, event: :sent }] }
+}
+
+pub fn Pane.remeasures(self) -> List<Remeasure> {
+  if @stage is :open(remeasures) { remeasures } else { [] }
+}
+
+pub fn Pane.is_circled(self, line: Line) -> Bool { @remeasures().any(it => it.line == line) }
+
+pub fn Pane.is_finished(self) -> Bool { @stage is :cut(_) | :cancelled }
+
+// ## The customer's steps
+
+// This answers a remeasure of that line, even if the length turns out the same.
+pub fn Pane.measure(edit self, line: Line, length: Length, now: Moment) {
+  claim succeeds == not old @is_finished()
+  claim if succeeds { @readings.at(line) == length and not @is_circled(line) }
+  claim every other: Line {
+    other == line or @readings.at(other) == old @readings.at(other)
+  }
+
+  claim every other: Line {
+    other == line or @is_circled(other) == old @is_circled(other)
+  }
+
+  @check_unfinished()
+  before = @readings.at(line)
+  if length == before and not @is_circled(line) { return }
+
+  @record(:measured(line, before, length), now)
+  @reopen(@remeasures().filter(it => it.line != line), now)
+  @readings.set(line, length)
+}
+
+pub fn Pane.describe(edit self, details: Details, now: Moment) {
+  @check_unfinished()
+  if details == @details { return }
+
+  @record(:details_changed, now)
+  @reopen(@remeasures(), now)
+  @details = details
+}
+
+pub fn Pane.cancel(edit self, now: Moment) {
+  @check_unfinished()
+  @record(:cancelled, now)
+  @stage = :cancelled
+}
+
+// ## The glazier's steps
+
+pub fn Pane.send_back(edit self, line: Line, message: Message, now: Moment) {
+  claim succeeds == (not old @is_finished() and not old @is_circled(line))
+  claim if succeeds { @is_circled(line) }
+  claim @readings == old @readings
+  claim every other: Line {
+    other == line or @is_circled(other) == old @is_circled(other)
+  }
+
+  @check_unfinished()
+  if @is_circled(line) {
+    fail calls.invalid("Reading {line.letter} has already been sent back.")
+  }
+
+  var remeasures = @remeasures()
+  remeasures.push(Remeasure { line, message, asked: now })
+  @record(:sent_back(line, message), now)
+  @reopen(remeasures, now)
+}
+
+// For a circle that was a mistake, or is no longer needed.
+pub fn Pane.uncircle(edit self, line: Line, now: Moment) {
+  if not @is_circled(line) { fail calls.invalid("Reading {line.letter} isn't circled.") }
+
+  @record(:uncircled(line), now)
+  @reopen(@remeasures().filter(it => it.line != line), now)
+}
+
+pub fn Pane.approve(edit self, clearance: Clearance, now: Moment) {
+  claim succeeds == (old @stage is :open(remeasures) and remeasures.is_empty())
+  claim if succeeds { @stage == :approved(propose(old @readings, clearance)) }
+
+  @check_unfinished()
+  if @stage is :approved(_) { fail calls.invalid("This pane has already been approved.") }
+  if not @remeasures().is_empty() {
+    fail calls.invalid("This pane can't be approved while a reading is out to be measured again.")
+  }
+
+  @record(:approved, now)
+  @stage = :approved(propose(@readings, clearance))
+}
+
+pub fn Pane.withdraw_approval(edit self, now: Moment) {
+  @check_unfinished()
+  if @stage is not :approved(_) { fail calls.invalid("This pane isn't approved.") }
+
+  @reopen([], now)
+}
+
+pub fn Pane.mark_cut(edit self, now: Moment) {
+  claim succeeds == (old @stage is :approved(_))
+
+  @check_unfinished()
+  :approved(cutting) =
+    copy @stage else fail calls.invalid("This pane has to be approved before it's cut.")
+
+  @record(:cut, now)
+  @stage = :cut(cutting)
+}
+
+// ## What the steps share
+
+pub fn Pane.check_unfinished(self) {
+  if @stage is :cut(_) {
+    fail calls.invalid("The glass has been cut, so the figures are locked.")
+  }
+
+  if @stage is :cancelled { fail calls.invalid("This pane has been cancelled.") }
+}
+
+fn Pane.reopen(edit self, take remeasures: List<Remeasure>, now: Moment) {
+  if @stage is :approved(_) { @record(:approval_withdrawn, now) }
+  @stage = :open(remeasures)
+}
+
+fn Pane.record(edit self, take event: Event, now: Moment) {
+  @history.push(Entry { at: now, event })
+}

@@ -34,8 +34,7 @@ NewPane is backend.Change {
   fn save(self, user: User, edit db: State, edit tx: Tx) -> Text {
     email = tx.members.get(user.id)?.name else panic("a user has an account")
     contact = Contact { name: account.name_of(db, user.id), email }
-    pane = Pane { contact, details: @details, readings: @readings, sent: tx.now }
-    db.panes.insert(@id, Private(user.id, pane))
+    db.panes.insert(@id, Private(user.id, Pane(contact, @details, @readings, tx.now)))
     @id
   }
 }

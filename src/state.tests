@@ -1,12 +1,6 @@
 // These tests break each rule in `State.rules` on purpose. The mutations never do, so nothing else
 // would notice if a rule were weakened or removed.
-import ./pane { Contact }
-import ./panes { kitchen, named }
-
-fn new_pane() -> Pane {
-  contact = Contact { name: "Ann", email: "ann@example.com" }
-  Pane { contact, details: named("Kitchen"), readings: kitchen, sent: Moment.epoch() }
-}
+import ./pane { new_pane }
 
 // Returns the name of the rule that the edit breaks, if any. Ann has one pane, and Gil is the
 // glazier.

@@ -1,0 +1,114 @@
+// The steps of a pane's life, with no server.
+import ./panes { kitchen, named }
+
+const now = Moment.epoch()
+
+pub fn new_pane() -> Pane {
+  Pane(Contact { name: "Ann", email: "ann@example.com" }, named("Kitchen"), kitchen, now)
+}
+
+pub fn circled_pane() -> Pane {
+  var pane = new_pane()
+  pane.send_back(:bottom, "", now)
+  pane
+}
+
+pub fn approved_pane() -> Pane {
+  var pane = new_pane()
+  pane.approve(3, now)
+  pane
+}
+
+pub fn cut_pane() -> Pane {
+  var pane = approved_pane()
+  pane.mark_cut(now)
+  pane
+}
+
+pub fn cancelled_pane() -> Pane {
+  var pane = new_pane()
+  pane.cancel(now)
+  pane
+}
+
+fn events(pane: Pane) -> List<Event> { pane.history.map(entry => entry.event) }
+
+test "the cutting size is the tightest readings less the clearance" {
+  expect approved_pane().stage == :approved(Cutting { width: 597, height: 796, clearance: 3 })
+}
+
+test "approval waits for every remeasure, and the same length is an answer" {
+  var pane = circled_pane()
+  pane.send_back(:left, "", now)
+  pane.measure(:bottom, 600, now)
+  expect pane.approve(3, now) fails e and e.message.contains("while a reading is out")
+  pane.measure(:left, 790, now)
+  pane.approve(3, now)
+  expect pane.stage == :approved(Cutting { width: 597, height: 787, clearance: 3 })
+}
+
+test "a change to something else doesn't answer a remeasure" {
+  var pane = circled_pane()
+  pane.measure(:top, 603, now)
+  pane.describe(named("Scullery"), now)
+  expect pane.remeasures().map(it => it.line) == [Line.bottom]
+}
+
+test "changing a reading and changing it back doesn't restore the approval" {
+  var pane = approved_pane()
+  pane.measure(:from_left, 1002, now)
+  pane.measure(:from_left, 1001, now)
+  expect pane.stage == :open([])
+  expect events(pane) == [
+    Event.sent,
+    :approved,
+    :measured(:from_left, 1001, 1002),
+    :approval_withdrawn,
+    :measured(:from_left, 1002, 1001),
+  ]
+}
+
+test "saving what's already there isn't a change" {
+  var pane = approved_pane()
+  pane.measure(:top, 602, now)
+  pane.describe(named("Kitchen"), now)
+  expect pane == approved_pane()
+}
+
+type Step =
+  | measure(Line, Length)
+  | describe(Details)
+  | cancel
+  | send_back(Line)
+  | uncircle(Line)
+  | approve(Clearance)
+  | withdraw_approval
+  | mark_cut
+
+fn take_step(edit pane: Pane, step: Step) {
+  match step {
+    :measure(line, length) => pane.measure(line, length, now)
+    :describe(details) => pane.describe(details, now)
+    :cancel => pane.cancel(now)
+    :send_back(line) => pane.send_back(line, "", now)
+    :uncircle(line) => pane.uncircle(line, now)
+    :approve(clearance) => pane.approve(clearance, now)
+    :withdraw_approval => pane.withdraw_approval(now)
+    :mark_cut => pane.mark_cut(now)
+  }
+}
+
+test "a cut or cancelled pane refuses every step" (step: Step) {
+  var pane = each(cut_pane(), cancelled_pane())
+  expect take_step(edit pane, step) fails _
+}
+
+// The glazier's screen counts on this to tell that a pane has changed.
+test "every change adds to the history" (steps: List<Step>) {
+  var pane = new_pane()
+  for step in steps {
+    before = copy pane
+    take_step(edit pane, step) catch _ {}
+    expect pane == before or pane.history.size > before.history.size
+  }
+}
