@@ -1,7 +1,9 @@
-// What has happened to a pane. Its customer can read all of this, so it never has a cutting size,
-// a clearance or a note of the glazier's.
+// Where a pane stands and how it got there. Its customer can read all of this, so it never has a
+// cutting size, a clearance or a note of the glazier's.
 import ./details { Message }
 import ./readings { Length, Line }
+
+pub type Status = checking | remeasuring | approved | cut | cancelled
 
 // A reading that the glazier has circled and sent back.
 pub data Remeasure { line: Line, message: Message, asked: Moment }

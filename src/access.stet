@@ -19,3 +19,11 @@ pub fn own_panes(db: State, user: User) -> List<(Text, Pane)> {
     (row.key(), own(user, row.value()) else panic("the index has only this user's panes"))
   })
 }
+
+// Someone else's pane gets the same answer as one that doesn't exist.
+pub fn own_pane(db: State, user: User, id: Str) -> Pane {
+  row = db.panes.get(id) else fail no_such_pane()
+  own(user, row) else fail no_such_pane()
+}
+
+fn no_such_pane() -> calls.CallError { calls.not_found("There's no such pane.") }

@@ -3,7 +3,7 @@ import server/scenarios { anonymous }
 import server/two_worlds
 import ./account { joined, signed_in }
 import ./main { play }
-import ./panes { kitchen, named }
+import ./panes { kitchen, measure_again, named, send_kitchen }
 import ./people { invited }
 
 // This fails if a user can see or change what's another's, or use what's only for staff. It finds
@@ -29,6 +29,7 @@ test "only staff can tell what a member's email address is" with scenarios {
       () => admin.post_call(Server.people.invite("Ann", "ann@example.com", :customer)),
       () => admin.post_call(Server.people.invite("Ann", "amy@example.com", :customer)),
     )
+    measure_again(bo, send_kitchen(bo), :top, 603)
   })
 }
 
@@ -43,7 +44,8 @@ const only_for_admins = """
 fn set_up_users(name: Str) -> Customer {
   (user, signed_out, admin) = (joined(name), joined("old-{name}"), signed_in("admin"))
   expect signed_out.post("/_calls/sign_out", "").status() == 204
-  _ = user.send(Server.panes.send(named("{name}'s kitchen"), kitchen))
+  id = user.send(Server.panes.send(named("{name}'s kitchen"), kitchen))
+  measure_again(user, id, :top, 603)
   ((clerk, _), (leaver, leaver_id)) =
     (invited("clerk-{name}", :glazier), invited("left-{name}", :glazier))
   Customer {

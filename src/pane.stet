@@ -2,7 +2,7 @@
 import calls
 import ../share/cutting { Clearance, Cutting, propose }
 import ../share/details { Details, Message }
-import ../share/history { Entry, Event, Remeasure }
+import ../share/history { Entry, Event, Remeasure, Status }
 import ../share/readings { Length, Line, Readings }
 
 // Who to ask for, and where to write. The account that owns a pane is on its row.
@@ -26,6 +26,15 @@ pub fn Pane.new(contact: Contact, details: Details, readings: Readings, now: Mom
 
 pub fn Pane.remeasures(self) -> List<Remeasure> {
   if @stage is :open(remeasures) { remeasures } else { [] }
+}
+
+pub fn Pane.status(self) -> Status {
+  match @stage {
+    :open(remeasures) => if remeasures.is_empty() { :checking } else { :remeasuring }
+    :approved(_) => :approved
+    :cut(_) => :cut
+    :cancelled => :cancelled
+  }
 }
 
 pub fn Pane.is_circled(self, line: Line) -> Bool { @remeasures().any(it => it.line == line) }

@@ -1,25 +1,56 @@
 // What a customer sees and does.
+import calls { Edit, Seen }
+import unicode
 import uuid
 import server/backend { After, Tx, User }
 import server/private_rows { Private }
 import ../share/details { Details }
-import ../share/readings { Readings }
+import ../share/history { Entry, Remeasure, Status }
+import ../share/readings { Length, Line, Readings }
 import ./access
 import ./account
 import ./pane { Contact, Pane }
 import ./state { State }
 
-// All that a customer is told of a pane.
-pub data OwnPane { key id: Text, details: Details, readings: Readings, sent: Moment }
+// All that a customer is told of a pane. It leaves out the cutting size and the clearance.
+pub data OwnPane {
+  key id: Text,
+  details: Details,
+  readings: Readings,
+  sent: Moment,
+  status: Status,
+  remeasures: List<Remeasure>,
+  history: List<Entry>,
+}
 
 fn OwnPane.new(id: Str, pane: Pane) -> OwnPane {
-  OwnPane { id, details: pane.details, readings: pane.readings, sent: pane.sent }
+  Pane { details, readings, sent, history, .. } = pane
+  OwnPane {
+    id,
+    details,
+    readings,
+    sent,
+    status: pane.status(),
+    remeasures: pane.remeasures(),
+    history,
+  }
 }
+
+// One reading, as its customer saw it when they went to measure again. If it has been changed or
+// sent back since, their answer is to an older question.
+pub data Reading { pane_id: Text, line: Line, length: Length, remeasure: Remeasure? }
+
+// A pane's history is saved whole at each change, so a script mustn't be able to grow it for ever.
+const most_entries = 300
 
 // The newest comes first.
 export query mine(user: User, db: State) -> List<OwnPane> {
   panes = access.own_panes(db, user).map(((id, pane)) => OwnPane(id, pane))
   panes.sorted_by(pane => pane.sent).reversed()
+}
+
+export query one(user: User, db: State, id: Text) -> OwnPane {
+  OwnPane(id, access.own_pane(db, user, id))
 }
 
 // Returns the new pane's id. That's random, since the store's own ids would let a customer count
@@ -32,9 +63,70 @@ data NewPane { id: Text, details: Details, readings: Readings }
 
 NewPane is backend.Change {
   fn save(self, user: User, edit db: State, edit tx: Tx) -> Text {
+    check_name_is_free(db, user, @id, @details.name)
     email = tx.members.get(user.id)?.name else panic("a user has an account")
     contact = Contact { name: account.name_of(db, user.id), email }
     db.panes.insert(@id, Private(user.id, Pane(contact, @details, @readings, tx.now)))
     @id
+  }
+}
+
+// Corrects one reading, or answers a request to measure it again.
+export mutation measure(
+  user: User,
+  edit db: State,
+  edit tx: Tx,
+  seen: Seen<Reading>,
+  length: Length,
+) {
+  Reading { pane_id, line, .. } = seen.value
+  var pane = access.own_pane(db, user, pane_id)
+  pane.check_unfinished()
+  remeasure = pane.remeasures().first_where(it => it.line == line)
+  seen.check_unchanged(Reading { pane_id, line, length: pane.readings.at(line), remeasure })
+  if remeasure is none { check_has_room(pane) }
+
+  pane.measure(line, length, tx.now)
+  db.panes.put(pane_id, Private(user.id, pane))
+}
+
+export mutation describe(
+  user: User,
+  edit db: State,
+  edit tx: Tx,
+  id: Text,
+  change: Edit<Details>,
+) -> Details {
+  var pane = access.own_pane(db, user, id)
+  pane.check_unfinished()
+  details = change.over(pane.details)
+  check_name_is_free(db, user, id, details.name)
+  check_has_room(pane)
+
+  pane.describe(details, tx.now)
+  db.panes.put(id, Private(user.id, pane))
+  details
+}
+
+export mutation cancel(user: User, edit db: State, edit tx: Tx, id: Text) {
+  var pane = access.own_pane(db, user, id)
+  pane.cancel(tx.now)
+  db.panes.put(id, Private(user.id, pane))
+}
+
+// The name goes on the glass. This also stops a sheet from being sent twice, as from two tabs.
+fn check_name_is_free(db: State, user: User, id: Str, name: Str) {
+  for (other_id, other) in access.own_panes(db, user) {
+    if other_id == id or other.is_finished() { continue }
+    if unicode.name_key(other.details.name) == unicode.name_key(name) {
+      message = "You've already sent a pane with that name. It's under My panes."
+      fail calls.invalid(message, field: "name")
+    }
+  }
+}
+
+fn check_has_room(pane: Pane) {
+  if pane.history.size >= most_entries {
+    fail calls.invalid("This pane has been changed too many times. Cancel it and send it afresh.")
   }
 }

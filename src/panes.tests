@@ -1,5 +1,5 @@
 // A customer's calls, made directly, as anyone could make them.
-import server/scenarios { anonymous, wait }
+import server/scenarios { TestClient, anonymous, wait }
 import ./account { joined }
 import ./main { play }
 
@@ -19,6 +19,21 @@ pub const kitchen = Readings {
 
 pub fn named(name: Str) -> Details { Details { name, glass: :clear, message: "" } }
 
+pub fn send_kitchen(customer: TestClient) -> Text {
+  customer.send(Server.panes.send(named("Kitchen"), kitchen))
+}
+
+// What a page that was opened just now would say that it had seen.
+pub fn seen_reading(customer: TestClient, id: Str, line: Line) -> Seen<Reading> {
+  pane = customer.send(Server.panes.one(id))
+  remeasure = pane.remeasures.first_where(it => it.line == line)
+  Seen.of(Reading { pane_id: id, line, length: pane.readings.at(line), remeasure })
+}
+
+pub fn measure_again(customer: TestClient, id: Str, line: Line, length: Length) {
+  customer.send(Server.panes.measure(seen_reading(customer, id, line), length))
+}
+
 test "a customer sees only their own panes, with the newest first" {
   play(() => {
     (ann, bo) = (joined("ann"), joined("bo"))
@@ -36,5 +51,69 @@ test "a visitor has to sign in to send a pane" {
   play(() => {
     expect anonymous().send(Server.panes.send(named("Kitchen"), kitchen)) fails e
       and e.kind is :signed_out
+  })
+}
+
+test "to another customer, a pane is just like one that doesn't exist" {
+  play(() => {
+    (ann, bo) = (joined("ann"), joined("bo"))
+    id = send_kitchen(ann)
+    tried = each(copy id, "no-such-id")
+    seen = Seen.of(Reading { ..seen_reading(ann, id, :top).value, pane_id: tried })
+    renaming = Edit.of(named("Kitchen"), named("Mine"))
+    missing = "There's no such pane."
+    expect bo.send(Server.panes.one(tried)) fails e and e.message == missing
+    expect bo.send(Server.panes.measure(seen, 500)) fails e and e.message == missing
+    expect bo.send(Server.panes.describe(tried, renaming)) fails e and e.message == missing
+    expect bo.send(Server.panes.cancel(tried)) fails e and e.message == missing
+  })
+}
+
+test "a correction changes one reading, and a late one doesn't overwrite it" {
+  play(() => {
+    ann = joined("ann")
+    id = send_kitchen(ann)
+    on_her_phone = seen_reading(ann, id, :left)
+    measure_again(ann, id, :left, 803)
+    expect ann.send(Server.panes.measure(on_her_phone, 790)) fails e
+      and e.code == "changed_elsewhere"
+    expect ann.send(Server.panes.one(id)).readings == Readings { ..kitchen, left: 803 }
+  })
+}
+
+test "two of a customer's panes can't share a name until one is finished" {
+  play(() => {
+    ann = joined("ann")
+    id = send_kitchen(ann)
+    porch = ann.send(Server.panes.send(named("Porch"), kitchen))
+    taken = "You've already sent a pane with that name. It's under My panes."
+    expect ann.send(Server.panes.send(named(" KITCHEN "), kitchen)) fails e and e.message == taken
+    expect ann.send(Server.panes.describe(porch, Edit.of(named("Porch"), named("Kitchen")))) fails e
+      and e.message == taken
+
+    _ = send_kitchen(joined("bo"))
+    ann.send(Server.panes.cancel(id))
+    _ = send_kitchen(ann)
+  })
+}
+
+test "a reading that no window could have is refused" {
+  play(() => {
+    ann = joined("ann")
+    call = ann.new_call(Server.panes.send(named("Kitchen"), kitchen))
+    tampered = call.body.replace("602", each("99", "5001", "-602", "602.5"))
+    expect ann.post(call.path, tampered).status() == 400
+    expect ann.send(Server.panes.mine()).is_empty()
+  })
+}
+
+test "a pane can't be corrected for ever, but can always be cancelled" {
+  set_time_limit(120s)
+  play(() => {
+    ann = joined("ann")
+    id = send_kitchen(ann)
+    for change in 1..300 { measure_again(ann, id, :top, 700 + change) }
+    expect measure_again(ann, id, :top, 602) fails e and e.message.contains("too many times")
+    ann.send(Server.panes.cancel(id))
   })
 }

@@ -5,6 +5,7 @@ import server/private_rows { Private }
 import server/saved_state
 import server/store
 import ./pane { Pane }
+import ./pane_rules { Change }
 import ./roles { Role }
 
 // A form shows the message that follows each `where`.
@@ -49,12 +50,10 @@ pub State is saved_state.Stored {
   fn rules(before: State, after: State, edit tx: saved_state.Tx) {
     // A new table won't compile until it's listed here. Give it a rule, or write `name: _`.
     State { names, panes } = after
+    is_glazier = tx.role >= Role.glazier.rank()
 
     only_own_name = names.all_changes(before.names, (member_id, _, _) => member_id == tx.user_id)
-    tx.guard_rule(
-      "only a glazier can set someone else's name",
-      only_own_name or tx.role >= Role.glazier.rank(),
-    )
+    tx.guard_rule("only a glazier can set someone else's name", only_own_name or is_glazier)
 
     in_own_name = panes.all_changes(before.panes, (_, old_row, new_row) => {
       new_row is none or new_row?.owner == (old_row?.owner else tx.user_id)
@@ -63,5 +62,73 @@ pub State is saved_state.Stored {
     kept_in_own_name =
       tx.keeps_rule("a pane is sent in its sender's name, and never changes hands", in_own_name)
     proved require kept_in_own_name
+
+    none_removed = panes.all_changes(before.panes, (_, _, new_row) => new_row is not none)
+    kept_none_removed = tx.keeps_rule("a pane is never removed", none_removed)
+    proved require kept_none_removed
+
+    by_customer = all_pane_changes(before, after, (owner, change) => {
+      owner == tx.user_id or not (change.alters_figures() or change.cancels())
+    })
+
+    kept_by_customer = tx.keeps_rule("only its customer can change or cancel a pane", by_customer)
+    proved require kept_by_customer
+
+    by_glazier = all_pane_changes(before, after, (_, change) => {
+      is_glazier or not (change.sends_back() or change.approves() or change.cuts())
+    })
+
+    kept_by_glazier = tx.keeps_rule("only a glazier can send back, approve or cut", by_glazier)
+    proved require kept_by_glazier
+
+    when_clear = all_pane_changes(before, after, (_, it) => it.approves_only_when_clear())
+    kept_when_clear =
+      tx.keeps_rule("a pane is approved only when no remeasure is outstanding", when_clear)
+    proved require kept_when_clear
+
+    withdrawn = all_pane_changes(before, after, (_, it) => it.withdraws_approval_if_altered())
+    kept_withdrawn = tx.keeps_rule("any later change withdraws approval", withdrawn)
+    proved require kept_withdrawn
+
+    untouched = all_pane_changes(before, after, (_, change) => {
+      not (change.sends_back() and change.alters_figures())
+    })
+
+    kept_untouched = tx.keeps_rule("sending a reading back changes no reading", untouched)
+    proved require kept_untouched
+
+    right_size = all_pane_changes(before, after, (_, it) => it.approves_the_proposed_size())
+    kept_right_size =
+      tx.keeps_rule("the size is the tightest readings less the clearance", right_size)
+    proved require kept_right_size
+
+    as_approved = all_pane_changes(before, after, (_, it) => it.cuts_only_as_approved())
+    kept_as_approved = tx.keeps_rule("glass is cut only as it was approved", as_approved)
+    proved require kept_as_approved
+
+    locked = all_pane_changes(before, after, (_, it) => it.leaves_cut_glass_alone())
+    kept_locked = tx.keeps_rule("once the glass is cut, the figures lock", locked)
+    proved require kept_locked
   }
+}
+
+// Tests each pane that was added or edited, given its owner. One that was added is taken to have
+// begun open, with nothing circled.
+fn all_pane_changes(before: State, after: State, is_allowed: fn(Str, Change) -> Bool) -> Bool {
+  after.panes.all_changes(before.panes, (_, old_row, new_row) => {
+    row = new_row else return true
+    pane = look_inside(row)
+    old_pane = if old_row is some(stored) {
+      look_inside(stored)
+    } else {
+      Pane { ..pane, stage: :open([]) }
+    }
+
+    is_allowed(row.owner, Change { before: old_pane, after: pane })
+  })
+}
+
+// The claim in main.stet lets only the rules reach this.
+fn look_inside(row: Private<Pane>) -> Pane {
+  row.read(private_rows.read_as(row.owner)) else panic("a row's owner can read it")
 }

@@ -1,6 +1,7 @@
 // These tests break each rule in `State.rules` on purpose. The mutations never do, so nothing else
 // would notice if a rule were weakened or removed.
-import ./pane { new_pane }
+import ../share/cutting { Cutting }
+import ./pane { approved_pane, cancelled_pane, circled_pane, cut_pane, new_pane }
 
 // Returns the name of the rule that the edit breaks, if any. Ann has one pane, and Gil is the
 // glazier.
@@ -13,6 +14,24 @@ fn broken_rule(user_id: Str, pane: Pane, make_edit: fn(edit State)) -> Text? {
   saved_state.run_rules(before, after, edit tx)
   tx.broken_rule.map(rule => "{rule.text()}")
 }
+
+fn broken_by_saving(user_id: Str, before: Pane, after: Pane) -> Text? {
+  broken_rule(user_id, before, db => db.panes.put("1", Private("ann", after)))
+}
+
+fn widened(pane: Pane) -> Pane {
+  var wider = copy pane
+  wider.readings.top += 1
+  wider
+}
+
+fn renamed(pane: Pane) -> Pane {
+  var other = copy pane
+  other.details.name = "Porch"
+  other
+}
+
+const too_big = Cutting { width: 599, height: 796, clearance: 3 }
 
 test "only a glazier can set someone else's name" {
   expect broken_rule(each("ann", "gil"), new_pane(), db => db.names.put("ann", "Ann")) is none
@@ -28,4 +47,63 @@ test "a pane is sent in its sender's name, and never changes hands" {
     pane,
     db => db.panes.put(each("1", "2"), Private("bo", pane)),
   ) == "a pane is sent in its sender's name, and never changes hands"
+}
+
+test "a pane is never removed" {
+  expect broken_rule(each("ann", "gil"), cut_pane(), db => db.panes.remove("1"))
+    == "a pane is never removed"
+}
+
+test "only its customer can change or cancel a pane" {
+  changed = each(widened(new_pane()), renamed(new_pane()), cancelled_pane())
+  expect broken_by_saving("ann", new_pane(), changed) is none
+  expect broken_by_saving(each("bo", "gil"), new_pane(), changed)
+    == "only its customer can change or cancel a pane"
+}
+
+test "only a glazier can send back, approve or cut" {
+  (before, after) =
+    each((new_pane(), circled_pane()), (new_pane(), approved_pane()), (approved_pane(), cut_pane()))
+  rule = "only a glazier can send back, approve or cut"
+  expect broken_by_saving("gil", before, after) is none
+  expect broken_by_saving("ann", before, after) == rule
+  expect broken_rule("ann", before, db => db.panes.put("2", Private("ann", after))) == rule
+}
+
+test "a pane is approved only when no remeasure is outstanding" {
+  expect broken_by_saving("gil", each(circled_pane(), cancelled_pane()), approved_pane())
+    == "a pane is approved only when no remeasure is outstanding"
+}
+
+test "any later change withdraws approval" {
+  changed = each(widened(approved_pane()), renamed(approved_pane()))
+  expect broken_by_saving("ann", approved_pane(), changed) == "any later change withdraws approval"
+  expect broken_by_saving("ann", approved_pane(), Pane { ..changed, stage: :open([]) }) is none
+}
+
+test "sending a reading back changes no reading, even of the glazier's own pane" {
+  var before = State {}
+  before.panes.insert("1", Private("gil", new_pane()))
+  var after = copy before, tx = saved_state.fake_tx("gil", Moment.epoch(), Role.glazier.rank())
+  after.panes.put("1", Private("gil", widened(circled_pane())))
+  saved_state.run_rules(before, after, edit tx)
+  expect tx.broken_rule.map(rule => "{rule.text()}") == "sending a reading back changes no reading"
+}
+
+test "the size is the tightest readings less the clearance" {
+  expect broken_by_saving("gil", new_pane(), Pane { ..new_pane(), stage: :approved(too_big) })
+    == "the size is the tightest readings less the clearance"
+}
+
+test "glass is cut only as it was approved" {
+  rule = "glass is cut only as it was approved"
+  expect broken_by_saving("gil", each(new_pane(), circled_pane()), cut_pane()) == rule
+  expect broken_by_saving("gil", approved_pane(), Pane { ..cut_pane(), stage: :cut(too_big) })
+    == rule
+}
+
+test "once the glass is cut, the figures lock" {
+  rule = "once the glass is cut, the figures lock"
+  expect broken_by_saving("ann", cut_pane(), each(widened(new_pane()), cancelled_pane())) == rule
+  expect broken_by_saving("gil", cut_pane(), each(new_pane(), circled_pane())) == rule
 }
