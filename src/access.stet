@@ -1,10 +1,12 @@
 // Who may see and do what. Saved panes are private, so queries and mutations have to get them from
 // these functions, and don't test the user themselves.
 import calls
-import server/backend { User }
+import server/backend { Staff, User }
 import server/private_rows { Private }
 import ./pane { Pane }
 import ./state { State }
+
+// ## Customers
 
 // Returns none if the pane is someone else's.
 pub fn own(user: User, row: Private<Pane>) -> Pane? {
@@ -24,6 +26,17 @@ pub fn own_panes(db: State, user: User) -> List<(Text, Pane)> {
 pub fn own_pane(db: State, user: User, id: Str) -> Pane {
   row = db.panes.get(id) else fail no_such_pane()
   own(user, row) else fail no_such_pane()
+}
+
+// ## Glaziers
+
+pub data FoundPane { owner: Text, pane: Pane }
+
+// A glazier may read anyone's pane. Only the server can supply a `Staff`, and only for a glazier.
+pub fn any_pane(db: State, _glazier: Staff, id: Str) -> FoundPane {
+  row = db.panes.get(id) else fail no_such_pane()
+  pane = row.read(private_rows.read_as(row.owner)) else panic("a row's owner can read it")
+  FoundPane { owner: row.owner, pane }
 }
 
 fn no_such_pane() -> calls.CallError { calls.not_found("There's no such pane.") }

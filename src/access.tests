@@ -1,7 +1,9 @@
+import calls { Seen }
 import server/access_test { Customer }
-import server/scenarios { anonymous }
+import server/scenarios { TestClient, anonymous }
 import server/two_worlds
 import ./account { joined, signed_in }
+import ./bench { Version }
 import ./main { play }
 import ./panes { kitchen, measure_again, named, send_kitchen }
 import ./people { invited }
@@ -29,8 +31,18 @@ test "only staff can tell what a member's email address is" with scenarios {
       () => admin.post_call(Server.people.invite("Ann", "ann@example.com", :customer)),
       () => admin.post_call(Server.people.invite("Ann", "amy@example.com", :customer)),
     )
-    measure_again(bo, send_kitchen(bo), :top, 603)
+    try_each_step(bo)
   })
+}
+
+// Makes the calls whose arguments have to agree, which two_worlds can't make up by itself.
+fn try_each_step(outsider: TestClient) {
+  id = send_kitchen(outsider)
+  measure_again(outsider, id, :top, 603)
+  seen = Seen.of(Version { id, number: 2 })
+  expect outsider.send(Server.bench.uncircle(seen, :top)) fails e and e.kind is :forbidden
+  expect outsider.send(Server.bench.withdraw_approval(seen)) fails e and e.kind is :forbidden
+  expect outsider.send(Server.bench.mark_cut(seen)) fails e and e.kind is :forbidden
 }
 
 // List what a lower role may use after `except`, so that a route that's added later is refused too.
@@ -51,7 +63,7 @@ fn set_up_users(name: Str) -> Customer {
   Customer {
     people: [user],
     staff: [copy admin, copy clerk],  // They may see every user's data.
-    staff_only: ["/_calls/people/*"],
+    staff_only: ["/_calls/people/*", "/_calls/bench/*"],
     refused: [(signed_out, "/_calls/account/my_name"), (clerk, only_for_admins)],
     leavers: [(leaver, admin.new_call(Server.people.set_disabled(leaver_id, true)))],
   }

@@ -37,6 +37,10 @@ pub fn Pane.status(self) -> Status {
   }
 }
 
+pub fn Pane.cutting(self) -> Cutting? {
+  if @stage is :approved(cutting) | :cut(cutting) { cutting } else { none }
+}
+
 pub fn Pane.is_circled(self, line: Line) -> Bool { @remeasures().any(it => it.line == line) }
 
 pub fn Pane.is_finished(self) -> Bool { @stage is :cut(_) | :cancelled }

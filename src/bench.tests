@@ -1,0 +1,187 @@
+// The glazier's calls, made directly, and what happens between her and her customers.
+import tasks
+import server/scenarios { TestClient, anonymous, kill, start }
+import ./account { joined, signed_in }
+import ./main { play }
+import ./panes { kitchen, measure_again, named, seen_reading, send_kitchen }
+import ./people { invited }
+
+with scenarios
+
+pub fn glazier() -> TestClient { invited("gil", :glazier).0 }
+
+// What a screen that was opened just now would say that it had seen.
+pub fn seen_now(gil: TestClient, id: Str) -> Seen<Version> {
+  Seen.of(gil.send(Server.bench.job(id)).version)
+}
+
+pub fn approve_now(gil: TestClient, id: Str, clearance: Clearance = 3) {
+  gil.send(Server.bench.approve(seen_now(gil, id), clearance))
+}
+
+pub fn send_back_now(gil: TestClient, id: Str, line: Line, message: Message = "") {
+  gil.send(Server.bench.send_back(seen_now(gil, id), line, message))
+}
+
+pub fn cut_now(gil: TestClient, id: Str) { gil.send(Server.bench.mark_cut(seen_now(gil, id))) }
+
+fn status(gil: TestClient, id: Str) -> Status { gil.send(Server.bench.job(id)).status }
+
+test "one reading goes back, is measured again, and sets the size" {
+  play(() => {
+    (gil, ann) = (glazier(), joined("ann"))
+    id = send_kitchen(ann)
+    send_back_now(gil, id, :bottom, "Get into the corner.")
+    expect ann.send(Server.panes.one(id)).readings == kitchen
+    expect approve_now(gil, id) fails e and e.message.contains("while a reading is out")
+    expect send_back_now(gil, id, :bottom) fails e
+      and e.message == "Reading C has already been sent back."
+
+    measure_again(ann, id, :bottom, 603)
+    approve_now(gil, id, clearance: 4)
+    approved = gil.send(Server.bench.job(id))
+    expect approved.readings == Readings { ..kitchen, bottom: 603 }
+    expect approved.cutting == Cutting { width: 597, height: 795, clearance: 4 }
+  })
+}
+
+test "each kind of change withdraws approval, and the glass can't then be marked cut" {
+  play(() => {
+    (gil, ann) = (glazier(), joined("ann"))
+    id = send_kitchen(ann)
+    approve_now(gil, id)
+    match each(0..5) {
+      0 => measure_again(ann, id, :from_right, 999)
+      1 => _ = ann.send(Server.panes.describe(id, calls.Edit.of(named("Kitchen"), named("Larder"))))
+      2 => ann.send(Server.panes.cancel(id))
+      3 => send_back_now(gil, id, :top)
+      else => gil.send(Server.bench.withdraw_approval(seen_now(gil, id)))
+    }
+
+    expect gil.send(Server.bench.job(id)).cutting is none
+    expect cut_now(gil, id) fails e and e.kind is :invalid
+  })
+}
+
+test "once the glass is cut, everyone is told that the figures are locked" {
+  play(() => {
+    (gil, ann) = (glazier(), joined("ann"))
+    id = send_kitchen(ann)
+    approve_now(gil, id)
+    cut_now(gil, id)
+    kill()
+    start([])
+
+    locked = "The glass has been cut, so the figures are locked."
+    renaming = calls.Edit.of(named("Kitchen"), named("Larder"))
+    expect measure_again(ann, id, :top, 700) fails e and e.message == locked
+    expect ann.send(Server.panes.describe(id, renaming)) fails e and e.message == locked
+    expect ann.send(Server.panes.cancel(id)) fails e and e.message == locked
+    expect send_back_now(gil, id, :top) fails e and e.message == locked
+    expect approve_now(gil, id, clearance: 9) fails e and e.message == locked
+    expect gil.send(Server.bench.withdraw_approval(seen_now(gil, id))) fails e
+      and e.message == locked
+    expect gil.send(Server.bench.job(id)).cutting
+      == Cutting { width: 597, height: 796, clearance: 3 }
+  })
+}
+
+test "nothing is approved or cut from a screen that's out of date" {
+  play(() => {
+    (gil, other, ann) = (glazier(), signed_in("admin"), joined("ann"))
+    id = send_kitchen(ann)
+    before_the_change = seen_now(gil, id)
+    measure_again(ann, id, :top, 590)
+    expect gil.send(Server.bench.approve(before_the_change, 3)) fails e and e.message == changed
+
+    approve_now(gil, id)
+    first_approval = seen_now(gil, id)
+    measure_again(ann, id, :top, 580)
+    approve_now(other, id)
+    expect gil.send(Server.bench.mark_cut(first_approval)) fails e and e.message == changed
+  })
+}
+
+test "an answer that was given before a reading was circled doesn't count for it" {
+  play(() => {
+    (gil, ann) = (glazier(), joined("ann"))
+    id = send_kitchen(ann)
+    late = seen_reading(ann, id, :top)
+    send_back_now(gil, id, :top)
+    expect ann.send(Server.panes.measure(late, 602)) fails e and e.code == "changed_elsewhere"
+    expect status(gil, id) is :remeasuring
+  })
+}
+
+test "the glazier can rub out one circle, and the other stays" {
+  play(() => {
+    (gil, ann) = (glazier(), joined("ann"))
+    id = send_kitchen(ann)
+    for line in [Line.top, :left] { send_back_now(gil, id, line) }
+    gil.send(Server.bench.uncircle(seen_now(gil, id), :top))
+    expect ann.send(Server.panes.one(id)).remeasures.map(it => it.line) == [Line.left]
+  })
+}
+
+test "if a change races the cut, exactly one of them wins" {
+  play(() => {
+    simulate(only: [], () => {
+      (gil, ann) = (glazier(), joined("ann"))
+      id = send_kitchen(ann)
+      approve_now(gil, id)
+      racing = [
+        gil.new_call(Server.bench.mark_cut(seen_now(gil, id))),
+        ann.new_call(Server.panes.measure(seen_reading(ann, id, :top), 590)),
+      ]
+      won = tasks.map_index(2, i => racing[i].send().status() == 200)
+      after = gil.send(Server.bench.job(id))
+      expect won[0] != won[1]
+      expect (after.status, after.readings.top)
+        == if won[0] { (:cut, 602) } else { (:checking, 590) }
+    })
+  })
+}
+
+test "if an approval races a second glazier's circle, exactly one of them wins" {
+  play(() => {
+    simulate(only: [], () => {
+      (gil, other) = (glazier(), signed_in("admin"))
+      id = send_kitchen(joined("ann"))
+      racing = [
+        gil.new_call(Server.bench.approve(seen_now(gil, id), 3)),
+        other.new_call(Server.bench.send_back(seen_now(other, id), :top, "")),
+      ]
+      won = tasks.map_index(2, i => racing[i].send().status() == 200)
+      expect won[0] != won[1]
+      expect status(gil, id) == if won[0] { :approved } else { :remeasuring }
+    })
+  })
+}
+
+test "a change withdraws approval once, even if the server crashes or its disk fails" {
+  play(() => {
+    (gil, ann) = (glazier(), joined("ann"))
+    id = send_kitchen(ann)
+    approve_now(gil, id)
+    change = Server.panes.measure(seen_reading(ann, id, :top), 590)
+    same_call = ann.with_header("idempotency-key", "first-change")
+    _ = simulate(() => same_call.post_call(change))
+    same_call.send(change)
+    after = gil.send(Server.bench.job(id))
+    expect after.status is :checking and after.readings.top == 590 and after.history.size == 4
+  })
+}
+
+test "a customer can't act as the glazier, nor the glazier as a customer" {
+  play(() => {
+    (gil, ann) = (glazier(), joined("ann"))
+    id = send_kitchen(ann)
+    seen = seen_now(gil, id)
+    expect ann.send(Server.bench.job(id)) fails e and e.kind is :forbidden
+    expect ann.send(Server.bench.approve(seen, 3)) fails e and e.kind is :forbidden
+    expect ann.send(Server.bench.uncircle(seen, :top)) fails e and e.kind is :forbidden
+    expect anonymous().send(Server.bench.job(id)) fails e and e.kind is :signed_out
+    expect gil.send(Server.panes.measure(seen_reading(ann, id, :top), 590)) fails e
+      and e.kind is :not_found
+  })
+}
