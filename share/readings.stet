@@ -57,3 +57,30 @@ pub fn Readings.set(edit self, line: Line, length: Length) {
     :from_right => @from_right = length
   }
 }
+
+// The readings that have been entered so far.
+pub type Entered = Map<Line, Length>
+
+pub fn Readings.entered(self) -> Entered { Map.of(Line.all, line => (line, @at(line))) }
+
+// Returns none until all eight are in.
+pub fn complete(entered: Entered) -> Readings? {
+  Readings {
+    top: try entered.get(:top),
+    across_middle: try entered.get(:across_middle),
+    bottom: try entered.get(:bottom),
+    left: try entered.get(:left),
+    down_middle: try entered.get(:down_middle),
+    right: try entered.get(:right),
+    from_left: try entered.get(:from_left),
+    from_right: try entered.get(:from_right),
+  }
+}
+
+pub fn Direction.lines(self) -> List<Line> { Line.all.filter(line => line.direction == self) }
+
+// The middle one of a direction's readings so far, which one bad reading in three can't move far.
+pub fn typical(entered: Entered, direction: Direction) -> Length? {
+  lengths = direction.lines().filter_map(line => entered.get(line)).sorted()
+  lengths.get((lengths.size - 1) / 2)
+}

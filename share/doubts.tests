@@ -1,0 +1,57 @@
+import ./readings { Readings }
+
+// Its diagonals are exactly 1000.
+const square = Readings {
+  top: 600,
+  across_middle: 600,
+  bottom: 600,
+  left: 800,
+  down_middle: 800,
+  right: 800,
+  from_left: 1000,
+  from_right: 1000,
+}
+
+fn doubted(readings: Readings) -> Text {
+  doubts(readings.entered()).map(doubt => doubt.line.letter).join("")
+}
+
+test "one bad reading is pointed at, and no other" (line: Line, length: Length) {
+  var readings = square
+  readings.set(line, length)
+  is_bad = (length - square.at(line)).abs() > if line.direction is :diagonal { 6 } else { 5 }
+  expect doubted(readings) == if is_bad { line.letter } else { "" }
+}
+
+test "a side may be 5 mm out, and a diagonal 6" {
+  expect doubted(Readings { ..square, top: 605, right: 795, from_left: 1006 }) == ""
+  expect doubted(Readings { ..square, top: 606, right: 794, from_left: 1007 }) == "AFG"
+}
+
+test "when all three differ, the outer two are pointed at" {
+  expect doubted(Readings { ..square, top: 600, across_middle: 620, bottom: 580 }) == "BC"
+}
+
+test "diagonals that balance are a lean, until it's too great to believe" {
+  expect doubted(Readings { ..square, from_left: 975, from_right: 1025 }) == ""
+  expect doubted(Readings { ..square, from_left: 974, from_right: 1026 }) == "GH"
+  expect doubted(Readings { ..square, from_left: 1010, from_right: 1010 }) == "GH"
+}
+
+test "nothing is pointed at until there's enough to go by" {
+  var entered = Entered()
+  expect doubts(entered).is_empty()
+  entered[:top] = 600
+  entered[:bottom] = 900
+  entered[:from_left] = 4000
+  expect doubts(entered).is_empty()
+}
+
+test "the first diagonal is only pointed at if no lean could explain it" {
+  var entered = Readings { ..square, from_left: 1020 }.entered()
+  entered.retain((line, _) => line != :from_right)
+  expect doubts(entered).is_empty()
+  entered[:from_left] = 1100
+  expect doubts(entered).map(it => it.reason())
+    == ["G is 100 mm longer than the widths and heights suggest."]
+}
