@@ -1,7 +1,10 @@
 // What the screens share.
 import icons { Icon }
 import router
+import widgets/dialog
+import widgets/toasts
 import ../../src/account
+import ./sheet
 import ./sign_in { SignInAgain }
 
 // Goes around every screen.
@@ -10,7 +13,11 @@ view Layout(children: view()) {
   if Server.session_ended { <SignInAgain/> }
 
   // An invisible screen keeps its typing and its scroll position.
-  <div class.signed-out={Server.session_ended}>children()</div>
+  <div class.signed-out={Server.session_ended}>
+    children()
+    <dialog.ConfirmDialog/>
+    <toasts.ToastList/>
+  </div>
 
   // The last title wins, and the screen's may be private.
   if Server.session_ended { <title>"Sign in again"</title> }
@@ -26,6 +33,7 @@ pub view Shell(children: view()) in Layout {
     <header>
       <a class="brand" href="/"><Icon name={icons.grid_2x2}/>"New Pane"</a>
       <nav>
+        <NavLink section=""><Icon name={icons.ruler}/>"Measure"</NavLink>
         <NavLink section="panes"><Icon name={icons.layers}/>"My panes"</NavLink>
         if @me?.is_glazier == true {
           <NavLink section="people"><Icon name={icons.users}/>"People"</NavLink>
@@ -34,7 +42,7 @@ pub view Shell(children: view()) in Layout {
       <div class="row">
         if @me is some(me) {
           <a class="account-link" href="/account">{me.name}</a>
-          <button class="ghost" on.click={Server.sign_out("/")}>"Sign out"</button>
+          <button class="ghost" on.click={sign_out()}>"Sign out"</button>
         } else {
           <a href="/sign-in">"Sign in"</a>
         }
@@ -42,6 +50,12 @@ pub view Shell(children: view()) in Layout {
     </header>
     children()
   </div>
+}
+
+// The next person at this device shouldn't find a sheet that was never sent.
+fn sign_out() {
+  sheet.discard()
+  Server.sign_out("/")
 }
 
 // For a screen that's just a form or a short list.

@@ -18,11 +18,16 @@ view SignInScreen() at "/sign-in" in Narrow {
   if @me is none { <SignInForm/> }
 }
 
-pub view SignInForm() {
+pub view SignInForm(note: Str = "") {
   var is_joining = false
 
   <div class="card stack sign-in">
-    <h1>"Welcome"</h1>
+    <hgroup>
+      <h1>
+        if @is_joining { "Create an account" } else { "Welcome" }
+      </h1>
+      if not note.is_empty() { <p>{note}</p> }
+    </hgroup>
     if @is_joining {
       <JoinForm/>
     } else {

@@ -1,0 +1,123 @@
+// The public form, which walks a householder through measuring, a page at a time.
+import icons { Icon }
+import router
+import ../../share/doubts { doubts }
+import ../../share/readings { Direction, Length, Line }
+import ./layout { Shell }
+import ./parts { DoubtNote, Letter }
+import ./send_step { SendStep }
+import ./sheet
+import ./steps { Step, step_for }
+
+view MeasureScreen(step: Step = :prepare) at "/" in Shell {
+  <title>"{step.short_title} · Measure for a New Pane"</title>
+  <main class="flow manual">
+    <Contents current={step}/>
+    <div class="spread">
+      <article class="stack" key={step}>
+        <hgroup>
+          <p class="eyebrow">"Measure for a new pane · Step {step.number()} of {Step.all.size}"</p>
+          <h1>{step.title}</h1>
+        </hgroup>
+        match step {
+          :prepare => <PrepareStep/>
+          :widths => <ReadingsStep direction={:width}/>
+          :heights => <ReadingsStep direction={:height}/>
+          :diagonals => <ReadingsStep direction={:diagonal}/>
+          :send => <SendStep/>
+        }
+      </article>
+    </div>
+  </main>
+}
+
+view Contents(current: Step) {
+  <ol class="contents" aria-label="Steps">
+    for step in Step.all {
+      <li>
+        <a href={step.address()} aria-current={if step == current { "step" }}>
+          <b aria-hidden="true">{step.number()}</b>
+          <span>{step.short_title}</span>
+        </a>
+      </li>
+    }
+  </ol>
+}
+
+view PrepareStep() {
+  <p class="lede">
+    "Glass can't be trimmed once it's cut, so it pays to measure well. You'll take eight readings, which is about ten minutes' work with a steel tape."
+  </p>
+  <ol class="instructions">
+    <li>"Put on thick gloves and eye protection. Broken glass can drop without warning."</li>
+    <li>
+      "Wherever you measure, clear away the putty or the bead until you can see the step that the glass sits in. That step is the "
+      <dfn>"rebate"</dfn>
+      "."
+    </li>
+    <li>
+      "Measure right into the rebate, in millimetres. Take nothing off: the glazier does that."
+    </li>
+  </ol>
+  <div class="row">
+    <a class="button primary" href={Step.widths.address()}>
+      "Start measuring"
+      <Icon name={icons.arrow_right}/>
+    </a>
+    <small class="muted">"You only need to sign in when you send it."</small>
+  </div>
+}
+
+table advice(direction: Direction) -> Str {
+  :width    => "Keep the tape level and taut, from the back of one rebate to the back of the other. Old frames bow, so measure each place afresh."
+  :height   => "Stand the end of the tape in the bottom rebate, and read it at the top. Brush out any grit first, since it collects at the sill."
+  :diagonal => "Push the tape right into each corner, with a helper if you have one. These two show whether the opening leans."
+}
+
+view ReadingsStep(direction: Direction) {
+  live step = step_for(direction)
+
+  // The page already has the readings. Taking them as Lengths has the form refuse a bad one.
+  fn go_on(_lengths: List<Length>) { router.push(@step.next().address()) }
+
+  <p class="lede">{advice(direction)}</p>
+  <form data-never-store="" on.submit={go_on(form)}>
+    <div class="reading-fields">
+      for line in direction.lines() { <ReadingField line={line}/> }
+    </div>
+    <div class="stack" role="status">
+      for doubt in doubts(sheet.entered) if doubt.line.direction == direction {
+        <DoubtNote doubt={doubt}>
+          "Measure it again. If you get the same, leave it as it is."
+        </DoubtNote>
+      }
+    </div>
+    <footer class="row">
+      <a class="button ghost" href={@step.previous().address()}>"Back"</a>
+      <button class="primary">
+        "Next: {@step.next().short_title.lower_ascii()}"
+        <Icon name={icons.arrow_right}/>
+      </button>
+    </footer>
+  </form>
+}
+
+view ReadingField(line: Line) {
+  <div>
+    <label>
+      <span><Letter line={line}/> {line.title}</span>
+      <span class="input">
+        <input
+          name="lengths"
+          aria-label={line.title}
+          inputmode="numeric"
+          autocomplete="off"
+          required
+          value={sheet.kept.value.text_for(line)}
+          on.input={sheet.kept.change(it => it.typed[line.name] = value)}
+        />
+        "mm"
+      </span>
+    </label>
+  </div>
+}

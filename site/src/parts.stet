@@ -1,0 +1,14 @@
+// Small things that several screens show.
+import icons { Icon }
+import ../../share/doubts { Doubt }
+import ../../share/readings { Line }
+
+// A reading's letter in a ring, as the drawings have it.
+pub view Letter(line: Line) { <span class="letter">{line.letter}</span> }
+
+pub view DoubtNote(doubt: Doubt, children: view()) {
+  <p class="alert warning doubt">
+    <Icon name={icons.pointer}/>
+    <span><strong>{doubt.reason()}</strong> " " children()</span>
+  </p>
+}

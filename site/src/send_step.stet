@@ -1,0 +1,117 @@
+// The form's last page, where a householder checks their readings, names the pane and sends it.
+import router
+import widgets/dialog
+import widgets/toasts
+import ../../share/details { Details, Glass }
+import ../../share/doubts { doubts }
+import ../../share/readings { Line, Readings, complete }
+import ../../src/account
+import ../../src/panes
+import ./parts { DoubtNote, Letter }
+import ./sheet
+import ./sign_in { SignInForm }
+import ./steps { step_for }
+
+pub view SendStep() {
+  if complete(sheet.entered) is some(readings) {
+    <Verdict readings={readings}/>
+    <SendForm readings={readings}/>
+  } else {
+    <p class="lede">"The glazier needs all eight readings. These are still to take:"</p>
+    <ul class="list missing">
+      for line in Line.all if not sheet.entered.has(line) {
+        <li><Letter line={line}/><a href={step_for(line.direction).address()}>{line.title}</a></li>
+      }
+    </ul>
+  }
+}
+
+view Verdict(readings: Readings) {
+  live doubted = doubts(readings.entered())
+
+  if @doubted.is_empty() {
+    <p class="alert success">"All eight readings agree with one another."</p>
+  }
+  for doubt in @doubted {
+    <DoubtNote doubt={doubt}>
+      <a href={step_for(doubt.line.direction).address()}>"Check {doubt.line.letter} again"</a>
+      ", or send it as it is if you're sure."
+    </DoubtNote>
+  }
+}
+
+view SendForm(readings: Readings) {
+  live me = Server.account.me()
+  live is_visitor = @me is some(none)
+  live typed = sheet.kept.value
+  var is_signing_in = false
+
+  action send(details: Details) {
+    skip if running
+
+    if @is_visitor {
+      @is_signing_in = true
+      return
+    }
+
+    _ = await Server.panes.send(details, readings)
+    router.push("/panes")
+    sheet.discard()
+    toasts.show("Sent to the glazier.", kind: :success)
+  }
+
+  <form data-never-store="" on.submit={send(form)}>
+    <div>
+      <label>
+        "Which window is it?"
+        <input
+          name="name"
+          placeholder="Kitchen, left of the sink"
+          autocomplete="off"
+          value={@typed.name}
+          on.input={sheet.kept.change(it => it.name = value)}
+        />
+      </label>
+    </div>
+    <label>
+      "What kind of glass?"
+      <select
+        name="glass"
+        value={@typed.glass}
+        on.change={sheet.kept.change(it => it.glass = value)}
+      >
+        for glass in Glass.all { <option value={glass.name}>{glass.title}</option> }
+      </select>
+    </label>
+    <div>
+      <label>
+        "Anything the glazier should know?"
+        <textarea
+          name="message"
+          placeholder="Is it in a door, or low down? Is the frame wood or metal?"
+          value={@typed.message}
+          on.input={sheet.kept.change(it => it.message = value)}
+        ></textarea>
+      </label>
+    </div>
+    <footer class="row">
+      <button type="button" class="ghost" on.click={await start_again()}>"Start again"</button>
+      <button class="primary">
+        if @is_visitor { "Sign in to send it" } else { "Send to the glazier" }
+      </button>
+    </footer>
+  </form>
+  if @is_signing_in {
+    <dialog.Dialog aria-label="Sign in" class="sign-in-dialog" on.close={@is_signing_in = false}>
+      <SignInForm note="Your readings are kept. You'll come back here to send them."/>
+      <button class="ghost" on.click={@is_signing_in = false}>"Not now"</button>
+    </dialog.Dialog>
+  }
+}
+
+fn start_again() {
+  if await dialog.confirm("Rub out all eight readings?", accept: "Rub out", is_destructive: true) {
+    router.push("/")
+    sheet.discard()
+  }
+}

@@ -1,0 +1,34 @@
+// The sheet that's being filled in. It's kept on the device until it's sent, so that it outlasts a
+// reload, a trip to find a tape, and signing in.
+import json { Json }
+import storage
+import ../../share/details { Glass }
+import ../../share/readings { Entered, Length, Line }
+
+// `typed` has each field's text, by its line's name.
+pub data Sheet is Json {
+  typed: Map<Text, Text> = Map(),
+  name: Text = "",
+  glass: Text = Glass.unsure.name,
+  message: Text = "",
+}
+
+pub live kept = storage.slot("sheet", Sheet {}, area: :device)
+
+// The readings that have been typed, leaving out any that couldn't be a length.
+pub live entered: Entered = lengths_in(@kept.value)
+
+pub fn Sheet.text_for(self, line: Line) -> Text { @typed.get(line.name) else "" }
+
+pub fn discard() { @kept.set(Sheet {}) }
+
+pub fn read_length(text: Str) -> Length? { Length.of(try text.trim().to_int()) }
+
+fn lengths_in(sheet: Sheet) -> Entered {
+  var lengths = Entered()
+  for line in Line.all {
+    if read_length(sheet.text_for(line)) is some(length) { lengths[line] = length }
+  }
+
+  lengths
+}

@@ -1,0 +1,120 @@
+// The public form, as a householder uses it.
+import test_tabs { BrowserTab, css, open_tab }
+import server/scenarios { wait }
+import ../../share/details { Details }
+import ../../share/readings { Line, Readings }
+import ../account { join_by_form, joined }
+import ../main { play }
+import ../panes { kitchen, send_kitchen }
+
+with scenarios, test_tabs
+
+// Fills in the three pages of readings, from the front page, and ends on the last step.
+fn measure(tab: BrowserTab, readings: Readings) {
+  tab.click("Start measuring")
+  for line in Line.all {
+    tab.type(line.title, "{readings.at(line)}")
+    if line is :bottom | :right | :from_right { tab.click(css("form button.primary")) }
+  }
+}
+
+test "a visitor measures, joins, and sends what they had typed" {
+  play(() => {
+    tab = open_tab("/")
+    measure(tab, kitchen)
+    expect tab.is_visible("All eight readings agree with one another.")
+    tab.type("Which window is it?", "Kitchen")
+    tab.type("What kind of glass?", "safety")
+    tab.type("Anything the glazier should know?", "It's in a door.")
+    tab.click("Sign in to send it")
+    join_by_form(tab, "ann")
+    tab.click("Send to the glazier")
+
+    sent = account.signed_in("ann").send(Server.panes.mine())
+    expect sent.size == 1 and sent[0].readings == kitchen
+    expect sent[0].details
+      == Details { name: "Kitchen", glass: :safety, message: "It's in a door." }
+    tab.visit("/?step=widths")
+    expect tab.value("Width at the top") == ""
+  })
+}
+
+test "a reading in centimetres, or a blank one, is explained and stops the page" {
+  play(() => {
+    tab = open_tab("/?step=widths")
+    tab.type("Width at the top", "602")
+    tab.type("Width at the middle", each("60", "60.2", "", "two feet"))
+    tab.type("Width at the bottom", "600")
+    tab.click("Next: heights")
+    expect tab.address() == "/?step=widths" and tab.count(css(".field-error")) == 1
+    tab.type("Width at the middle", "60")
+    tab.click("Next: heights")
+    expect tab.texts(css(".field-error"))
+      == ["Enter whole millimetres, from 100 to 5000. For 60.5 cm, type 605."]
+  })
+}
+
+test "the last page lists what's missing, and readings outlast a reload" {
+  play(() => {
+    tab = open_tab("/")
+    measure(tab, kitchen)
+    tab.click("Heights")
+    tab.type("Height on the left", "")
+    tab.reload()
+    expect tab.value("Height on the right") == "801"
+    tab.click("Send")
+    expect tab.texts(css(".missing a")) == ["Height on the left"]
+  })
+}
+
+test "a reading that disagrees is explained, and can still be sent" {
+  play(() => {
+    ann = joined("ann")
+    tab = ann.open_tab("/")
+    measure(tab, Readings { ..kitchen, across_middle: 661 })
+    expect tab.texts(css(".doubt strong")) == ["B is 59 mm longer than the other widths suggest."]
+    tab.click("Send to the glazier")
+    expect tab.is_visible("Name the window, in up to 60 characters.")
+    tab.type("Which window is it?", "Kitchen")
+    tab.click("Send to the glazier")
+    expect ann.send(Server.panes.mine())[0].readings.across_middle == 661
+  })
+}
+
+test "a pane is sent once, whatever the network does" {
+  play(() => {
+    ann = joined("ann")
+    tab = ann.open_tab("/")
+    measure(tab, kitchen)
+    tab.type("Which window is it?", "Kitchen")
+    tab.set_network(each(:lost_request(1), :lost_reply(1), :repeat(5s)), only: "/_calls/panes/send")
+    tab.click("Send to the glazier")
+    wait(45s)
+    expect ann.send(Server.panes.mine()).size == 1
+    expect tab.address().starts_with("/panes")
+  })
+}
+
+test "a sheet that has been sent already is refused, and its readings stay" {
+  play(() => {
+    ann = joined("ann")
+    _ = send_kitchen(ann)
+    tab = ann.open_tab("/")
+    measure(tab, kitchen)
+    tab.type("Which window is it?", "Kitchen")
+    tab.click("Send to the glazier")
+    expect tab.is_visible("You've already sent a pane with that name. It's under My panes.")
+    tab.click("Widths")
+    expect tab.value("Width at the top") == "602"
+  })
+}
+
+test "starting again, or signing out, rubs out an unsent sheet" {
+  play(() => {
+    tab = joined("ann").open_tab("/")
+    measure(tab, kitchen)
+    for button in each("Start again,Rub out", "Sign out").split(',') { tab.click(button) }
+    tab.visit("/?step=widths")
+    expect tab.value("Width at the top") == ""
+  })
+}
