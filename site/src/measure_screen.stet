@@ -3,18 +3,19 @@ import icons { Icon }
 import router
 import ../../share/doubts { doubts }
 import ../../share/readings { Direction, Length, Line }
+import ./drawing { Drawing }
 import ./layout { Shell }
-import ./parts { DoubtNote, Letter }
+import ./parts { DoubtNote, Letter, Plate }
 import ./send_step { SendStep }
 import ./sheet
 import ./steps { Step, step_for }
 
 view MeasureScreen(step: Step = :prepare) at "/" in Shell {
   <title>"{step.short_title} · Measure for a New Pane"</title>
-  <main class="flow manual">
+  <main class="flow">
     <Contents current={step}/>
     <div class="spread">
-      <article class="stack" key={step}>
+      <div class="stack" key={step}>
         <hgroup>
           <p class="eyebrow">"Measure for a new pane · Step {step.number()} of {Step.all.size}"</p>
           <h1>{step.title}</h1>
@@ -26,9 +27,21 @@ view MeasureScreen(step: Step = :prepare) at "/" in Shell {
           :diagonals => <ReadingsStep direction={:diagonal}/>
           :send => <SendStep/>
         }
-      </article>
+      </div>
+      <Plate number={6} caption="Your opening, drawn as you measure. A hand points at any reading that disagrees with the rest.">
+        <Drawing
+          entered={sheet.entered}
+          active={Line.all.filter(line => step_for(line.direction) == step)}
+          on.pick={go_to(value)}
+        />
+      </Plate>
     </div>
   </main>
+}
+
+fn go_to(line: Line) {
+  router.push(step_for(line.direction).address())
+  Window.focus("reading-{line.name}")
 }
 
 view Contents(current: Step) {
@@ -105,9 +118,10 @@ view ReadingsStep(direction: Direction) {
 view ReadingField(line: Line) {
   <div>
     <label>
-      <span><Letter line={line}/> {line.title}</span>
+      <span class="field-title"><Letter line={line}/> {line.title}</span>
       <span class="input">
         <input
+          id="reading-{line.name}"
           name="lengths"
           aria-label={line.title}
           inputmode="numeric"
@@ -116,7 +130,7 @@ view ReadingField(line: Line) {
           value={sheet.kept.value.text_for(line)}
           on.input={sheet.kept.change(it => it.typed[line.name] = value)}
         />
-        "mm"
+        <span>"mm"</span>
       </span>
     </label>
   </div>

@@ -12,3 +12,11 @@ pub view DoubtNote(doubt: Doubt, children: view()) {
     <span><strong>{doubt.reason()}</strong> " " children()</span>
   </p>
 }
+
+// A drawing in a ruled box, with its number and its caption.
+pub view Plate(number: Int, caption: Str, children: view()) {
+  <figure class="plate">
+    children()
+    <figcaption><b>"Fig. {number}."</b> " {caption}"</figcaption>
+  </figure>
+}

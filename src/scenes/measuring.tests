@@ -118,3 +118,22 @@ test "starting again, or signing out, rubs out an unsent sheet" {
     expect tab.value("Width at the top") == ""
   })
 }
+
+test "the drawing follows each entry, and points at the one that disagrees" {
+  play(() => {
+    tab = open_tab("/?step=widths")
+    tab.type("Width at the top", "602")
+    tab.type("Width at the middle", "661")
+    expect tab.texts(css(".length")) == ["602", "661", "···", "···", "···", "···", "···", "···"]
+    expect tab.count(css(".hand")) == 0
+
+    tab.type("Width at the bottom", "600")
+    expect tab.count(css(".hand")) == 1 and tab.count(css("[data-letter=B] .hand")) == 1
+    expect tab.texts(css(".doubt strong")) == ["B is 59 mm longer than the other widths suggest."]
+    tab.type("Width at the middle", "601")
+    expect tab.count(css(".hand")) == 0 and tab.count(css(".doubt")) == 0
+
+    tab.click(css("[data-letter=E] .target"))
+    expect tab.is_focused("Height at the middle")
+  })
+}
