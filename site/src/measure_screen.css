@@ -13,7 +13,7 @@
 .instructions li::marker { font: 700 1.05rem var(--font-heading) }
 dfn { font-weight: 600 }
 
-.reading-fields { display: grid; gap: 1rem; grid-template-columns: repeat(auto-fit, minmax(10.5rem, 1fr)) }
+.reading-fields { display: grid; gap: min(1.75rem, 4vw); align-items: start; grid-template-columns: minmax(0, 4fr) minmax(0, 5fr) }
 .reading-fields input { min-width: 0; font: 600 1.25rem var(--font-figures) }
 .field-title { display: flex; gap: .4rem; align-items: center }
 [role=status]:empty { position: absolute }

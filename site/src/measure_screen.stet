@@ -4,6 +4,7 @@ import router
 import ../../share/doubts { doubts }
 import ../../share/readings { Direction, Length, Line }
 import ./drawing { Drawing }
+import ./figures { RebateFigure, TapeFigure, TapesFigure }
 import ./layout { Shell }
 import ./parts { DoubtNote, Letter, Plate }
 import ./send_step { SendStep }
@@ -28,15 +29,23 @@ view MeasureScreen(step: Step = :prepare) at "/" in Shell {
           :send => <SendStep/>
         }
       </div>
-      <Plate number={6} caption="Your opening, drawn as you measure. A hand points at any reading that disagrees with the rest.">
-        <Drawing
-          entered={sheet.entered}
-          active={Line.all.filter(line => step_for(line.direction) == step)}
-          on.pick={go_to(value)}
-        />
-      </Plate>
+      if step is :prepare {
+        <div class="stack"><RebateFigure/><TapeFigure/></div>
+      } else {
+        <OpeningSoFar step={step}/>
+      }
     </div>
   </main>
+}
+
+view OpeningSoFar(step: Step) {
+  <Plate number={6} caption="Your opening, drawn as you measure. A hand points at any reading that disagrees with the rest.">
+    <Drawing
+      entered={sheet.entered}
+      active={Line.all.filter(line => step_for(line.direction) == step)}
+      on.pick={go_to(value)}
+    />
+  </Plate>
 }
 
 fn go_to(line: Line) {
@@ -59,18 +68,20 @@ view Contents(current: Step) {
 
 view PrepareStep() {
   <p class="lede">
-    "Glass can't be trimmed once it's cut, so it pays to measure well. You'll take eight readings, which is about ten minutes' work with a steel tape."
+    "A pane that's a whisker too big won't go in, so it pays to measure well. You'll take eight readings, which is about ten minutes' work with a steel tape."
   </p>
   <ol class="instructions">
     <li>"Put on thick gloves and eye protection. Broken glass can drop without warning."</li>
     <li>
       "Wherever you measure, clear away the putty or the bead until you can see the step that the glass sits in. That step is the "
       <dfn>"rebate"</dfn>
-      "."
+      " (Fig. 1)."
     </li>
     <li>
-      "Measure right into the rebate, in millimetres. Take nothing off: the glazier does that."
+      "Measure right into the rebate, in millimetres (Fig. 2). Take nothing off: the glazier does that."
     </li>
+    <li>"Stay on the same side of the window throughout, so that left and right don't swap."</li>
+    <li>"Send your readings. The glazier checks them, and tells you if one needs taking again."</li>
   </ol>
   <div class="row">
     <a class="button primary" href={Step.widths.address()}>
@@ -96,7 +107,10 @@ view ReadingsStep(direction: Direction) {
   <p class="lede">{advice(direction)}</p>
   <form data-never-store="" on.submit={go_on(form)}>
     <div class="reading-fields">
-      for line in direction.lines() { <ReadingField line={line}/> }
+      <TapesFigure direction={direction}/>
+      <div class="stack">
+        for line in direction.lines() { <ReadingField line={line}/> }
+      </div>
     </div>
     <div class="stack" role="status">
       for doubt in doubts(sheet.entered) if doubt.line.direction == direction {

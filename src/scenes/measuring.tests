@@ -137,3 +137,17 @@ test "the drawing follows each entry, and points at the one that disagrees" {
     expect tab.is_focused("Height at the middle")
   })
 }
+
+test "the figures are numbered in the order that they're met" {
+  play(() => {
+    tab = open_tab("/")
+    expect tab.texts(css("figcaption b")) == ["Fig. 1.", "Fig. 2."]
+    for (step, figure, letters) in [
+      ("Widths", 3, "ABC"), ("Heights", 4, "DEF"), ("Diagonals", 5, "GH"),
+    ] {
+      tab.click(step)
+      expect tab.texts(css("figcaption b")) == ["Fig. {figure}.", "Fig. 6."]
+      expect tab.texts(css(".initial")).join("") == letters
+    }
+  })
+}
