@@ -5,6 +5,8 @@ import ./readings { Length, Line }
 
 pub type Status = checking | remeasuring | approved | cut | cancelled
 
+pub fn Status.is_finished(self) -> Bool { self is :cut | :cancelled }
+
 // A reading that the glazier has circled and sent back.
 pub data Remeasure { line: Line, message: Message, asked: Moment }
 

@@ -8,6 +8,7 @@
   --font-size: 15px;
   --font-heading: "Iowan Old Style", Charter, Georgia, "Liberation Serif", serif;
   --font-figures: ui-monospace, "SF Mono", Menlo, Consolas, "Liberation Mono", monospace;
+  --secondary: light-dark(#ebe5d6, #33302b);
   --paper: light-dark(#f8f4ea, var(--background));
   --ink: light-dark(#22303f, #d5dee8);
   --pencil: light-dark(#c2281d, #ff8a7d);
@@ -17,8 +18,8 @@
 }
 
 body { background: var(--paper) }
-h1 { font-size: clamp(1.6rem, 1.2rem + 1.6vw, 2.3rem); line-height: 1.15 }
-h2 { font-size: 1.25rem }
+h1 { font-size: clamp(1.6rem, 1.2rem + 1.6vw, 2.3rem); line-height: 1.15; overflow-wrap: anywhere }
+h2 { font: 700 1.35rem/1.25 var(--font-heading) }
 .brand { font-family: var(--font-heading); font-size: 1.2rem }
 .account-link { max-width: 10rem; overflow: hidden; text-overflow: ellipsis; white-space: nowrap }
 
@@ -36,9 +37,30 @@ h2 { font-size: 1.25rem }
 .spread form { max-width: none }
 
 @media (min-width: 56rem) {
-  .spread { grid-template-columns: minmax(0, 1.1fr) minmax(0, 1fr) }
-  .spread > .plate { position: sticky; top: 5rem }
+  .spread { grid-template-columns: minmax(0, 1.1fr) minmax(0, 1fr); grid-template-rows: auto 1fr; row-gap: 0 }
+  .spread > .plate { position: sticky; top: 5rem; grid-area: 1 / 2 / span 2 }
+  .spread > :nth-child(3) { margin-top: 1.25rem }
 }
+
+/* One headed part of a page, under a rule. */
+.stack.part { --gap: .6rem; padding-top: 1rem; border-top: 1.5px solid var(--ink) }
+blockquote { margin: 0; padding: 0 0 0 .75rem; border-inline-start: 2px solid var(--input); color: inherit; font: italic 1.1rem/1.4 var(--font-heading); white-space: pre-line }
+
+dialog form > p { margin-block: 0 }
+
+.millimetres > :first-child { display: flex; gap: .4rem; align-items: center }
+.millimetres input { min-width: 0; font: 600 1.25rem var(--font-figures) }
+
+.reading-list { margin: 0; padding: 0; list-style: none }
+.reading-list > li { display: flex; gap: .75rem; align-items: center; margin: 0; padding-block: .35rem }
+.reading-list > li + li { border-top: 1px solid var(--border) }
+.reading-list .figures { margin-inline-start: auto }
+.reading-list .circled { color: var(--pencil) }
+
+/* A reading that has been sent back. */
+form.remeasure { display: grid; gap: 1rem; align-items: start; grid-template-columns: minmax(0, 1fr) minmax(0, 2.4fr); border: 1.5px solid var(--pencil) }
+.remeasure .stack { --gap: .6rem }
+.remeasure h2 { color: var(--pencil) }
 
 /* A numbered figure. */
 .plate { margin: 0; border: 1.5px solid var(--ink); background: var(--card); break-inside: avoid }

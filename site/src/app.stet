@@ -6,6 +6,7 @@ import ./layout { Narrow }
 import ./account_screen
 import ./measure_screen
 import ./my_panes_screen
+import ./pane_screen
 import ./people_screen
 import ./reset_screens
 import ./sign_in { SignInForm }

@@ -4,6 +4,10 @@
 .frame-edge { fill: none; stroke: var(--ink); stroke-width: 30; stroke-linejoin: miter }
 .frame { fill: none; stroke: var(--timber); stroke-width: 27; stroke-linejoin: miter }
 .opening { fill: var(--glass); stroke: var(--ink); stroke-width: 2 }
+.thumbnail { display: block; flex: none; width: var(--thumbnail-size, 4rem) }
+.thumbnail .frame-edge { stroke-width: 54 }
+.thumbnail .frame { stroke-width: 44 }
+.thumbnail .opening { stroke-width: 6 }
 .if-square { fill: none; stroke: var(--primary-text); stroke-width: 1.5; stroke-dasharray: 7 4 }
 
 .reading { color: var(--ink); cursor: pointer }

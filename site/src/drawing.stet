@@ -1,6 +1,6 @@
 // The line drawing of an opening, with its readings.
 import ../../share/doubts { doubts }
-import ../../share/readings { Entered, Line }
+import ../../share/readings { Entered, Line, Readings }
 import ./shape { Point, Shape }
 
 // `active` lists the readings that are being worked on, and `circled` those in red pencil.
@@ -15,10 +15,10 @@ pub view Drawing(
   live doubted = doubts(entered).map(doubt => doubt.line)
 
   <svg class="drawing" viewBox="0 -10 520 520" role="img" aria-label={in_words(entered, @doubted)}>
-    <polygon class="frame-edge" points={@shape.outline()}/>
-    <polygon class="frame" points={@shape.outline()}/>
-    <polygon class="opening" points={@shape.outline()}/>
-    if is_exaggerated { <polygon class="if-square" points={@shape.if_square().outline()}/> }
+    <Frame shape={@shape}/>
+    if is_exaggerated {
+      <polygon class="if-square" points={@shape.if_square().outline()}/>
+    }
     for line in Line.all {
       <g
         class="reading"
@@ -38,6 +38,21 @@ pub view Drawing(
       </g>
     }
   </svg>
+}
+
+// Just the outline, for a list.
+pub view Thumbnail(readings: Readings, is_exaggerated: Bool = false) {
+  live shape = Shape(readings.entered(), is_exaggerated)
+
+  <svg class="thumbnail" viewBox="10 42 410 380" aria-hidden="true">
+    <Frame shape={@shape}/>
+  </svg>
+}
+
+view Frame(shape: Shape) {
+  <polygon class="frame-edge" points={shape.outline()}/>
+  <polygon class="frame" points={shape.outline()}/>
+  <polygon class="opening" points={shape.outline()}/>
 }
 
 fn in_words(entered: Entered, doubted: [Line]) -> Text {

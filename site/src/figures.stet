@@ -4,9 +4,22 @@ import ./parts { Plate }
 import ./shape { Point }
 
 pub view RebateFigure() {
-  <Plate number={1} caption="The frame, cut through and seen from above. The glass runs behind the putty, so it's bigger than the gap that you see.">
-    <svg viewBox="0 0 520 262" role="img" aria-label="A tape runs from the back of one rebate to the back of the other.">
-      <pattern id="hatch" width="7" height="7" patternUnits="userSpaceOnUse" patternTransform="rotate(45)">
+  <Plate
+    number={1}
+    caption="The frame, cut through and seen from above. The glass runs behind the putty, so it's bigger than the gap that you see."
+  >
+    <svg
+      viewBox="0 0 520 262"
+      role="img"
+      aria-label="A tape runs from the back of one rebate to the back of the other."
+    >
+      <pattern
+        id="hatch"
+        width="7"
+        height="7"
+        patternUnits="userSpaceOnUse"
+        patternTransform="rotate(45)"
+      >
         <rect class="timber-fill" width="7" height="7"/>
         <path class="thin" d="M0 0v7"/>
       </pattern>
@@ -24,19 +37,31 @@ pub view RebateFigure() {
         <text x="260" y="209">"✗ Not this"</text>
       </g>
       <Callout at={Point { x: 128.0, y: 32.0 }} points="122,40 96,116">"Rebate"</Callout>
-      <Callout at={Point { x: 410.0, y: 32.0 }} points="404,40 423,122">"Putty, cleared away"</Callout>
+      <Callout at={Point { x: 410.0, y: 32.0 }} points="404,40 423,122">
+        "Putty, cleared away"
+      </Callout>
       <Callout at={Point { x: 84.0, y: 248.0 }} points="78,232 64,190">"Frame"</Callout>
     </svg>
   </Plate>
 }
 
 pub view TapeFigure() {
-  <Plate number={2} caption="Most tapes number the centimetres, with a small mark for each millimetre. If the tape's case is in the rebate too, add its length.">
-    <svg viewBox="0 0 520 136" role="img" aria-label="Five small marks past 60 on the tape is 605 millimetres.">
+  <Plate
+    number={2}
+    caption="Most tapes number the centimetres, with a small mark for each millimetre. If the tape's case is in the rebate too, add its length."
+  >
+    <svg
+      viewBox="0 0 520 136"
+      role="img"
+      aria-label="Five small marks past 60 on the tape is 605 millimetres."
+    >
       <path class="tape outline" d="M22 56h476l-7 15 7 15-7 15 7 15h-476l7-15-7-15 7-15z"/>
       for mark in 0..=40 {
         x = 40 + mark * 11
-        <path class="mark" d="M{x} 56v{if mark % 10 == 0 { 28 } else if mark % 5 == 0 { 20 } else { 12 }}"/>
+        <path
+          class="mark"
+          d="M{x} 56v{if mark % 10 == 0 { 28 } else if mark % 5 == 0 { 20 } else { 12 }}"
+        />
         if mark % 10 == 0 and 0 < mark < 40 {
           <text class="numeral" x="{x}" y="106">"{58 + mark / 10}"</text>
         }
@@ -55,17 +80,21 @@ table caption_for(direction: Direction) -> Str {
   :diagonal => "Corner to corner, both ways."
 }
 
-// Where to hold the tape for one direction's readings.
 pub view TapesFigure(direction: Direction) {
   <Plate number={3 + Int(direction)} caption={caption_for(direction)}>
-    <svg viewBox="0 0 220 230" role="img" aria-label="Where to hold the tape for each {direction.name}.">
-      <path class="outline timber-fill" d="M24 14h172v194h-172zM14 208h192v10h-192z"/>
-      <path class="outline glass" d="M40 30h140v162h-140z"/>
-      <path class="thin" d="M24 14l16 16M196 14l-16 16M24 208l16-16M196 208l-16-16"/>
-      for line in direction.lines() { <Tape from={tape_ends(line).0} to={tape_ends(line).1}/> }
-      for line in direction.lines() { <TapeLetter line={line}/> }
-    </svg>
+    <Tapes lines={direction.lines()}/>
   </Plate>
+}
+
+// A window, with a tape held along each of these lines.
+pub view Tapes(lines: List<Line>) {
+  <svg viewBox="0 0 220 230" role="img" aria-label="Where to hold the tape.">
+    <path class="outline timber-fill" d="M24 14h172v194h-172zM14 208h192v10h-192z"/>
+    <path class="outline glass" d="M40 30h140v162h-140z"/>
+    <path class="thin" d="M24 14l16 16M196 14l-16 16M24 208l16-16M196 208l-16-16"/>
+    for line in lines { <Tape from={tape_ends(line).0} to={tape_ends(line).1}/> }
+    for line in lines { <TapeLetter line={line}/> }
+  </svg>
 }
 
 fn tape_ends(line: Line) -> (Point, Point) {

@@ -14,8 +14,6 @@
 dfn { font-weight: 600 }
 
 .reading-fields { display: grid; gap: min(1.75rem, 4vw); align-items: start; grid-template-columns: minmax(0, 4fr) minmax(0, 5fr) }
-.reading-fields input { min-width: 0; font: 600 1.25rem var(--font-figures) }
-.field-title { display: flex; gap: .4rem; align-items: center }
 [role=status]:empty { position: absolute }
 
 @media (max-width: 40rem) {

@@ -6,7 +6,7 @@ import ../../share/readings { Direction, Length, Line }
 import ./drawing { Drawing }
 import ./figures { RebateFigure, TapeFigure, TapesFigure }
 import ./layout { Shell }
-import ./parts { DoubtNote, Letter, Plate }
+import ./parts { DoubtNote, Letter, MillimetreField, Plate }
 import ./send_step { SendStep }
 import ./sheet
 import ./steps { Step, step_for }
@@ -39,7 +39,10 @@ view MeasureScreen(step: Step = :prepare) at "/" in Shell {
 }
 
 view OpeningSoFar(step: Step) {
-  <Plate number={6} caption="Your opening, drawn as you measure. A hand points at any reading that disagrees with the rest.">
+  <Plate
+    number={6}
+    caption="Your opening, drawn as you measure. A hand points at any reading that disagrees with the rest."
+  >
     <Drawing
       entered={sheet.entered}
       active={Line.all.filter(line => step_for(line.direction) == step)}
@@ -130,22 +133,13 @@ view ReadingsStep(direction: Direction) {
 }
 
 view ReadingField(line: Line) {
-  <div>
-    <label>
-      <span class="field-title"><Letter line={line}/> {line.title}</span>
-      <span class="input">
-        <input
-          id="reading-{line.name}"
-          name="lengths"
-          aria-label={line.title}
-          inputmode="numeric"
-          autocomplete="off"
-          required
-          value={sheet.kept.value.text_for(line)}
-          on.input={sheet.kept.change(it => it.typed[line.name] = value)}
-        />
-        <span>"mm"</span>
-      </span>
-    </label>
-  </div>
+  <MillimetreField
+    label={line.title}
+    id="reading-{line.name}"
+    name="lengths"
+    value={sheet.kept.value.text_for(line)}
+    on.input={sheet.kept.change(it => it.typed[line.name] = value)}
+  >
+    <Letter line={line}/>
+  </MillimetreField>
 }

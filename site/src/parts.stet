@@ -20,3 +20,16 @@ pub view Plate(number: Int, caption: Str, children: view()) {
     <figcaption><b>"Fig. {number}."</b> " {caption}"</figcaption>
   </figure>
 }
+
+// `children` goes before the label.
+pub view MillimetreField(label: Str, children: view(), ...input) {
+  <div>
+    <label class="millimetres">
+      <span>children() {label}</span>
+      <span class="input">
+        <input aria-label={label} inputmode="numeric" autocomplete="off" required .../>
+        <span>"mm"</span>
+      </span>
+    </label>
+  </div>
+}

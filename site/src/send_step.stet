@@ -54,8 +54,8 @@ view SendForm(readings: Readings) {
       return
     }
 
-    _ = await Server.panes.send(details, readings)
-    router.push("/panes")
+    id = await Server.panes.send(details, readings)
+    router.push("/panes/{id}")
     sheet.discard()
     toasts.show("Sent to the glazier.", kind: :success)
   }
