@@ -8,7 +8,7 @@
   --font-size: 15px;
   --font-heading: "Iowan Old Style", Charter, Georgia, "Liberation Serif", serif;
   --font-figures: ui-monospace, "SF Mono", Menlo, Consolas, "Liberation Mono", monospace;
-  --secondary: light-dark(#ebe5d6, #33302b);
+  --secondary: light-dark(#efe9da, #33302b);
   --paper: light-dark(#f8f4ea, var(--background));
   --ink: light-dark(#22303f, #d5dee8);
   --pencil: light-dark(#c2281d, #ff8a7d);

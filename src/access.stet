@@ -1,10 +1,10 @@
-// Who may see and do what. Saved panes are private, so queries and mutations have to get them from
-// these functions, and don't test the user themselves.
+// Who may see and do what. Panes and notes are private, so queries and mutations have to get them
+// from these functions, and don't test the user themselves.
 import calls
 import server/backend { Staff, User }
 import server/private_rows { Private }
 import ./pane { Pane }
-import ./state { State }
+import ./state { Note, State }
 
 // ## Customers
 
@@ -37,6 +37,12 @@ pub fn any_pane(db: State, _glazier: Staff, id: Str) -> FoundPane {
   row = db.panes.get(id) else fail no_such_pane()
   pane = row.read(private_rows.read_as(row.owner)) else panic("a row's owner can read it")
   FoundPane { owner: row.owner, pane }
+}
+
+// It's "" if nothing has been written.
+pub fn note(db: State, _glazier: Staff, id: Str) -> Note {
+  row = db.notes.get(id) else return ""
+  row.read(private_rows.read_as(state.workshop)) else panic("every note is the workshop's")
 }
 
 fn no_such_pane() -> calls.CallError { calls.not_found("There's no such pane.") }

@@ -1,4 +1,4 @@
-import calls { Seen }
+import calls { Edit, Seen }
 import server/access_test { Customer }
 import server/scenarios { TestClient, anonymous }
 import server/two_worlds
@@ -7,6 +7,7 @@ import ./bench { Version }
 import ./main { play }
 import ./panes { kitchen, measure_again, named, send_kitchen }
 import ./people { invited }
+import ./workshop
 
 // This fails if a user can see or change what's another's, or use what's only for staff. It finds
 // each export by itself.
@@ -18,9 +19,8 @@ test "each route keeps users apart" with scenarios {
   ])
 }
 
-// The test above lets a `:shared` route send anything. This one plays a scene twice, changing only
-// a secret, and fails if any route then sends an outsider something different. Copy it for each
-// thing that your app hides, such as a private title or a bid.
+// This plays a scene twice, changing only
+// a secret, and fails if any route then sends an outsider something different.
 test "only staff can tell what a member's email address is" with scenarios {
   set_time_limit(5m)
   two_worlds.run(play, worlds => {
@@ -35,14 +35,28 @@ test "only staff can tell what a member's email address is" with scenarios {
   })
 }
 
+test "a customer can't tell that someone else has sent a pane" with scenarios {
+  set_time_limit(5m)
+  two_worlds.run(play, worlds => {
+    (ann, bo) = (joined("ann"), invited("bo").0)
+    _ = worlds.secretly(owner: ann, outsiders: [bo, anonymous()], () => {
+      ann.post_call(Server.panes.send(named("Landing"), kitchen))
+    })
+
+    try_each_step(bo)
+  })
+}
+
 // Makes the calls whose arguments have to agree, which two_worlds can't make up by itself.
-fn try_each_step(outsider: TestClient) {
-  id = send_kitchen(outsider)
+pub fn try_each_step(outsider: TestClient) {
+  id = outsider.send(Server.panes.send(named("Landing"), kitchen))
   measure_again(outsider, id, :top, 603)
   seen = Seen.of(Version { id, number: 2 })
   expect outsider.send(Server.bench.uncircle(seen, :top)) fails e and e.kind is :forbidden
   expect outsider.send(Server.bench.withdraw_approval(seen)) fails e and e.kind is :forbidden
   expect outsider.send(Server.bench.mark_cut(seen)) fails e and e.kind is :forbidden
+  expect outsider.send(Server.workshop.write_note(id, Edit.of("", "Paid."))) fails e
+    and e.kind is :forbidden
 }
 
 // List what a lower role may use after `except`, so that a route that's added later is refused too.
@@ -63,7 +77,7 @@ fn set_up_users(name: Str) -> Customer {
   Customer {
     people: [user],
     staff: [copy admin, copy clerk],  // They may see every user's data.
-    staff_only: ["/_calls/people/*", "/_calls/bench/*"],
+    staff_only: ["/_calls/people/*", "/_calls/bench/*", "/_calls/workshop/*"],
     refused: [(signed_out, "/_calls/account/my_name"), (clerk, only_for_admins)],
     leavers: [(leaver, admin.new_call(Server.people.set_disabled(leaver_id, true)))],
   }

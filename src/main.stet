@@ -17,8 +17,13 @@ import ./people
 import ./routes
 import ./state { database }
 
-// Only these can look inside a saved pane. This doesn't cover a copy of one.
-claim never uses private_rows.read_as except [access.own, access.any_pane, state.State.rules]
+// Only these can look inside a saved pane or note. This doesn't cover a copy of one.
+claim never uses private_rows.read_as except [
+  access.own,
+  access.any_pane,
+  access.note,
+  state.State.rules,
+]
 
 fn main() {
   system.private_file_modes()  // so that this machine's other users can't read what it saves

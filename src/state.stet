@@ -4,6 +4,7 @@ import server/members
 import server/private_rows { Private }
 import server/saved_state
 import server/store
+import ../share/cutting { Clearance }
 import ./pane { Pane }
 import ./pane_rules { Change }
 import ./roles { Role }
@@ -11,6 +12,11 @@ import ./roles { Role }
 // A form shows the message that follows each `where`.
 pub type UserName = Text
   where not it.is_blank() and it.char_count() <= 100, "Enter a name of up to 100 characters."
+
+pub type Note = Text where it.char_count() <= 4_000, "Keep the notes to 4,000 characters."
+
+// The owner of every note. No account has this id.
+pub const workshop = "workshop"
 
 pub data PaneIndexes { customer: store.Index<Text> }
 
@@ -23,6 +29,8 @@ pub type State {
 
   // By id. Each is owned by the customer who sent it.
   pub panes: store.Table<Text, Private<Pane>, store.InMemory, PaneIndexes> = store.Table(),
+  pub notes: store.Table<Text, Private<Note>> = store.Table(),  // by pane id
+  pub usual_clearance: Clearance = 3,
 }
 
 pub State is store.Tables
@@ -49,11 +57,19 @@ pub State is saved_state.Stored {
   // nothing is saved.
   fn rules(before: State, after: State, edit tx: saved_state.Tx) {
     // A new table won't compile until it's listed here. Give it a rule, or write `name: _`.
-    State { names, panes } = after
+    State { names, panes, notes, usual_clearance } = after
     is_glazier = tx.role >= Role.glazier.rank()
 
     only_own_name = names.all_changes(before.names, (member_id, _, _) => member_id == tx.user_id)
     tx.guard_rule("only a glazier can set someone else's name", only_own_name or is_glazier)
+
+    workshop_as_it_was = notes.all_changes(before.notes, (_, _, _) => false)
+      and usual_clearance == before.usual_clearance
+    kept_workshop = tx.keeps_rule(
+      "only a glazier can write notes or set the clearance",
+      is_glazier or workshop_as_it_was,
+    )
+    proved require kept_workshop
 
     in_own_name = panes.all_changes(before.panes, (_, old_row, new_row) => {
       new_row is none or new_row?.owner == (old_row?.owner else tx.user_id)

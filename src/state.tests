@@ -39,6 +39,15 @@ test "only a glazier can set someone else's name" {
     == "only a glazier can set someone else's name"
 }
 
+test "only a glazier can write notes or set the clearance" {
+  rule = "only a glazier can write notes or set the clearance"
+  note = Private(workshop, Note("Paid."))
+  expect broken_rule("gil", new_pane(), db => db.notes.put("1", note)) is none
+  expect broken_rule("ann", new_pane(), db => db.notes.put("1", note)) == rule
+  expect broken_rule("gil", new_pane(), db => { db.usual_clearance = 5 }) is none
+  expect broken_rule("ann", new_pane(), db => { db.usual_clearance = 5 }) == rule
+}
+
 test "a pane is sent in its sender's name, and never changes hands" {
   pane = new_pane()
   expect broken_rule("bo", pane, db => db.panes.put("2", Private("bo", pane))) is none

@@ -4,6 +4,8 @@ import ../../share/readings { Entered, Line, Readings }
 import ./shape { Point, Shape }
 
 // `active` lists the readings that are being worked on, and `circled` those in red pencil.
+// `on.pick` is only a shortcut for a pointer, so each screen also has a way that a keyboard can
+// use.
 pub view Drawing(
   entered: Entered,
   active: List<Line> = [],
@@ -22,6 +24,7 @@ pub view Drawing(
     for line in Line.all {
       <g
         class="reading"
+        role="presentation"
         data-letter={line.letter}
         class.blank={not entered.has(line)}
         class.active={active.has(line)}
