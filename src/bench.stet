@@ -1,8 +1,9 @@
 // What the glazier sees and does. Every export here takes `Staff`, so customers are refused.
 import calls { CallError, Seen }
+import fields
 import server/backend { Staff, Tx }
 import server/private_rows { Private }
-import ../share/cutting { Clearance, Cutting }
+import ../share/cutting { Clearance, Cutting, propose }
 import ../share/details { Details, Message }
 import ../share/history { Entry, Remeasure, Status }
 import ../share/readings { Line, Readings }
@@ -28,6 +29,22 @@ pub data Job {
   history: List<Entry>,
 }
 
+// One row of the bench. `cutting` is the approved size, or else the one that's proposed.
+pub data Listed {
+  id: Text,
+  customer: Text,
+  details: Details,
+  readings: Readings,
+  circled: List<Line>,
+  cutting: Cutting,
+  changed: Moment,
+}
+
+pub Listed is fields.Fields
+
+// The panes that have one status, and how many there are with each.
+pub data Tray { status: Status, panes: List<Listed>, counts: Map<Status, Int> }
+
 fn Version.new(id: Str, pane: Pane) -> Version { Version { id, number: pane.history.size } }
 
 fn Job.new(id: Str, pane: Pane) -> Job {
@@ -42,6 +59,27 @@ fn Job.new(id: Str, pane: Pane) -> Job {
     remeasures: pane.remeasures(),
     cutting: pane.cutting(),
     history: pane.history,
+  }
+}
+
+fn Listed.new(id: Str, pane: Pane, usual_clearance: Clearance) -> Listed {
+  Listed {
+    id,
+    customer: pane.contact.name,
+    details: pane.details,
+    readings: pane.readings,
+    circled: pane.remeasures().map(it => it.line),
+    cutting: pane.cutting() else propose(pane.readings, usual_clearance),
+    changed: pane.history.last()?.at else pane.sent,
+  }
+}
+
+export query tray(staff: Staff, db: State, status: Status) -> Tray {
+  ids = db.panes.all_with_key(it => it.status, status.name).keys()
+  Tray {
+    status,
+    panes: ids.map(id => Listed(id, access.any_pane(db, staff, id).pane, db.usual_clearance)),
+    counts: Map.of(Status.all, other => (other, db.panes.count_by(it => it.status, other.name))),
   }
 }
 

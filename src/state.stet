@@ -18,10 +18,14 @@ pub type Note = Text where it.char_count() <= 4_000, "Keep the notes to 4,000 ch
 // The owner of every note. No account has this id.
 pub const workshop = "workshop"
 
-pub data PaneIndexes { customer: store.Index<Text> }
+pub data PaneIndexes { customer: store.Index<Text>, status: store.Index<Text> }
 
 pub PaneIndexes is store.Indexes<Text, Private<Pane>> {
-  fn add_keys(edit self, _id: Text, row: Private<Pane>) { @customer.add(row.owner) }
+  fn add_keys(edit self, _id: Text, row: Private<Pane>) {
+    @customer.add(row.owner)
+    status = row.read_for_index(@status).status()
+    @status.add(status.name)
+  }
 }
 
 pub type State {

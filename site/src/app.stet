@@ -4,6 +4,7 @@ import calls { CallError }
 import site
 import ./layout { Narrow }
 import ./account_screen
+import ./bench_screen
 import ./measure_screen
 import ./my_panes_screen
 import ./pane_screen

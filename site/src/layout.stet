@@ -33,6 +33,9 @@ pub view Shell(children: view()) in Layout {
     <header>
       <a class="brand" href="/"><Icon name={icons.grid_2x2}/>"New Pane"</a>
       <nav>
+        if @me?.is_glazier == true {
+          <NavLink section="bench"><Icon name={icons.drafting_compass}/>"Bench"</NavLink>
+        }
         <NavLink section=""><Icon name={icons.ruler}/>"Measure"</NavLink>
         <NavLink section="panes"><Icon name={icons.layers}/>"My panes"</NavLink>
         if @me?.is_glazier == true {

@@ -11,7 +11,7 @@ view SignInScreen() at "/sign-in" in Narrow {
   task move_on {
     run while @me is not none
 
-    router.replace("/panes")
+    router.replace(if @me?.is_glazier == true { "/bench" } else { "/panes" })
   }
 
   <title>"Sign in"</title>

@@ -10,6 +10,14 @@ pub table customer_label(status: Status) -> Str {
   :cancelled   => "Cancelled"
 }
 
+pub table glazier_label(status: Status) -> Str {
+  :checking    => "To check"
+  :remeasuring => "With customer"
+  :approved    => "To cut"
+  :cut         => "Cut"
+  :cancelled   => "Cancelled"
+}
+
 table tone(status: Status) -> Literal {
   :checking    => "primary"
   :remeasuring => "danger"

@@ -1,0 +1,140 @@
+// The glazier's bench: every pane, in a tray for each status.
+import editing { Draft }
+import extra/data_table
+import widgets/dialog
+import widgets/relative_time { RelativeTime }
+import widgets/tabs
+import ../../share/cutting { Clearance }
+import ../../share/doubts { doubts }
+import ../../share/history { Status }
+import ../../share/lean { clearance_needed, describe_lean }
+import ../../src/bench { Listed, Tray }
+import ../../src/workshop
+import ./drawing { Thumbnail }
+import ./layout { Shell }
+import ./parts { MillimetreField }
+import ./status { glazier_label }
+
+view BenchScreen(edit tray: Status = :checking) at "/bench" in Shell {
+  live shown = await Server.bench.tray(@tray)
+  live clearance = await Server.workshop.usual_clearance()
+  var is_setting_clearance = false
+
+  <title>"The bench"</title>
+  <main class="flow">
+    <header>
+      <hgroup>
+        <p class="eyebrow">"Private to the workshop"</p>
+        <h1>"The bench"</h1>
+      </hgroup>
+      <button on.click={@is_setting_clearance = true}>"Usual clearance: {@clearance} mm"</button>
+    </header>
+    <tabs.Tabs
+      id="trays"
+      aria-label="Trays"
+      items={Status.all}
+      selected={@tray}
+      on.select={@tray = value}
+    >
+      view label(status) {
+        "{glazier_label(status)} "
+        <span class="count">{@shown.counts.get(status) else 0}</span>
+      }
+    </tabs.Tabs>
+    <tabs.Panel id="trays" class="stack"><TrayTable tray={@shown} key={@shown.status}/></tabs.Panel>
+    if @is_setting_clearance {
+      <ClearanceDialog clearance={@clearance} on.close={@is_setting_clearance = false}/>
+    }
+  </main>
+}
+
+table when_empty(status: Status) -> Str {
+  :checking    => "There's nothing to check. Panes land here when customers send or change them."
+  :remeasuring => "No readings are out to be measured again."
+  :approved    => "Nothing is waiting to be cut."
+  :cut         => "No glass has been cut yet."
+  :cancelled   => "Nobody has cancelled a pane."
+}
+
+view TrayTable(tray: Tray) {
+  live is_settled = tray.status is :approved | :cut
+  live columns = [
+    data_table.column("details.name", "Pane", cell_class: "wrap", also_shows: ["customer"]),
+    data_table.column("details.glass", "Glass", sortable: false),
+    data_table.column("lean", "Lean", has_data: false),
+    data_table.column("concerns", "Readings", cell_class: "wrap", has_data: false),
+    data_table.column("cutting.width", if @is_settled { "Cutting size" } else { "Proposed size" }),
+    data_table.column("changed", "Last change"),
+  ]
+
+  // Work is taken oldest first, and finished work is looked up newest first.
+  live order = if tray.status.is_finished() { "-changed" } else { "changed" }
+  live table = data_table.table(tray.panes, pane => pane.id, @columns, default_sort: @order)
+
+  if tray.panes.is_empty() {
+    <p class="empty">{when_empty(tray.status)}</p>
+  } else {
+    <data_table.Search table={@table} label="Find a pane or a customer"/>
+    <data_table.Table table={@table} label={glazier_label(tray.status)}>
+      view cell(pane, field) { <Cell pane={pane} field={field}/> }
+    </data_table.Table>
+    <data_table.Footer table={@table}/>
+  }
+}
+
+view Cell(pane: Listed, field: Str) {
+  match field {
+    "details.name" => <div class="pane-name">
+      <Thumbnail readings={pane.readings} is_exaggerated={true}/>
+      <div>
+        <a class="row-link" href="/bench/{pane.id}">{pane.details.name}</a>
+        <small class="muted">{pane.customer}</small>
+      </div>
+    </div>
+    "details.glass" => "{pane.details.glass.title}"
+    "lean" => <span class="lean">{describe_lean(pane.readings)}</span>
+    "concerns" => <Concerns pane={pane}/>
+    "cutting.width" => <span class="figures">{pane.cutting.size()}</span>
+    else => <RelativeTime at={pane.changed} is_past={true}/>
+  }
+}
+
+// Shows just the most pressing one.
+view Concerns(pane: Listed) {
+  live doubted = doubts(pane.readings.entered()).map(it => it.line.letter)
+
+  if not pane.circled.is_empty() {
+    <span class="status danger">"{pane.circled.map(it => it.letter).join(", ")} sent back"</span>
+  } else if not @doubted.is_empty() {
+    <span class="status warning">"{@doubted.join(", ")} in doubt"</span>
+  } else if clearance_needed(pane.readings) > pane.cutting.clearance {
+    <span class="status warning">"May bind"</span>
+  } else {
+    <span class="status success">"Agree"</span>
+  }
+}
+
+view ClearanceDialog(clearance: Clearance, on.close) {
+  var draft = Draft.of(clearance)
+
+  <dialog.Dialog aria-label="Your usual clearance" on.close={on.close()}>
+    <form
+      edits={edit @draft}
+      key={1}
+      on.submit={
+        await Server.workshop.set_usual_clearance(form)
+        on.close()
+      }
+    >
+      <h2>"Your usual clearance"</h2>
+      <p>
+        "It comes off the tightest width and the tightest height, so half of it is at each edge. Panes that you've already approved keep their sizes."
+      </p>
+      <MillimetreField label="Clearance" value={edit @draft}/>
+      <footer>
+        <button type="button" on.click={on.close()}>"Leave it"</button>
+        <button class="primary">"Save"</button>
+      </footer>
+    </form>
+  </dialog.Dialog>
+}

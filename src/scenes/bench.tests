@@ -1,0 +1,90 @@
+// The glazier's list of panes.
+import test_tabs { BrowserTab, css, open_tab }
+import server/scenarios { becomes_true, wait }
+import ../../share/readings { Readings }
+import ../account { joined, sign_in_by_form }
+import ../bench { approve_now, cut_now, glazier, send_back_now }
+import ../main { play }
+import ../panes { kitchen, named, send_kitchen }
+
+with scenarios, test_tabs
+
+// Its top is 10 mm to the left of its sill.
+pub const leaning = Readings {
+  top: 600,
+  across_middle: 600,
+  bottom: 600,
+  left: 800,
+  down_middle: 800,
+  right: 800,
+  from_left: 1006,
+  from_right: 994,
+}
+
+fn trays(tab: BrowserTab) -> Text { tab.texts(css("[role=tab]")).join(", ") }
+
+fn names(tab: BrowserTab) -> List<Text> { tab.texts(css(".row-link")) }
+
+fn sizes(tab: BrowserTab) -> List<Text> { tab.texts(css("td .figures")) }
+
+test "a glazier signs in to her bench, and a customer can't open it" {
+  play(() => {
+    (_, tab) = (glazier(), open_tab("/sign-in"))
+    sign_in_by_form(tab, "gil", "a-password")
+    expect tab.address() == "/bench" and tab.count(css(".empty")) == 1
+
+    customer = joined("ann").open_tab("/bench")
+    expect customer.texts(css("nav a")) == ["Measure", "My panes"]
+    expect customer.texts(css("h1")) == ["You don't have permission to do that."]
+  })
+}
+
+test "each pane to check has its lean, its doubts and its proposed size, oldest first" {
+  play(() => {
+    (gil, ann, bo) = (glazier(), joined("ann"), joined("bo"))
+    _ = ann.send(Server.panes.send(named("Shed"), leaning))
+    wait(1m)
+    _ = bo.send(Server.panes.send(named("Attic"), Readings { ..kitchen, right: 780 }))
+    wait(1m)
+    tab = gil.open_tab("/bench")
+    _ = send_kitchen(ann)
+    expect becomes_true(2s, () => names(tab) == ["Shed", "Attic", "Kitchen"])
+    expect tab.texts(css(".lean")) == ["10 mm left", "1 mm left", "1 mm left"]
+    expect tab.texts(css("td .status")) == ["May bind", "F in doubt", "Agree"]
+    expect sizes(tab) == ["597 × 797", "597 × 777", "597 × 796"]
+
+    tab.type("Find a pane or a customer", "bo")
+    expect becomes_true(2s, () => names(tab) == ["Attic"])
+  })
+}
+
+test "each pane is in one tray, and a new clearance changes only proposed sizes" {
+  play(() => {
+    (gil, ann) = (glazier(), joined("ann"))
+    ids = ["A", "B", "C", "D", "E", "F"].map(
+      name => ann.send(Server.panes.send(named(name), kitchen))
+    )
+    send_back_now(gil, ids[2], :left)
+    approve_now(gil, ids[3], clearance: 2)
+    approve_now(gil, ids[4], clearance: 4)
+    cut_now(gil, ids[4])
+    ann.send(Server.panes.cancel(ids[5]))
+
+    tab = gil.open_tab("/bench")
+    tab.click("Usual clearance: 3 mm")
+    tab.type("Clearance", "0")
+    tab.click("Save")
+    expect tab.is_visible("Enter a clearance from 1 to 20 mm.")
+    tab.type("Clearance", "6")
+    tab.click("Save")
+    expect trays(tab) == "To check 2, With customer 1, To cut 1, Cut 1, Cancelled 1"
+    expect sizes(tab) == ["594 × 793", "594 × 793"]
+
+    tab.click("With customer 1")
+    expect tab.texts(css("td .status")) == ["D sent back"]
+    tab.click("To cut 1")
+    expect names(tab) == ["D"] and sizes(tab) == ["598 × 797"]
+    tab.click("Cut 1")
+    expect names(tab) == ["E"] and sizes(tab) == ["596 × 795"]
+  })
+}
