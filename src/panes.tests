@@ -17,6 +17,18 @@ pub const kitchen = Readings {
   from_right: 1000,
 }
 
+// Its top is 10 mm to the left of its sill.
+pub const leaning = Readings {
+  top: 600,
+  across_middle: 600,
+  bottom: 600,
+  left: 800,
+  down_middle: 800,
+  right: 800,
+  from_left: 1006,
+  from_right: 994,
+}
+
 pub fn named(name: Str) -> Details { Details { name, glass: :clear, message: "" } }
 
 pub fn send_kitchen(customer: TestClient) -> Text {

@@ -5,6 +5,7 @@ import site
 import ./layout { Narrow }
 import ./account_screen
 import ./bench_screen
+import ./job_screen
 import ./measure_screen
 import ./my_panes_screen
 import ./pane_screen

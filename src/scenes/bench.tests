@@ -5,21 +5,9 @@ import ../../share/readings { Readings }
 import ../account { joined, sign_in_by_form }
 import ../bench { approve_now, cut_now, glazier, send_back_now }
 import ../main { play }
-import ../panes { kitchen, named, send_kitchen }
+import ../panes { kitchen, leaning, named, send_kitchen }
 
 with scenarios, test_tabs
-
-// Its top is 10 mm to the left of its sill.
-pub const leaning = Readings {
-  top: 600,
-  across_middle: 600,
-  bottom: 600,
-  left: 800,
-  down_middle: 800,
-  right: 800,
-  from_left: 1006,
-  from_right: 994,
-}
 
 fn trays(tab: BrowserTab) -> Text { tab.texts(css("[role=tab]")).join(", ") }
 

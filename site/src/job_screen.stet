@@ -1,0 +1,132 @@
+// One pane on the glazier's bench, where she checks it and settles its size.
+import editing { Draft }
+import widgets/toasts
+import ../../share/doubts { doubts }
+import ../../share/lean { describe_lean, lean }
+import ../../share/readings { Line }
+import ../../src/bench { Job }
+import ../../src/workshop { Note }
+import ./circles { Circles, SendBackForm }
+import ./drawing { Drawing }
+import ./layout { Shell }
+import ./parts { DoubtNote, Letter, Plate }
+import ./size_card { SizeCard }
+import ./status { History, StatusBadge, glazier_label }
+
+view JobScreen(id: Text) at "/bench/{id}" in Shell {
+  live job = await Server.bench.job(id)
+  live note = await Server.workshop.note(id)
+  live usual_clearance = await Server.workshop.usual_clearance()
+  var circling: Line? = none
+  live circled = Line.all.filter(line => @circling == line or is_out(@job, line))
+
+  <title>"{@job.details.name} · {@job.customer}"</title>
+  <main class="flow">
+    <header>
+      <hgroup>
+        <p class="eyebrow"><a href="/bench">"The bench"</a></p>
+        <h1>{@job.details.name}</h1>
+        <p>"{@job.customer} · {@job.email} · Glass: {@job.details.glass.title}"</p>
+      </hgroup>
+      <StatusBadge status={@job.status} label={glazier_label(@job.status)}/>
+    </header>
+    <div class="spread">
+      <div class="stack">
+        if not @job.details.message.is_blank() { <blockquote>{@job.details.message}</blockquote> }
+        if @circling is some(line) {
+          <SendBackForm job={@job} line={line} key={line} on.close={@circling = none}/>
+        }
+        <Circles job={@job}/>
+        for doubt in doubts(@job.readings.entered()) if may_circle(@job, doubt.line) {
+          <DoubtNote doubt={doubt}>
+            <button class="link" on.click={@circling = doubt.line}>
+              "Send {doubt.line.letter} back…"
+            </button>
+          </DoubtNote>
+        }
+        <SizeCard
+          job={@job}
+          usual_clearance={@usual_clearance}
+          is_circling={@circling is not none}
+        />
+      </div>
+      <Plate number={1} caption={caption(@job)}>
+        <Drawing
+          entered={@job.readings.entered()}
+          circled={@circled}
+          is_exaggerated={true}
+          on.pick={if may_circle(@job, value) { @circling = value }}
+        />
+      </Plate>
+      <div class="stack">
+        <NotesForm id={id} note={@note}/>
+        <ReadingList job={@job} on.circle={@circling = value}/>
+        <History entries={@job.history}/>
+      </div>
+    </div>
+  </main>
+}
+
+fn is_out(job: Job, line: Line) -> Bool { job.remeasures.any(it => it.line == line) }
+
+fn may_circle(job: Job, line: Line) -> Bool {
+  not job.status.is_finished() and not is_out(job, line)
+}
+
+fn caption(job: Job) -> Text {
+  verdict = if doubts(job.readings.entered()).any(it => it.line.direction is :diagonal) {
+    "The lean can't be trusted while a diagonal is in doubt."
+  } else if lean(job.readings) == 0 {
+    "It has no lean."
+  } else {
+    "The top leans {describe_lean(job.readings)}."
+  }
+
+  "{verdict} Faults are exaggerated, and the dashed line is true square."
+}
+
+view ReadingList(job: Job, on.circle: Line) {
+  <div class="stack part">
+    <h2>"Readings"</h2>
+    <ul class="reading-list">
+      for line in Line.all {
+        <li class.circled={is_out(job, line)}>
+          <Letter line={line}/>
+          <span>{line.title}</span>
+          <span class="figures">"{job.readings.at(line)} mm"</span>
+          if not job.status.is_finished() {
+            <button
+              class="link"
+              aria-label="Circle {line.letter}"
+              disabled={is_out(job, line)}
+              on.click={on.circle(line)}
+            >
+              "Circle"
+            </button>
+          }
+        </li>
+      }
+    </ul>
+  </div>
+}
+
+view NotesForm(id: Str, note: Note) {
+  var draft = Draft.of(note)
+
+  <form
+    class="stack part"
+    edits={edit @draft}
+    key={id}
+    on.submit={
+      await Server.workshop.write_note(id, form)
+      toasts.show("Notes saved.", kind: :success)
+    }
+  >
+    <h2>"Your notes"</h2>
+    <div><textarea aria-label="Your notes" value={edit @draft}></textarea></div>
+    <div class="row">
+      <small class="muted">"The customer never sees these."</small>
+      <button class="end">"Save notes"</button>
+    </div>
+  </form>
+}

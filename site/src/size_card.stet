@@ -1,0 +1,94 @@
+// The cutting size, how it was reached, and the buttons that settle it.
+import calls
+import icons { Icon }
+import widgets/dialog
+import ../../share/cutting { Clearance, Cutting, propose, tightest_height, tightest_width }
+import ../../share/doubts { doubts }
+import ../../share/lean { clearance_needed }
+import ../../share/readings { Direction, Readings }
+import ../../src/bench { Job }
+import ./parts { MillimetreField }
+
+// This view stays whatever the pane's status, so that it notices any change while she's looking.
+pub view SizeCard(job: Job, usual_clearance: Clearance, is_circling: Bool) {
+  live decision = calls.deciding_on(job.version)
+  var clearance: Clearance? = job.cutting?.clearance else usual_clearance
+  live cutting = if job.cutting is none {
+    @clearance.map(it => propose(job.readings, it))
+  } else {
+    job.cutting
+  }
+
+  fn approve(clearance: Clearance) { await Server.bench.approve(@decision.seen, clearance) }
+
+  fn mark_cut(size: Str) {
+    detail = "The figures lock for good, and the customer can no longer change them."
+    if await dialog.confirm("Mark {size} as cut?", detail, accept: "Mark it cut") {
+      await Server.bench.mark_cut(@decision.seen)
+    }
+  }
+
+  if job.status is :cancelled {
+    <p class="alert">"The customer has cancelled this pane, so there's nothing to cut."</p>
+    return
+  }
+
+  <div class="card stack size-card">
+    <h2 class="eyebrow">
+      if job.cutting is none { "Proposed cutting size" } else { "Cutting size" }
+    </h2>
+    <p class="size figures">{@cutting?.size() else "··· × ···"} <small>" mm"</small></p>
+    if @cutting is some(cutting) { <Working readings={job.readings} cutting={cutting}/> }
+    match job.status {
+      :cut => <p class="row">
+        <Icon name={icons.lock}/>"The glass is cut, and the figures are locked."
+      </p>
+      :approved => <div class="row">
+        <button class="primary" on.click={await mark_cut(@cutting?.size() else "")}>
+          "Mark as cut"
+        </button>
+        <button class="ghost" on.click={await Server.bench.withdraw_approval(@decision.seen)}>
+          "Withdraw approval"
+        </button>
+      </div>
+      else => <form class="approval" data-never-store="" on.submit={await approve(form)}>
+        <MillimetreField label="Clearance" name="clearance" value={edit @clearance}/>
+        <button class="primary" disabled={job.status is :remeasuring or is_circling}>
+          "Approve this size"
+        </button>
+      </form>
+    }
+    if job.status is :remeasuring {
+      <small class="muted">"It can be approved once every circled reading is back."</small>
+    }
+  </div>
+}
+
+view Working(readings: Readings, cutting: Cutting) {
+  live needed = clearance_needed(readings)
+  live are_diagonals_sound =
+    not doubts(readings.entered()).any(it => it.line.direction is :diagonal)
+
+  <dl class="working">
+    <Sum readings={readings} direction={:width} clearance={cutting.clearance} size={cutting.width}/>
+    <Sum
+      readings={readings}
+      direction={:height}
+      clearance={cutting.clearance}
+      size={cutting.height}
+    />
+  </dl>
+  if @needed > cutting.clearance and @are_diagonals_sound {
+    <p class="alert warning binds">
+      "With this lean, a square pane may bind. It needs about {@needed} mm of clearance."
+    </p>
+  }
+}
+
+view Sum(readings: Readings, direction: Direction, clearance: Clearance, size: Int) {
+  tightest = if direction is :width { tightest_width(readings) } else { tightest_height(readings) }
+  letters = direction.lines().filter(it => readings.at(it) == tightest).map(it => it.letter)
+
+  <dt>"Tightest {direction.name} ({letters.join(", ")})"</dt>
+  <dd class="figures">"{tightest} − {clearance} = {size}"</dd>
+}

@@ -1,0 +1,140 @@
+// The glazier's screen for one pane.
+import test_tabs { BrowserTab, css }
+import server/scenarios { becomes_true, wait }
+import ../../share/cutting { Cutting }
+import ../account { joined }
+import ../bench { approve_now, glazier, send_back_now }
+import ../main { play }
+import ../panes { leaning, measure_again, named, send_kitchen }
+
+with scenarios, test_tabs
+
+fn text_of(tab: BrowserTab, selector: Str) -> Text { tab.texts(css(selector)).join(" | ") }
+
+test "she sees the working, approves with her own clearance, and marks it cut" {
+  play(() => {
+    (gil, ann) = (glazier(), joined("ann"))
+    id = send_kitchen(ann)
+    tab = gil.open_tab("/bench")
+    tab.click("Kitchen")
+    expect text_of(tab, ".size") == "597 × 796 mm"
+    expect text_of(tab, ".working dt") == "Tightest width (C) | Tightest height (E)"
+    expect text_of(tab, ".working dd") == "600 − 3 = 597 | 799 − 3 = 796"
+
+    tab.type("Clearance", "21")
+    tab.click("Approve this size")
+    expect tab.is_visible("Enter a clearance from 1 to 20 mm.")
+    tab.type("Clearance", "5")
+    expect text_of(tab, ".size") == "595 × 794 mm"
+    tab.click("Approve this size")
+    tab.reload()
+    tab.click("Mark as cut")
+    expect tab.is_visible("Mark 595 × 794 as cut?")
+    tab.click("Mark it cut")
+    expect text_of(tab, ".badge") == "Cut" and text_of(tab, "main button") == "Save notes"
+    expect gil.send(Server.bench.job(id)).cutting
+      == Cutting { width: 595, height: 794, clearance: 5 }
+  })
+}
+
+test "the lean is exaggerated, and she's told what clearance it needs" {
+  play(() => {
+    (gil, ann) = (glazier(), joined("ann"))
+    id = ann.send(Server.panes.send(named("Shed"), leaning))
+    tab = gil.open_tab("/bench/{id}")
+    expect text_of(tab, "figcaption").contains("The top leans 10 mm left.")
+
+    // The top left corner would be at 106.25 if it were square. To scale, it would move 3.6.
+    expect (tab.attribute(css(".opening"), "points") else "").starts_with("76.")
+    expect text_of(tab, ".binds").contains("about 5 mm of clearance")
+    tab.type("Clearance", "5")
+    expect tab.count(css(".binds")) == 0
+
+    measure_again(ann, id, :from_left, 1060)
+    expect becomes_true(2s, () => text_of(tab, "figcaption").contains("can't be trusted"))
+    expect tab.count(css(".binds")) == 0
+  })
+}
+
+test "she circles one reading on the drawing, and can't approve until it's back" {
+  play(() => {
+    (gil, ann) = (glazier(), joined("ann"))
+    id = send_kitchen(ann)
+    tab = gil.open_tab("/bench/{id}")
+    tab.click(css("[data-letter=A] .target"))
+    tab.click(css("[data-letter=E] .target"))
+    expect tab.count(css(".pencil")) == 1 and tab.count(css("[data-letter=E] .pencil")) == 1
+    tab.type("Message to ann, if any", "Brush out the sill.")
+    tab.click("Send E back")
+    expect tab.is_disabled("Approve this size") and tab.is_disabled("Circle E")
+    asked = ann.send(Server.panes.one(id)).remeasures
+    expect asked.size == 1 and asked[0].line is :down_middle
+    expect asked[0].message == "Brush out the sill."
+
+    measure_again(ann, id, :down_middle, 802)
+    expect becomes_true(2s, () => tab.is_enabled("Approve this size"))
+    expect text_of(tab, ".working dt") == "Tightest width (C) | Tightest height (D)"
+    expect text_of(tab, ".size") == "597 × 797 mm"
+  })
+}
+
+test "she can rub out a circle, and withdraw an approval" {
+  play(() => {
+    gil = glazier()
+    id = send_kitchen(joined("ann"))
+    send_back_now(gil, id, :top)
+    tab = gil.open_tab("/bench/{id}")
+    tab.click("Rub out the circle on A")
+    tab.click("Approve this size")
+    expect text_of(tab, ".badge") == "To cut"
+    tab.click("Withdraw approval")
+    expect text_of(tab, ".badge") == "To check"
+  })
+}
+
+test "Approve is stopped once if the customer has changed a figure under her" {
+  play(() => {
+    (gil, ann) = (glazier(), joined("ann"))
+    id = send_kitchen(ann)
+    tab = gil.open_tab("/bench/{id}")
+    measure_again(ann, id, :top, 597)
+    wait(2s)
+    tab.click("Approve this size")
+    expect text_of(tab, ".badge") == "To check" and tab.screen().contains("changed")
+    tab.click("Approve this size")
+    expect gil.send(Server.bench.job(id)).cutting?.width == 594
+  })
+}
+
+test "a change while she's being asked to confirm stops the cut" {
+  play(() => {
+    (gil, ann) = (glazier(), joined("ann"))
+    id = send_kitchen(ann)
+    approve_now(gil, id)
+    tab = gil.open_tab("/bench/{id}")
+    tab.click("Mark as cut")
+    measure_again(ann, id, :top, 590)
+    approve_now(gil, id)
+    wait(2s)
+    tab.click("Mark it cut")
+    expect text_of(tab, ".badge") == "To cut" and text_of(tab, ".size") == "587 × 796 mm"
+    expect tab.screen().contains("changed")
+  })
+}
+
+test "her notes are saved, and nothing private reaches the customer's browser" {
+  play(() => {
+    (gil, ann) = (glazier(), joined("ann"))
+    id = send_kitchen(ann)
+    tab = gil.open_tab("/bench/{id}")
+    tab.type(css("textarea"), "Slow to pay.")
+    tab.click("Save notes")
+    tab.click("Approve this size")
+    tab.reload()
+    expect tab.value(css("textarea")) == "Slow to pay."
+
+    customer = ann.open_tab("/panes/{id}")
+    expect text_of(customer, ".badge") == "Approved"
+    expect not customer.received_text().contains(each("Slow to pay", "clearance\":"))
+  })
+}
