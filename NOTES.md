@@ -24,3 +24,4 @@ A pane's life:
 - Only an approved pane is marked cut, and at the size that was approved.
 - Once the glass is marked cut, the figures lock. Nobody can change them, not even the glazier.
 - The glazier never approves or cuts from figures that have changed since she saw them.
+- Real panes are never removed. A cancelled one stays on both lists.

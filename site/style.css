@@ -8,8 +8,8 @@
   --font-size: 15px;
   --font-heading: "Iowan Old Style", Charter, Georgia, "Liberation Serif", serif;
   --font-figures: ui-monospace, "SF Mono", Menlo, Consolas, "Liberation Mono", monospace;
+  --background: light-dark(#faf7ef, #161412);
   --secondary: light-dark(#efe9da, #33302b);
-  --paper: light-dark(#f8f4ea, var(--background));
   --ink: light-dark(#22303f, #d5dee8);
   --pencil: light-dark(#c2281d, #ff8a7d);
   --timber: light-dark(#eadcbf, #4a4131);
@@ -17,7 +17,6 @@
   --tape: light-dark(#f6cf45, #d9b533);
 }
 
-body { background: var(--paper) }
 h1 { font-size: clamp(1.6rem, 1.2rem + 1.6vw, 2.3rem); line-height: 1.15; overflow-wrap: anywhere }
 h2 { font: 700 1.35rem/1.25 var(--font-heading) }
 .brand { font-family: var(--font-heading); font-size: 1.2rem }

@@ -7,6 +7,7 @@ import ./bench
 import ./panes
 import ./people
 import ./reset
+import ./samples
 import ./state { database }
 import ./workshop
 
@@ -24,6 +25,7 @@ pub fn add(edit router: backend.Router) {
   panes.add_routes(edit router)
   people.add_routes(edit router)
   reset.add_routes(edit router)
+  samples.add_routes(edit router)
   workshop.add_routes(edit router)
   backend.add_sign_out(edit router, database)
   router.background(() => account_mail.send_codes(database))

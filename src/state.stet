@@ -18,6 +18,11 @@ pub type Note = Text where it.char_count() <= 4_000, "Keep the notes to 4,000 ch
 // The owner of every note. No account has this id.
 pub const workshop = "workshop"
 
+// A real pane's id is a UUID, so it never begins with this.
+pub const sample_prefix = "sample-"
+
+pub fn is_sample(pane_id: Str) -> Bool { pane_id.starts_with(sample_prefix) }
+
 pub data PaneIndexes { customer: store.Index<Text>, status: store.Index<Text> }
 
 pub PaneIndexes is store.Indexes<Text, Private<Pane>> {
@@ -83,8 +88,12 @@ pub State is saved_state.Stored {
       tx.keeps_rule("a pane is sent in its sender's name, and never changes hands", in_own_name)
     proved require kept_in_own_name
 
-    none_removed = panes.all_changes(before.panes, (_, _, new_row) => new_row is not none)
-    kept_none_removed = tx.keeps_rule("a pane is never removed", none_removed)
+    none_removed = panes.all_changes(before.panes, (id, _, new_row) => {
+      new_row is not none or (is_glazier and is_sample(id))
+    })
+
+    kept_none_removed =
+      tx.keeps_rule("only a sample is ever removed, and only by a glazier", none_removed)
     proved require kept_none_removed
 
     by_customer = all_pane_changes(before, after, (owner, change) => {

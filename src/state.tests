@@ -3,12 +3,13 @@
 import ../share/cutting { Cutting }
 import ./pane { approved_pane, cancelled_pane, circled_pane, cut_pane, new_pane }
 
-// Returns the name of the rule that the edit breaks, if any. Ann has one pane, and Gil is the
-// glazier.
+// Returns the name of the rule that the edit breaks, if any. Ann has one pane, and Gil, the
+// glazier, has a sample.
 fn broken_rule(user_id: Str, pane: Pane, make_edit: fn(edit State)) -> Text? {
   role = if user_id == "gil" { Role.glazier } else { Role.customer }
   var before = State {}
   before.panes.insert("1", Private("ann", pane))
+  before.panes.insert("sample-1", Private("gil", pane))
   var after = copy before, tx = saved_state.fake_tx(user_id, Moment.epoch(), role.rank())
   make_edit(edit after)
   saved_state.run_rules(before, after, edit tx)
@@ -58,9 +59,11 @@ test "a pane is sent in its sender's name, and never changes hands" {
   ) == "a pane is sent in its sender's name, and never changes hands"
 }
 
-test "a pane is never removed" {
-  expect broken_rule(each("ann", "gil"), cut_pane(), db => db.panes.remove("1"))
-    == "a pane is never removed"
+test "only a sample is ever removed, and only by a glazier" {
+  rule = "only a sample is ever removed, and only by a glazier"
+  expect broken_rule(each("ann", "gil"), cut_pane(), db => db.panes.remove("1")) == rule
+  expect broken_rule("ann", cut_pane(), db => db.panes.remove("sample-1")) == rule
+  expect broken_rule("gil", cut_pane(), db => db.panes.remove("sample-1")) is none
 }
 
 test "only its customer can change or cancel a pane" {
@@ -91,12 +94,9 @@ test "any later change withdraws approval" {
 }
 
 test "sending a reading back changes no reading, even of the glazier's own pane" {
-  var before = State {}
-  before.panes.insert("1", Private("gil", new_pane()))
-  var after = copy before, tx = saved_state.fake_tx("gil", Moment.epoch(), Role.glazier.rank())
-  after.panes.put("1", Private("gil", widened(circled_pane())))
-  saved_state.run_rules(before, after, edit tx)
-  expect tx.broken_rule.map(rule => "{rule.text()}") == "sending a reading back changes no reading"
+  changed = Private("gil", widened(circled_pane()))
+  expect broken_rule("gil", new_pane(), db => db.panes.put("sample-1", changed))
+    == "sending a reading back changes no reading"
 }
 
 test "the size is the tightest readings less the clearance" {

@@ -3,3 +3,6 @@
 .pane-name > div { display: grid; overflow-wrap: anywhere }
 .pane-name a { font: 700 1.1rem/1.3 var(--font-heading) }
 .figures { font-size: 1.1rem }
+.samples { justify-content: center; margin-top: 2rem }
+
+@media print { .samples { display: none } }

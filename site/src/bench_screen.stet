@@ -9,6 +9,7 @@ import ../../share/doubts { doubts }
 import ../../share/history { Status }
 import ../../share/lean { clearance_needed, describe_lean }
 import ../../src/bench { Listed, Tray }
+import ../../src/samples
 import ../../src/workshop
 import ./drawing { Thumbnail }
 import ./layout { Shell }
@@ -42,10 +43,29 @@ view BenchScreen(edit tray: Status = :checking) at "/bench" in Shell {
       }
     </tabs.Tabs>
     <tabs.Panel id="trays" class="stack"><TrayTable tray={@shown} key={@shown.status}/></tabs.Panel>
+    <SamplesButton/>
     if @is_setting_clearance {
       <ClearanceDialog clearance={@clearance} on.close={@is_setting_clearance = false}/>
     }
   </main>
+}
+
+view SamplesButton() {
+  live answer = Server.samples.are_loaded()
+
+  are_loaded = @answer else return
+
+  <div class="row samples">
+    if are_loaded {
+      <small class="muted">
+        "The sample jobs are under My panes too, so you can play their customers."
+      </small>
+      <button class="small" on.click={await Server.samples.clear()}>"Clear the sample jobs"</button>
+    } else {
+      <small class="muted">"To try the bench, put six made-up panes on it."</small>
+      <button class="small" on.click={await Server.samples.load()}>"Load sample jobs"</button>
+    }
+  </div>
 }
 
 table when_empty(status: Status) -> Str {

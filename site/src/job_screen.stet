@@ -82,7 +82,8 @@ fn caption(job: Job) -> Text {
     "The top leans {describe_lean(job.readings)}."
   }
 
-  "{verdict} Faults are exaggerated, and the dashed line is true square."
+  hint = if job.status.is_finished() { "" } else { " Press a reading to circle it." }
+  "{verdict} Faults are exaggerated, and the dashed line is true square.{hint}"
 }
 
 view ReadingList(job: Job, on.circle: Line) {

@@ -11,3 +11,4 @@ h2 { font-family: var(--font-sans) }
 
 .approval { display: flex; flex-flow: row wrap; gap: .75rem; align-items: end }
 .approval :global(.millimetres) { width: 7.5rem }
+.approval button { align-self: end }

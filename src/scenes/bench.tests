@@ -6,6 +6,8 @@ import ../account { joined, sign_in_by_form }
 import ../bench { approve_now, cut_now, glazier, send_back_now }
 import ../main { play }
 import ../panes { kitchen, leaning, named, send_kitchen }
+import ../samples
+import ../workshop
 
 with scenarios, test_tabs
 
@@ -74,5 +76,25 @@ test "each pane is in one tray, and a new clearance changes only proposed sizes"
     expect names(tab) == ["D"] and sizes(tab) == ["598 × 797"]
     tab.click("Cut 1")
     expect names(tab) == ["E"] and sizes(tab) == ["596 × 795"]
+  })
+}
+
+test "she loads the samples once, and clearing them leaves real panes alone" {
+  play(() => {
+    (gil, ann) = (glazier(), joined("ann"))
+    _ = send_kitchen(ann)
+    tab = gil.open_tab("/bench")
+    tab.click("Load sample jobs")
+    expect trays(tab) == "To check 5, With customer 1, To cut 1, Cut 0, Cancelled 0"
+    expect tab.texts(css("td .status")) == ["Agree", "May bind", "B in doubt", "Agree", "Agree"]
+    expect gil.send(Server.samples.load()) fails e and e.message.contains("already on the bench")
+    expect ann.send(Server.samples.clear()) fails e and e.kind is :forbidden
+    expect ann.send(Server.panes.mine()).size == 1
+
+    cut_now(gil, "sample-approved")
+    wait(2s)
+    tab.click("Clear the sample jobs")
+    expect trays(tab) == "To check 1, With customer 0, To cut 0, Cut 0, Cancelled 0"
+    expect names(tab) == ["Kitchen"] and gil.send(Server.workshop.note("sample-leaning")) == ""
   })
 }
