@@ -9,6 +9,7 @@ import ../share/history { Entry, Remeasure, Status }
 import ../share/readings { Line, Readings }
 import ./access
 import ./pane { Pane }
+import ./pane_mail
 import ./state { State }
 
 // Says which figures a decision was made on. Every change to a pane gives it a new `number`, even
@@ -95,7 +96,7 @@ export mutation approve(
   seen: Seen<Version>,
   clearance: Clearance,
 ) {
-  decide(staff, edit db, seen, pane => pane.approve(clearance, tx.now))
+  decide(staff, edit db, edit tx, seen, (pane, now) => pane.approve(clearance, now))
 }
 
 export mutation send_back(
@@ -106,7 +107,7 @@ export mutation send_back(
   line: Line,
   message: Message,
 ) {
-  decide(staff, edit db, seen, pane => pane.send_back(line, message, tx.now))
+  decide(staff, edit db, edit tx, seen, (pane, now) => pane.send_back(line, message, now))
 }
 
 export mutation uncircle(
@@ -116,26 +117,33 @@ export mutation uncircle(
   seen: Seen<Version>,
   line: Line,
 ) {
-  decide(staff, edit db, seen, pane => pane.uncircle(line, tx.now))
+  decide(staff, edit db, edit tx, seen, (pane, now) => pane.uncircle(line, now))
 }
 
 export mutation withdraw_approval(staff: Staff, edit db: State, edit tx: Tx, seen: Seen<Version>) {
-  decide(staff, edit db, seen, pane => pane.withdraw_approval(tx.now))
+  decide(staff, edit db, edit tx, seen, (pane, now) => pane.withdraw_approval(now))
 }
 
 export mutation mark_cut(staff: Staff, edit db: State, edit tx: Tx, seen: Seen<Version>) {
-  decide(staff, edit db, seen, pane => pane.mark_cut(tx.now))
+  decide(staff, edit db, edit tx, seen, (pane, now) => pane.mark_cut(now))
 }
 
 const changed = "This pane has changed since you saw it. Check the figures again."
 
 // Takes a step, unless the pane has changed since the glazier saw it.
-fn decide(staff: Staff, edit db: State, seen: Seen<Version>, step: fn(edit Pane) fails CallError) {
+fn decide(
+  staff: Staff,
+  edit db: State,
+  edit tx: Tx,
+  seen: Seen<Version>,
+  step: fn(edit Pane, Moment) fails CallError,
+) {
   id = seen.value.id
   var found = access.any_pane(db, staff, id)
   found.pane.check_unfinished()
   seen.check_unchanged(Version(id, found.pane), message: changed)
 
-  step(edit found.pane)
+  step(edit found.pane, tx.now)
+  pane_mail.tell_of_last_step(edit tx, id, found.pane)
   db.panes.put(id, Private(found.owner, found.pane))
 }

@@ -1,0 +1,66 @@
+// Mail that tells a customer when a reading is sent back, and when their glass is cut. It's written
+// from the pane's name and history, which they may read anyway.
+import error
+import json { Json }
+import smtp
+import server/backend { Tx }
+import server/jobs
+import server/mail
+import ../share/history { Event }
+import ./mail_settings { Mailer }
+import ./pane { Pane }
+import ./state { database, is_sample }
+
+data Letter { to: Text, pane_id: Text, subject: Text, text: Text }
+
+Letter is Json { is_saved = true }
+
+data Letters {}
+
+Letters is jobs.Queue {
+  name = "pane_letters"
+  Value = Letter
+}
+
+// Call this in the change that took the step, so that the mail goes only if that's saved.
+pub fn tell_of_last_step(edit tx: Tx, id: Str, pane: Pane) {
+  if is_sample(id) { return }
+
+  entry = pane.history.last() else return
+  (subject, text) = wording(pane.details.name, entry.event) else return
+  Letters {}.add(edit tx, id, Letter { to: pane.contact.email, pane_id: id, subject, text })
+}
+
+fn wording(name: Str, event: Event) -> (Text, Text)? {
+  match event {
+    :sent_back(line, message) => {
+      request =
+        "Please take one reading of “{name}” again: {line.letter}, {line.title.lower_ascii()}."
+      remark = if message.is_blank() { "" } else { "\n\nThe glazier says: {message}" }
+      ("One reading to measure again", "{request} The others stand.{remark}")
+    }
+    :cut => ("Your glass has been cut", "The glass for “{name}” has been cut.")
+    else => none
+  }
+}
+
+// Runs until the server stops. account_mail logs what's wrong with the settings.
+pub fn send_queued() {
+  (mailer, site_url) = (mail_settings.mailer(), mail_settings.site_url()) catch _ { return }
+  Letters {}.run_calls(database, :one_peer, job => send(mailer, site_url, job))
+}
+
+// If this fails, it's called again later.
+fn send(mailer: Mailer, site_url: Href, job: jobs.Job<Letter>) {
+  Letter { to, pane_id, subject, text } = job.value
+  address = smtp.Address.parse_international(to) else fail jobs.give_up(error.other("bad address"))
+  link: Href = "{site_url}/panes/{pane_id}"
+  message = smtp.Mail {
+    sender: smtp.Mailbox { name: "", address: mailer.sender },
+    to: [smtp.Mailbox { name: "", address }],
+    subject,
+    text: "{text}\n\n{link}\n",
+  }
+
+  jobs.require_sent(mail.try_send_smtp(mailer.relay, job.idempotency_key, message))
+}

@@ -1,0 +1,60 @@
+import server/scenarios { Checkpoint, checkpoint, kill, set_peer, start, wait }
+import ./account { joined }
+import ./bench { approve_now, cut_now, glazier, send_back_now }
+import ./main { play }
+import ./panes { send_kitchen }
+import ./samples
+
+with scenarios
+
+fn mail_to(name: Str, since: Checkpoint) -> List<Text> {
+  wait(30s)
+  since.outgoing_calls("MAIL {name}@example.com").map(call => call.body.replace("\r", ""))
+}
+
+test "a customer is told which reading to take again, and where" {
+  play(() => {
+    gil = glazier()
+    id = send_kitchen(joined("ann"))
+    since = checkpoint()
+    send_back_now(gil, id, :bottom, "Get into the corner.")
+    expect send_back_now(gil, id, :bottom) fails _
+
+    [letter] = mail_to("ann", since) else panic("there should be just one")
+    expect letter.lines().filter(line => not line.is_blank()) == [
+      "Please take one reading of “Kitchen” again: C, width at the bottom. The others stand.",
+      "The glazier says: Get into the corner.",
+      "https://app.example/panes/{id}",
+    ]
+  })
+}
+
+test "news of the cut outlasts a mail outage and a restart, and doesn't give the size" {
+  play(() => {
+    gil = glazier()
+    id = send_kitchen(joined("ann"))
+    set_peer("smtp", :down)
+    approve_now(gil, id)
+    cut_now(gil, id)
+    wait(1m)
+    kill()
+    since = checkpoint()
+    set_peer("smtp", :ok)
+    start([])
+    wait(15m)
+
+    [letter] = mail_to("ann", since) else panic("there should be just one")
+    expect letter.trim()
+      == "The glass for “Kitchen” has been cut.\n\nhttps://app.example/panes/{id}"
+  })
+}
+
+test "nobody is mailed about a sample" {
+  play(() => {
+    gil = glazier()
+    gil.send(Server.samples.load())
+    since = checkpoint()
+    cut_now(gil, "sample-approved")
+    expect mail_to(each("sample", "gil"), since).is_empty()
+  })
+}
