@@ -50,12 +50,6 @@ dialog form > p { margin-block: 0 }
 .millimetres > :first-child { display: flex; gap: .4rem; align-items: center }
 .millimetres input { min-width: 0; font: 600 1.25rem var(--font-figures) }
 
-.reading-list { margin: 0; padding: 0; list-style: none }
-.reading-list > li { display: flex; gap: .75rem; align-items: center; margin: 0; padding-block: .35rem }
-.reading-list > li + li { border-top: 1px solid var(--border) }
-.reading-list .figures { margin-inline-start: auto }
-.reading-list .circled { color: var(--pencil) }
-
 /* A reading that has been sent back. */
 form.remeasure { display: grid; gap: 1rem; align-items: start; grid-template-columns: minmax(0, 1fr) minmax(0, 2.4fr); border: 1.5px solid var(--pencil) }
 .remeasure .stack { --gap: .6rem }

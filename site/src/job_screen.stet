@@ -9,7 +9,8 @@ import ../../src/workshop { Note }
 import ./circles { Circles, SendBackForm }
 import ./drawing { Drawing }
 import ./layout { Shell }
-import ./parts { DoubtNote, Letter, Plate }
+import ./parts { DoubtNote, Plate }
+import ./reading_list { ReadingList }
 import ./size_card { SizeCard }
 import ./status { History, StatusBadge, glazier_label }
 
@@ -60,7 +61,7 @@ view JobScreen(id: Text) at "/bench/{id}" in Shell {
       </Plate>
       <div class="stack">
         <NotesForm id={id} note={@note}/>
-        <ReadingList job={@job} on.circle={@circling = value}/>
+        <ReadingsPart job={@job} on.circle={@circling = value}/>
         <History entries={@job.history}/>
       </div>
     </div>
@@ -86,28 +87,23 @@ fn caption(job: Job) -> Text {
   "{verdict} Faults are exaggerated, and the dashed line is true square.{hint}"
 }
 
-view ReadingList(job: Job, on.circle: Line) {
+view ReadingsPart(job: Job, on.circle: Line) {
   <div class="stack part">
     <h2>"Readings"</h2>
-    <ul class="reading-list">
-      for line in Line.all {
-        <li class.circled={is_out(job, line)}>
-          <Letter line={line}/>
-          <span>{line.title}</span>
-          <span class="figures">"{job.readings.at(line)} mm"</span>
-          if not job.status.is_finished() {
-            <button
-              class="link"
-              aria-label="Circle {line.letter}"
-              disabled={is_out(job, line)}
-              on.click={on.circle(line)}
-            >
-              "Circle"
-            </button>
-          }
-        </li>
+    <ReadingList readings={job.readings} circled={job.remeasures.map(it => it.line)}>
+      view button(line) {
+        if not job.status.is_finished() {
+          <button
+            class="link"
+            aria-label="Circle {line.letter}"
+            disabled={is_out(job, line)}
+            on.click={on.circle(line)}
+          >
+            "Circle"
+          </button>
+        }
       }
-    </ul>
+    </ReadingList>
   </div>
 }
 

@@ -7,7 +7,8 @@ import ../../src/panes { OwnPane }
 import ./drawing { Drawing }
 import ./layout { Shell }
 import ./pane_forms { ChangeDetails, ChangeReading, RemeasureCard }
-import ./parts { DoubtNote, Letter, Plate }
+import ./parts { DoubtNote, Plate }
+import ./reading_list { ReadingList }
 import ./status { History, StatusBadge, customer_label }
 
 table what_next(status: Status) -> Str {
@@ -47,7 +48,7 @@ view PaneScreen(id: Text) at "/panes/{id}" in Shell {
         />
       </Plate>
       <div class="stack">
-        <ReadingList pane={@pane} on.change={@changing = value}/>
+        <ReadingsPart pane={@pane} on.change={@changing = value}/>
         <DetailsPart pane={@pane}/>
         <History entries={@pane.history}/>
       </div>
@@ -58,23 +59,18 @@ view PaneScreen(id: Text) at "/panes/{id}" in Shell {
   </main>
 }
 
-view ReadingList(pane: OwnPane, on.change: Line) {
+view ReadingsPart(pane: OwnPane, on.change: Line) {
   <div class="stack part">
     <h2>"Your readings"</h2>
-    <ul class="reading-list">
-      for line in Line.all {
-        <li class.circled={pane.remeasures.any(it => it.line == line)}>
-          <Letter line={line}/>
-          <span>{line.title}</span>
-          <span class="figures">"{pane.readings.at(line)} mm"</span>
-          if not pane.status.is_finished() {
-            <button class="link" aria-label="Change {line.letter}" on.click={on.change(line)}>
-              "Change"
-            </button>
-          }
-        </li>
+    <ReadingList readings={pane.readings} circled={pane.remeasures.map(it => it.line)}>
+      view button(line) {
+        if not pane.status.is_finished() {
+          <button class="link" aria-label="Change {line.letter}" on.click={on.change(line)}>
+            "Change"
+          </button>
+        }
       }
-    </ul>
+    </ReadingList>
     for doubt in doubts(pane.readings.entered()) { <DoubtNote doubt={doubt}/> }
   </div>
 }
