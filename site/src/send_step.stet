@@ -13,9 +13,14 @@ import ./sign_in { SignInForm }
 import ./steps { step_for }
 
 pub view SendStep() {
-  if complete(sheet.entered) is some(readings) {
+  // The sheet is blank once it's sent, and the next screen may take a while to come.
+  var is_sent = false
+
+  if @is_sent {
+    <p class="lede">"Your readings are with the glazier."</p>
+  } else if complete(sheet.entered) is some(readings) {
     <Verdict readings={readings}/>
-    <SendForm readings={readings}/>
+    <SendForm readings={readings} on.sent={@is_sent = true}/>
   } else {
     <p class="lede">"The glazier needs all eight readings. These are still to take:"</p>
     <ul class="list missing">
@@ -40,7 +45,7 @@ view Verdict(readings: Readings) {
   }
 }
 
-view SendForm(readings: Readings) {
+view SendForm(readings: Readings, on.sent) {
   live me = Server.account.me()
   live is_visitor = @me is some(none)
   live typed = sheet.kept.value
@@ -58,6 +63,7 @@ view SendForm(readings: Readings) {
     router.push("/panes/{id}")
     sheet.discard()
     toasts.show("Sent to the glazier.", kind: :success)
+    on.sent()
   }
 
   <form data-never-store="" on.submit={send(form)}>

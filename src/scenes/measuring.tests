@@ -151,3 +151,16 @@ test "the figures are numbered in the order that they're met" {
     }
   })
 }
+
+test "on a slow network, a sheet that has gone isn't shown as unfinished" {
+  play(() => {
+    tab = joined("ann").open_tab("/")
+    measure(tab, kitchen)
+    tab.type("Which window is it?", "Kitchen")
+    tab.set_network(:late_request(2s), only: "/_calls/panes/one")
+    tab.click("Send to the glazier")
+    expect tab.is_visible("Your readings are with the glazier.")
+    wait(5s)
+    expect tab.texts(css("h1")) == ["Kitchen"]
+  })
+}
