@@ -10,7 +10,7 @@ pub table Glass | title: Str {
   unsure        | "Not sure"
   clear         | "Clear"
   obscured      | "Frosted or patterned"
-  safety        | "Safety glass"
+  safety        | "Toughened or laminated"
 }
 
 pub data Details { name: PaneName, glass: Glass, message: Message }

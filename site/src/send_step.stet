@@ -100,6 +100,7 @@ view SendForm(readings: Readings, on.sent) {
         ></textarea>
       </label>
     </div>
+    <small class="muted">"Nothing has gone to the glazier yet."</small>
     <footer class="row">
       <button type="button" class="ghost" on.click={await start_again()}>"Start again"</button>
       <button class="primary">

@@ -58,6 +58,11 @@ pub view SizeCard(job: Job, usual_clearance: Clearance, is_circling: Bool) {
         </button>
       </form>
     }
+    if job.status is :approved {
+      <small class="muted">
+        "Mark it before you score the glass. Until then, the customer can still change it."
+      </small>
+    }
     if job.status is :remeasuring {
       <small class="muted">"It can be approved once every circled reading is back."</small>
     }
