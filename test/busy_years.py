@@ -1,0 +1,62 @@
+#!/usr/bin/env python3
+"""Takes 2,000 panes through the built server, kills it, and checks that the bench is as it was."""
+import json
+import os
+import subprocess
+import time
+import urllib.request
+
+PANES = 2000
+READINGS = dict(
+    top=602, across_middle=601, bottom=600, left=800, down_middle=799, right=801,
+    from_left=1001, from_right=1000,
+)
+URL = os.environ["URL"]
+browser = urllib.request.build_opener(
+    urllib.request.ProxyHandler({}), urllib.request.HTTPCookieProcessor()
+)
+
+
+def call(export, **arguments):
+    headers = {"content-type": "application/json", "origin": URL}
+    request = urllib.request.Request(f"{URL}/_calls/{export}", json.dumps(arguments).encode(), headers)
+    return json.loads(browser.open(request, timeout=60).read() or "null")
+
+
+def start():
+    settings = dict(os.environ, ADMIN_EMAIL="gil@example.com", ADMIN_PASSWORD="a-long-password")
+    server = subprocess.Popen([os.environ["PROGRAM"]], env=settings, stderr=subprocess.DEVNULL)
+    for _ in range(300):
+        try:
+            browser.open(f"{URL}/healthz", timeout=5)
+            return server
+        except OSError:
+            time.sleep(0.1)
+    server.kill()
+    raise SystemExit("The server didn't start.")
+
+
+def send_approve_and_cut(number):
+    details = dict(name=f"Pane {number}", glass="clear", message="é" * 1000)
+    pane = call("panes/send", details=details, readings=READINGS)
+    call("bench/approve", seen=dict(id=pane, number=1), clearance=3)
+    call("bench/mark_cut", seen=dict(id=pane, number=2))
+
+
+server = start()
+try:
+    call("account/sign_in", email="gil@example.com", password="a-long-password")
+    for number in range(PANES):
+        send_approve_and_cut(number)
+    server.kill()
+    server.wait()
+
+    server = start()
+    began = time.monotonic()
+    cut = call("bench/tray", status="cut")["panes"]
+    print(f"The tray of {len(cut)} cut panes took {time.monotonic() - began:.2f} s.")
+    assert len(cut) == PANES
+    assert all(pane["cutting"] == dict(width=597, height=796, clearance=3) for pane in cut)
+finally:
+    server.kill()
+    server.wait()
