@@ -42,3 +42,11 @@ test "whatever is entered, the outline stays on the page" (entered: Entered, is_
   corner = Shape(entered, is_exaggerated).point(each(-1.0, 0.0, 1.0), each(-1.0, 0.0, 1.0))
   expect 20.0 <= corner.x <= 410.0 and 70.0 <= corner.y <= 395.0
 }
+
+test "each label is in line with its own tape" {
+  shape = exaggerated(square)
+  line = each(Line.all)
+  (label, end) = (shape.label(line), shape.tape(line).1)
+  gap = if line.direction is :width { label.y - end.y } else { label.x - end.x }
+  expect gap.abs() < 0.01
+}

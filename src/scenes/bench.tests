@@ -5,7 +5,7 @@ import ../../share/readings { Readings }
 import ../account { joined, sign_in_by_form }
 import ../bench { approve_now, cut_now, glazier, send_back_now }
 import ../main { play }
-import ../panes { kitchen, leaning, named, send_kitchen }
+import ../panes { kitchen, leaning, measure_again, named, send_kitchen }
 import ../samples
 import ../workshop
 
@@ -32,7 +32,7 @@ test "a glazier signs in to her bench, and a customer can't open it" {
 test "each pane to check has its lean, its doubts and its proposed size, oldest first" {
   play(() => {
     (gil, ann, bo) = (glazier(), joined("ann"), joined("bo"))
-    _ = ann.send(Server.panes.send(named("Shed"), leaning))
+    shed = ann.send(Server.panes.send(named("Shed"), leaning))
     wait(1m)
     _ = bo.send(Server.panes.send(named("Attic"), Readings { ..kitchen, right: 780 }))
     wait(1m)
@@ -43,6 +43,13 @@ test "each pane to check has its lean, its doubts and its proposed size, oldest 
     expect tab.texts(css("td .status")) == ["May bind", "F in doubt", "Agree"]
     expect sizes(tab) == ["597 × 797", "597 × 777", "597 × 796"]
 
+    // The Shed's top left corner would be at 106.25 if it were square, and 102.6 if drawn to scale.
+    outline = tab.attribute(css("tbody tr:has(a[href$='{shed}']) .opening"), "points") else ""
+    expect outline.starts_with("76.")
+
+    wait(1m)
+    measure_again(ann, shed, :top, 601)
+    expect becomes_true(2s, () => names(tab) == ["Attic", "Kitchen", "Shed"])
     tab.type("Find a pane or a customer", "bo")
     expect becomes_true(2s, () => names(tab) == ["Attic"])
   })

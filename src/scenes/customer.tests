@@ -54,6 +54,9 @@ test "a circled reading appears as they watch, and they answer just that" {
     expect becomes_true(2s, () => tab.is_visible("Measure C again"))
     expect tab.count(css(".pencil")) == 1 and tab.count(css("[data-letter=C] .pencil")) == 1
 
+    expect tab.is_visible("You had 600 mm. If you get the same, send that.")
+    expect tab.texts(css(".remeasure blockquote")) == ["Get into the corner."]
+
     wait(1s)
     tab.type("Width at the bottom", "603")
     tab.click("Send reading C")
@@ -78,6 +81,7 @@ test "they're warned that a change withdraws approval, and it does" {
       ("Change the details", "What kind of glass?", "obscured", "Details changed"),
     )
     tab.click(button)
+    expect button != "Change E" or tab.is_visible("Height at the middle is 799 mm at present.")
     expect tab.is_visible("This pane is approved. Changing it withdraws that approval.")
     tab.type(field, typed)
     tab.click("Save")

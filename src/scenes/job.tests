@@ -1,4 +1,5 @@
 // The glazier's screen for one pane.
+import calls { Edit }
 import test_tabs { BrowserTab, css }
 import server/scenarios { becomes_true, wait }
 import ../../share/cutting { Cutting }
@@ -6,6 +7,7 @@ import ../account { joined }
 import ../bench { approve_now, glazier, send_back_now }
 import ../main { play }
 import ../panes { leaning, measure_again, named, send_kitchen }
+import ../workshop
 
 with scenarios, test_tabs
 
@@ -17,6 +19,7 @@ test "she sees the working, approves with her own clearance, and marks it cut" {
     id = send_kitchen(ann)
     tab = gil.open_tab("/bench")
     tab.click("Kitchen")
+    expect tab.is_visible("ann · ann@example.com · Glass: Clear")
     expect text_of(tab, ".size") == "597 × 796 mm"
     expect text_of(tab, ".working dt") == "Tightest width (C) | Tightest height (E)"
     expect text_of(tab, ".working dd") == "600 − 3 = 597 | 799 − 3 = 796"
@@ -34,6 +37,15 @@ test "she sees the working, approves with her own clearance, and marks it cut" {
     expect text_of(tab, ".badge") == "Cut" and text_of(tab, "main button") == "Save notes"
     expect gil.send(Server.bench.job(id)).cutting
       == Cutting { width: 595, height: 794, clearance: 5 }
+  })
+}
+
+test "the proposal starts from her usual clearance" {
+  play(() => {
+    gil = glazier()
+    _ = gil.send(Server.workshop.set_usual_clearance(Edit.of(3, 4)))
+    tab = gil.open_tab("/bench/{send_kitchen(joined("ann"))}")
+    expect tab.value("Clearance") == "4" and text_of(tab, ".size") == "596 × 795 mm"
   })
 }
 
@@ -64,6 +76,7 @@ test "she circles one reading on the drawing, and can't approve until it's back"
     tab.click(css("[data-letter=A] .target"))
     tab.click(css("[data-letter=E] .target"))
     expect tab.count(css(".pencil")) == 1 and tab.count(css("[data-letter=E] .pencil")) == 1
+    expect tab.is_visible("Height at the middle, 799 mm. The other seven readings stand.")
     tab.type("Message to ann, if any", "Brush out the sill.")
     tab.click("Send E back")
     expect tab.is_disabled("Approve this size") and tab.is_disabled("Circle E")
