@@ -24,4 +24,27 @@ A pane's life:
 - Only an approved pane is marked cut, and at the size that was approved.
 - Once the glass is marked cut, the figures lock. Nobody can change them, not even the glazier.
 - The glazier never approves or cuts from figures that have changed since she saw them.
-- Real panes are never removed. A cancelled one stays on both lists.
+- A real pane is never removed. A cancelled one stays on both lists, and can't be changed.
+
+## Other rules that a user would notice
+Measuring:
+- A reading is a whole number of millimetres, from 100 to 5000.
+- A width or a height is pointed at if it's over 5 mm from the middle one of its three, once all three are in.
+- A diagonal is pointed at if it's over 6 mm from what the widths and heights give. If one is long by as much as the other is short, give or take 6 mm, that's a lean, and each may be 25 mm out. So may the first, until the second is in.
+- A reading that's pointed at can still be sent, and approved.
+- An unsent sheet stays in the browser until it's sent, started again, or someone signs out there.
+- A customer can't have two unfinished panes with the same name.
+
+After sending:
+- A customer changes one reading at a time. Saving what's already there isn't a change, and leaves an approval standing.
+- Sending the same length again answers a remeasure. Changing anything else doesn't.
+- A customer can cancel a pane until it's cut, and that can't be undone.
+- Once a pane's history has 300 entries, its customer can only answer remeasures or cancel it.
+- A customer is mailed when a reading is sent back, with the glazier's message, and when the glass is cut. The glazier isn't mailed.
+
+On the bench:
+- The clearance is 1 to 20 mm, and comes off the width once and the height once. The usual one starts at 3 mm, and she can use another for any pane. Changing it leaves approved sizes alone.
+- She can rub out a circle, or withdraw an approval. Circling a reading of an approved pane withdraws it too.
+- A lean is given as how far the top is from above the sill, taking the sill to be level.
+- All glaziers share one bench, one usual clearance and the notes. Notes can still be written after the cut.
+- The samples belong to the glazier who loads them, so she can change them as their customer. Nobody is mailed about them, and clearing them removes even one that's cut.
