@@ -1,6 +1,6 @@
 // The glazier's calls, made directly, and what happens between her and her customers.
 import tasks
-import server/scenarios { TestClient, anonymous, kill, start }
+import server/scenarios { Call, TestClient, anonymous, kill, start }
 import ./account { joined, signed_in }
 import ./main { play }
 import ./panes { kitchen, measure_again, named, seen_reading, send_kitchen }
@@ -123,38 +123,36 @@ test "the glazier can rub out one circle, and the other stays" {
   })
 }
 
+// Sends two calls at once, in many orders, and returns whether the first was the one to be saved.
+fn first_wins(racing: [Call]) -> Bool {
+  won = simulate(only: [], () => tasks.map_index(2, i => racing[i].send().status() == 200))
+  expect won[0] != won[1]
+  won[0]
+}
+
 test "if a change races the cut, exactly one of them wins" {
   play(() => {
-    simulate(only: [], () => {
-      (gil, ann) = (glazier(), joined("ann"))
-      id = send_kitchen(ann)
-      approve_now(gil, id)
-      racing = [
-        gil.new_call(Server.bench.mark_cut(seen_now(gil, id))),
-        ann.new_call(Server.panes.measure(seen_reading(ann, id, :top), 590)),
-      ]
-      won = tasks.map_index(2, i => racing[i].send().status() == 200)
-      after = gil.send(Server.bench.job(id))
-      expect won[0] != won[1]
-      expect (after.status, after.readings.top)
-        == if won[0] { (:cut, 602) } else { (:checking, 590) }
-    })
+    (gil, ann) = (glazier(), joined("ann"))
+    id = send_kitchen(ann)
+    approve_now(gil, id)
+    is_cut = first_wins([
+      gil.new_call(Server.bench.mark_cut(seen_now(gil, id))),
+      ann.new_call(Server.panes.measure(seen_reading(ann, id, :top), 590)),
+    ])
+    after = gil.send(Server.bench.job(id))
+    expect (after.status, after.readings.top) == if is_cut { (:cut, 602) } else { (:checking, 590) }
   })
 }
 
 test "if an approval races a second glazier's circle, exactly one of them wins" {
   play(() => {
-    simulate(only: [], () => {
-      (gil, other) = (glazier(), signed_in("admin"))
-      id = send_kitchen(joined("ann"))
-      racing = [
-        gil.new_call(Server.bench.approve(seen_now(gil, id), 3)),
-        other.new_call(Server.bench.send_back(seen_now(other, id), :top, "")),
-      ]
-      won = tasks.map_index(2, i => racing[i].send().status() == 200)
-      expect won[0] != won[1]
-      expect status(gil, id) == if won[0] { :approved } else { :remeasuring }
-    })
+    (gil, other) = (glazier(), signed_in("admin"))
+    id = send_kitchen(joined("ann"))
+    is_approved = first_wins([
+      gil.new_call(Server.bench.approve(seen_now(gil, id), 3)),
+      other.new_call(Server.bench.send_back(seen_now(other, id), :top, "")),
+    ])
+    expect status(gil, id) == if is_approved { :approved } else { :remeasuring }
   })
 }
 
