@@ -143,7 +143,8 @@ fn decide(
   found.pane.check_unfinished()
   seen.check_unchanged(Version(id, found.pane), message: changed)
 
+  entries_before = found.pane.history.size
   step(edit found.pane, tx.now)
-  pane_mail.tell_of_last_step(edit tx, id, found.pane)
+  pane_mail.tell_of_step(edit tx, id, found.pane, entries_before)
   db.panes.put(id, Private(found.owner, found.pane))
 }

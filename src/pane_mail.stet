@@ -22,13 +22,19 @@ Letters is jobs.Queue {
   Value = Letter
 }
 
-// Call this in the change that took the step, so that the mail goes only if that's saved.
-pub fn tell_of_last_step(edit tx: Tx, id: Str, pane: Pane) {
-  if is_sample(id) { return }
+// Call this in the change that took the step, so that the mail goes only if that's saved. A step
+// may add several entries to the history, and the first of them is at `since`.
+pub fn tell_of_step(edit tx: Tx, id: Str, pane: Pane, since: Size) {
+  for letter in letters(id, pane, since) { Letters {}.add(edit tx, id, letter) }
+}
 
-  entry = pane.history.last() else return
-  (subject, text) = wording(pane.details.name, entry.event) else return
-  Letters {}.add(edit tx, id, Letter { to: pane.contact.email, pane_id: id, subject, text })
+fn letters(id: Str, pane: Pane, since: Size) -> List<Letter> {
+  if is_sample(id) { return [] }
+
+  pane.history[since..].filter_map(entry => {
+    (subject, text) = try wording(pane.details.name, entry.event)
+    Letter { to: pane.contact.email, pane_id: id, subject, text }
+  })
 }
 
 fn wording(name: Str, event: Event) -> (Text, Text)? {

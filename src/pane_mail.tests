@@ -1,6 +1,6 @@
 import server/scenarios { Checkpoint, checkpoint, kill, set_peer, start, wait }
 import ./account { joined }
-import ./bench { approve_now, cut_now, glazier, send_back_now }
+import ./bench { approve_now, cut_now, glazier, seen_now, send_back_now }
 import ./main { play }
 import ./panes { send_kitchen }
 import ./samples
@@ -12,10 +12,11 @@ fn mail_to(name: Str, since: Checkpoint) -> List<Text> {
   since.outgoing_calls("MAIL {name}@example.com").map(call => call.body.replace("\r", ""))
 }
 
-test "a customer is told which reading to take again, and where" {
+test "a customer is told which reading to take again, even of an approved pane" {
   play(() => {
     gil = glazier()
     id = send_kitchen(joined("ann"))
+    if each(false, true) { approve_now(gil, id) }
     since = checkpoint()
     send_back_now(gil, id, :bottom, "Get into the corner.")
     expect send_back_now(gil, id, :bottom) fails _
@@ -46,6 +47,19 @@ test "news of the cut outlasts a mail outage and a restart, and doesn't give the
     [letter] = mail_to("ann", since) else panic("there should be just one")
     expect letter.trim()
       == "The glass for “Kitchen” has been cut.\n\nhttps://app.example/panes/{id}"
+  })
+}
+
+test "no other step is mailed, and no letter goes twice" {
+  play(() => {
+    gil = glazier()
+    id = send_kitchen(joined("ann"))
+    since = checkpoint()
+    send_back_now(gil, id, :bottom)
+    gil.send(Server.bench.uncircle(seen_now(gil, id), :bottom))
+    approve_now(gil, id)
+    gil.send(Server.bench.withdraw_approval(seen_now(gil, id)))
+    expect mail_to("ann", since).size == 1 and mail_to("gil", since).is_empty()
   })
 }
 
