@@ -59,6 +59,11 @@ pub fn Pane.measure(edit self, line: Line, length: Length, now: Moment) {
     other == line or @is_circled(other) == old @is_circled(other)
   }
 
+  claim @details == old @details
+  claim if length == old @readings.at(line) and not old @is_circled(line) {
+    identical(self, old self)
+  }
+
   @check_unfinished()
   before = @readings.at(line)
   if length == before and not @is_circled(line) { return }
@@ -69,6 +74,11 @@ pub fn Pane.measure(edit self, line: Line, length: Length, now: Moment) {
 }
 
 pub fn Pane.describe(edit self, details: Details, now: Moment) {
+  claim succeeds == not old @is_finished()
+  claim if succeeds { @details == details }
+  claim @readings == old @readings and @remeasures() == old @remeasures()
+  claim if details == old @details { identical(self, old self) }
+
   @check_unfinished()
   if details == @details { return }
 
@@ -78,6 +88,9 @@ pub fn Pane.describe(edit self, details: Details, now: Moment) {
 }
 
 pub fn Pane.cancel(edit self, now: Moment) {
+  claim succeeds == not old @is_finished()
+  claim if succeeds { @stage is :cancelled }
+
   @check_unfinished()
   @record(:cancelled, now)
   @stage = :cancelled
@@ -106,6 +119,13 @@ pub fn Pane.send_back(edit self, line: Line, message: Message, now: Moment) {
 
 // For a circle that was a mistake, or is no longer needed.
 pub fn Pane.uncircle(edit self, line: Line, now: Moment) {
+  claim succeeds == old @is_circled(line)
+  claim not @is_circled(line)
+  claim @readings == old @readings and @details == old @details
+  claim every other: Line {
+    other == line or @is_circled(other) == old @is_circled(other)
+  }
+
   if not @is_circled(line) { fail calls.invalid("Reading {line.letter} isn't circled.") }
 
   @record(:uncircled(line), now)
@@ -127,6 +147,9 @@ pub fn Pane.approve(edit self, clearance: Clearance, now: Moment) {
 }
 
 pub fn Pane.withdraw_approval(edit self, now: Moment) {
+  claim succeeds == (old @stage is :approved(_))
+  claim if succeeds { @stage == :open([]) }
+
   @check_unfinished()
   if @stage is not :approved(_) { fail calls.invalid("This pane isn't approved.") }
 
@@ -135,6 +158,7 @@ pub fn Pane.withdraw_approval(edit self, now: Moment) {
 
 pub fn Pane.mark_cut(edit self, now: Moment) {
   claim succeeds == (old @stage is :approved(_))
+  claim if succeeds and old @stage is :approved(cutting) { @stage == :cut(cutting) }
 
   @check_unfinished()
   :approved(cutting) =

@@ -1,6 +1,8 @@
 // The tests that `State.rules` puts to each pane that a change saves. They're written apart from
 // the steps in pane.stet, so that a mistake in a step can't excuse itself.
 import ../share/cutting { propose }
+import ../share/history { Event, Remeasure }
+import ../share/readings { Line }
 import ./pane { Pane }
 
 // A pane before and after a change.
@@ -21,6 +23,39 @@ pub fn Change.cuts(self) -> Bool { @after.stage is :cut(_) and @before.stage != 
 pub fn Change.sends_back(self) -> Bool {
   @after.stage is :open(now_out)
     and now_out.any(remeasure => not (@before.stage is :open(was_out) and was_out.has(remeasure)))
+}
+
+// Whether this change added the event to the history. An earlier one doesn't count.
+fn Change.records(self, event: Event) -> Bool {
+  known = @before.history.size
+  known < @after.history.size and @after.history[known..].any(entry => entry.event == event)
+}
+
+// An answer may be the same length again, so only the history can tell that one was given.
+fn Change.measures(self, line: Line) -> Bool {
+  @records(:measured(line, @before.readings.at(line), @after.readings.at(line)))
+}
+
+fn Change.keeps_circle(self, remeasure: Remeasure) -> Bool {
+  @after.stage is :open(now_out) and now_out.has(remeasure)
+}
+
+pub fn Change.accounts_for_each_circle(self, is_customer: Bool, is_glazier: Bool) -> Bool {
+  :open(was_out) = @before.stage else return true
+  was_out.all(remeasure => {
+    @keeps_circle(remeasure)
+      or (is_customer and (@measures(remeasure.line) or @cancels()))
+      or (is_glazier and @records(:uncircled(remeasure.line)))
+  })
+}
+
+pub fn Change.alters_only_the_answered_reading(self) -> Bool {
+  :open(was_out) = @before.stage else return true
+  was_out.all(remeasure => {
+    @keeps_circle(remeasure) or Line.all.all(line => {
+      line == remeasure.line or @after.readings.at(line) == @before.readings.at(line)
+    })
+  })
 }
 
 pub fn Change.approves_only_when_clear(self) -> Bool {

@@ -138,6 +138,20 @@ pub State is saved_state.Stored {
     locked = all_pane_changes(before, after, (_, it) => it.leaves_cut_glass_alone())
     kept_locked = tx.keeps_rule("once the glass is cut, the figures lock", locked)
     proved require kept_locked
+
+    accounted_for = all_pane_changes(before, after, (owner, change) => {
+      change.accounts_for_each_circle(owner == tx.user_id, is_glazier)
+    })
+
+    kept_accounted_for = tx.keeps_rule(
+      "a circle stays until it's answered or rubbed out, or its pane is cancelled",
+      accounted_for,
+    )
+    proved require kept_accounted_for
+
+    just_that = all_pane_changes(before, after, (_, it) => it.alters_only_the_answered_reading())
+    kept_just_that = tx.keeps_rule("answering a circle changes no other reading", just_that)
+    proved require kept_just_that
   }
 }
 

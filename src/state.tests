@@ -1,6 +1,7 @@
 // These tests break each rule in `State.rules` on purpose. The mutations never do, so nothing else
 // would notice if a rule were weakened or removed.
 import ../share/cutting { Cutting }
+import ../share/history { Entry, Event }
 import ./pane { approved_pane, cancelled_pane, circled_pane, cut_pane, new_pane }
 
 // Returns the name of the rule that the edit breaks, if any. Ann has one pane, and Gil, the
@@ -115,4 +116,52 @@ test "once the glass is cut, the figures lock" {
   rule = "once the glass is cut, the figures lock"
   expect broken_by_saving("ann", cut_pane(), each(widened(new_pane()), cancelled_pane())) == rule
   expect broken_by_saving("gil", cut_pane(), each(new_pane(), circled_pane())) == rule
+}
+
+const circle_rule = "a circle stays until it's answered or rubbed out, or its pane is cancelled"
+
+// Takes every circle off, and adds an event that may or may not account for that.
+fn cleared(pane: Pane, event: Event) -> Pane {
+  Pane { ..pane, stage: :open([]), history: pane.history + [Entry { at: pane.sent, event }] }
+}
+
+// In these, the circle is on the bottom, which is 600 mm.
+test "only its customer's answer to that very reading answers a circle" {
+  pane = circled_pane()
+  answered = cleared(pane, :measured(:bottom, 600, 600))
+  expect broken_by_saving("ann", pane, answered) is none
+  expect broken_by_saving(each("bo", "gil"), pane, answered) == circle_rule
+
+  something_else =
+    each(Event.measured(:top, 602, 602), :measured(:bottom, 600, 610), :details_changed)
+  expect broken_by_saving("ann", pane, cleared(pane, something_else)) == circle_rule
+}
+
+test "an answer from before a reading was circled again doesn't count" {
+  var pane = circled_pane()
+  pane.measure(:bottom, 600, pane.sent)
+  pane.send_back(:bottom, "", pane.sent)
+  expect broken_by_saving("ann", pane, cleared(pane, :details_changed)) == circle_rule
+}
+
+test "only a glazier can rub out a circle, and only the one that she names" {
+  var pane = circled_pane()
+  expect broken_by_saving("gil", pane, cleared(pane, :uncircled(:bottom))) is none
+  expect broken_by_saving("ann", pane, cleared(pane, :uncircled(:bottom))) == circle_rule
+  pane.send_back(:left, "", pane.sent)
+  expect broken_by_saving("gil", pane, cleared(pane, :uncircled(:bottom))) == circle_rule
+}
+
+test "a circle goes when its pane is cancelled" {
+  var pane = circled_pane()
+  pane.cancel(pane.sent)
+  expect broken_by_saving("ann", circled_pane(), pane) is none
+}
+
+test "answering a circle changes no other reading" {
+  var answered = circled_pane()
+  answered.measure(:bottom, 610, answered.sent)
+  expect broken_by_saving("ann", circled_pane(), answered) is none
+  expect broken_by_saving("ann", circled_pane(), widened(answered))
+    == "answering a circle changes no other reading"
 }
