@@ -2,7 +2,7 @@
 // the steps in pane.stet, so that a mistake in a step can't excuse itself.
 import ../share/cutting { propose }
 import ../share/history { Event, Remeasure }
-import ../share/readings { Line }
+import ../share/readings { Line, Readings }
 import ./pane { Pane }
 
 // A pane before and after a change.
@@ -78,4 +78,32 @@ pub fn Change.cuts_only_as_approved(self) -> Bool {
 
 pub fn Change.leaves_cut_glass_alone(self) -> Bool {
   @before.stage is not :cut(_) or @after == @before
+}
+
+pub fn Change.leaves_cancelled_pane_alone(self) -> Bool {
+  @before.stage is not :cancelled or @after == @before
+}
+
+// The glazier's screen tells that a pane has changed by the length of its history.
+pub fn Change.adds_to_history(self) -> Bool {
+  known = @before.history.size
+  @after == @before or (known < @after.history.size and @after.history[..known] == @before.history)
+}
+
+// Mail about the pane goes to its contact.
+pub fn Change.keeps_the_sender(self) -> Bool {
+  @after.contact == @before.contact and @after.sent == @before.sent
+}
+
+// This is the harm that the other rules are there to stop, so it doesn't go by how the size is
+// worked out, or by when an approval is withdrawn.
+pub fn Change.keeps_glass_smaller_than_opening(self) -> Bool {
+  is_too_big(@before) or not is_too_big(@after)
+}
+
+fn is_too_big(pane: Pane) -> Bool {
+  :approved(glass) | :cut(glass) = pane.stage else return false
+  Readings { top, across_middle, bottom, left, down_middle, right, .. } = pane.readings
+  glass.width >= min(top, min(across_middle, bottom))
+    or glass.height >= min(left, min(down_middle, right))
 }

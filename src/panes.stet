@@ -10,7 +10,7 @@ import ../share/readings { Length, Line, Readings }
 import ./access
 import ./account
 import ./pane { Contact, Pane }
-import ./state { State }
+import ./state { State, is_sample }
 
 // All that a customer is told of a pane. It leaves out the cutting size and the clearance.
 pub data OwnPane {
@@ -59,7 +59,7 @@ export mutation send(_user: User, details: Details, readings: Readings) -> After
   After(NewPane { id: "{uuid.v4(Random.bytes(16))}", details, readings })
 }
 
-data NewPane { id: Text, details: Details, readings: Readings }
+data NewPane { id: Text, details: Details, readings: Readings } where not is_sample(id)
 
 NewPane is backend.Change {
   fn save(self, user: User, edit db: State, edit tx: Tx) -> Text {

@@ -87,6 +87,7 @@ export mutation clear(_: Staff, edit db: State) {
 
 spec fn begins_well(row: Private<Pane>) -> Bool {
   pane = row.read(private_rows.read_as(row.owner)) else return false
+  if pane.history.is_empty() { return false }
   pane.stage is :open(_)
     or (pane.stage is :approved(cutting) and cutting == propose(pane.readings, cutting.clearance))
 }

@@ -96,6 +96,15 @@ pub State is saved_state.Stored {
       tx.keeps_rule("only a sample is ever removed, and only by a glazier", none_removed)
     proved require kept_none_removed
 
+    // Otherwise a customer's pane could be cleared away with the samples.
+    no_new_sample = panes.all_changes(before.panes, (id, old_row, _) => {
+      old_row is not none or not is_sample(id)
+    })
+
+    kept_no_new_sample =
+      tx.keeps_rule("only a glazier can add a sample", is_glazier or no_new_sample)
+    proved require kept_no_new_sample
+
     by_customer = all_pane_changes(before, after, (owner, change) => {
       owner == tx.user_id or not (change.alters_figures() or change.cancels())
     })
@@ -152,11 +161,32 @@ pub State is saved_state.Stored {
     just_that = all_pane_changes(before, after, (_, it) => it.alters_only_the_answered_reading())
     kept_just_that = tx.keeps_rule("answering a circle changes no other reading", just_that)
     proved require kept_just_that
+
+    final = all_pane_changes(before, after, (_, it) => it.leaves_cancelled_pane_alone())
+    kept_final = tx.keeps_rule("a cancelled pane can't be changed", final)
+    proved require kept_final
+
+    no_stranger = all_pane_changes(before, after, (owner, _) => owner == tx.user_id or is_glazier)
+    kept_no_stranger = tx.keeps_rule("only its customer or a glazier can touch a pane", no_stranger)
+    proved require kept_no_stranger
+
+    same_sender = all_pane_changes(before, after, (_, it) => it.keeps_the_sender())
+    kept_same_sender = tx.keeps_rule("who sent a pane, and when, never changes", same_sender)
+    proved require kept_same_sender
+
+    recorded = all_pane_changes(before, after, (_, it) => it.adds_to_history())
+    kept_recorded =
+      tx.keeps_rule("every change adds to the history, and none rewrites it", recorded)
+    proved require kept_recorded
+
+    smaller = all_pane_changes(before, after, (_, it) => it.keeps_glass_smaller_than_opening())
+    kept_smaller = tx.keeps_rule("the glass is smaller than every width and height", smaller)
+    proved require kept_smaller
   }
 }
 
 // Tests each pane that was added or edited, given its owner. One that was added is taken to have
-// begun open, with nothing circled.
+// begun open, with nothing circled and no history.
 fn all_pane_changes(before: State, after: State, is_allowed: fn(Str, Change) -> Bool) -> Bool {
   after.panes.all_changes(before.panes, (_, old_row, new_row) => {
     row = new_row else return true
@@ -164,7 +194,7 @@ fn all_pane_changes(before: State, after: State, is_allowed: fn(Str, Change) -> 
     old_pane = if old_row is some(stored) {
       look_inside(stored)
     } else {
-      Pane { ..pane, stage: :open([]) }
+      Pane { ..pane, stage: :open([]), history: [] }
     }
 
     is_allowed(row.owner, Change { before: old_pane, after: pane })

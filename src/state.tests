@@ -2,6 +2,7 @@
 // would notice if a rule were weakened or removed.
 import ../share/cutting { Cutting }
 import ../share/history { Entry, Event }
+import ../share/readings { Line }
 import ./pane { approved_pane, cancelled_pane, circled_pane, cut_pane, new_pane }
 
 // Returns the name of the rule that the edit breaks, if any. Ann has one pane, and Gil, the
@@ -21,14 +22,18 @@ fn broken_by_saving(user_id: Str, before: Pane, after: Pane) -> Text? {
   broken_rule(user_id, before, db => db.panes.put("1", Private("ann", after)))
 }
 
+fn with_event(pane: Pane, event: Event) -> Pane {
+  Pane { ..pane, history: pane.history + [Entry { at: pane.sent, event }] }
+}
+
 fn widened(pane: Pane) -> Pane {
-  var wider = copy pane
+  var wider = with_event(pane, :measured(:top, 602, 603))
   wider.readings.top += 1
   wider
 }
 
 fn renamed(pane: Pane) -> Pane {
-  var other = copy pane
+  var other = with_event(pane, :details_changed)
   other.details.name = "Porch"
   other
 }
@@ -65,6 +70,13 @@ test "only a sample is ever removed, and only by a glazier" {
   expect broken_rule(each("ann", "gil"), cut_pane(), db => db.panes.remove("1")) == rule
   expect broken_rule("ann", cut_pane(), db => db.panes.remove("sample-1")) == rule
   expect broken_rule("gil", cut_pane(), db => db.panes.remove("sample-1")) is none
+}
+
+test "only a glazier can add a sample" {
+  pane = new_pane()
+  expect broken_rule("gil", pane, db => db.panes.put("sample-2", Private("gil", pane))) is none
+  expect broken_rule("ann", pane, db => db.panes.put("sample-2", Private("ann", pane)))
+    == "only a glazier can add a sample"
 }
 
 test "only its customer can change or cancel a pane" {
@@ -122,7 +134,7 @@ const circle_rule = "a circle stays until it's answered or rubbed out, or its pa
 
 // Takes every circle off, and adds an event that may or may not account for that.
 fn cleared(pane: Pane, event: Event) -> Pane {
-  Pane { ..pane, stage: :open([]), history: pane.history + [Entry { at: pane.sent, event }] }
+  Pane { ..with_event(pane, event), stage: :open([]) }
 }
 
 // In these, the circle is on the bottom, which is 600 mm.
@@ -164,4 +176,40 @@ test "answering a circle changes no other reading" {
   expect broken_by_saving("ann", circled_pane(), answered) is none
   expect broken_by_saving("ann", circled_pane(), widened(answered))
     == "answering a circle changes no other reading"
+}
+
+test "a cancelled pane can't be changed" {
+  (pane, rule) = (cancelled_pane(), "a cancelled pane can't be changed")
+  expect broken_by_saving(each("ann", "gil"), pane, cleared(pane, :sent)) == rule
+  expect broken_by_saving("ann", pane, each(widened(pane), renamed(pane))) == rule
+}
+
+test "only its customer or a glazier can touch a pane" {
+  withdrawn = cleared(approved_pane(), :approval_withdrawn)
+  expect broken_by_saving("gil", approved_pane(), withdrawn) is none
+  expect broken_by_saving(each("bo", ""), approved_pane(), withdrawn)
+    == "only its customer or a glazier can touch a pane"
+}
+
+test "who sent a pane, and when, never changes" {
+  var changed = renamed(new_pane())
+  if each(true, false) { changed.contact.email = "bo@example.com" } else { changed.sent += 1s }
+  expect broken_by_saving("ann", new_pane(), changed) == "who sent a pane, and when, never changes"
+}
+
+test "every change adds to the history, and none rewrites it" {
+  (pane, rule) = (approved_pane(), "every change adds to the history, and none rewrites it")
+  unrecorded = each(pane.history, pane.history[..1].list(), widened(circled_pane()).history)
+  changed = Pane { ..widened(pane), stage: :open([]), history: unrecorded }
+  expect broken_by_saving("ann", pane, changed) == rule
+  expect broken_by_saving("gil", pane, Pane { ..pane, stage: :open([]) }) == rule
+}
+
+// The rules before this one refuse each of these first, so it's tried by itself.
+test "the glass is smaller than every width and height" {
+  (before, line) = (each(approved_pane(), cut_pane()), each(Line.all))
+  var after = copy before
+  after.readings.set(line, if line.direction is :width { 597 } else { 796 })
+  expect Change { before, after }.keeps_glass_smaller_than_opening()
+    == (line.direction is :diagonal)
 }
