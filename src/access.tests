@@ -51,7 +51,7 @@ test "a customer can't tell that someone else has sent a pane" with scenarios {
 pub fn try_each_step(outsider: TestClient) {
   id = outsider.send(Server.panes.send(named("Landing"), kitchen))
   measure_again(outsider, id, :top, 603)
-  seen = Seen.of(Version { id, number: 2 })
+  seen = Seen.of(Version { id, sent: outsider.send(Server.panes.one(id)).sent, number: 2 })
   expect outsider.send(Server.bench.uncircle(seen, :top)) fails e and e.kind is :forbidden
   expect outsider.send(Server.bench.withdraw_approval(seen)) fails e and e.kind is :forbidden
   expect outsider.send(Server.bench.mark_cut(seen)) fails e and e.kind is :forbidden

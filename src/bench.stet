@@ -13,8 +13,9 @@ import ./pane_mail
 import ./state { State }
 
 // Says which figures a decision was made on. Every change to a pane gives it a new `number`, even
-// one that puts an earlier figure back.
-pub data Version { id: Text, number: Int }
+// one that puts an earlier figure back. A sample that's cleared and loaded again has the same id
+// and starts its numbers afresh, but has a new `sent`.
+pub data Version { id: Text, sent: Moment, number: Int }
 
 // A pane, as the glazier sees it. `cutting` is the size that she approved.
 pub data Job {
@@ -46,7 +47,9 @@ pub Listed is fields.Fields
 // The panes that have one status, and how many there are with each.
 pub data Tray { status: Status, panes: List<Listed>, counts: Map<Status, Int> }
 
-fn Version.new(id: Str, pane: Pane) -> Version { Version { id, number: pane.history.size } }
+fn Version.new(id: Str, pane: Pane) -> Version {
+  Version { id, sent: pane.sent, number: pane.history.size }
+}
 
 fn Job.new(id: Str, pane: Pane) -> Job {
   Job {

@@ -5,6 +5,8 @@ import ./account { joined, signed_in }
 import ./main { play }
 import ./panes { kitchen, measure_again, named, seen_reading, send_kitchen }
 import ./people { invited }
+import ./samples
+import ./workshop
 
 with scenarios
 
@@ -99,6 +101,19 @@ test "nothing is approved or cut from a screen that's out of date" {
     measure_again(ann, id, :top, 580)
     approve_now(other, id)
     expect gil.send(Server.bench.mark_cut(first_approval)) fails e and e.message == changed
+  })
+}
+
+test "a screen of one sample doesn't do for another that has been loaded in its place" {
+  play(() => {
+    gil = glazier()
+    gil.send(Server.samples.load())
+    first_load = seen_now(gil, "sample-approved")
+    gil.send(Server.samples.clear())
+    _ = gil.send(Server.workshop.set_usual_clearance(calls.Edit.of(3, 9)))
+    gil.send(Server.samples.load())
+    expect gil.send(Server.bench.mark_cut(first_load)) fails e and e.message == changed
+    cut_now(gil, "sample-approved")
   })
 }
 

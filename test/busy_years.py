@@ -39,8 +39,9 @@ def start():
 def send_approve_and_cut(number):
     details = dict(name=f"Pane {number}", glass="clear", message="é" * 1000)
     pane = call("panes/send", details=details, readings=READINGS)
-    call("bench/approve", seen=dict(id=pane, number=1), clearance=3)
-    call("bench/mark_cut", seen=dict(id=pane, number=2))
+    seen = call("bench/job", id=pane)["version"]
+    call("bench/approve", seen=seen, clearance=3)
+    call("bench/mark_cut", seen=dict(seen, number=2))
 
 
 server = start()
