@@ -2,6 +2,7 @@ import calls { Edit, Seen }
 import server/access_test { Customer }
 import server/scenarios { TestClient, anonymous }
 import server/two_worlds
+import ../share/cutting { propose }
 import ./account { joined, signed_in }
 import ./bench { Version }
 import ./main { play }
@@ -52,6 +53,8 @@ pub fn try_each_step(outsider: TestClient) {
   id = outsider.send(Server.panes.send(named("Landing"), kitchen))
   measure_again(outsider, id, :top, 603)
   seen = Seen.of(Version { id, sent: outsider.send(Server.panes.one(id)).sent, number: 2 })
+  size = propose(kitchen, 3)
+  expect outsider.send(Server.bench.approve(seen, size)) fails e and e.kind is :forbidden
   expect outsider.send(Server.bench.uncircle(seen, :top)) fails e and e.kind is :forbidden
   expect outsider.send(Server.bench.withdraw_approval(seen)) fails e and e.kind is :forbidden
   expect outsider.send(Server.bench.mark_cut(seen)) fails e and e.kind is :forbidden

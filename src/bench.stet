@@ -91,15 +91,20 @@ export query job(staff: Staff, db: State, id: Text) -> Job {
   Job(id, access.any_pane(db, staff, id).pane)
 }
 
-// The page sends the clearance that it showed, so the size that's saved is the one that she saw.
+// The page sends the size that it showed. That's only saved if the server's own sum agrees.
 export mutation approve(
   staff: Staff,
   edit db: State,
   edit tx: Tx,
   seen: Seen<Version>,
-  clearance: Clearance,
+  shown: Cutting,
 ) {
-  decide(staff, edit db, edit tx, seen, (pane, now) => pane.approve(clearance, now))
+  claim if succeeds { db.saved_pane(seen.value.id)?.stage == :approved(shown) }
+
+  decide(staff, edit db, edit tx, seen, (pane, now) => {
+    pane.approve(shown.clearance, now)
+    if pane.cutting() != shown { fail calls.invalid(wrong_size) }
+  })
 }
 
 export mutation send_back(
@@ -132,6 +137,7 @@ export mutation mark_cut(staff: Staff, edit db: State, edit tx: Tx, seen: Seen<V
 }
 
 const changed = "This pane has changed since you saw it. Check the figures again."
+const wrong_size = "That isn't the size that these readings give. Reload the page."
 
 // Takes a step, unless the pane has changed since the glazier saw it.
 fn decide(

@@ -10,6 +10,8 @@ import ./workshop
 
 with scenarios
 
+const kitchen_size = Cutting { width: 597, height: 796, clearance: 3 }
+
 pub fn glazier() -> TestClient { invited("gil", :glazier).0 }
 
 // What a screen that was opened just now would say that it had seen.
@@ -18,7 +20,8 @@ pub fn seen_now(gil: TestClient, id: Str) -> Seen<Version> {
 }
 
 pub fn approve_now(gil: TestClient, id: Str, clearance: Clearance = 3) {
-  gil.send(Server.bench.approve(seen_now(gil, id), clearance))
+  job = gil.send(Server.bench.job(id))
+  gil.send(Server.bench.approve(Seen.of(job.version), propose(job.readings, clearance)))
 }
 
 pub fn send_back_now(gil: TestClient, id: Str, line: Line, message: Message = "") {
@@ -94,13 +97,29 @@ test "nothing is approved or cut from a screen that's out of date" {
     id = send_kitchen(ann)
     before_the_change = seen_now(gil, id)
     measure_again(ann, id, :top, 590)
-    expect gil.send(Server.bench.approve(before_the_change, 3)) fails e and e.message == changed
+    expect gil.send(Server.bench.approve(before_the_change, kitchen_size)) fails e
+      and e.message == changed
 
     approve_now(gil, id)
     first_approval = seen_now(gil, id)
     measure_again(ann, id, :top, 580)
     approve_now(other, id)
     expect gil.send(Server.bench.mark_cut(first_approval)) fails e and e.message == changed
+  })
+}
+
+test "a size that the readings don't give is refused, and no other is saved in its place" {
+  play(() => {
+    gil = glazier()
+    id = send_kitchen(joined("ann"))
+    shown = each(
+      Cutting { ..kitchen_size, width: 598 },
+      Cutting { ..kitchen_size, height: 795 },
+      Cutting { ..kitchen_size, clearance: 4 },
+    )
+    expect gil.send(Server.bench.approve(seen_now(gil, id), shown)) fails e
+      and e.message == wrong_size
+    expect status(gil, id) is :checking
   })
 }
 
@@ -164,7 +183,7 @@ test "if an approval races a second glazier's circle, exactly one of them wins" 
     (gil, other) = (glazier(), signed_in("admin"))
     id = send_kitchen(joined("ann"))
     is_approved = first_wins([
-      gil.new_call(Server.bench.approve(seen_now(gil, id), 3)),
+      gil.new_call(Server.bench.approve(seen_now(gil, id), kitchen_size)),
       other.new_call(Server.bench.send_back(seen_now(other, id), :top, "")),
     ])
     expect status(gil, id) == if is_approved { :approved } else { :remeasuring }
@@ -191,7 +210,7 @@ test "a customer can't act as the glazier, nor the glazier as a customer" {
     id = send_kitchen(ann)
     seen = seen_now(gil, id)
     expect ann.send(Server.bench.job(id)) fails e and e.kind is :forbidden
-    expect ann.send(Server.bench.approve(seen, 3)) fails e and e.kind is :forbidden
+    expect ann.send(Server.bench.approve(seen, kitchen_size)) fails e and e.kind is :forbidden
     expect ann.send(Server.bench.uncircle(seen, :top)) fails e and e.kind is :forbidden
     expect anonymous().send(Server.bench.job(id)) fails e and e.kind is :signed_out
     expect gil.send(Server.panes.measure(seen_reading(ann, id, :top), 590)) fails e

@@ -44,6 +44,12 @@ pub type State {
 
 pub State is store.Tables
 
+// For claims, which may look inside anyone's pane.
+pub spec fn State.saved_pane(self, id: Text) -> Pane? {
+  row = try @panes.row(id)
+  row.read(private_rows.read_as(row.owner))
+}
+
 pub const database = saved_state.Database<State>.new()
 
 // Users sign in with an email address that they've shown is theirs. Their session is in a cookie.

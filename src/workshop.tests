@@ -1,11 +1,12 @@
 import calls { Seen }
 import server/scenarios { Reply, TestClient, anonymous }
 import server/two_worlds
+import ../share/cutting { propose }
 import ./access { try_each_step }
 import ./account { joined, signed_in }
 import ./bench { Version, approve_now, cut_now, glazier, seen_now }
 import ./main { play }
-import ./panes { send_kitchen }
+import ./panes { kitchen, send_kitchen }
 
 with scenarios
 
@@ -67,5 +68,5 @@ test "a customer can't tell what clearance or size their pane was approved with"
 
 fn set_and_approve(gil: TestClient, seen: Seen<Version>, clearance: Clearance) -> Reply {
   _ = gil.send(Server.workshop.set_usual_clearance(Edit.of(3, clearance)))
-  gil.post_call(Server.bench.approve(seen, clearance))
+  gil.post_call(Server.bench.approve(seen, propose(kitchen, clearance)))
 }

@@ -11,6 +11,7 @@ READINGS = dict(
     top=602, across_middle=601, bottom=600, left=800, down_middle=799, right=801,
     from_left=1001, from_right=1000,
 )
+SIZE = dict(width=597, height=796, clearance=3)
 URL = os.environ["URL"]
 browser = urllib.request.build_opener(
     urllib.request.ProxyHandler({}), urllib.request.HTTPCookieProcessor()
@@ -40,7 +41,7 @@ def send_approve_and_cut(number):
     details = dict(name=f"Pane {number}", glass="clear", message="é" * 1000)
     pane = call("panes/send", details=details, readings=READINGS)
     seen = call("bench/job", id=pane)["version"]
-    call("bench/approve", seen=seen, clearance=3)
+    call("bench/approve", seen=seen, shown=SIZE)
     call("bench/mark_cut", seen=dict(seen, number=2))
 
 
@@ -57,7 +58,7 @@ try:
     cut = call("bench/tray", status="cut")["panes"]
     print(f"The tray of {len(cut)} cut panes took {time.monotonic() - began:.2f} s.")
     assert len(cut) == PANES
-    assert all(pane["cutting"] == dict(width=597, height=796, clearance=3) for pane in cut)
+    assert all(pane["cutting"] == SIZE for pane in cut)
 finally:
     server.kill()
     server.wait()

@@ -2,6 +2,9 @@
 // import that file here.
 import calls { CallError }
 import site
+import widgets/dialog
+import ../../src/bench
+import ../../src/panes
 import ./layout { Narrow }
 import ./account_screen
 import ./bench_screen
@@ -12,6 +15,14 @@ import ./pane_screen
 import ./people_screen
 import ./reset_screens
 import ./sign_in { SignInForm }
+import ./size_card
+
+// Approving is left to the card that shows the size, which has a claim about what it sends.
+claim never uses bench.approve except [size_card.SizeCard]
+
+// Neither of these can be undone.
+claim before Server.bench.mark_cut(_) { dialog.confirm returned true }
+claim before Server.panes.cancel(_) { dialog.confirm returned true }
 
 // The page's settings, which an ordinary app leaves as they are.
 const config = site.Config {}

@@ -6,11 +6,14 @@ import ../../share/cutting { Clearance, Cutting, propose, tightest_height, tight
 import ../../share/doubts { doubts }
 import ../../share/lean { clearance_needed }
 import ../../share/readings { Direction, Readings }
+import ../../src/bench
 import ../../src/bench { Job }
 import ./parts { MillimetreField }
 
 // This view stays whatever the pane's status, so that it notices any change while she's looking.
 pub view SizeCard(job: Job, usual_clearance: Clearance, is_circling: Bool) {
+  claim never uses bench.approve except [approve]
+
   live decision = calls.deciding_on(job.version)
   var clearance: Clearance? = job.cutting?.clearance else usual_clearance
   live cutting = if job.cutting is none {
@@ -19,7 +22,14 @@ pub view SizeCard(job: Job, usual_clearance: Clearance, is_circling: Bool) {
     job.cutting
   }
 
-  fn approve(clearance: Clearance) { await Server.bench.approve(@decision.seen, clearance) }
+  // The form reads the clearance first, so that one that's out of range gets its message.
+  fn approve(clearance: Clearance) {
+    // What's sent is the value that's drawn below, and the server saves that or nothing.
+    claim before Server.bench.approve(_, sent) { @cutting == sent }
+
+    size = @cutting else panic("a clearance of {clearance} mm gives a size")
+    await Server.bench.approve(@decision.seen, size)
+  }
 
   fn mark_cut(size: Str) {
     detail = "The figures lock for good, and the customer can no longer change them."

@@ -49,6 +49,19 @@ test "the proposal starts from her usual clearance" {
   })
 }
 
+test "the size on her screen is the one that's saved, though the usual clearance has changed" {
+  play(() => {
+    gil = glazier()
+    id = send_kitchen(joined("ann"))
+    tab = gil.open_tab("/bench/{id}")
+    _ = gil.send(Server.workshop.set_usual_clearance(Edit.of(3, 8)))
+    wait(2s)
+    shown = text_of(tab, ".size")
+    tab.click("Approve this size")
+    expect gil.send(Server.bench.job(id)).cutting is some(saved) and shown == "{saved.size()} mm"
+  })
+}
+
 test "the lean is exaggerated, and she's told what clearance it needs" {
   play(() => {
     (gil, ann) = (glazier(), joined("ann"))
