@@ -88,6 +88,16 @@ export query tray(staff: Staff, db: State, status: Status) -> Tray {
 }
 
 export query job(staff: Staff, db: State, id: Text) -> Job {
+  claim succeeds == (db.saved_pane(id) is not none)
+  claim if succeeds {
+    result.version.id == id
+      and pane_at(db, result.version) is some(pane)
+      and result.readings == pane.readings
+      and result.details == pane.details
+      and result.remeasures == pane.remeasures()
+      and result.cutting == pane.cutting()
+  }
+
   Job(id, access.any_pane(db, staff, id).pane)
 }
 
@@ -99,6 +109,10 @@ export mutation approve(
   seen: Seen<Version>,
   shown: Cutting,
 ) {
+  claim succeeds
+    == (pane_at(old db, seen.value) is some(pane)
+      and pane.stage == :open([])
+      and shown == propose(pane.readings, shown.clearance))
   claim if succeeds { db.saved_pane(seen.value.id)?.stage == :approved(shown) }
 
   decide(staff, edit db, edit tx, seen, (pane, now) => {
@@ -115,6 +129,15 @@ export mutation send_back(
   line: Line,
   message: Message,
 ) {
+  claim succeeds
+    == (pane_at(old db, seen.value) is some(pane)
+      and not pane.is_finished()
+      and not pane.is_circled(line))
+  claim if succeeds {
+    db.saved_pane(seen.value.id) is some(pane)
+      and pane.remeasures().has(Remeasure { line, message, asked: tx.now })
+  }
+
   decide(staff, edit db, edit tx, seen, (pane, now) => pane.send_back(line, message, now))
 }
 
@@ -125,15 +148,31 @@ export mutation uncircle(
   seen: Seen<Version>,
   line: Line,
 ) {
+  claim succeeds == (pane_at(old db, seen.value)?.is_circled(line) == true)
+  claim if succeeds { db.saved_pane(seen.value.id)?.is_circled(line) == false }
+
   decide(staff, edit db, edit tx, seen, (pane, now) => pane.uncircle(line, now))
 }
 
 export mutation withdraw_approval(staff: Staff, edit db: State, edit tx: Tx, seen: Seen<Version>) {
+  claim succeeds == (pane_at(old db, seen.value)?.stage is some(:approved(_)))
+  claim if succeeds { db.saved_pane(seen.value.id)?.stage == :open([]) }
+
   decide(staff, edit db, edit tx, seen, (pane, now) => pane.withdraw_approval(now))
 }
 
 export mutation mark_cut(staff: Staff, edit db: State, edit tx: Tx, seen: Seen<Version>) {
+  claim succeeds == (pane_at(old db, seen.value)?.stage is some(:approved(_)))
+  claim if succeeds { db.saved_pane(seen.value.id)?.stage is some(:cut(_)) }
+
   decide(staff, edit db, edit tx, seen, (pane, now) => pane.mark_cut(now))
+}
+
+// The saved pane, if it's still at that version. `State.rules` has every change add to the history,
+// so a pane that has changed is never at an earlier version again.
+spec fn pane_at(db: State, version: Version) -> Pane? {
+  pane = try db.saved_pane(version.id)
+  if pane.sent == version.sent and pane.history.size == version.number { pane } else { none }
 }
 
 const changed = "This pane has changed since you saw it. Check the figures again."
@@ -147,6 +186,8 @@ fn decide(
   seen: Seen<Version>,
   step: fn(edit Pane, Moment) fails CallError,
 ) {
+  claim db.panes.differs_only_at(old db.panes, seen.value.id)
+
   id = seen.value.id
   var found = access.any_pane(db, staff, id)
   found.pane.check_unfinished()

@@ -63,6 +63,15 @@ data NewPane { id: Text, details: Details, readings: Readings } where not is_sam
 
 NewPane is backend.Change {
   fn save(self, user: User, edit db: State, edit tx: Tx) -> Text {
+    claim if succeeds {
+      db.pane_of(user.id, result) is some(pane)
+        and pane.readings == @readings
+        and pane.details == @details
+        and pane.stage == :open([])
+    }
+
+    claim db.panes.differs_only_at(old db.panes, @id)
+
     check_name_is_free(db, user, @id, @details.name)
     email = tx.members.get(user.id)?.name else panic("a user has an account")
     contact = Contact { name: account.name_of(db, user.id), email }
@@ -79,6 +88,24 @@ export mutation measure(
   seen: Seen<Reading>,
   length: Length,
 ) {
+  spec asked = seen.value
+  claim succeeds
+    == (old db.pane_of(user.id, asked.pane_id) is some(pane)
+      and not pane.is_finished()
+      and asked.length == pane.readings.at(asked.line)
+      and asked.remeasure == pane.remeasures().first_where(it => it.line == asked.line)
+      and (asked.remeasure is not none or pane.history.size < most_entries))
+  claim if succeeds {
+    old db.saved_pane(asked.pane_id) is some(was)
+      and db.saved_pane(asked.pane_id) is some(pane)
+      and not pane.is_circled(asked.line)
+      and every other: Line {
+        pane.readings.at(other) == if other == asked.line { length } else { was.readings.at(other) }
+      }
+  }
+
+  claim db.panes.differs_only_at(old db.panes, asked.pane_id)
+
   Reading { pane_id, line, .. } = seen.value
   var pane = access.own_pane(db, user, pane_id)
   pane.check_unfinished()
@@ -97,6 +124,9 @@ export mutation describe(
   id: Text,
   change: Edit<Details>,
 ) -> Details {
+  claim if succeeds { db.pane_of(user.id, id)?.details == result }
+  claim db.panes.differs_only_at(old db.panes, id)
+
   var pane = access.own_pane(db, user, id)
   pane.check_unfinished()
   details = change.over(pane.details)
@@ -109,6 +139,10 @@ export mutation describe(
 }
 
 export mutation cancel(user: User, edit db: State, edit tx: Tx, id: Text) {
+  claim succeeds == (old db.pane_of(user.id, id)?.is_finished() == false)
+  claim if succeeds { db.saved_pane(id)?.stage == :cancelled }
+  claim db.panes.differs_only_at(old db.panes, id)
+
   var pane = access.own_pane(db, user, id)
   pane.cancel(tx.now)
   db.panes.put(id, Private(user.id, pane))

@@ -50,6 +50,10 @@ pub spec fn State.saved_pane(self, id: Text) -> Pane? {
   row.read(private_rows.read_as(row.owner))
 }
 
+pub spec fn State.pane_of(self, owner: Text, id: Text) -> Pane? {
+  if @panes.row(id)?.owner == owner { @saved_pane(id) } else { none }
+}
+
 pub const database = saved_state.Database<State>.new()
 
 // Users sign in with an email address that they've shown is theirs. Their session is in a cookie.
