@@ -15,11 +15,12 @@ pub fn own(user: User, row: Private<Pane>) -> Pane? {
   row.read(private_rows.read_as(user.id))
 }
 
-// The user's own panes, each with its id.
-pub fn own_panes(db: State, user: User) -> List<(Text, Pane)> {
-  db.panes.all_with_key(it => it.customer, user.id).map(row => {
-    (row.key(), own(user, row.value()) else panic("the index has only this user's panes"))
-  })
+// The ids of all the user's panes, and no others.
+pub fn own_ids(db: State, user: User) -> List<Text> {
+  claim every id: Text { result.has(id) == (db.panes.row(id)?.owner == user.id) }
+  claim result.strictly_sorted((a, b) => a < b)
+
+  db.panes.all_with_key(it => it.customer, user.id).keys()
 }
 
 // Someone else's pane gets the same answer as one that doesn't exist.

@@ -168,6 +168,20 @@ pub fn Pane.mark_cut(edit self, now: Moment) {
   @stage = :cut(cutting)
 }
 
+// ## For claims, which can't call a step since it edits
+
+pub fn Pane.measured(self, line: Line, length: Length, now: Moment) -> Pane {
+  var pane = copy self
+  pane.measure(line, length, now) catch _ {}
+  pane
+}
+
+pub fn Pane.described(self, details: Details, now: Moment) -> Pane {
+  var pane = copy self
+  pane.describe(details, now) catch _ {}
+  pane
+}
+
 // ## What the steps share
 
 pub fn Pane.check_unfinished(self) {

@@ -45,11 +45,18 @@ const most_entries = 300
 
 // The newest comes first.
 export query mine(user: User, db: State) -> List<OwnPane> {
-  panes = access.own_panes(db, user).map(((id, pane)) => OwnPane(id, pane))
+  claim succeeds and result.size == access.own_ids(db, user).size
+  claim succeeds and every listed in result {
+    db.pane_of(user.id, listed.id) is some(pane) and listed == OwnPane(listed.id, pane)
+  }
+
+  panes = access.own_ids(db, user).map(id => OwnPane(id, access.own_pane(db, user, id)))
   panes.sorted_by(pane => pane.sent).reversed()
 }
 
 export query one(user: User, db: State, id: Text) -> OwnPane {
+  claim succeeds == (db.pane_of(user.id, id) is not none)
+
   OwnPane(id, access.own_pane(db, user, id))
 }
 
@@ -59,10 +66,11 @@ export mutation send(_user: User, details: Details, readings: Readings) -> After
   After(NewPane { id: "{uuid.v4(Random.bytes(16))}", details, readings })
 }
 
-data NewPane { id: Text, details: Details, readings: Readings } where not is_sample(id)
+pub data NewPane { id: Text, details: Details, readings: Readings } where not is_sample(id)
 
-NewPane is backend.Change {
+pub NewPane is backend.Change {
   fn save(self, user: User, edit db: State, edit tx: Tx) -> Text {
+    claim succeeds == not is_name_taken(old db, user.id, @id, @details.name)
     claim if succeeds {
       db.pane_of(user.id, result) is some(pane)
         and pane.readings == @readings
@@ -104,6 +112,15 @@ export mutation measure(
       }
   }
 
+  claim identical(
+    db.pane_of(user.id, asked.pane_id),
+    if succeeds {
+      old db.pane_of(user.id, asked.pane_id)?.measured(asked.line, length, tx.now)
+    } else {
+      old db.pane_of(user.id, asked.pane_id)
+    },
+  )
+
   claim db.panes.differs_only_at(old db.panes, asked.pane_id)
 
   Reading { pane_id, line, .. } = seen.value
@@ -125,6 +142,14 @@ export mutation describe(
   change: Edit<Details>,
 ) -> Details {
   claim if succeeds { db.pane_of(user.id, id)?.details == result }
+  claim identical(
+    db.pane_of(user.id, id),
+    if succeeds {
+      old db.pane_of(user.id, id)?.described(result, tx.now)
+    } else {
+      old db.pane_of(user.id, id)
+    },
+  )
   claim db.panes.differs_only_at(old db.panes, id)
 
   var pane = access.own_pane(db, user, id)
@@ -150,12 +175,28 @@ export mutation cancel(user: User, edit db: State, edit tx: Tx, id: Text) {
 
 // The name goes on the glass. This also stops a sheet from being sent twice, as from two tabs.
 fn check_name_is_free(db: State, user: User, id: Str, name: Str) {
-  for (other_id, other) in access.own_panes(db, user) {
-    if other_id == id or other.is_finished() { continue }
-    if unicode.name_key(other.details.name) == unicode.name_key(name) {
-      message = "You've already sent a pane with that name. It's under My panes."
-      fail calls.invalid(message, field: "name")
-    }
+  claim succeeds == not is_name_taken(db, user.id, id, name)
+
+  is_taken = access.own_ids(db, user).any(other_id => {
+    other = access.own_pane(db, user, other_id)
+    other_id != id
+      and not other.is_finished()
+      and unicode.name_key(other.details.name) == unicode.name_key(name)
+  })
+
+  if is_taken {
+    message = "You've already sent a pane with that name. It's under My panes."
+    fail calls.invalid(message, field: "name")
+  }
+}
+
+// By another unfinished pane of this customer's. Other people's names don't come into it.
+pub spec fn is_name_taken(db: State, customer: Text, id: Text, name: Text) -> Bool {
+  any other_id: Text {
+    other_id != id
+      and db.pane_of(customer, other_id) is some(other)
+      and not other.is_finished()
+      and unicode.name_key(other.details.name) == unicode.name_key(name)
   }
 }
 
