@@ -114,6 +114,9 @@ export mutation approve(
       and pane.stage == :open([])
       and shown == propose(pane.readings, shown.clearance))
   claim if succeeds { db.saved_pane(seen.value.id)?.stage == :approved(shown) }
+  claim if succeeds {
+    db.took_step(old db, seen.value.id, :approve(shown.clearance), tx.now)
+  }
 
   decide(staff, edit db, edit tx, seen, (pane, now) => {
     pane.approve(shown.clearance, now)
@@ -138,6 +141,10 @@ export mutation send_back(
       and pane.remeasures().has(Remeasure { line, message, asked: tx.now })
   }
 
+  claim if succeeds {
+    db.took_step(old db, seen.value.id, :send_back(line, message), tx.now)
+  }
+
   decide(staff, edit db, edit tx, seen, (pane, now) => pane.send_back(line, message, now))
 }
 
@@ -150,6 +157,7 @@ export mutation uncircle(
 ) {
   claim succeeds == (pane_at(old db, seen.value)?.is_circled(line) == true)
   claim if succeeds { db.saved_pane(seen.value.id)?.is_circled(line) == false }
+  claim if succeeds { db.took_step(old db, seen.value.id, :uncircle(line), tx.now) }
 
   decide(staff, edit db, edit tx, seen, (pane, now) => pane.uncircle(line, now))
 }
@@ -157,6 +165,9 @@ export mutation uncircle(
 export mutation withdraw_approval(staff: Staff, edit db: State, edit tx: Tx, seen: Seen<Version>) {
   claim succeeds == (pane_at(old db, seen.value)?.stage is some(:approved(_)))
   claim if succeeds { db.saved_pane(seen.value.id)?.stage == :open([]) }
+  claim if succeeds {
+    db.took_step(old db, seen.value.id, :withdraw_approval, tx.now)
+  }
 
   decide(staff, edit db, edit tx, seen, (pane, now) => pane.withdraw_approval(now))
 }
@@ -164,6 +175,7 @@ export mutation withdraw_approval(staff: Staff, edit db: State, edit tx: Tx, see
 export mutation mark_cut(staff: Staff, edit db: State, edit tx: Tx, seen: Seen<Version>) {
   claim succeeds == (pane_at(old db, seen.value)?.stage is some(:approved(_)))
   claim if succeeds { db.saved_pane(seen.value.id)?.stage is some(:cut(_)) }
+  claim if succeeds { db.took_step(old db, seen.value.id, :mark_cut, tx.now) }
 
   decide(staff, edit db, edit tx, seen, (pane, now) => pane.mark_cut(now))
 }
@@ -186,8 +198,6 @@ fn decide(
   seen: Seen<Version>,
   step: fn(edit Pane, Moment) fails CallError,
 ) {
-  claim db.panes.differs_only_at(old db.panes, seen.value.id)
-
   id = seen.value.id
   var found = access.any_pane(db, staff, id)
   found.pane.check_unfinished()

@@ -168,17 +168,35 @@ pub fn Pane.mark_cut(edit self, now: Moment) {
   @stage = :cut(cutting)
 }
 
-// ## For claims, which can't call a step since it edits
+// ## Any step, for claims and tests
 
-pub fn Pane.measured(self, line: Line, length: Length, now: Moment) -> Pane {
-  var pane = copy self
-  pane.measure(line, length, now) catch _ {}
-  pane
+pub type Step =
+  | measure(Line, Length)
+  | describe(Details)
+  | cancel
+  | send_back(Line, Message)
+  | uncircle(Line)
+  | approve(Clearance)
+  | withdraw_approval
+  | mark_cut
+
+fn Pane.take_step(edit self, step: Step, now: Moment) {
+  match step {
+    :measure(line, length) => @measure(line, length, now)
+    :describe(details) => @describe(details, now)
+    :cancel => @cancel(now)
+    :send_back(line, message) => @send_back(line, message, now)
+    :uncircle(line) => @uncircle(line, now)
+    :approve(clearance) => @approve(clearance, now)
+    :withdraw_approval => @withdraw_approval(now)
+    :mark_cut => @mark_cut(now)
+  }
 }
 
-pub fn Pane.described(self, details: Details, now: Moment) -> Pane {
+// Returns none if the step is refused.
+pub fn Pane.after(self, step: Step, now: Moment) -> Pane? {
   var pane = copy self
-  pane.describe(details, now) catch _ {}
+  pane.take_step(step, now) catch _ { return none }
   pane
 }
 

@@ -75,32 +75,9 @@ test "saving what's already there isn't a change" {
   expect pane == approved_pane()
 }
 
-type Step =
-  | measure(Line, Length)
-  | describe(Details)
-  | cancel
-  | send_back(Line)
-  | uncircle(Line)
-  | approve(Clearance)
-  | withdraw_approval
-  | mark_cut
-
-fn take_step(edit pane: Pane, step: Step) {
-  match step {
-    :measure(line, length) => pane.measure(line, length, now)
-    :describe(details) => pane.describe(details, now)
-    :cancel => pane.cancel(now)
-    :send_back(line) => pane.send_back(line, "", now)
-    :uncircle(line) => pane.uncircle(line, now)
-    :approve(clearance) => pane.approve(clearance, now)
-    :withdraw_approval => pane.withdraw_approval(now)
-    :mark_cut => pane.mark_cut(now)
-  }
-}
-
 test "a cut or cancelled pane refuses every step" (step: Step) {
   var pane = each(cut_pane(), cancelled_pane())
-  expect take_step(edit pane, step) fails _
+  expect pane.take_step(step, now) fails _
 }
 
 // The glazier's screen counts on this to tell that a pane has changed.
@@ -108,7 +85,7 @@ test "every change adds to the history" (steps: List<Step>) {
   var pane = new_pane()
   for step in steps {
     before = copy pane
-    take_step(edit pane, step) catch _ {}
+    pane.take_step(step, now) catch _ {}
     expect pane == before or pane.history.size > before.history.size
   }
 }

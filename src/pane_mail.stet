@@ -28,7 +28,9 @@ pub fn tell_of_step(edit tx: Tx, id: Str, pane: Pane, since: Size) {
   for letter in letters(id, pane, since) { Letters {}.add(edit tx, id, letter) }
 }
 
-fn letters(id: Str, pane: Pane, since: Size) -> List<Letter> {
+pub fn letters(id: Str, pane: Pane, since: Size) -> List<Letter> {
+  claim every letter in result { letter.to == pane.contact.email }
+
   if is_sample(id) { return [] }
 
   pane.history[since..].filter_map(entry => {

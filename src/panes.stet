@@ -112,16 +112,9 @@ export mutation measure(
       }
   }
 
-  claim identical(
-    db.pane_of(user.id, asked.pane_id),
-    if succeeds {
-      old db.pane_of(user.id, asked.pane_id)?.measured(asked.line, length, tx.now)
-    } else {
-      old db.pane_of(user.id, asked.pane_id)
-    },
-  )
-
-  claim db.panes.differs_only_at(old db.panes, asked.pane_id)
+  claim if succeeds {
+    db.took_step(old db, asked.pane_id, :measure(asked.line, length), tx.now)
+  }
 
   Reading { pane_id, line, .. } = seen.value
   var pane = access.own_pane(db, user, pane_id)
@@ -142,15 +135,7 @@ export mutation describe(
   change: Edit<Details>,
 ) -> Details {
   claim if succeeds { db.pane_of(user.id, id)?.details == result }
-  claim identical(
-    db.pane_of(user.id, id),
-    if succeeds {
-      old db.pane_of(user.id, id)?.described(result, tx.now)
-    } else {
-      old db.pane_of(user.id, id)
-    },
-  )
-  claim db.panes.differs_only_at(old db.panes, id)
+  claim if succeeds { db.took_step(old db, id, :describe(result), tx.now) }
 
   var pane = access.own_pane(db, user, id)
   pane.check_unfinished()
@@ -166,7 +151,7 @@ export mutation describe(
 export mutation cancel(user: User, edit db: State, edit tx: Tx, id: Text) {
   claim succeeds == (old db.pane_of(user.id, id)?.is_finished() == false)
   claim if succeeds { db.saved_pane(id)?.stage == :cancelled }
-  claim db.panes.differs_only_at(old db.panes, id)
+  claim if succeeds { db.took_step(old db, id, :cancel, tx.now) }
 
   var pane = access.own_pane(db, user, id)
   pane.cancel(tx.now)

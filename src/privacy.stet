@@ -5,14 +5,17 @@
 import calls { CallError, Edit, Seen }
 import error
 import server/backend { Staff, Tx, User }
-import ../share/cutting { Cutting }
-import ../share/details { Details }
+import ../share/cutting { Clearance, Cutting }
+import ../share/details { Details, Message }
 import ../share/readings { Length, Line }
 import ./access
 import ./account
-import ./pane { Pane }
+import ./bench { Version }
+import ./pane { Pane, Step }
+import ./pane_mail
 import ./panes { NewPane, Reading }
-import ./state { State }
+import ./state { Note, State }
+import ./workshop
 
 // The customer has the same name and the same panes in both, apart from the panes' sizes.
 spec fn look_alike(a: State, b: State, customer: Text) -> Bool {
@@ -106,18 +109,16 @@ pub fn measure_tells_nothing(
   proved require look_alike(a, b, user.id)
   claim result
 
-  spec id = seen.value.pane_id
-  proof measured_alike(
-    a.pane_of(user.id, id),
-    b.pane_of(user.id, id),
-    seen.value.line,
-    length,
-    tx.now,
-  )
   in_a = outcome(() => panes.measure(user, edit a, edit tx, seen, length))
   in_b = outcome(() => panes.measure(user, edit b, edit tx, seen, length))
   prove identical(in_a, in_b)
-  prove identical(without_size(a.pane_of(user.id, id)), without_size(b.pane_of(user.id, id)))
+  proof {
+    step = Step.measure(seen.value.line, length)
+    if in_a is :replied(_) {
+      stay_alike((old a, a), (old b, b), user.id, seen.value.pane_id, step, step, tx.now)
+    }
+  }
+
   proof_only(identical(in_a, in_b) and look_alike(a, b, user.id))
 }
 
@@ -132,7 +133,6 @@ pub fn describe_tells_nothing(
   proved require look_alike(a, b, user.id)
   claim result
 
-  spec (was_a, was_b) = (a.pane_of(user.id, id), b.pane_of(user.id, id))
   prove every name: Text {
     panes.is_name_taken(a, user.id, id, name) == panes.is_name_taken(b, user.id, id, name)
   }
@@ -141,10 +141,19 @@ pub fn describe_tells_nothing(
   in_b = outcome(() => panes.describe(user, edit b, edit tx, id, change))
   prove identical(in_a, in_b)
   proof {
-    if in_a is :replied(details) { described_alike(was_a, was_b, details, tx.now) }
+    if in_a is :replied(details) {
+      stay_alike(
+        (old a, a),
+        (old b, b),
+        user.id,
+        id,
+        :describe(details),
+        :describe(details),
+        tx.now,
+      )
+    }
   }
 
-  prove identical(without_size(a.pane_of(user.id, id)), without_size(b.pane_of(user.id, id)))
   proof_only(identical(in_a, in_b) and look_alike(a, b, user.id))
 }
 
@@ -163,6 +172,122 @@ pub fn cancel_tells_nothing(
   proof_only(identical(in_a, in_b) and look_alike(a, b, user.id))
 }
 
+// ## Nor does anyone else's call copy a secret to where the customer can see it
+
+// The glazier may have been shown a different size in each store.
+pub type Decision =
+  | approve(Cutting)
+  | send_back(Line, Message)
+  | uncircle(Line)
+  | withdraw_approval
+  | mark_cut
+
+fn Decision.step(self) -> Step {
+  match self {
+    :approve(size) => :approve(size.clearance)
+    :send_back(line, message) => :send_back(line, message)
+    :uncircle(line) => :uncircle(line)
+    :withdraw_approval => :withdraw_approval
+    :mark_cut => :mark_cut
+  }
+}
+
+fn decide(staff: Staff, edit db: State, edit tx: Tx, seen: Seen<Version>, decision: Decision) {
+  claim if succeeds { db.took_step(old db, seen.value.id, decision.step(), tx.now) }
+  claim tx.now == old tx.now
+
+  match decision {
+    :approve(size) => bench.approve(staff, edit db, edit tx, seen, size)
+    :send_back(line, message) => bench.send_back(staff, edit db, edit tx, seen, line, message)
+    :uncircle(line) => bench.uncircle(staff, edit db, edit tx, seen, line)
+    :withdraw_approval => bench.withdraw_approval(staff, edit db, edit tx, seen)
+    :mark_cut => bench.mark_cut(staff, edit db, edit tx, seen)
+  }
+}
+
+// A customer learns what she decided about their pane, and not the size that she decided on.
+pub fn decision_tells_no_more(
+  edit a: State,
+  edit b: State,
+  edit tx: Tx,
+  staff: Staff,
+  customer: Text,
+  seen: Seen<Version>,
+  in_a: Decision,
+  in_b: Decision,
+) {
+  proved require look_alike(a, b, customer)
+  proved require in_a == in_b or (in_a is :approve(_) and in_b is :approve(_))
+  claim if succeeds { look_alike(a, b, customer) }
+
+  (id, step_a, step_b) = (seen.value.id, in_a.step(), in_b.step())
+
+  // The lemma needs these calls to return, which a proof only knows once code has made them.
+  _ = access.any_pane(a, staff, id).pane.after(step_a, tx.now)
+  _ = access.any_pane(b, staff, id).pane.after(step_b, tx.now)
+
+  decide(staff, edit a, edit tx, seen, in_a)
+  decide(staff, edit b, edit tx, seen, in_b)
+  proof stay_alike((old a, a), (old b, b), customer, id, step_a, step_b, tx.now)
+}
+
+pub fn decision_tells_nobody_else(
+  edit db: State,
+  edit tx: Tx,
+  staff: Staff,
+  customer: Text,
+  seen: Seen<Version>,
+  decision: Decision,
+) {
+  proved require db.panes.row(seen.value.id)?.owner != customer
+  claim look_alike(old db, db, customer)
+
+  decide(staff, edit db, edit tx, seen, decision)
+}
+
+pub type WorkshopCall = write_note(Text, Edit<Note>) | set_usual_clearance(Edit<Clearance>)
+
+pub fn workshop_tells_nobody(edit db: State, staff: Staff, customer: Text, call: WorkshopCall) {
+  claim look_alike(old db, db, customer)
+
+  match call {
+    :write_note(id, change) => _ = workshop.write_note(staff, edit db, id, change)
+    :set_usual_clearance(change) => _ = workshop.set_usual_clearance(staff, edit db, change)
+  }
+}
+
+pub type CustomerCall =
+  | send(NewPane)
+  | measure(Seen<Reading>, Length)
+  | describe(Text, Edit<Details>)
+  | cancel(Text)
+
+pub fn customer_tells_nobody_else(
+  edit db: State,
+  edit tx: Tx,
+  user: User,
+  other: Text,
+  call: CustomerCall,
+) {
+  proved require other != user.id
+  claim look_alike(old db, db, other)
+
+  match call {
+    :send(sheet) => _ = sheet.save(user, edit db, edit tx)
+    :measure(seen, length) => panes.measure(user, edit db, edit tx, seen, length)
+    :describe(id, change) => _ = panes.describe(user, edit db, edit tx, id, change)
+    :cancel(id) => panes.cancel(user, edit db, edit tx, id)
+  }
+}
+
+// A letter is written from one pane, and isn't given the store.
+pub proof fn mail_tells_no_size(id: Text, a: Pane, b: Pane, since: Size) {
+  require identical(without_size(a), without_size(b)) and since <= a.history.size
+  claim identical(pane_mail.letters(id, a, since), pane_mail.letters(id, b, since))
+}
+
+// ## Lemmas
+
 proof fn same_ids(a: State, b: State, user: User) {
   require look_alike(a, b, user.id)
   claim identical(access.own_ids(a, user), access.own_ids(b, user))
@@ -170,18 +295,25 @@ proof fn same_ids(a: State, b: State, user: User) {
   same_members_sorted(access.own_ids(a, user), access.own_ids(b, user), (x, y) => x < y)
 }
 
-proof fn measured_alike(a: Pane?, b: Pane?, line: Line, length: Length, now: Moment) {
-  require identical(without_size(a), without_size(b))
-  claim identical(
-    without_size(a?.measured(line, length, now)),
-    without_size(b?.measured(line, length, now)),
-  )
-}
+// Each pair is a store before and after a step.
+proof fn stay_alike(
+  a: (State, State),
+  b: (State, State),
+  customer: Text,
+  id: Text,
+  in_a: Step,
+  in_b: Step,
+  now: Moment,
+) {
+  require look_alike(a.0, b.0, customer)
+  require a.1.took_step(a.0, id, in_a, now) and b.1.took_step(b.0, id, in_b, now)
+  require in_a == in_b or (in_a is :approve(_) and in_b is :approve(_))
+  claim look_alike(a.1, b.1, customer)
 
-proof fn described_alike(a: Pane?, b: Pane?, details: Details, now: Moment) {
-  require identical(without_size(a), without_size(b))
-  claim identical(
-    without_size(a?.described(details, now)),
-    without_size(b?.described(details, now)),
-  )
+  prove identical(
+    without_size(a.1.pane_of(customer, id)),
+    without_size(b.1.pane_of(customer, id)),
+  ) by {
+    cases in_a
+  }
 }

@@ -5,7 +5,7 @@ import server/private_rows { Private }
 import server/saved_state
 import server/store
 import ../share/cutting { Clearance }
-import ./pane { Pane }
+import ./pane { Pane, Step }
 import ./pane_rules { Change }
 import ./roles { Role }
 
@@ -52,6 +52,16 @@ pub spec fn State.saved_pane(self, id: Text) -> Pane? {
 
 pub spec fn State.pane_of(self, owner: Text, id: Text) -> Pane? {
   if @panes.row(id)?.owner == owner { @saved_pane(id) } else { none }
+}
+
+// Whether the panes are those of `before`, but for one step of one pane.
+pub spec fn State.took_step(self, before: State, id: Text, step: Step, now: Moment) -> Bool {
+  identical(@names, before.names)
+    and @panes.differs_only_at(before.panes, id)
+    and @panes.row(id)?.owner == before.panes.row(id)?.owner
+    and before.saved_pane(id) is some(was)
+    and was.after(step, now) is some(next)
+    and identical(@saved_pane(id), some(next))
 }
 
 pub const database = saved_state.Database<State>.new()
