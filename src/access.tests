@@ -3,10 +3,11 @@ import server/access_test { Customer }
 import server/scenarios { TestClient, anonymous }
 import server/two_worlds
 import ../share/cutting { propose }
+import ../share/readings { Length }
 import ./account { joined, signed_in }
-import ./bench { Version }
+import ./bench { Version, approve_now, cut_now, glazier, seen_now, send_back_now }
 import ./main { play }
-import ./panes { kitchen, measure_again, named, send_kitchen }
+import ./panes { Reading, kitchen, measure_again, named, send_kitchen }
 import ./people { invited }
 import ./workshop
 
@@ -46,6 +47,50 @@ test "a customer can't tell that someone else has sent a pane" with scenarios {
 
     try_each_step(bo)
   })
+}
+
+test "nor what has become of someone else's pane since it was approved" with scenarios {
+  set_time_limit(5m)
+  sequel = each(Sequel.cut, :withdrawn, :sent_back)
+  two_worlds.run(play, worlds => {
+    (gil, ann, bo) = (glazier(), joined("ann"), invited("bo").0)
+    sent = worlds.secretly(owner: ann, outsiders: [bo, anonymous()], () => {
+      reply = ann.post_call(Server.panes.send(named("Landing"), kitchen))
+      id = copy ann.send(Server.panes.mine())[0].id
+      approve_now(gil, id)
+      follow_approval(gil, ann, id, sequel)
+      reply
+    })
+
+    ask_about(bo, sent.body.replace("\"", ""))
+    try_each_step(bo)
+  })
+}
+
+// What may happen to a pane once it's approved.
+pub type Sequel = still_approved | cut | withdrawn | sent_back | changed | cancelled
+
+pub fn follow_approval(gil: TestClient, customer: TestClient, id: Str, sequel: Sequel) {
+  match sequel {
+    :still_approved => {}
+    :cut => cut_now(gil, id)
+    :withdrawn => gil.send(Server.bench.withdraw_approval(seen_now(gil, id)))
+    :sent_back => send_back_now(gil, id, :top)
+    :changed => measure_again(customer, id, :left, 790)
+    :cancelled => customer.send(Server.panes.cancel(id))
+  }
+}
+
+// Makes calls about a pane that has the kitchen's readings, which leave it as it is. It's
+// two_worlds that checks the replies, which may be refusals.
+pub fn ask_about(outsider: TestClient, id: Str) {
+  _ = outsider.post_call(Server.panes.one(id))
+  for length in [Length(500), kitchen.bottom] {
+    seen = Seen.of(Reading { pane_id: id, line: :bottom, length, remeasure: none })
+    _ = outsider.post_call(Server.panes.measure(seen, kitchen.bottom))
+  }
+
+  _ = outsider.post_call(Server.panes.describe(id, Edit.of(named("Shed"), named("Porch"))))
 }
 
 // Makes the calls whose arguments have to agree, which two_worlds can't make up by itself.

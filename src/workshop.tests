@@ -2,7 +2,7 @@ import calls { Seen }
 import server/scenarios { Reply, TestClient, anonymous }
 import server/two_worlds
 import ../share/cutting { propose }
-import ./access { try_each_step }
+import ./access { Sequel, follow_approval, try_each_step, ask_about }
 import ./account { joined, signed_in }
 import ./bench { Version, approve_now, cut_now, glazier, seen_now }
 import ./main { play }
@@ -40,6 +40,7 @@ test "a new usual clearance leaves an approved size as it was" {
 // an outsider something different.
 test "a customer can't tell whether there's a note on their pane" {
   set_time_limit(5m)
+  sequel = each(none, some(Sequel.cut), some(Sequel.sent_back))
   two_worlds.run(play, worlds => {
     (gil, ann) = (glazier(), joined("ann"))
     id = send_kitchen(ann)
@@ -47,21 +48,31 @@ test "a customer can't tell whether there's a note on their pane" {
       gil.post_call(Server.workshop.write_note(id, Edit.of("", "Slow to pay.")))
     })
 
+    if sequel is some(next) {
+      approve_now(gil, id)
+      follow_approval(gil, ann, id, next)
+    }
+
+    ask_about(ann, id)
     try_each_step(ann)
   })
 }
 
 test "a customer can't tell what clearance or size their pane was approved with" {
   set_time_limit(5m)
+  sequel = each(Sequel.all)
   two_worlds.run(play, worlds => {
     (gil, ann) = (glazier(), joined("ann"))
-    seen = seen_now(gil, send_kitchen(ann))
+    id = send_kitchen(ann)
+    seen = seen_now(gil, id)
     _ = worlds.secretly_either(
       owner: gil,
       outsiders: [ann, anonymous()],
       () => set_and_approve(gil, seen, 4),
       () => set_and_approve(gil, seen, 7),
     )
+    follow_approval(gil, ann, id, sequel)
+    ask_about(ann, id)
     try_each_step(ann)
   })
 }
