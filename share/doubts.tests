@@ -55,3 +55,48 @@ test "the first diagonal is only pointed at if no lean could explain it" {
   expect doubts(entered).map(it => it.reason())
     == ["G is 100 mm longer than the widths and heights suggest."]
 }
+
+// The rules in NOTES.md, written out again with nothing from doubts.stet.
+fn plainly_doubted(entered: Entered) -> List<Line> {
+  widths = plain_middle(entered, [Line.top, :across_middle, :bottom])
+  heights = plain_middle(entered, [Line.left, :down_middle, :right])
+  Line.all.filter(line => {
+    length = entered.get(line) else return false
+    if line is :top | :across_middle | :bottom { return (length - (widths else length)).abs() > 5 }
+    if line is :left | :down_middle | :right { return (length - (heights else length)).abs() > 5 }
+
+    (some(width), some(height)) = (widths, heights) else return false
+    var diagonal = 0
+    while diagonal * (diagonal + 1) < width * width + height * height { diagonal += 1 }
+    other = entered.get(if line is :from_left { :from_right } else { :from_left })
+    is_lean = if other is some(second) { (length + second - 2 * diagonal).abs() <= 6 } else { true }
+    (length - diagonal).abs() > if is_lean { 25 } else { 6 }
+  })
+}
+
+fn plain_middle(entered: Entered, lines: [Line]) -> Int? {
+  (a, b, c) = (try entered.get(lines[0]), try entered.get(lines[1]), try entered.get(lines[2]))
+  a + b + c - min(a, min(b, c)) - max(a, max(b, c))
+}
+
+type Side = Int where 150 <= it <= 3_400
+type Slip = Int where -8 <= it <= 8
+type Lean = Int where -30 <= it <= 30
+
+// Each reading is near a tolerance, since readings that are drawn at random are all far out.
+test "what's pointed at agrees with a plain model, for any opening" (
+  width: Side,
+  height: Side,
+  lean: Lean,
+  slips: [Slip; 8],
+  missing: Line?,
+) {
+  diagonal = F64(width).hypot(F64(height)).to_int() else panic("sides are bounded")
+  true_lengths = [width, width, width, height, height, height, diagonal + lean, diagonal - lean]
+  var entered = Entered()
+  for i, line in Line.all {
+    if line != missing { entered[line] = true_lengths[i] + slips[i] }
+  }
+
+  expect doubts(entered).map(doubt => doubt.line) == plainly_doubted(entered)
+}

@@ -65,6 +65,11 @@ pub fn Readings.entered(self) -> Entered { Map.of(Line.all, line => (line, @at(l
 
 // Returns none until all eight are in.
 pub fn complete(entered: Entered) -> Readings? {
+  claim (result is none) == any line: Line { not entered.has(line) }
+  claim if result is some(readings) {
+    every line: Line { entered.get(line) == readings.at(line) }
+  }
+
   Readings {
     top: try entered.get(:top),
     across_middle: try entered.get(:across_middle),
