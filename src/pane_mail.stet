@@ -8,7 +8,7 @@ import server/jobs
 import server/mail
 import ../share/history { Event }
 import ./mail_settings { Mailer }
-import ./pane { Pane }
+import ./pane { Pane, Step }
 import ./state { database, is_sample }
 
 data Letter { to: Text, pane_id: Text, subject: Text, text: Text }
@@ -37,6 +37,20 @@ pub fn letters(id: Str, pane: Pane, since: Size) -> List<Letter> {
     (subject, text) = try wording(pane.details.name, entry.event)
     Letter { to: pane.contact.email, pane_id: id, subject, text }
   })
+}
+
+// Whatever else a step adds to the history, sending back and cutting each give one letter.
+pub proof fn only_news_is_mailed(id: Text, pane: Pane, step: Step, now: Moment) {
+  claim if pane.after(step, now) is some(next)
+      and letters(id, next, pane.history.size) returns sent {
+    is_news = step is :send_back(_, _) | :mark_cut and not is_sample(id)
+    sent.size == if is_news { 1 } else { 0 }
+  }
+
+  if pane.after(step, now) is some(next) {
+    added = next.history[pane.history.size..]
+    prove added.size == 0 or identical(added, [added[0]]) or identical(added, [added[0], added[1]])
+  }
 }
 
 fn wording(name: Str, event: Event) -> (Text, Text)? {

@@ -135,6 +135,14 @@ export mutation describe(
   change: Edit<Details>,
 ) -> Details {
   claim if succeeds { db.pane_of(user.id, id)?.details == result }
+  claim if old db.pane_of(user.id, id) is some(pane) and change.over(pane.details) returns details {
+    succeeds
+        == (not pane.is_finished()
+          and not is_name_taken(old db, user.id, id, details.name)
+          and pane.history.size < most_entries)
+      and if succeeds { result == details }
+  }
+
   claim if succeeds { db.took_step(old db, id, :describe(result), tx.now) }
 
   var pane = access.own_pane(db, user, id)

@@ -90,7 +90,9 @@ pub State is saved_state.Stored {
     is_glazier = tx.role >= Role.glazier.rank()
 
     only_own_name = names.all_changes(before.names, (member_id, _, _) => member_id == tx.user_id)
-    tx.guard_rule("only a glazier can set someone else's name", only_own_name or is_glazier)
+    kept_own_name =
+      tx.keeps_rule("only a glazier can set someone else's name", only_own_name or is_glazier)
+    proved require kept_own_name
 
     workshop_as_it_was = notes.all_changes(before.notes, (_, _, _) => false)
       and usual_clearance == before.usual_clearance
