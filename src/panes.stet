@@ -63,6 +63,8 @@ export query one(user: User, db: State, id: Text) -> OwnPane {
 // Returns the new pane's id. That's random, since the store's own ids would let a customer count
 // other people's panes.
 export mutation send(_user: User, details: Details, readings: Readings) -> After<NewPane, Text> {
+  claim succeeds and result.value.details == details and result.value.readings == readings
+
   After(NewPane { id: "{uuid.v4(Random.bytes(16))}", details, readings })
 }
 
