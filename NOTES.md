@@ -18,12 +18,15 @@ Who may see and do what:
 
 A pane's life:
 - A pane is approved only when no remeasure is outstanding.
+- A circle stays until its customer answers that reading or cancels the pane, or the glazier rubs it out.
 - Any later change by the customer withdraws the approval.
 - Sending one reading back leaves the others untouched, and so does answering it.
 - The cutting size is the tightest width and the tightest height, each less the clearance. So the glass is always smaller than every width and height that was measured.
 - Only an approved pane is marked cut, and at the size that was approved.
 - Once the glass is marked cut, the figures lock. Nobody can change them, not even the glazier.
 - The glazier never approves or cuts from figures that have changed since she saw them.
+- The size on her screen when she presses Approve is the size that's saved.
+- Every change to a pane adds to its history, which is never rewritten.
 - A real pane is never removed. A cancelled one stays on both lists, and can't be changed.
 
 ## Other rules that a user would notice
@@ -33,7 +36,7 @@ Measuring:
 - A diagonal is pointed at if it's over 6 mm from what the widths and heights give. If one is long by as much as the other is short, give or take 6 mm, that's a lean, and each may be 25 mm out. So may the first, until the second is in.
 - A reading that's pointed at can still be sent, and approved.
 - An unsent sheet stays in the browser until it's sent, started again, or someone signs out there.
-- A customer can't have two unfinished panes with the same name.
+- A customer can't have two unfinished panes with the same name. Loading the samples doesn't check their names against the glazier's own panes.
 
 After sending:
 - A customer changes one reading at a time. Saving what's already there isn't a change, and leaves an approval standing.

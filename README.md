@@ -10,26 +10,46 @@ Open http://127.0.0.1:8081, sign in as that admin, and press **Load sample jobs*
 `stet prove` checks the proofs, and `stet test --scripts` runs the tests. The tests and `stet run --watch` need Node 22.15 or later.
 
 ## What's proved
-These hold for every change that the server can save, and are also checked as it runs (src/state.stet):
-- A pane is approved only when no remeasure is outstanding.
-- Changing a pane's readings or details withdraws its approval.
-- Sending a reading back changes no reading.
-- The approved size is the tightest width and the tightest height, each less the clearance. So it's smaller than every width and height that was measured.
-- Glass is marked cut only at the size that was approved, and the pane then never changes. Only a sample can be removed.
-- A pane never changes hands, and only its customer can change its readings or details, or cancel it.
-- Only a glazier can send a reading back, approve, cut, write notes or set the usual clearance.
+The proofs take Stet's store, accounts and page runtime on trust, and say nothing of a call that panics.
 
-It's also proved of the steps in src/pane.stet that measuring one reading again changes no other, that neither this nor sending one back disturbs another circle, and that approving and cutting succeed whenever they're due. That each button and call takes the right step, on the right reading, is only tested. The proofs take Stet's store and accounts on trust.
+**Every change that the server can save** keeps these rules, which are also checked as it runs (src/state.stet). They don't cover rows that another release saved.
+- A pane is approved only when no remeasure is outstanding.
+- A circle stays until its customer answers that very reading or cancels the pane, or a glazier rubs out that very circle.
+- Sending a reading back changes no reading, and answering it changes no other.
+- Changing a pane's readings or details withdraws its approval.
+- The approved size is the tightest width and the tightest height, each less the clearance. No change leaves approved or cut glass as big as any width or height that was measured.
+- Glass is marked cut only at the size that was approved. A pane that's cut or cancelled never changes again.
+- Every change to a pane adds to its history, and none rewrites it.
+- A pane never changes hands, and only its customer or a glazier can touch it. Only its customer can change its readings or details, or cancel it.
+- Only a glazier can send a reading back, approve, cut, write notes, set the usual clearance or set someone else's name.
+- Only a sample can be removed, and only a glazier can add or remove one.
+
+**Each of today's calls about a pane** takes the step that it's named for, on the pane and the reading that it was given, and changes no other pane. It succeeds whenever that step is due (src/panes.stet, src/bench.stet). Among other things:
+- The glazier's decisions succeed only at the version that her screen sent, which is the length of the pane's history and the time that it was sent. So she never approves or cuts a pane that has changed since. For a sample that's cleared and loaded again, that rests on the clock having moved, and is only tested.
+- A customer's answer counts only for the reading and the circle that they saw.
+
+**The size that she approves.** The page sends the size that its card holds, nothing else on the page can approve, and the server saves that size or nothing. That the card draws that value is only tested, since no claim can say what's drawn. It's also proved that the page marks glass cut or cancels a pane only after a confirmation, and that the form puts each entered length under its own line.
+
+**Privacy** (src/privacy.stet). Take two stores in which a customer has the same name and the same panes, apart from their sizes. Other people's panes, the notes and the usual clearance can be anything.
+- Listing, opening, sending, measuring, describing and cancelling give that customer the same reply or the same refusal from both.
+- The two still look alike to them afterwards, and after any decision of the glazier's, a note, a new usual clearance or another customer's call. So none of those copies a secret to where they can see it.
+- A letter doesn't depend on the size, and goes to the address that's saved with its pane. Sending back and cutting each give one letter, unless it's a sample, and no other step gives any.
+
+That proof covers the calls that are listed in its file, and a new one has to be added. It leaves out the samples, signing in, People, and how long a reply takes. The compiler also checks that only src/access.stet and the rules can open a saved pane or note.
 
 ## What's only tested
-- **Privacy.** The compiler checks that only src/access.stet and the rules can open a saved pane or note, and it's proved that a customer's way in opens only their own. That no reply gives away someone else's pane, a note, a clearance or a size is tested, by playing scenes with and without the secret and comparing what the customer is sent.
-- Which readings are pointed at, the lean, and the warning that a pane may bind. That warning is an estimate, and **nothing proves that a pane will fit** an opening that leans.
-- That a decision from an out-of-date screen is refused, and what happens in races, lost replies, crashes and restarts.
-- The mail, and every screen and drawing.
+- **Privacy across the whole server,** including any route that's added later, and that customers are refused the glazier's calls. Scenes are played with and without a secret, and what the customer is sent is compared. They cover panes that are waiting, approved, cut, sent back, changed, cancelled, or whose approval was withdrawn.
+- Which readings are pointed at, which is compared with a plain model.
+- The lean, and the warning that a pane may bind. That warning is an estimate, and **nothing proves that a pane will fit** an opening that leans.
+- What happens in races, lost replies, crashes and restarts.
+- That a step's letters are queued and delivered, and what they say.
+- Accounts and roles, the bench's trays, every screen and drawing, and that each button makes the right call.
+
+The limits on a length, a clearance or a text are checked at run time, as each call is read. So is the rule that a real pane's id isn't a sample's.
 
 ## Finding your way
 - share/ has the sums that both sides use: readings, doubts, lean and cutting size.
-- src/ is the server. Start with pane.stet, state.stet and access.stet. panes.stet has the customer's calls, and bench.stet and workshop.stet the glazier's. src/scenes/ tests the screens.
+- src/ is the server. Start with pane.stet, state.stet and access.stet. panes.stet has the customer's calls, and bench.stet and workshop.stet the glazier's. privacy.stet has only proofs. src/scenes/ tests the screens.
 - site/ is the page, which starts in site/src/app.stet.
 
 The page uses Stet's look, data_table, dialog, tabs, toasts, relative_time and icons. It leaves three parts that might have fitted:

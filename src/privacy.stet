@@ -1,5 +1,5 @@
 // Proves that a customer learns nothing of anyone else's pane, a note, a clearance or a size.
-// Nothing calls this code. Add a function here for each new export that a customer can call.
+// Nothing calls this code. Add each new export that touches a pane or a note.
 //
 // Each proof takes two stores that look alike to a customer, and may differ in any other way.
 import calls { CallError, Edit, Seen }
