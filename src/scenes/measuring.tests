@@ -54,6 +54,21 @@ test "a reading in centimetres, or a blank one, is explained and stops the page"
   })
 }
 
+test "a reading with a comma in its thousands is on the sheet" {
+  play(() => {
+    ann = joined("ann")
+    tab = ann.open_tab("/")
+    measure(tab, kitchen)
+    tab.click("Diagonals")
+    tab.type("Diagonal from top left", "1,002")
+    tab.click("Next: send")
+    expect tab.texts(css(".missing a")).is_empty()
+    tab.type("Which window is it?", "Kitchen")
+    tab.click("Send to the glazier")
+    expect ann.send(Server.panes.mine())[0].readings == Readings { ..kitchen, from_left: 1002 }
+  })
+}
+
 test "the last page lists what's missing, and readings outlast a reload" {
   play(() => {
     tab = open_tab("/")
