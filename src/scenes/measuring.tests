@@ -2,7 +2,7 @@
 import test_tabs { BrowserTab, css, open_tab }
 import server/scenarios { wait }
 import ../../share/details { Details }
-import ../../share/readings { Line, Readings }
+import ../../share/readings { Length, Line, Readings }
 import ../account { join_by_form, joined }
 import ../main { play }
 import ../panes { kitchen, send_kitchen }
@@ -67,6 +67,46 @@ test "a reading with a comma in its thousands is on the sheet" {
     tab.click("Send to the glazier")
     expect ann.send(Server.panes.mine())[0].readings == Readings { ..kitchen, from_left: 1002 }
   })
+}
+
+// However a number is spelled, the form and the sheet have to agree on whether it's a reading.
+test "Next goes on just when the reading is in the drawing" (length: Length) {
+  play(() => {
+    tab = open_tab("/?step=diagonals")
+    tab.type("Diagonal from top right", "1000")
+    for typed in spellings(length) {
+      tab.type("Diagonal from top left", typed)
+      drawn = tab.texts(css("[data-letter=G] .length")).join("")
+      tab.click("Next: send")
+      is_taken = tab.address() == "/?step=send"
+      expect drawn == if is_taken { "{length}" } else { "···" }
+      expect is_taken or typed != "{length}"
+      if is_taken { tab.back() }
+    }
+  })
+}
+
+fn spellings(length: Length) -> List<Text> {
+  var wide = "{length}"
+  for digit, wide_digit in "０ １ ２ ３ ４ ５ ６ ７ ８ ９".split(' ').list() {
+    wide = wide.replace("{digit}", wide_digit)
+  }
+
+  grouped = length.with_commas()
+  [
+    "{length}",
+    " {length}\u{a0}",
+    "+{length}",
+    "0{length}",
+    wide,
+    grouped.replace(",", " "),
+    grouped.replace(",", "."),
+    grouped,
+    "{length} mm",
+    "{length / 10},{length % 10}",
+    "{length / 100}",
+    "",
+  ]
 }
 
 test "the last page lists what's missing, and readings outlast a reload" {
