@@ -31,7 +31,7 @@ A pane's life:
 
 ## Other rules that a user would notice
 Measuring:
-- A reading is a whole number of millimetres, from 100 to 5000.
+- A reading is a whole number of millimetres, from 100 to 5000. It may have a comma in its thousands.
 - A width or a height is pointed at if it's over 5 mm from the middle one of its three, once all three are in.
 - A diagonal is pointed at if it's over 6 mm from what the widths and heights give. If one is long by as much as the other is short, give or take 6 mm, that's a lean, and each may be 25 mm out. So may the first, until the second is in.
 - A reading that's pointed at can still be sent, and approved.

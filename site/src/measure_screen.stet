@@ -2,7 +2,7 @@
 import icons { Icon }
 import router
 import ../../share/doubts { doubts }
-import ../../share/readings { Direction, Length, Line }
+import ../../share/readings { Direction, Line }
 import ./drawing { Drawing }
 import ./figures { RebateFigure, TapeFigure, TapesFigure }
 import ./layout { Shell }
@@ -104,8 +104,8 @@ table advice(direction: Direction) -> Str {
 view ReadingsStep(direction: Direction) {
   live step = step_for(direction)
 
-  // The page already has the readings. Taking them as Lengths has the form refuse a bad one.
-  fn go_on(_lengths: List<Length>) { router.push(@step.next().address()) }
+  // The sheet already has the readings. Passing the form has it stop at a field with a problem.
+  fn go_on(_lengths: List<Text>) { router.push(@step.next().address()) }
 
   <p class="lede">{advice(direction)}</p>
   <form data-never-store="" on.submit={go_on(form)}>
@@ -132,12 +132,16 @@ view ReadingsStep(direction: Direction) {
   </form>
 }
 
+const length_hint = "Enter whole millimetres, from 100 to 5000. For 60.5 cm, type 605."
+
+// The sheet alone says what's a reading, since a form would take some spellings that it doesn't.
 view ReadingField(line: Line) {
   <MillimetreField
     label={line.title}
     id="reading-{line.name}"
     name="lengths"
     value={sheet.kept.value.text_for(line)}
+    form-problem={if not sheet.entered.has(line) { length_hint }}
     on.input={sheet.kept.change(it => it.typed[line.name] = value)}
   >
     <Letter line={line}/>

@@ -22,7 +22,11 @@ pub fn Sheet.text_for(self, line: Line) -> Text { @typed.get(line.name) else "" 
 
 pub fn discard() { @kept.set(Sheet {}) }
 
-pub fn read_length(text: Str) -> Length? { Length.of(try text.trim().to_int()) }
+// A comma can only mark the thousands. In "60,5" it's a decimal mark, so that isn't 605.
+fn read_length(text: Str) -> Length? {
+  length = try Length.of(try text.trim().replace(",", "").to_int())
+  if text.has(',') and text.trim() != length.with_commas() { none } else { length }
+}
 
 fn lengths_in(sheet: Sheet) -> Entered {
   var lengths = Entered()
