@@ -219,3 +219,18 @@ test "on a slow network, a sheet that has gone isn't shown as unfinished" {
     expect tab.texts(css("h1")) == ["Kitchen"]
   })
 }
+
+test "a reading that's corrected while the sheet is on its way isn't rubbed out" {
+  play(() => {
+    tab = joined("ann").open_tab("/")
+    measure(tab, kitchen)
+    tab.type("Which window is it?", "Kitchen")
+    tab.set_network(:late_request(10s), only: "/_calls/panes/send")
+    tab.click("Send to the glazier")
+    tab.click("Widths")
+    tab.type("Width at the top", "590")
+    wait(15s)
+    tab.visit("/?step=widths")
+    expect tab.value("Width at the top") == "590"
+  })
+}
