@@ -234,3 +234,27 @@ test "a reading that's corrected while the sheet is on its way isn't rubbed out"
     expect tab.value("Width at the top") == "590"
   })
 }
+
+test "a send only rubs out the sheet that went, and says if there's more on it" (line: Line?) {
+  play(() => {
+    ann = joined("ann")
+    tab = ann.open_tab("/")
+    measure(tab, kitchen)
+    tab.type("Which window is it?", "Kitchen")
+    tab.set_network(:late_reply(10s), only: "/_calls/panes/send")
+    tab.click("Send to the glazier")
+
+    // With no line, it's the message that's changed.
+    field = line?.title else "Anything the glazier should know?"
+    address = if line is some(it) { "/?step={it.direction.name}s" } else { "/?step=send" }
+    tab.click("Prepare")
+    tab.click(css(".contents a[href='{address}']"))
+    tab.type(field, "777")
+
+    wait(1m)
+    expect ann.send(Server.panes.mine()).map(it => it.readings) == [kitchen]
+    expect tab.screen().contains("without what you changed")
+    tab.visit(address)
+    expect tab.value(field) == "777"
+  })
+}
