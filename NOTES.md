@@ -35,7 +35,8 @@ Measuring:
 - A width or a height is pointed at if it's over 5 mm from the middle one of its three, once all three are in.
 - A diagonal is pointed at if it's over 6 mm from what the widths and heights give. If one is long by as much as the other is short, give or take 6 mm, that's a lean, and each may be 25 mm out. So may the first, until the second is in.
 - A reading that's pointed at can still be sent, and approved.
-- An unsent sheet stays in the browser until it's sent, started again, or someone signs out there.
+- An unsent sheet stays in the browser until it's sent, started again, or someone presses Sign out there. All its tabs share the one sheet.
+- If the sheet is changed while it's being sent, the change doesn't go. The sheet stays, and they're told.
 - A customer can't have two unfinished panes with the same name. Loading the samples doesn't check their names against the glazier's own panes.
 
 After sending:

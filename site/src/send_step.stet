@@ -45,6 +45,9 @@ view Verdict(readings: Readings) {
   }
 }
 
+const sent_without_change =
+  "Sent, but without what you changed while it was on its way. That's still under Measure."
+
 view SendForm(readings: Readings, on.sent) {
   live me = Server.account.me()
   live is_visitor = @me is some(none)
@@ -59,11 +62,16 @@ view SendForm(readings: Readings, on.sent) {
       return
     }
 
+    as_sent = copy sheet.kept.value
     id = await Server.panes.send(details, readings)
     router.push("/panes/{id}")
-    sheet.discard()
-    toasts.show("Sent to the glazier.", kind: :success)
-    on.sent()
+    if sheet.discard_unless_changed(as_sent) {
+      toasts.show("Sent to the glazier.", kind: :success)
+    } else {
+      toasts.show(sent_without_change, kind: :warning, duration: 0s)
+    }
+
+    await on.sent()
   }
 
   <form data-never-store="" on.submit={send(form)}>

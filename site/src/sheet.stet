@@ -22,6 +22,15 @@ pub fn Sheet.text_for(self, line: Line) -> Text { @typed.get(line.name) else "" 
 
 pub fn discard() { @kept.set(Sheet {}) }
 
+// Returns whether it was discarded. Any tab may have changed it since `earlier` was read.
+pub fn discard_unless_changed(earlier: Sheet) -> Bool {
+  @kept.change(sheet => {
+    is_same = sheet == earlier
+    if is_same { sheet = Sheet {} }
+    is_same
+  })
+}
+
 // A comma can only mark the thousands. In "60,5" it's a decimal mark, so that isn't 605.
 fn read_length(text: Str) -> Length? {
   length = try Length.of(try text.trim().replace(",", "").to_int())
