@@ -3,6 +3,7 @@ import calls { Edit }
 import test_tabs { BrowserTab, css }
 import server/scenarios { becomes_true, wait }
 import ../../share/cutting { Cutting }
+import ../../share/readings { Readings }
 import ../account { joined }
 import ../bench { approve_now, glazier, send_back_now }
 import ../main { play }
@@ -78,6 +79,16 @@ test "the lean is exaggerated, and she's told what clearance it needs" {
     measure_again(ann, id, :from_left, 1060)
     expect becomes_true(2s, () => text_of(tab, "figcaption").contains("can't be trusted"))
     expect tab.count(css(".binds")) == 0
+  })
+}
+
+test "she's warned of a lean that's so great that both diagonals are pointed at" {
+  play(() => {
+    crooked = Readings { ..leaning, from_left: 1026, from_right: 974 }
+    id = joined("ann").send(Server.panes.send(named("Shed"), crooked))
+    tab = glazier().open_tab("/bench/{id}")
+    expect tab.count(css(".hand")) == 2 and tab.is_enabled("Approve this size")
+    expect text_of(tab, ".binds").contains("about 19 mm of clearance")
   })
 }
 
