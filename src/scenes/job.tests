@@ -2,8 +2,9 @@
 import calls { Edit }
 import test_tabs { BrowserTab, css }
 import server/scenarios { becomes_true, wait }
-import ../../share/cutting { Cutting }
-import ../../share/readings { Readings }
+import ../../share/cutting { Clearance, Cutting }
+import ../../share/lean { clearance_needed }
+import ../../share/readings { Line, Readings }
 import ../account { joined }
 import ../bench { approve_now, glazier, send_back_now }
 import ../main { play }
@@ -89,6 +90,26 @@ test "she's warned of a lean that's so great that both diagonals are pointed at"
     tab = glazier().open_tab("/bench/{id}")
     expect tab.count(css(".hand")) == 2 and tab.is_enabled("Approve this size")
     expect text_of(tab, ".binds").contains("about 19 mm of clearance")
+  })
+}
+
+type Slip = Int where -40 <= it <= 40
+
+test "whatever is in doubt, she's warned of a size that may bind, and still once it's approved" (
+  line: Line,
+  slip: Slip,
+  clearance: Clearance,
+) {
+  var readings = leaning
+  readings.set(line, leaning.at(line) + slip)
+  warnings = if clearance_needed(readings) > clearance { 1 } else { 0 }
+  play(() => {
+    id = joined("ann").send(Server.panes.send(named("Shed"), readings))
+    tab = glazier().open_tab("/bench/{id}")
+    tab.type("Clearance", "{clearance}")
+    expect tab.count(css(".binds")) == warnings
+    tab.click("Approve this size")
+    expect tab.is_visible("Mark as cut") and tab.count(css(".binds")) == warnings
   })
 }
 
