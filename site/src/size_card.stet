@@ -81,8 +81,8 @@ pub view SizeCard(job: Job, usual_clearance: Clearance, is_circling: Bool) {
 
 view Working(readings: Readings, cutting: Cutting) {
   live needed = clearance_needed(readings)
-  live are_diagonals_sound =
-    not doubts(readings.entered()).any(it => it.line.direction is :diagonal)
+  live is_in_doubt = doubts(readings.entered()).any(it => it.line.direction is :diagonal)
+  live premise = if @is_in_doubt { "If the diagonals are right" } else { "With this lean" }
 
   <dl class="working">
     <Sum readings={readings} direction={:width} clearance={cutting.clearance} size={cutting.width}/>
@@ -93,9 +93,9 @@ view Working(readings: Readings, cutting: Cutting) {
       size={cutting.height}
     />
   </dl>
-  if @needed > cutting.clearance and @are_diagonals_sound {
+  if @needed > cutting.clearance {
     <p class="alert warning binds">
-      "With this lean, a square pane may bind. It needs about {@needed} mm of clearance."
+      "{@premise}, a square pane may bind. It needs about {@needed} mm of clearance."
     </p>
   }
 }

@@ -79,7 +79,7 @@ test "the lean is exaggerated, and she's told what clearance it needs" {
 
     measure_again(ann, id, :from_left, 1060)
     expect becomes_true(2s, () => text_of(tab, "figcaption").contains("can't be trusted"))
-    expect tab.count(css(".binds")) == 0
+    expect text_of(tab, ".binds").starts_with("If the diagonals are right, a square pane may bind.")
   })
 }
 
