@@ -62,6 +62,10 @@ test "the lean is how far the top has moved, and which way" {
   expect describe_lean(opening(600, 800, -4, 4).measured()) == "Square"
 }
 
+test "plumb sides don't lean, though the head slopes" {
+  expect lean(opening(300, 1500, 0, 0, rise: 4).measured()) == 0
+}
+
 // 10 × 600 / (600 + 800) is 4.3.
 test "a lean of 10 mm in 600 by 800 needs 5 mm, and a mere taper needs none" {
   expect clearance_needed(opening(600, 800, 10, 10).measured()) == 5
