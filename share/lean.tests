@@ -66,6 +66,20 @@ test "plumb sides don't lean, though the head slopes" {
   expect lean(opening(300, 1500, 0, 0, rise: 4).measured()) == 0
 }
 
+test "the lean is how far the top has moved, however the sides taper or the head slopes" (
+  width: Side,
+  height: Side,
+  left: Shift,
+  right: Shift,
+  rise: Shift,
+) {
+  // Four readings are each rounded by up to half a millimetre, which counts for more in a narrow
+  // opening. The answer is rounded too.
+  rounding = (F64(width).hypot(F64(height)) + F64(height)) / (2.0 * F64(width)) + 0.7
+  found = lean(opening(width, height, left, right, rise).measured())
+  expect (F64(found) - F64(left + right) / 2.0).abs() <= rounding
+}
+
 // 10 × 600 / (600 + 800) is 4.3.
 test "a lean of 10 mm in 600 by 800 needs 5 mm, and a mere taper needs none" {
   expect clearance_needed(opening(600, 800, 10, 10).measured()) == 5

@@ -43,6 +43,11 @@ test "whatever is entered, the outline stays on the page" (entered: Entered, is_
   expect 20.0 <= corner.x <= 410.0 and 70.0 <= corner.y <= 395.0
 }
 
+test "whatever is entered, the sill is level, as the lean takes it to be" (entered: Entered) {
+  shape = Shape(entered, each(false, true))
+  expect shape.point(each(-1.0, 1.0), 1.0).y == shape.point(0.0, 1.0).y
+}
+
 test "each label is in line with its own tape" {
   shape = exaggerated(square)
   line = each(Line.all)
