@@ -50,6 +50,6 @@ On the bench:
 - The clearance is 1 to 20 mm, and comes off the width once and the height once. The usual one starts at 3 mm, and she can use another for any pane. Changing it leaves approved sizes alone.
 - She can rub out a circle, or withdraw an approval. Circling a reading of an approved pane withdraws it too.
 - She's warned of a pane that may bind even while a diagonal is in doubt, since it may turn out to be right.
-- A lean is given as how far the top is from above the sill, taking the sill to be level.
+- A lean is given as how far the top is from above the sill, taking the sill to be level. It's drawn that way too, so any difference in the heights shows at the top.
 - All glaziers share one bench, one usual clearance and the notes. Notes can still be written after the cut.
 - The samples belong to the glazier who loads them, so she can change them as their customer. Nobody is mailed about them, and clearing them removes even one that's cut.

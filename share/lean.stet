@@ -1,9 +1,19 @@
 // How far an opening is out of square, and what that costs. The readings can't say whether it's
 // the sides or the sill that has moved, so the sill is taken to be level.
-import ./readings { Readings }
+import ./readings { Line, Readings }
 
 // How many millimetres the top is to the right of the sill. It's negative for a lean to the left.
-pub fn lean(readings: Readings) -> Int { whole(exact_lean(readings).round()) }
+pub fn lean(readings: Readings) -> Int {
+  // A taller side lengthens the diagonal that starts at its top, even if nothing leans.
+  difference = squared_difference(readings.from_right, readings.from_left)
+    - squared_difference(readings.right, readings.left)
+
+  // This is the law of cosines, at each end of the sill.
+  whole((difference / (4.0 * F64(readings.bottom))).round())
+}
+
+// Whether a slip in this reading would give a false lean.
+pub fn bears_on_lean(line: Line) -> Bool { line is :left | :right | :from_left | :from_right }
 
 pub fn describe_lean(readings: Readings) -> Text {
   millimetres = lean(readings)
@@ -16,9 +26,9 @@ pub fn describe_lean(readings: Readings) -> Text {
 pub fn clearance_needed(readings: Readings) -> Int {
   (width, height) = (mean(readings.top, readings.bottom), mean(readings.left, readings.right))
 
-  // These are angles. An opening that tapers has room to spare at its wide end, and the pane can
-  // turn into that.
-  tilt = exact_lean(readings).abs() / height
+  // These are angles. The tilt is how far the opening's two centre lines are from square. An
+  // opening that tapers has room to spare at its wide end, and the pane can turn into that.
+  tilt = squared_difference(readings.from_right, readings.from_left).abs() / (4.0 * width) / height
   spare = F64((readings.top - readings.bottom).abs()) / (2.0 * height)
     + F64((readings.left - readings.right).abs()) / (2.0 * width)
 
@@ -26,11 +36,7 @@ pub fn clearance_needed(readings: Readings) -> Int {
   whole((max(0.0, tilt - spare) * width * height / (width + height)).ceil())
 }
 
-// By the law of cosines, the squares of the diagonals differ by four times the width by the lean.
-fn exact_lean(readings: Readings) -> F64 {
-  difference = readings.from_right * readings.from_right - readings.from_left * readings.from_left
-  F64(difference) / (4.0 * mean(readings.top, readings.bottom))
-}
+fn squared_difference(a: Int, b: Int) -> F64 { F64(a * a - b * b) }
 
 fn mean(a: Int, b: Int) -> F64 { F64(a + b) / 2.0 }
 

@@ -2,7 +2,7 @@
 import editing { Draft }
 import widgets/toasts
 import ../../share/doubts { doubts }
-import ../../share/lean { describe_lean, lean }
+import ../../share/lean { bears_on_lean, describe_lean, lean }
 import ../../share/readings { Line }
 import ../../src/bench { Job }
 import ../../src/workshop { Note }
@@ -75,8 +75,8 @@ fn may_circle(job: Job, line: Line) -> Bool {
 }
 
 fn caption(job: Job) -> Text {
-  verdict = if doubts(job.readings.entered()).any(it => it.line.direction is :diagonal) {
-    "The lean can't be trusted while a diagonal is in doubt."
+  verdict = if doubts(job.readings.entered()).any(it => bears_on_lean(it.line)) {
+    "The lean can't be trusted while a diagonal or a side's height is in doubt."
   } else if lean(job.readings) == 0 {
     "It has no lean."
   } else {

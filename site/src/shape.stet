@@ -32,7 +32,8 @@ pub fn Shape.new(entered: Entered, is_exaggerated: Bool) -> Shape {
   (widths, heights) = (faults(entered, :width), faults(entered, :height))
   leaning = if complete(entered) is some(readings) { F64(lean(readings)) } else { 0.0 }
 
-  worst = max(1.0, max(leaning.abs(), max(widths.worst(), heights.worst())))
+  // A height's fault is all at the top, where there's the least room.
+  worst = max(1.0, max(leaning.abs(), max(widths.worst(), 2.0 * heights.worst())))
   zoom = min(if is_exaggerated { exaggerated_scale } else { scale }, furthest_shift / worst)
   Shape {
     width: max(shortest_side, width * scale),
@@ -74,7 +75,7 @@ fn Faults.at(self, place: F64) -> F64 {
 fn Shape.point(self, across: F64, down: F64) -> Point {
   Point {
     x: centre.x + across * (@width + @widths.at(down)) / 2.0 + @lean * (1.0 - down) / 2.0,
-    y: centre.y + down * (@height + @heights.at(across)) / 2.0,
+    y: centre.y + down * @height / 2.0 - @heights.at(across) * (1.0 - down) / 2.0,
   }
 }
 

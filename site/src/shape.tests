@@ -26,8 +26,8 @@ test "a lean of 5 mm to the right moves the top 15 pixels, and leaves the sill" 
 }
 
 test "a tight reading pinches the outline just where it was taken" {
-  shape = exaggerated(Readings { ..square, top: 596, right: 798 })
-  expect shape.point(1.0, -1.0) == Point { x: 317.75, y: 90.0 }
+  shape = exaggerated(Readings { ..square, top: 596, right: 798, from_left: 999, from_right: 997 })
+  expect shape.point(1.0, -1.0) == Point { x: 317.75, y: 93.0 }
   expect shape.point(-1.0, 1.0) == Point { x: 106.25, y: 377.0 }
 }
 

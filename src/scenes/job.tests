@@ -83,6 +83,17 @@ test "the lean is exaggerated, and she's told what clearance it needs" {
   })
 }
 
+test "the lean isn't trusted while a reading that it's worked out from is in doubt" {
+  play(() => {
+    var readings = leaning
+    line = each(Line.all)
+    readings.set(line, leaning.at(line) + 40)
+    id = joined("ann").send(Server.panes.send(named("Shed"), readings))
+    caption = text_of(glazier().open_tab("/bench/{id}"), "figcaption")
+    expect caption.contains("can't be trusted") == "DFGH".contains(line.letter)
+  })
+}
+
 test "she's warned of a lean that's so great that both diagonals are pointed at" {
   play(() => {
     crooked = Readings { ..leaning, from_left: 1026, from_right: 974 }
