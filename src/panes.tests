@@ -1,7 +1,9 @@
 // A customer's calls, made directly, as anyone could make them.
 import server/scenarios { TestClient, anonymous, wait }
 import ./account { joined }
+import ./bench { glazier }
 import ./main { play }
+import ./samples
 
 with scenarios
 
@@ -106,6 +108,21 @@ test "two of a customer's panes can't share a name until one is finished" {
     _ = send_kitchen(joined("bo"))
     ann.send(Server.panes.cancel(id))
     _ = send_kitchen(ann)
+  })
+}
+
+test "a sample doesn't stand in the way of a real pane with its name, nor the other way round" {
+  play(() => {
+    gil = glazier()
+    id = gil.send(Server.panes.send(named("Bathroom"), kitchen))
+    gil.send(Server.samples.load())
+    for pane_id in [id[..], "sample-sent_back"] {
+      was = gil.send(Server.panes.one(pane_id)).details
+      safer = Details { ..was, glass: :safety }
+      expect gil.send(Server.panes.describe(pane_id, Edit.of(was, safer))) == safer
+    }
+
+    expect gil.send(Server.panes.send(named("Fanlight"), kitchen)) succeeds
   })
 }
 
