@@ -185,10 +185,12 @@ fn check_name_is_free(db: State, user: User, id: Str, name: Str) {
   }
 }
 
-// By another unfinished pane of this customer's. Other people's names don't come into it.
+// By another unfinished pane of this customer's. Other people's names don't come into it, and nor
+// do the samples', which nobody chose.
 pub spec fn is_name_taken(db: State, customer: Text, id: Text, name: Text) -> Bool {
-  any other_id: Text {
+  not is_sample(id) and any other_id: Text {
     other_id != id
+      and not is_sample(other_id)
       and db.pane_of(customer, other_id) is some(other)
       and not other.is_finished()
       and unicode.name_key(other.details.name) == unicode.name_key(name)
