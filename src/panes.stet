@@ -172,9 +172,12 @@ export mutation cancel(user: User, edit db: State, edit tx: Tx, id: Text) {
 fn check_name_is_free(db: State, user: User, id: Str, name: Str) {
   claim succeeds == not is_name_taken(db, user.id, id, name)
 
+  if is_sample(id) { return }
+
   is_taken = access.own_ids(db, user).any(other_id => {
     other = access.own_pane(db, user, other_id)
     other_id != id
+      and not is_sample(other_id)
       and not other.is_finished()
       and unicode.name_key(other.details.name) == unicode.name_key(name)
   })
