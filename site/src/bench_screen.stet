@@ -58,7 +58,7 @@ view SamplesButton() {
   <div class="row samples">
     if are_loaded {
       <small class="muted">
-        "The sample jobs are under My panes too, so you can play their customers."
+        "Whoever loaded the sample jobs can play their customers, under My panes."
       </small>
       <button class="small" on.click={await Server.samples.clear()}>"Clear the sample jobs"</button>
     } else {
