@@ -1,4 +1,5 @@
 import server/scenarios { Checkpoint, checkpoint, kill, set_peer, start, wait }
+import ../share/readings { Line }
 import ./account { joined }
 import ./bench { approve_now, cut_now, glazier, seen_now, send_back_now }
 import ./main { play }
@@ -26,6 +27,20 @@ test "a customer is told which reading to take again, even of an approved pane" 
       "Please take one reading of “Kitchen” again: C, width at the bottom. The others stand.",
       "The glazier says: Get into the corner.",
       "https://app.example/panes/{id}",
+    ]
+  })
+}
+
+test "a second letter doesn't take back the first" {
+  play(() => {
+    gil = glazier()
+    id = send_kitchen(joined("ann"))
+    since = checkpoint()
+    for line in [Line.top, :left] { send_back_now(gil, id, line) }
+    expect mail_to("ann", since)[1].lines()[..3] == [
+      "Please take one reading of “Kitchen” again: D, height on the left. The others stand, except:",
+      "- A, width at the top",
+      "",
     ]
   })
 }
