@@ -3,6 +3,7 @@ import ../share/readings { Line }
 import ./account { joined }
 import ./bench { approve_now, cut_now, glazier, seen_now, send_back_now }
 import ./main { play }
+import ./pane { new_pane }
 import ./panes { send_kitchen }
 import ./samples
 
@@ -43,6 +44,16 @@ test "a second letter doesn't take back the first" {
       "",
     ]
   })
+}
+
+test "a letter names every reading that's out, and no other" (circled: List<Line>) {
+  var pane = new_pane()
+  for line in circled {
+    since = pane.history.size
+    pane = pane.after(:send_back(line, ""), pane.sent) else continue
+    [letter] = letters("1", pane, since) else panic("there should be just one")
+    expect Line.all.all(it => letter.text.contains("{it.letter}, ") == pane.is_circled(it))
+  }
 }
 
 test "news of the cut outlasts a mail outage and a restart, and doesn't give the size" {
