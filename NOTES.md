@@ -44,7 +44,7 @@ After sending:
 - Sending the same length again answers a remeasure. Changing anything else doesn't.
 - A customer can cancel a pane until it's cut, and that can't be undone.
 - Once a pane's history has 300 entries, its customer can only answer remeasures or cancel it.
-- A customer is mailed when a reading is sent back, with the glazier's message, and when the glass is cut. The glazier isn't mailed.
+- A customer is mailed when a reading is sent back, with the glazier's message and any other readings that are still out, and when the glass is cut. The glazier isn't mailed.
 
 On the bench:
 - The clearance is 1 to 20 mm, and comes off the width once and the height once. The usual one starts at 3 mm, and she can use another for any pane. Changing it leaves approved sizes alone.

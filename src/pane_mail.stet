@@ -1,5 +1,5 @@
 // Mail that tells a customer when a reading is sent back, and when their glass is cut. It's written
-// from the pane's name and history, which they may read anyway.
+// from the pane's name, circles and history, which they may read anyway.
 import error
 import json { Json }
 import smtp
@@ -7,6 +7,7 @@ import server/backend { Tx }
 import server/jobs
 import server/mail
 import ../share/history { Event }
+import ../share/readings { Line }
 import ./mail_settings { Mailer }
 import ./pane { Pane, Step }
 import ./state { database, is_sample }
@@ -33,8 +34,9 @@ pub fn letters(id: Str, pane: Pane, since: Size) -> List<Letter> {
 
   if is_sample(id) { return [] }
 
+  circled = pane.remeasures().map(it => it.line)
   pane.history[since..].filter_map(entry => {
-    (subject, text) = try wording(pane.details.name, entry.event)
+    (subject, text) = try wording(pane.details.name, circled, entry.event)
     Letter { to: pane.contact.email, pane_id: id, subject, text }
   })
 }
@@ -53,18 +55,21 @@ pub proof fn only_news_is_mailed(id: Text, pane: Pane, step: Step, now: Moment) 
   }
 }
 
-fn wording(name: Str, event: Event) -> (Text, Text)? {
+fn wording(name: Str, circled: [Line], event: Event) -> (Text, Text)? {
   match event {
     :sent_back(line, message) => {
-      request =
-        "Please take one reading of “{name}” again: {line.letter}, {line.title.lower_ascii()}."
+      request = "Please take one reading of “{name}” again: {in_words(line)}."
+      also_out = circled.filter(it => it != line).map(it => "\n- {in_words(it)}").join("")
+      ending = if also_out.is_empty() { "." } else { ", except:{also_out}" }
       remark = if message.is_blank() { "" } else { "\n\nThe glazier says: {message}" }
-      ("One reading to measure again", "{request} The others stand.{remark}")
+      ("One reading to measure again", "{request} The others stand{ending}{remark}")
     }
     :cut => ("Your glass has been cut", "The glass for “{name}” has been cut.")
     else => none
   }
 }
+
+fn in_words(line: Line) -> Text { "{line.letter}, {line.title.lower_ascii()}" }
 
 // Runs until the server stops. account_mail logs what's wrong with the settings.
 pub fn send_queued() {

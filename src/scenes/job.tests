@@ -153,6 +153,9 @@ test "she can rub out a circle, and withdraw an approval" {
     id = send_kitchen(joined("ann"))
     send_back_now(gil, id, :top)
     tab = gil.open_tab("/bench/{id}")
+    tab.click("Circle D")
+    expect tab.is_visible("Height on the left, 800 mm. What's already circled stays out too.")
+    tab.click("Leave it")
     tab.click("Rub out the circle on A")
     tab.click("Approve this size")
     expect text_of(tab, ".badge") == "To cut"
