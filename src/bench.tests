@@ -157,6 +157,15 @@ test "the glazier can rub out one circle, and the other stays" {
   })
 }
 
+test "a tray doesn't carry the customers' messages, which it doesn't show" {
+  play(() => {
+    details = Details { ..named("Kitchen"), message: "Ring twice." }
+    _ = joined("ann").send(Server.panes.send(details, kitchen))
+    tray = glazier().post_call(Server.bench.tray(:checking))
+    expect tray.contains("Kitchen") and not tray.contains("Ring twice.")
+  })
+}
+
 // Sends two calls at once, in many orders, and returns whether the first was the one to be saved.
 fn first_wins(racing: [Call]) -> Bool {
   won = simulate(only: [], () => tasks.map_index(2, i => racing[i].send().status() == 200))

@@ -1,7 +1,7 @@
 // A customer's calls, made directly, as anyone could make them.
 import server/scenarios { TestClient, anonymous, wait }
 import ./account { joined }
-import ./bench { glazier }
+import ./bench { approve_now, cut_now, glazier }
 import ./main { play }
 import ./samples
 
@@ -144,5 +144,32 @@ test "a pane can't be corrected for ever, but can always be cancelled" {
     for change in 1..300 { measure_again(ann, id, :top, 700 + change) }
     expect measure_again(ann, id, :top, 602) fails e and e.message.contains("too many times")
     ann.send(Server.panes.cancel(id))
+  })
+}
+
+// It's more than anyone would have measured at once, at ten minutes each.
+fn send_a_block_of_flats(customer: TestClient) -> List<Text> {
+  List.filled_by(200, flat => customer.send(Server.panes.send(named("Flat {flat}"), kitchen)))
+}
+
+test "one account can't bury the bench, even by cancelling and sending again" {
+  set_time_limit(120s)
+  play(() => {
+    (gil, ann) = (glazier(), joined("ann"))
+    ids = send_a_block_of_flats(ann)
+    expect send_kitchen(ann) fails e and e.message.contains("200 panes")
+    expect send_kitchen(joined("bo")) succeeds
+
+    // A cancelled pane gives up its place a day after it was sent, and a cut one at once.
+    ann.send(Server.panes.cancel(ids[0]))
+    wait(23h)
+    expect send_kitchen(ann) fails e and e.message.contains("200 panes")
+    wait(1h)
+    expect send_kitchen(ann) succeeds
+    approve_now(gil, ids[1])
+    expect ann.send(Server.panes.send(named("Porch"), kitchen)) fails e
+      and e.message.contains("200 panes")
+    cut_now(gil, ids[1])
+    expect ann.send(Server.panes.send(named("Porch"), kitchen)) succeeds
   })
 }
