@@ -82,6 +82,11 @@ pub NewPane is backend.Change {
 
     claim db.panes.differs_only_at(old db.panes, @id)
 
+    // Whatever else is counted, one account never has over 200 real panes waiting on the bench.
+    claim if succeeds {
+      access.own_ids(old db, user).count(id => is_waiting(old db, id)) < 200
+    }
+
     check_name_is_free(db, user, @id, @details.name)
     email = tx.members.get(user.id)?.name else panic("a user has an account")
     contact = Contact { name: account.name_of(db, user.id), email }
@@ -198,6 +203,10 @@ pub spec fn is_name_taken(db: State, customer: Text, id: Text, name: Text) -> Bo
       and not other.is_finished()
       and unicode.name_key(other.details.name) == unicode.name_key(name)
   }
+}
+
+spec fn is_waiting(db: State, id: Text) -> Bool {
+  not is_sample(id) and db.saved_pane(id)?.is_finished() == false
 }
 
 fn check_has_room(pane: Pane) {
