@@ -38,6 +38,7 @@ Measuring:
 - An unsent sheet stays in the browser until it's sent, started again, or someone presses Sign out there. All its tabs share the one sheet.
 - If the sheet is changed while it's being sent, the change doesn't go. The sheet stays, and they're told.
 - A customer can't have two unfinished panes with the same name. The samples don't count.
+- A customer can't send a pane while 200 of theirs are unfinished, or are cancelled and were sent in the last day. Cut panes and samples don't count.
 
 After sending:
 - A customer changes one reading at a time. Saving what's already there isn't a change, and leaves an approval standing.

@@ -4,7 +4,7 @@ import fields
 import server/backend { Staff, Tx }
 import server/private_rows { Private }
 import ../share/cutting { Clearance, Cutting, propose }
-import ../share/details { Details, Message }
+import ../share/details { Details, Glass, Message }
 import ../share/history { Entry, Remeasure, Status }
 import ../share/readings { Line, Readings }
 import ./access
@@ -31,11 +31,13 @@ pub data Job {
   history: List<Entry>,
 }
 
-// One row of the bench. `cutting` is the approved size, or else the one that's proposed.
+// One row of the bench. `cutting` is the approved size, or else the one that's proposed. A whole
+// tray is sent at each change, so a row has only what's shown.
 pub data Listed {
   id: Text,
   customer: Text,
-  details: Details,
+  name: Text,
+  glass: Glass,
   readings: Readings,
   circled: List<Line>,
   cutting: Cutting,
@@ -70,7 +72,8 @@ fn Listed.new(id: Str, pane: Pane, usual_clearance: Clearance) -> Listed {
   Listed {
     id,
     customer: pane.contact.name,
-    details: pane.details,
+    name: pane.details.name,
+    glass: pane.details.glass,
     readings: pane.readings,
     circled: pane.remeasures().map(it => it.line),
     cutting: pane.cutting() else propose(pane.readings, usual_clearance),

@@ -43,6 +43,9 @@ pub data Reading { pane_id: Text, line: Line, length: Length, remeasure: Remeasu
 // A pane's history is saved whole at each change, so a script mustn't be able to grow it for ever.
 const most_entries = 300
 
+// Anyone can join, and the glazier can't remove a pane, so a script mustn't be able to bury her.
+const most_places = 200
+
 // The newest comes first.
 export query mine(user: User, db: State) -> List<OwnPane> {
   claim succeeds and result.size == access.own_ids(db, user).size
@@ -72,7 +75,9 @@ pub data NewPane { id: Text, details: Details, readings: Readings } where not is
 
 pub NewPane is backend.Change {
   fn save(self, user: User, edit db: State, edit tx: Tx) -> Text {
-    claim succeeds == not is_name_taken(old db, user.id, @id, @details.name)
+    claim succeeds
+      == (not is_name_taken(old db, user.id, @id, @details.name)
+        and places_held(old db, user, tx.now) < most_places)
     claim if succeeds {
       db.pane_of(user.id, result) is some(pane)
         and pane.readings == @readings
@@ -88,6 +93,7 @@ pub NewPane is backend.Change {
     }
 
     check_name_is_free(db, user, @id, @details.name)
+    check_has_place(db, user, tx.now)
     email = tx.members.get(user.id)?.name else panic("a user has an account")
     contact = Contact { name: account.name_of(db, user.id), email }
     db.panes.insert(@id, Private(user.id, Pane(contact, @details, @readings, tx.now)))
@@ -205,8 +211,44 @@ pub spec fn is_name_taken(db: State, customer: Text, id: Text, name: Text) -> Bo
   }
 }
 
+fn check_has_place(db: State, user: User, now: Moment) {
+  claim succeeds == (places_held(db, user, now) < most_places)
+  claim if succeeds {
+    access.own_ids(db, user).count(id => is_waiting(db, id)) < most_places
+  }
+
+  ids = access.own_ids(db, user)
+  held = ids.count(id => holds_place(id, access.own_pane(db, user, id), now))
+  proof waiting_panes_hold_places(db, ids, now)
+  if held >= most_places {
+    message = "You have {most_places} panes that are waiting, or were sent in the last day."
+    fail calls.invalid("{message} This one can go once some are cut.")
+  }
+}
+
+pub spec fn places_held(db: State, user: User, now: Moment) -> Int {
+  access.own_ids(db, user).count(id => holds_place(id, db.saved_pane(id), now))
+}
+
+// A cancelled pane keeps its place for a while, or cancelling would get round the limit.
+pub fn holds_place(id: Str, found: Pane?, now: Moment) -> Bool {
+  pane = found else return false
+  not is_sample(id) and match pane.stage {
+    :open(_) | :approved(_) => true
+    :cut(_) => false
+    :cancelled => now - pane.sent < 24h
+  }
+}
+
 spec fn is_waiting(db: State, id: Text) -> Bool {
   not is_sample(id) and db.saved_pane(id)?.is_finished() == false
+}
+
+proof fn waiting_panes_hold_places(db: State, ids: [Text], now: Moment) {
+  claim ids.count(id => is_waiting(db, id))
+    <= ids.count(id => holds_place(id, db.saved_pane(id), now))
+
+  if not ids.is_empty() { waiting_panes_hold_places(db, ids[..ids.size - 1], now) }
 }
 
 fn check_has_room(pane: Pane) {

@@ -93,6 +93,7 @@ pub fn send_tells_nothing(
   proved require look_alike(a, b, user.id)
   claim result
 
+  proof same_places(a, b, user, tx.now)
   in_a = outcome(() => sheet.save(user, edit a, edit tx))
   in_b = outcome(() => sheet.save(user, edit b, edit tx))
   proof_only(identical(in_a, in_b) and look_alike(a, b, user.id))
@@ -293,6 +294,18 @@ proof fn same_ids(a: State, b: State, user: User) {
   claim identical(access.own_ids(a, user), access.own_ids(b, user))
 
   same_members_sorted(access.own_ids(a, user), access.own_ids(b, user), (x, y) => x < y)
+}
+
+proof fn same_places(a: State, b: State, user: User, now: Moment) {
+  require look_alike(a, b, user.id)
+  claim panes.places_held(a, user, now) == panes.places_held(b, user, now)
+
+  same_ids(a, b, user)
+  count_same(
+    access.own_ids(a, user),
+    id => panes.holds_place(id, a.saved_pane(id), now),
+    id => panes.holds_place(id, b.saved_pane(id), now),
+  )
 }
 
 // Each pair is a store before and after a step.

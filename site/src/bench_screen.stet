@@ -79,8 +79,8 @@ table when_empty(status: Status) -> Str {
 view TrayTable(tray: Tray) {
   live is_settled = tray.status is :approved | :cut
   live columns = [
-    data_table.column("details.name", "Pane", cell_class: "wrap", also_shows: ["customer"]),
-    data_table.column("details.glass", "Glass", sortable: false),
+    data_table.column("name", "Pane", cell_class: "wrap", also_shows: ["customer"]),
+    data_table.column("glass", "Glass", sortable: false),
     data_table.column("lean", "Lean", has_data: false),
     data_table.column("concerns", "Readings", cell_class: "wrap", has_data: false),
     data_table.column("cutting.width", if @is_settled { "Cutting size" } else { "Proposed size" }),
@@ -104,14 +104,14 @@ view TrayTable(tray: Tray) {
 
 view Cell(pane: Listed, field: Str) {
   match field {
-    "details.name" => <div class="pane-name">
+    "name" => <div class="pane-name">
       <Thumbnail readings={pane.readings} is_exaggerated={true}/>
       <div>
-        <a class="row-link" href="/bench/{pane.id}">{pane.details.name}</a>
+        <a class="row-link" href="/bench/{pane.id}">{pane.name}</a>
         <small class="muted">{pane.customer}</small>
       </div>
     </div>
-    "details.glass" => "{pane.details.glass.title}"
+    "glass" => "{pane.glass.title}"
     "lean" => <span class="lean">{describe_lean(pane.readings)}</span>
     "concerns" => <Concerns pane={pane}/>
     "cutting.width" => <span class="figures">{pane.cutting.size()}</span>

@@ -19,7 +19,11 @@ pub view SendBackForm(job: Job, line: Line, on.close) {
   >
     <hgroup>
       <h2>"Send {line.letter} back to be measured again"</h2>
-      others = if job.remeasures.is_empty() { "The other seven readings stand." } else { "What's already circled stays out too." }
+      others = if job.remeasures.is_empty() {
+        "The other seven readings stand."
+      } else {
+        "What's already circled stays out too."
+      }
       <p>"{line.title}, {job.readings.at(line)} mm. {others}"</p>
     </hgroup>
     <div>
