@@ -59,6 +59,13 @@ export query mine(user: User, db: State) -> List<OwnPane> {
 
 export query one(user: User, db: State, id: Text) -> OwnPane {
   claim succeeds == (db.pane_of(user.id, id) is not none)
+  claim if succeeds {
+    result.id == id
+      and db.pane_of(user.id, id) is some(pane)
+      and result.readings == pane.readings
+      and result.details == pane.details
+      and result.remeasures == pane.remeasures()
+  }
 
   OwnPane(id, access.own_pane(db, user, id))
 }
@@ -83,6 +90,7 @@ pub NewPane is backend.Change {
         and pane.readings == @readings
         and pane.details == @details
         and pane.stage == :open([])
+        and pane.contact.email == (old tx).members.get(user.id)?.name
     }
 
     claim db.panes.differs_only_at(old db.panes, @id)
