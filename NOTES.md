@@ -2,8 +2,10 @@
 
 ## Open questions
 - **Should a customer see the cutting size?** The brief has the glazier settle it "privately", so today they don't. They see that the pane is approved or cut, and neither its size nor her clearance.
-- **Should a lean stop an approval?** The tightest readings less the clearance can still be too big for an opening that leans. The brief gives that sum, so it's what is proposed. She is warned, told what clearance would fit, and may approve anyway.
+- **Should a lean stop an approval?** The tightest readings less the clearance can still be too big for an opening that leans. The brief gives that sum, so it's what is proposed. She is warned, told about what clearance would fit, and may approve anyway. That figure can be 1.5 mm short, and a great lean needs more than the 20 mm that she can enter.
 - **May more than one reading be out at once?** She circles one at a time, and today she may circle another before the first comes back.
+- **Should the glazier be able to turn a pane away?** Today only its customer can cancel it, so a junk or abandoned pane stays on her bench for good, even if she disables its account. One account is held to 200 waiting panes, which the brief doesn't ask for, but anyone can open more accounts.
+- **Should a very small opening be queried?** A window of 120 by 150 cm that's typed all in centimetres is taken as 120 by 150 mm, and its readings agree. Only the size on her screen gives it away.
 
 ## Rules that always hold
 Who may see and do what:

@@ -25,10 +25,11 @@ The proofs take Stet's store, accounts and page runtime on trust, and say nothin
 - Only a sample can be removed, and only a glazier can add or remove one.
 
 **Each of today's calls about a pane** takes the step that it's named for, on the pane and the reading that it was given, and changes no other pane. It succeeds whenever that step is due (src/panes.stet, src/bench.stet). Among other things:
-- The glazier's decisions succeed only at the version that her screen sent, which is the length of the pane's history and the time that it was sent. So she never approves or cuts a pane that has changed since. For a sample that's cleared and loaded again, that rests on the clock having moved, and is only tested.
+- The glazier's decisions succeed only at the version that her screen sent, which is the length of the pane's history and the time that it was sent. So she never approves or cuts a pane that has changed since. A sample that's cleared and loaded again is only told apart by the clock, so a script that does that within a millisecond gets the same version.
 - A customer's answer counts only for the reading and the circle that they saw.
+- A sent pane is saved with its sender's own address. It's refused if they already have 200 real panes waiting. Which other panes count toward that limit is only tested.
 
-**The size that she approves.** The page sends the size that its card holds, nothing else on the page can approve, and the server saves that size or nothing. That the card draws that value is only tested, since no claim can say what's drawn. It's also proved that the page marks glass cut or cancels a pane only after a confirmation, and that the form puts each entered length under its own line.
+**The size that she approves.** The page sends the size that its card holds, nothing else on the page can approve, and the server saves that size or nothing. That the card draws that value is only tested, since no claim can say what's drawn. It's also proved that the page marks glass cut or cancels a pane only after a confirmation. A sheet is only complete with all eight lengths, each under its own line. Getting those lengths from what was typed is only tested.
 
 **Privacy** (src/privacy.stet). Take two stores in which a customer has the same name and the same panes, apart from their sizes. Other people's panes, the notes and the usual clearance can be anything.
 - Listing, opening, sending, measuring, describing and cancelling give that customer the same reply or the same refusal from both.
@@ -40,7 +41,8 @@ That proof covers the calls that are listed in its file, and a new one has to be
 ## What's only tested
 - **Privacy across the whole server,** including any route that's added later, and that customers are refused the glazier's calls. Scenes are played with and without a secret, and what the customer is sent is compared. They cover panes that are waiting, approved, cut, sent back, changed, cancelled, or whose approval was withdrawn.
 - Which readings are pointed at, which is compared with a plain model.
-- The lean, and the warning that a pane may bind. That warning is an estimate, and **nothing proves that a pane will fit** an opening that leans.
+- The lean and the clearance that it needs, which are compared with openings that are built from their corners, and that she's warned of any pane that may bind. That warning is an estimate, and **nothing proves that a pane will fit** an opening that leans.
+- That an unsent sheet is kept, even if it's changed while it's being sent.
 - What happens in races, lost replies, crashes and restarts.
 - That a step's letters are queued and delivered, and what they say.
 - Accounts and roles, the bench's trays, every screen and drawing, and that each button makes the right call.
