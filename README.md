@@ -27,7 +27,7 @@ The proofs take Stet's store, accounts and page runtime on trust, and say nothin
 **Each of today's calls about a pane** takes the step that it's named for, on the pane and the reading that it was given, and changes no other pane. It succeeds whenever that step is due (src/panes.stet, src/bench.stet). Among other things:
 - The glazier's decisions succeed only at the version that her screen sent, which is the length of the pane's history and the time that it was sent. So she never approves or cuts a pane that has changed since. A sample that's cleared and loaded again is only told apart by the clock, so a script that does that within a millisecond gets the same version.
 - A customer's answer counts only for the reading and the circle that they saw.
-- A sent pane is saved with its sender's own address. It's refused if they already have 200 real panes waiting. Which other panes count toward that limit is only tested.
+- A sent pane is saved with its sender's own address. It's refused if they already have 200 real panes waiting. Which other panes count toward that limit is only tested. The limit is for each account only, and anyone can open more accounts.
 
 **The size that she approves.** The page sends the size that its card holds, nothing else on the page can approve, and the server saves that size or nothing. That the card draws that value is only tested, since no claim can say what's drawn. It's also proved that the page marks glass cut or cancels a pane only after a confirmation. A sheet is only complete with all eight lengths, each under its own line. Getting those lengths from what was typed is only tested.
 
