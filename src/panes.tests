@@ -31,6 +31,12 @@ pub const leaning = Readings {
   from_right: 994,
 }
 
+// In the order of their letters, from A to H.
+pub fn lettered(lengths: [Length; 8]) -> Readings {
+  [top, across_middle, bottom, left, down_middle, right, from_left, from_right] = lengths
+  Readings { top, across_middle, bottom, left, down_middle, right, from_left, from_right }
+}
+
 pub fn named(name: Str) -> Details { Details { name, glass: :clear, message: "" } }
 
 pub fn send_kitchen(customer: TestClient) -> Text {

@@ -8,7 +8,7 @@ import ../../share/readings { Line, Readings }
 import ../account { joined }
 import ../bench { approve_now, glazier, send_back_now }
 import ../main { play }
-import ../panes { leaning, measure_again, named, send_kitchen }
+import ../panes { leaning, lettered, measure_again, named, send_kitchen }
 import ../workshop
 
 with scenarios, test_tabs
@@ -101,6 +101,52 @@ test "she's warned of a lean that's so great that both diagonals are pointed at"
     tab = glazier().open_tab("/bench/{id}")
     expect tab.count(css(".hand")) == 2 and tab.is_enabled("Approve this size")
     expect text_of(tab, ".binds").contains("about 19 mm of clearance")
+  })
+}
+
+test "a slight lean in a wide opening may bind at 3 mm, on her list and on its screen" {
+  play(() => {
+    readings = lettered([1100, 1100, 1100, 600, 600, 600, 1249, 1257])
+    _ = joined("ann").send(Server.panes.send(named("Shed"), readings))
+    tab = glazier().open_tab("/bench")
+    expect text_of(tab, "td .status") == "May bind"
+    tab.click("Shed")
+    expect text_of(tab, ".size") == "1097 × 597 mm"
+    expect text_of(tab, ".binds")
+      == "With this lean, a square pane may bind. It needs about 4 mm of clearance."
+    tab.type("Clearance", "4")
+    expect text_of(tab, ".size") == "1096 × 596 mm" and tab.count(css(".binds")) == 0
+  })
+}
+
+test "an opening that needs 4.2 mm still warns at 4, and a square one doesn't even at 1" {
+  play(() => {
+    (gil, ann) = (glazier(), joined("ann"))
+    shed = lettered([500, 500, 500, 800, 800, 800, 938, 949])
+    tab = gil.open_tab("/bench/{ann.send(Server.panes.send(named("Shed"), shed))}")
+    tab.type("Clearance", "4")
+    expect text_of(tab, ".binds").contains("about 5 mm of clearance")
+
+    porch = lettered([600, 600, 600, 800, 800, 800, 1000, 1000])
+    tab.visit("/bench/{ann.send(Server.panes.send(named("Porch"), porch))}")
+    tab.type("Clearance", "1")
+    expect text_of(tab, ".size") == "599 × 799 mm" and tab.count(css(".binds")) == 0
+  })
+}
+
+test "a lean that needs over 20 mm needs a template, and can still be approved" {
+  play(() => {
+    (gil, ann) = (glazier(), joined("ann"))
+    readings = lettered([600, 600, 600, 800, 800, 800, 1027, 973])
+    tab = gil.open_tab("/bench/{ann.send(Server.panes.send(named("Shed"), readings))}")
+    for clearance in ["20", "3"] {
+      tab.type("Clearance", clearance)
+      expect text_of(tab, ".binds")
+        == "If the diagonals are right, no clearance up to 20 mm will let a square pane in. It needs a template."
+    }
+
+    tab.click("Approve this size")
+    expect text_of(tab, ".badge") == "To cut" and text_of(tab, ".size") == "597 × 797 mm"
   })
 }
 
