@@ -86,6 +86,16 @@ test "a lean of 10 mm in 600 by 800 needs 5 mm, and a mere taper needs none" {
   expect clearance_needed(opening(600, 800, 0, 12).measured()) == 0
 }
 
+test "a pane goes into a leaning opening with the clearance that's advised" (
+  width: Side,
+  height: Side,
+) {
+  for shift in -12..=12 {
+    built = opening(width, height, shift, shift)
+    expect F64(clearance_needed(built.measured())) >= built.least_clearance()
+  }
+}
+
 // Each reading is rounded to a millimetre, and the answer is rounded up.
 test "the clearance needed is close to what trying every angle finds" (
   width: Side,
@@ -95,7 +105,7 @@ test "the clearance needed is close to what trying every angle finds" (
   rise: Shift,
 ) {
   built = opening(width, height, left, right, rise)
-  expect -1.5 <= F64(clearance_needed(built.measured())) - built.least_clearance() <= 2.5
+  expect -0.5 <= F64(clearance_needed(built.measured())) - built.least_clearance() <= 2.5
 }
 
 test "any readings at all get an answer" (readings: Readings) {

@@ -170,6 +170,26 @@ test "whatever is in doubt, she's warned of a size that may bind, and still once
   })
 }
 
+test "she can follow any advice, and then neither her list nor the screen warns her" (skew: Slip) {
+  readings = lettered([2000, 2000, 2000, 300, 300, 300, 2022 + skew, 2022 - skew])
+  play(() => {
+    gil = glazier()
+    tab = gil.open_tab("/bench/{joined("ann").send(Server.panes.send(named("Shed"), readings))}")
+    tab.type("Clearance", "1")
+    (_, advice) = text_of(tab, ".binds").cut_text("It needs about ")
+    if advice is some(words) {
+      tab.type("Clearance", words.cut(' ').0)
+      tab.click("Approve this size")
+      expect tab.is_visible("Mark as cut") and tab.count(css(".binds")) == 0
+      tab.visit("/bench?tray=approved")
+      expect text_of(tab, "td .status") == "Agree"
+    } else {
+      tab.type("Clearance", "20")
+      expect text_of(tab, ".binds").ends_with("It needs a template.") == (skew != 0)
+    }
+  })
+}
+
 test "she circles one reading on the drawing, and can't approve until it's back" {
   play(() => {
     (gil, ann) = (glazier(), joined("ann"))
