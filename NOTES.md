@@ -50,7 +50,8 @@ On the bench:
 - The clearance is 1 to 20 mm, and comes off the width once and the height once. The usual one starts at 3 mm, and she can use another for any pane. Changing it leaves approved sizes alone.
 - She circles one reading at a time, and several may be out at once.
 - She can rub out a circle, or withdraw an approval. Circling a reading of an approved pane withdraws it too.
-- A lean warns, and never stops an approval.
+- The clearance that a lean needs is what the readings give, rounded up, plus 1 mm. So a square opening needs 1 mm. Her list and the pane's screen warn whenever the clearance is less, but a lean never stops an approval.
+- If it needs over 20 mm, she's given no figure, and is told that it needs a template.
 - She's warned of a pane that may bind even while a diagonal is in doubt, since it may turn out to be right.
 - A lean is given as how far the top is from above the sill, taking the sill to be level. It's drawn that way too, so any difference in the heights shows at the top.
 - She can turn away any unfinished pane from its screen, after a confirmation, with an optional message of up to 1,000 characters. That finishes it as a cancellation does: its circles and any approval go, and its name is free again.

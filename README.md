@@ -41,13 +41,19 @@ That proof covers the calls that are listed in its file, and a new one has to be
 ## What's only tested
 - **Privacy across the whole server,** including any route that's added later, and that customers are refused the glazier's calls. Scenes are played with and without a secret, and what the customer is sent is compared. They cover panes that are waiting, approved, cut, sent back, changed, cancelled, or whose approval was withdrawn.
 - Which readings are pointed at, which is compared with a plain model.
-- The lean and the clearance that it needs, which are compared with openings that are built from their corners, and that she's warned of any pane that may bind. That warning is an estimate, and **nothing proves that a pane will fit** an opening that leans.
+- The lean and the clearance that it needs, which are compared with openings that are built from their corners, and that she's warned of any pane that may bind. That warning is an estimate, and **nothing proves that a pane will fit** an opening that leans (see below).
 - That an unsent sheet is kept, even if it's changed while it's being sent.
 - What happens in races, lost replies, crashes and restarts.
 - That a step's letters are queued and delivered, and what they say.
 - Accounts and roles, the bench's trays, every screen and drawing, and that each button makes the right call.
 
 The limits on a length, a clearance or a text are checked at run time, as each call is read. So is the rule that a real pane's id isn't a sample's.
+
+## How short the advised clearance can be
+It includes 1 mm for the rounding of the readings, and **can still be short.** These figures are for straight sides, with every reading right to the nearest millimetre.
+- For sides of 300 to 2000 mm whose top corners are within 12 mm of true, the tests allow it to be 0.5 mm short. If such an opening only leans, they don't allow it to be short at all.
+- It's worse for a great lean in a small opening. With no width or height in doubt, a one-off search found it 0.8 mm short where every side is at least 250 mm, and 3.4 mm short in an opening of about 100 by 100.
+- If the widths or the heights really differ by enough to be in doubt, it can be shorter still, and no limit is known.
 
 ## Finding your way
 - share/ has the sums that both sides use: readings, doubts, lean and cutting size.

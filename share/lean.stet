@@ -1,5 +1,6 @@
 // How far an opening is out of square, and what that costs. The readings can't say whether it's
 // the sides or the sill that has moved, so the sill is taken to be level.
+import ./cutting { Clearance }
 import ./readings { Line, Readings }
 
 // How many millimetres the top is to the right of the sill. It's negative for a lean to the left.
@@ -33,7 +34,14 @@ pub fn clearance_needed(readings: Readings) -> Int {
     + F64((readings.left - readings.right).abs()) / (2.0 * width)
 
   // The pane turns part of the way, so that the width's clearance and the height's share the rest.
-  whole((max(0.0, tilt - spare) * width * height / (width + height)).ceil())
+  if_exact = max(0.0, tilt - spare) * width * height / (width + height)
+
+  // The readings are only whole millimetres, so they may understate the lean.
+  whole(if_exact.ceil()) + 1
+}
+
+pub fn may_bind(readings: Readings, clearance: Clearance) -> Bool {
+  clearance < clearance_needed(readings)
 }
 
 fn squared_difference(a: Int, b: Int) -> F64 { F64(a * a - b * b) }

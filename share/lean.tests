@@ -80,10 +80,10 @@ test "the lean is how far the top has moved, however the sides taper or the head
   expect (F64(found) - F64(left + right) / 2.0).abs() <= rounding
 }
 
-// 10 × 600 / (600 + 800) is 4.3.
-test "a lean of 10 mm in 600 by 800 needs 5 mm, and a mere taper needs none" {
-  expect clearance_needed(opening(600, 800, 10, 10).measured()) == 5
-  expect clearance_needed(opening(600, 800, 0, 12).measured()) == 0
+// 10 × 600 / (600 + 800) is 4.3, which is rounded up before the extra millimetre is added.
+test "a lean of 10 mm in 600 by 800 needs 6 mm, and a mere taper needs only 1" {
+  expect clearance_needed(opening(600, 800, 10, 10).measured()) == 6
+  expect clearance_needed(opening(600, 800, 0, 12).measured()) == 1
 }
 
 test "a pane goes into a leaning opening with the clearance that's advised" (
@@ -96,7 +96,7 @@ test "a pane goes into a leaning opening with the clearance that's advised" (
   }
 }
 
-// Each reading is rounded to a millimetre, and the answer is rounded up.
+// Each reading is rounded to a millimetre, and the answer is rounded up and has 1 mm added.
 test "the clearance needed is close to what trying every angle finds" (
   width: Side,
   height: Side,
@@ -105,10 +105,10 @@ test "the clearance needed is close to what trying every angle finds" (
   rise: Shift,
 ) {
   built = opening(width, height, left, right, rise)
-  expect -0.5 <= F64(clearance_needed(built.measured())) - built.least_clearance() <= 2.5
+  expect -0.5 <= F64(clearance_needed(built.measured())) - built.least_clearance() <= 3.5
 }
 
 test "any readings at all get an answer" (readings: Readings) {
-  expect clearance_needed(readings) >= 0
+  expect clearance_needed(readings) >= 1
   expect (lean(readings) > 0) == describe_lean(readings).ends_with("right")
 }

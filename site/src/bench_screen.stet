@@ -7,7 +7,7 @@ import widgets/tabs
 import ../../share/cutting { Clearance }
 import ../../share/doubts { doubts }
 import ../../share/history { Status }
-import ../../share/lean { clearance_needed, describe_lean }
+import ../../share/lean { describe_lean, may_bind }
 import ../../src/bench { Listed, Tray }
 import ../../src/samples
 import ../../src/workshop
@@ -127,7 +127,7 @@ view Concerns(pane: Listed) {
     <span class="status danger">"{pane.circled.map(it => it.letter).join(", ")} sent back"</span>
   } else if not @doubted.is_empty() {
     <span class="status warning">"{@doubted.join(", ")} in doubt"</span>
-  } else if clearance_needed(pane.readings) > pane.cutting.clearance {
+  } else if may_bind(pane.readings, pane.cutting.clearance) {
     <span class="status warning">"May bind"</span>
   } else {
     <span class="status success">"Agree"</span>

@@ -4,7 +4,7 @@ import icons { Icon }
 import widgets/dialog
 import ../../share/cutting { Clearance, Cutting, propose, tightest_height, tightest_width }
 import ../../share/doubts { doubts }
-import ../../share/lean { clearance_needed }
+import ../../share/lean { clearance_needed, may_bind }
 import ../../share/readings { Direction, Readings }
 import ../../src/bench
 import ../../src/bench { Job }
@@ -80,10 +80,6 @@ pub view SizeCard(job: Job, usual_clearance: Clearance, is_circling: Bool) {
 }
 
 view Working(readings: Readings, cutting: Cutting) {
-  live needed = clearance_needed(readings)
-  live is_in_doubt = doubts(readings.entered()).any(it => it.line.direction is :diagonal)
-  live premise = if @is_in_doubt { "If the diagonals are right" } else { "With this lean" }
-
   <dl class="working">
     <Sum readings={readings} direction={:width} clearance={cutting.clearance} size={cutting.width}/>
     <Sum
@@ -93,10 +89,20 @@ view Working(readings: Readings, cutting: Cutting) {
       size={cutting.height}
     />
   </dl>
-  if @needed > cutting.clearance {
-    <p class="alert warning binds">
-      "{@premise}, a square pane may bind. It needs about {@needed} mm of clearance."
-    </p>
+  if may_bind(readings, cutting.clearance) {
+    <p class="alert warning binds">{binding_advice(readings)}</p>
+  }
+}
+
+// She's only given a figure that she can enter.
+fn binding_advice(readings: Readings) -> Text {
+  is_in_doubt = doubts(readings.entered()).any(it => it.line.direction is :diagonal)
+  if Clearance.of(clearance_needed(readings)) is some(needed) {
+    premise = if is_in_doubt { "If the diagonals are right" } else { "With this lean" }
+    "{premise}, a square pane may bind. It needs about {needed} mm of clearance."
+  } else {
+    beginning = if is_in_doubt { "If the diagonals are right, no" } else { "No" }
+    "{beginning} clearance up to 20 mm will let a square pane in. It needs a template."
   }
 }
 

@@ -73,13 +73,13 @@ test "the lean is exaggerated, and she's told what clearance it needs" {
 
     // The top left corner would be at 106.25 if it were square. To scale, it would move 3.6.
     expect (tab.attribute(css(".opening"), "points") else "").starts_with("76.")
-    expect text_of(tab, ".binds").contains("about 5 mm of clearance")
-    tab.type("Clearance", "5")
+    expect text_of(tab, ".binds").contains("about 6 mm of clearance")
+    tab.type("Clearance", "6")
     expect tab.count(css(".binds")) == 0
 
     measure_again(ann, id, :from_left, 1060)
     expect becomes_true(2s, () => text_of(tab, "figcaption").contains("can't be trusted"))
-    expect text_of(tab, ".binds").starts_with("If the diagonals are right, a square pane may bind.")
+    expect text_of(tab, ".binds").starts_with("If the diagonals are right, no clearance up to")
   })
 }
 
@@ -100,7 +100,8 @@ test "she's warned of a lean that's so great that both diagonals are pointed at"
     id = joined("ann").send(Server.panes.send(named("Shed"), crooked))
     tab = glazier().open_tab("/bench/{id}")
     expect tab.count(css(".hand")) == 2 and tab.is_enabled("Approve this size")
-    expect text_of(tab, ".binds").contains("about 19 mm of clearance")
+    expect text_of(tab, ".binds").starts_with("If the diagonals are right, a square pane may bind.")
+    expect text_of(tab, ".binds").contains("about 20 mm of clearance")
   })
 }
 
@@ -147,6 +148,15 @@ test "a lean that needs over 20 mm needs a template, and can still be approved" 
 
     tab.click("Approve this size")
     expect text_of(tab, ".badge") == "To cut" and text_of(tab, ".size") == "597 × 797 mm"
+  })
+}
+
+test "a template is called for outright when nothing is in doubt" {
+  play(() => {
+    readings = lettered([2000, 2000, 2000, 300, 300, 300, 2047, 1997])
+    id = joined("ann").send(Server.panes.send(named("Shed"), readings))
+    expect text_of(glazier().open_tab("/bench/{id}"), ".binds")
+      == "No clearance up to 20 mm will let a square pane in. It needs a template."
   })
 }
 
