@@ -13,7 +13,7 @@ import ../workshop
 
 with scenarios, test_tabs
 
-fn text_of(tab: BrowserTab, selector: Str) -> Text { tab.texts(css(selector)).join(" | ") }
+pub fn text_of(tab: BrowserTab, selector: Str) -> Text { tab.texts(css(selector)).join(" | ") }
 
 test "she sees the working, approves with her own clearance, and marks it cut" {
   play(() => {

@@ -10,7 +10,7 @@ import ../panes { kitchen, send_kitchen }
 with scenarios, test_tabs
 
 // Fills in the three pages of readings, from the front page, and ends on the last step.
-fn measure(tab: BrowserTab, readings: Readings) {
+pub fn measure(tab: BrowserTab, readings: Readings) {
   tab.click("Start measuring")
   for line in Line.all {
     tab.type(line.title, "{readings.at(line)}")

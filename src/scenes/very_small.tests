@@ -1,0 +1,38 @@
+// An opening so small that it may have been measured in centimetres, on each screen that shows it.
+import test_tabs { BrowserTab, css }
+import server/scenarios
+import ../account { joined }
+import ../bench { glazier }
+import ../main { play }
+import ../panes { lettered }
+import ./job { text_of }
+import ./measuring { measure }
+
+with scenarios, test_tabs
+
+const question = "This opening is very small. Was it measured in centimetres? Every reading has to be in millimetres, and 120 cm is 1200 mm."
+
+const warning = "This opening is very small. It may have been measured in centimetres."
+
+fn send_sheet(tab: BrowserTab) {
+  tab.type("Which window is it?", "Kitchen")
+  tab.click("Send to the glazier")
+}
+
+test "a window that's typed in centimetres is queried, and can still be sent and approved" {
+  play(() => {
+    customer = joined("ann").open_tab("/")
+    measure(customer, lettered([120, 120, 120, 150, 150, 150, 192, 192]))
+    expect not customer.screen().contains("readings agree")
+    expect text_of(customer, ".alert") == question
+    send_sheet(customer)
+    expect text_of(customer, "h1") == "Kitchen" and text_of(customer, ".alert") == question
+
+    tab = glazier().open_tab("/bench")
+    expect text_of(tab, "td .status") == "Very small"
+    tab.click("Kitchen")
+    expect text_of(tab, ".alert") == warning
+    tab.click("Approve this size")
+    expect text_of(tab, ".badge") == "To cut" and text_of(tab, ".size") == "117 × 147 mm"
+  })
+}
