@@ -1,6 +1,7 @@
 // An opening so small that it may have been measured in centimetres, on each screen that shows it.
 import test_tabs { BrowserTab, css }
 import server/scenarios
+import ../../share/readings { Line }
 import ../account { joined }
 import ../bench { glazier }
 import ../main { play }
@@ -34,5 +35,33 @@ test "a window that's typed in centimetres is queried, and can still be sent and
     expect text_of(tab, ".alert") == warning
     tab.click("Approve this size")
     expect text_of(tab, ".badge") == "To cut" and text_of(tab, ".size") == "117 × 147 mm"
+  })
+}
+
+type Centimetres = Int where 100 <= it <= 249
+
+// Whether or not the readings agree, a single width or height of 250 mm is enough to pass.
+test "every screen queries an opening just when all its widths and heights are under 250" (
+  width: Centimetres,
+  height: Centimetres,
+  longer: Line?,
+) {
+  diagonal = F64(width).hypot(F64(height)).round().to_int() else panic("sides are bounded")
+  var readings = lettered([width, width, width, height, height, height, diagonal, diagonal])
+  if longer is some(line) { readings.set(line, 250) }
+  is_very_small = longer is none or longer?.direction == :diagonal
+  play(() => {
+    customer = joined("ann").open_tab("/")
+    measure(customer, readings)
+    expect customer.is_visible(question) == is_very_small
+    expect not (is_very_small and customer.screen().contains("readings agree"))
+    send_sheet(customer)
+    expect text_of(customer, "h1") == "Kitchen" and customer.is_visible(question) == is_very_small
+
+    tab = glazier().open_tab("/bench")
+    listed = text_of(tab, "td .status")
+    expect listed.ends_with("in doubt") or (listed == "Very small") == is_very_small
+    tab.click("Kitchen")
+    expect tab.is_visible(warning) == is_very_small
   })
 }
