@@ -34,6 +34,7 @@ Measuring:
 - A width or a height is pointed at if it's over 5 mm from the middle one of its three, once all three are in.
 - A diagonal is pointed at if it's over 6 mm from what the widths and heights give. If one is long by as much as the other is short, give or take 6 mm, that's a lean, and each may be 25 mm out. So may the first, until the second is in.
 - A reading that's pointed at can still be sent, and approved.
+- An opening is very small if all three widths and all three heights are under 250 mm. The form's last page then asks whether it was measured in centimetres, and doesn't say that the readings agree. The customer's pane asks too, until it's finished, and the glazier's screen for it warns her, even afterwards. It can still be sent, and approved.
 - An unsent sheet stays in the browser until it's sent, started again, or someone presses Sign out there. All its tabs share the one sheet.
 - If the sheet is changed while it's being sent, the change doesn't go. The sheet stays, and they're told.
 - A customer can't have two unfinished panes with the same name. The samples don't count.
@@ -53,6 +54,7 @@ On the bench:
 - The clearance that a lean needs is what the readings give, rounded up, plus 1 mm. So a square opening needs 1 mm. Her list and the pane's screen warn whenever the clearance is less, but a lean never stops an approval.
 - If it needs over 20 mm, she's given no figure, and is told that it needs a template.
 - She's warned of a pane that may bind even while a diagonal is in doubt, since it may turn out to be right.
+- Her list shows one thing about a pane's readings, the first of these that applies: sent back, in doubt, "Very small", "May bind" and "Agree".
 - A lean is given as how far the top is from above the sill, taking the sill to be level. It's drawn that way too, so any difference in the heights shows at the top.
 - She can turn away any unfinished pane from its screen, after a confirmation, with an optional message of up to 1,000 characters. That finishes it as a cancellation does: its circles and any approval go, and its name is free again.
 - A pane that's turned away lies in the Cancelled tray. Both lists, both of its screens and its history say "Turned away", and never that its customer cancelled it. Both screens show her message.

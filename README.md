@@ -41,6 +41,7 @@ That proof covers the calls that are listed in its file, and a new one has to be
 ## What's only tested
 - **Privacy across the whole server,** including any route that's added later, and that customers are refused the glazier's calls. Scenes are played with and without a secret, and what the customer is sent is compared. They cover panes that are waiting, approved, cut, sent back, changed, cancelled, or whose approval was withdrawn.
 - Which readings are pointed at, which is compared with a plain model.
+- That an opening under 250 mm each way is queried, in case it was measured in centimetres. **A bigger opening in centimetres isn't caught,** so 120 by 250 cm passes as 120 by 250 mm.
 - The lean and the clearance that it needs, which are compared with openings that are built from their corners, and that she's warned of any pane that may bind. That warning is an estimate, and **nothing proves that a pane will fit** an opening that leans (see below).
 - That an unsent sheet is kept, even if it's changed while it's being sent.
 - What happens in races, lost replies, crashes and restarts.

@@ -1,6 +1,6 @@
 // Finds the readings that disagree with the rest. A doubt never stops a pane from being sent or
 // approved, since some openings really are crooked.
-import ./readings { Direction, Entered, Length, Line, typical }
+import ./readings { Direction, Entered, Length, Line, Readings, typical }
 
 // How many millimetres a width or a height may be from the middle one of its three.
 const side_tolerance = 5
@@ -12,10 +12,18 @@ const diagonal_tolerance = 6
 // this many millimetres each.
 const lean_tolerance = 25
 
+// An opening is very small if all its widths and heights are under this many millimetres.
+const very_small_limit = 250
+
 pub data Doubt { key line: Line, length: Length, expected: Int }
 
 pub fn doubts(entered: Entered) -> List<Doubt> {
   side_doubts(entered, :width) + side_doubts(entered, :height) + diagonal_doubts(entered)
+}
+
+// Readings that are all in centimetres agree with one another, so only their size gives them away.
+pub fn is_very_small(readings: Readings) -> Bool {
+  Line.all.all(line => line.direction is :diagonal or readings.at(line) < very_small_limit)
 }
 
 pub fn Doubt.reason(self) -> Text {

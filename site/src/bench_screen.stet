@@ -5,7 +5,7 @@ import widgets/dialog
 import widgets/relative_time { RelativeTime }
 import widgets/tabs
 import ../../share/cutting { Clearance }
-import ../../share/doubts { doubts }
+import ../../share/doubts { doubts, is_very_small }
 import ../../share/history { Status }
 import ../../share/lean { describe_lean, may_bind }
 import ../../src/bench { Listed, Tray }
@@ -127,6 +127,8 @@ view Concerns(pane: Listed) {
     <span class="status danger">"{pane.circled.map(it => it.letter).join(", ")} sent back"</span>
   } else if not @doubted.is_empty() {
     <span class="status warning">"{@doubted.join(", ")} in doubt"</span>
+  } else if is_very_small(pane.readings) {
+    <span class="status warning">"Very small"</span>
   } else if may_bind(pane.readings, pane.cutting.clearance) {
     <span class="status warning">"May bind"</span>
   } else {

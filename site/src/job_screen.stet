@@ -1,7 +1,7 @@
 // One pane on the glazier's bench, where she checks it and settles its size.
 import editing { Draft }
 import widgets/toasts
-import ../../share/doubts { doubts }
+import ../../share/doubts { doubts, is_very_small }
 import ../../share/lean { bears_on_lean, describe_lean, lean }
 import ../../share/readings { Line }
 import ../../src/bench { Job }
@@ -44,6 +44,11 @@ view JobScreen(id: Text) at "/bench/{id}" in Shell {
               "Send {doubt.line.letter} back…"
             </button>
           </DoubtNote>
+        }
+        if is_very_small(@job.readings) {
+          <p class="alert warning">
+            "This opening is very small. It may have been measured in centimetres."
+          </p>
         }
         <SizeCard
           job={@job}

@@ -1,13 +1,13 @@
 // One of a customer's own panes.
 import widgets/dialog
-import ../../share/doubts { doubts }
+import ../../share/doubts { doubts, is_very_small }
 import ../../share/history { Status }
 import ../../share/readings { Line }
 import ../../src/panes { OwnPane }
 import ./drawing { Drawing }
 import ./layout { Shell }
 import ./pane_forms { ChangeDetails, ChangeReading, RemeasureCard }
-import ./parts { DoubtNote, Plate }
+import ./parts { CentimetresNote, DoubtNote, Plate }
 import ./reading_list { ReadingList }
 import ./status { History, StatusBadge, customer_label }
 
@@ -36,6 +36,7 @@ view PaneScreen(id: Text) at "/panes/{id}" in Shell {
     <div class="spread">
       <div class="stack">
         <p class="lede" role="status">{what_next(@pane.status)}</p>
+        if @may_change and is_very_small(@pane.readings) { <CentimetresNote/> }
         for remeasure in @pane.remeasures key remeasure.line {
           <RemeasureCard pane={@pane} remeasure={remeasure}/>
         }

@@ -13,6 +13,13 @@ pub view DoubtNote(doubt: Doubt, children: view()) {
   </p>
 }
 
+// What a customer is asked about an opening that's very small.
+pub view CentimetresNote() {
+  <p class="alert warning">
+    "This opening is very small. Was it measured in centimetres? Every reading has to be in millimetres, and 120 cm is 1200 mm."
+  </p>
+}
+
 // A drawing in a ruled box, with its number and its caption.
 pub view Plate(number: Int, caption: Str, children: view()) {
   <figure class="plate">

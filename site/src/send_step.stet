@@ -3,11 +3,11 @@ import router
 import widgets/dialog
 import widgets/toasts
 import ../../share/details { Details, Glass }
-import ../../share/doubts { doubts }
+import ../../share/doubts { doubts, is_very_small }
 import ../../share/readings { Line, Readings, complete }
 import ../../src/account
 import ../../src/panes
-import ./parts { DoubtNote, Letter }
+import ./parts { CentimetresNote, DoubtNote, Letter }
 import ./sheet
 import ./sign_in { SignInForm }
 import ./steps { step_for }
@@ -34,7 +34,9 @@ pub view SendStep() {
 view Verdict(readings: Readings) {
   live doubted = doubts(readings.entered())
 
-  if @doubted.is_empty() {
+  if is_very_small(readings) {
+    <CentimetresNote/>
+  } else if @doubted.is_empty() {
     <p class="alert success">"All eight readings agree with one another."</p>
   }
   for doubt in @doubted {

@@ -3,9 +3,9 @@ import test_tabs { BrowserTab, css }
 import server/scenarios
 import ../../share/readings { Line }
 import ../account { joined }
-import ../bench { glazier }
+import ../bench { approve_now, cut_now, glazier, send_back_now }
 import ../main { play }
-import ../panes { lettered }
+import ../panes { lettered, named }
 import ./job { text_of }
 import ./measuring { measure }
 
@@ -35,6 +35,48 @@ test "a window that's typed in centimetres is queried, and can still be sent and
     expect text_of(tab, ".alert") == warning
     tab.click("Approve this size")
     expect text_of(tab, ".badge") == "To cut" and text_of(tab, ".size") == "117 × 147 mm"
+  })
+}
+
+test "on her list, it comes after sent back and in doubt, and before may bind" {
+  (readings, is_sent_back, listed) = each(
+    (lettered([249, 249, 249, 249, 249, 249, 352, 352]), false, "Very small"),
+    (lettered([249, 249, 249, 249, 250, 249, 352, 352]), false, "Agree"),
+    (lettered([150, 150, 150, 900, 900, 900, 912, 912]), false, "Agree"),
+    (lettered([120, 130, 120, 150, 150, 150, 192, 192]), false, "B in doubt"),
+    (lettered([120, 130, 120, 150, 150, 150, 192, 192]), true, "A sent back"),
+    (lettered([249, 249, 249, 249, 249, 249, 360, 344]), false, "Very small"),
+    (lettered([249, 249, 249, 249, 250, 249, 360, 344]), false, "May bind"),
+  )
+  play(() => {
+    gil = glazier()
+    id = joined("ann").send(Server.panes.send(named("Kitchen"), readings))
+    if is_sent_back { send_back_now(gil, id, :top) }
+    tab = gil.open_tab(if is_sent_back { "/bench?tray=remeasuring" } else { "/bench" })
+    expect text_of(tab, "td .status") == listed
+  })
+}
+
+test "the form both points at a reading that disagrees and asks about centimetres" {
+  play(() => {
+    tab = joined("ann").open_tab("/")
+    measure(tab, lettered([120, 130, 120, 150, 150, 150, 192, 192]))
+    expect text_of(tab, ".doubt strong") == "B is 10 mm longer than the other widths suggest."
+    expect tab.is_visible(question)
+  })
+}
+
+test "the customer is asked until the pane is finished" {
+  play(() => {
+    (gil, ann) = (glazier(), joined("ann"))
+    readings = lettered([120, 120, 120, 150, 150, 150, 192, 192])
+    id = ann.send(Server.panes.send(named("Kitchen"), readings))
+    approve_now(gil, id)
+    tab = ann.open_tab("/panes/{id}")
+    expect tab.is_visible(question)
+    if each(true, false) { cut_now(gil, id) } else { ann.send(Server.panes.cancel(id)) }
+    tab.reload()
+    expect text_of(tab, "h1") == "Kitchen" and not tab.is_visible(question)
   })
 }
 
