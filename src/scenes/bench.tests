@@ -5,7 +5,7 @@ import ../../share/readings { Readings }
 import ../account { joined, sign_in_by_form }
 import ../bench { approve_now, cut_now, glazier, send_back_now }
 import ../main { play }
-import ../panes { kitchen, leaning, measure_again, named, send_kitchen }
+import ../panes { kitchen, leaning, lettered, measure_again, named, send_kitchen }
 import ../samples
 import ../workshop
 
@@ -52,6 +52,22 @@ test "each pane to check has its lean, its doubts and its proposed size, oldest 
     expect becomes_true(2s, () => names(tab) == ["Attic", "Kitchen", "Shed"])
     tab.type("Find a pane or a customer", "bo")
     expect becomes_true(2s, () => names(tab) == ["Attic"])
+  })
+}
+
+test "a mistyped side gives no lean until it's corrected, and a mistyped middle doesn't matter" {
+  play(() => {
+    (gil, ann) = (glazier(), joined("ann"))
+    readings = lettered([600, 600, 600, 800, 800, 780, 1000, 1000])
+    id = ann.send(Server.panes.send(named("Attic"), readings))
+    tab = gil.open_tab("/bench")
+    expect tab.texts(css(".lean, td .status")) == ["Can't tell", "F in doubt"]
+    measure_again(ann, id, :right, 800)
+    tab.reload()
+    expect tab.texts(css(".lean, td .status")) == ["Square", "Agree"]
+    measure_again(ann, id, :across_middle, 620)
+    tab.reload()
+    expect tab.texts(css(".lean, td .status")) == ["Square", "B in doubt"]
   })
 }
 
