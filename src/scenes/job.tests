@@ -180,6 +180,22 @@ test "whatever is in doubt, she's warned of a size that may bind, and still once
   })
 }
 
+test "her list gives just the lean that the pane's screen does" (line: Line, slip: Slip) {
+  var readings = leaning
+  readings.set(line, leaning.at(line) + slip)
+  play(() => {
+    _ = joined("ann").send(Server.panes.send(named("Shed"), readings))
+    tab = glazier().open_tab("/bench")
+    listed = text_of(tab, ".lean")
+    tab.click("Shed")
+    expect text_of(tab, "figcaption").contains(match listed {
+      "Can't tell" => "The lean can't be trusted"
+      "Square" => "It has no lean."
+      else => "The top leans {listed}."
+    })
+  })
+}
+
 test "she can follow any advice, and then neither her list nor the screen warns her" (skew: Slip) {
   readings = lettered([2000, 2000, 2000, 300, 300, 300, 2022 + skew, 2022 - skew])
   play(() => {
