@@ -56,6 +56,7 @@ On the bench:
 - She's warned of a pane that may bind even while a diagonal is in doubt, since it may turn out to be right.
 - Her list shows one thing about a pane's readings, the first of these that applies: sent back, in doubt, "Very small", "May bind" and "Agree".
 - A lean is given as how far the top is from above the sill, taking the sill to be level. It's drawn that way too, so any difference in the heights shows at the top.
+- A lean isn't trusted while D, F or a diagonal is in doubt. The pane's screen says so, and her list reads "Can't tell". Both still draw the readings as they are.
 - She can turn away any unfinished pane from its screen, after a confirmation, with an optional message of up to 1,000 characters. That finishes it as a cancellation does: its circles and any approval go, and its name is free again.
 - A pane that's turned away lies in the Cancelled tray. Both lists, both of its screens and its history say "Turned away", and never that its customer cancelled it. Both screens show her message.
 - All glaziers share one bench, one usual clearance and the notes. Notes can still be written after the cut.

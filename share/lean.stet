@@ -1,6 +1,7 @@
 // How far an opening is out of square, and what that costs. The readings can't say whether it's
 // the sides or the sill that has moved, so the sill is taken to be level.
 import ./cutting { Clearance }
+import ./doubts { doubts }
 import ./readings { Line, Readings }
 
 // How many millimetres the top is to the right of the sill. It's negative for a lean to the left.
@@ -13,11 +14,15 @@ pub fn lean(readings: Readings) -> Int {
   whole((difference / (4.0 * F64(readings.bottom))).round())
 }
 
-// Whether a slip in this reading would give a false lean.
-pub fn bears_on_lean(line: Line) -> Bool { line is :left | :right | :from_left | :from_right }
+// The lean to put in words. Returns none while a reading that bears on it is in doubt.
+pub fn trusted_lean(readings: Readings) -> Int? {
+  if doubts(readings.entered()).any(it => bears_on_lean(it.line)) { none } else { lean(readings) }
+}
 
-pub fn describe_lean(readings: Readings) -> Text {
-  millimetres = lean(readings)
+// Whether a slip in this reading would give a false lean.
+fn bears_on_lean(line: Line) -> Bool { line is :left | :right | :from_left | :from_right }
+
+pub fn describe_lean(millimetres: Int) -> Text {
   if millimetres == 0 { return "Square" }
   "{millimetres.abs()} mm {if millimetres > 0 { "right" } else { "left" }}"
 }

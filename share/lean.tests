@@ -57,9 +57,9 @@ fn Opening.least_clearance(self) -> F64 {
 }
 
 test "the lean is how far the top has moved, and which way" {
-  expect describe_lean(opening(600, 800, 10, 10).measured()) == "10 mm right"
-  expect describe_lean(opening(600, 800, -5, -5).measured()) == "5 mm left"
-  expect describe_lean(opening(600, 800, -4, 4).measured()) == "Square"
+  expect describe_lean(lean(opening(600, 800, 10, 10).measured())) == "10 mm right"
+  expect describe_lean(lean(opening(600, 800, -5, -5).measured())) == "5 mm left"
+  expect describe_lean(lean(opening(600, 800, -4, 4).measured())) == "Square"
 }
 
 test "plumb sides don't lean, though the head slopes" {
@@ -110,5 +110,5 @@ test "the clearance needed is close to what trying every angle finds" (
 
 test "any readings at all get an answer" (readings: Readings) {
   expect clearance_needed(readings) >= 1
-  expect (lean(readings) > 0) == describe_lean(readings).ends_with("right")
+  expect (lean(readings) > 0) == describe_lean(lean(readings)).ends_with("right")
 }

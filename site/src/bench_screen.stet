@@ -7,7 +7,7 @@ import widgets/tabs
 import ../../share/cutting { Clearance }
 import ../../share/doubts { doubts, is_very_small }
 import ../../share/history { Status }
-import ../../share/lean { describe_lean, may_bind }
+import ../../share/lean { describe_lean, may_bind, trusted_lean }
 import ../../src/bench { Listed, Tray }
 import ../../src/samples
 import ../../src/workshop
@@ -112,7 +112,7 @@ view Cell(pane: Listed, field: Str) {
       </div>
     </div>
     "glass" => "{pane.glass.title}"
-    "lean" => <span class="lean">{describe_lean(pane.readings)}</span>
+    "lean" => <span class="lean">{trusted_lean(pane.readings).map(describe_lean) else "Can't tell"}</span>
     "concerns" => <Concerns pane={pane}/>
     "cutting.width" => <span class="figures">{pane.cutting.size()}</span>
     else => <RelativeTime at={pane.changed} is_past={true}/>

@@ -2,7 +2,7 @@
 import editing { Draft }
 import widgets/toasts
 import ../../share/doubts { doubts, is_very_small }
-import ../../share/lean { bears_on_lean, describe_lean, lean }
+import ../../share/lean { describe_lean, trusted_lean }
 import ../../share/readings { Line }
 import ../../src/bench { Job }
 import ../../src/workshop { Note }
@@ -80,12 +80,10 @@ fn may_circle(job: Job, line: Line) -> Bool {
 }
 
 fn caption(job: Job) -> Text {
-  verdict = if doubts(job.readings.entered()).any(it => bears_on_lean(it.line)) {
-    "The lean can't be trusted while a diagonal or a side's height is in doubt."
-  } else if lean(job.readings) == 0 {
-    "It has no lean."
-  } else {
-    "The top leans {describe_lean(job.readings)}."
+  verdict = match trusted_lean(job.readings) {
+    none => "The lean can't be trusted while a diagonal or a side's height is in doubt."
+    some(0) => "It has no lean."
+    some(lean) => "The top leans {describe_lean(lean)}."
   }
 
   hint = if job.status.is_finished() { "" } else { " Press a reading to circle it." }

@@ -39,7 +39,7 @@ test "each pane to check has its lean, its doubts and its proposed size, oldest 
     tab = gil.open_tab("/bench")
     _ = send_kitchen(ann)
     expect becomes_true(2s, () => names(tab) == ["Shed", "Attic", "Kitchen"])
-    expect tab.texts(css(".lean")) == ["10 mm left", "12 mm right", "2 mm left"]
+    expect tab.texts(css(".lean")) == ["10 mm left", "Can't tell", "2 mm left"]
     expect tab.texts(css("td .status")) == ["May bind", "F in doubt", "Agree"]
     expect sizes(tab) == ["597 × 797", "597 × 777", "597 × 796"]
 
