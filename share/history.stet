@@ -3,9 +3,14 @@
 import ./details { Message }
 import ./readings { Length, Line }
 
-pub type Status = checking | remeasuring | approved | cut | cancelled
+pub type Status = checking | remeasuring | approved | cut | cancelled | turned_away
 
-pub fn Status.is_finished(self) -> Bool { self is :cut | :cancelled }
+pub fn Status.is_finished(self) -> Bool { self is :cut | :cancelled | :turned_away }
+
+// The status that names its tray on the bench. Panes that were turned away have none of their own.
+pub fn Status.tray(self) -> Status { if self is :turned_away { :cancelled } else { self } }
+
+pub const trays: List<Status> = Status.all.filter(status => status.tray() == status)
 
 // A reading that the glazier has circled and sent back.
 pub data Remeasure { line: Line, message: Message, asked: Moment }
@@ -20,5 +25,6 @@ pub type Event =
   | approval_withdrawn
   | cut
   | cancelled
+  | turned_away(message: Message)
 
 pub data Entry { at: Moment, event: Event }

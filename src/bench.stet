@@ -5,7 +5,7 @@ import server/backend { Staff, Tx }
 import server/private_rows { Private }
 import ../share/cutting { Clearance, Cutting, propose }
 import ../share/details { Details, Glass, Message }
-import ../share/history { Entry, Remeasure, Status }
+import ../share/history { Entry, Remeasure, Status, trays }
 import ../share/readings { Line, Readings }
 import ./access
 import ./pane { Pane }
@@ -46,7 +46,7 @@ pub data Listed {
 
 pub Listed is fields.Fields
 
-// The panes that have one status, and how many there are with each.
+// The panes in one tray, and how many there are in each.
 pub data Tray { status: Status, panes: List<Listed>, counts: Map<Status, Int> }
 
 fn Version.new(id: Str, pane: Pane) -> Version {
@@ -82,11 +82,11 @@ fn Listed.new(id: Str, pane: Pane, usual_clearance: Clearance) -> Listed {
 }
 
 export query tray(staff: Staff, db: State, status: Status) -> Tray {
-  ids = db.panes.all_with_key(it => it.status, status.name).keys()
+  ids = db.panes.all_with_key(it => it.status, status.tray().name).keys()
   Tray {
-    status,
+    status: status.tray(),
     panes: ids.map(id => Listed(id, access.any_pane(db, staff, id).pane, db.usual_clearance)),
-    counts: Map.of(Status.all, other => (other, db.panes.count_by(it => it.status, other.name))),
+    counts: Map.of(trays, other => (other, db.panes.count_by(it => it.status, other.name))),
   }
 }
 

@@ -9,7 +9,7 @@ import ../share/readings { Length, Line, Readings }
 pub data Contact { name: Text, email: Text }
 
 // Only an open pane has remeasures, so an approved one can't have any outstanding.
-pub type Stage = open(List<Remeasure>) | approved(Cutting) | cut(Cutting) | cancelled
+pub type Stage = open(List<Remeasure>) | approved(Cutting) | cut(Cutting) | cancelled | turned_away
 
 pub data Pane {
   contact: Contact,
@@ -34,6 +34,7 @@ pub fn Pane.status(self) -> Status {
     :approved(_) => :approved
     :cut(_) => :cut
     :cancelled => :cancelled
+    :turned_away => :turned_away
   }
 }
 
@@ -43,7 +44,7 @@ pub fn Pane.cutting(self) -> Cutting? {
 
 pub fn Pane.is_circled(self, line: Line) -> Bool { @remeasures().any(it => it.line == line) }
 
-pub fn Pane.is_finished(self) -> Bool { @stage is :cut(_) | :cancelled }
+pub fn Pane.is_finished(self) -> Bool { @stage is :cut(_) | :cancelled | :turned_away }
 
 // ## The customer's steps
 
@@ -168,6 +169,20 @@ pub fn Pane.mark_cut(edit self, now: Moment) {
   @stage = :cut(cutting)
 }
 
+pub fn Pane.turn_away(edit self, message: Message, now: Moment) {
+  claim succeeds == not old @is_finished()
+  claim if succeeds { @stage is :turned_away }
+  claim if succeeds {
+    @history == old @history + [Entry { at: now, event: :turned_away(message) }]
+  }
+
+  claim @readings == old @readings and @details == old @details
+
+  @check_unfinished()
+  @record(:turned_away(message), now)
+  @stage = :turned_away
+}
+
 // ## Any step, for claims and tests
 
 pub type Step =
@@ -179,6 +194,7 @@ pub type Step =
   | approve(Clearance)
   | withdraw_approval
   | mark_cut
+  | turn_away(Message)
 
 fn Pane.take_step(edit self, step: Step, now: Moment) {
   match step {
@@ -190,6 +206,7 @@ fn Pane.take_step(edit self, step: Step, now: Moment) {
     :approve(clearance) => @approve(clearance, now)
     :withdraw_approval => @withdraw_approval(now)
     :mark_cut => @mark_cut(now)
+    :turn_away(message) => @turn_away(message, now)
   }
 }
 
@@ -208,6 +225,7 @@ pub fn Pane.check_unfinished(self) {
   }
 
   if @stage is :cancelled { fail calls.invalid("This pane has been cancelled.") }
+  if @stage is :turned_away { fail calls.invalid("This pane has been turned away.") }
 }
 
 fn Pane.reopen(edit self, take remeasures: List<Remeasure>, now: Moment) {

@@ -31,6 +31,12 @@ pub fn cancelled_pane() -> Pane {
   pane
 }
 
+pub fn turned_away_pane() -> Pane {
+  var pane = new_pane()
+  pane.turn_away("", now)
+  pane
+}
+
 fn events(pane: Pane) -> List<Event> { pane.history.map(entry => entry.event) }
 
 test "the cutting size is the tightest readings less the clearance" {
@@ -75,8 +81,16 @@ test "saving what's already there isn't a change" {
   expect pane == approved_pane()
 }
 
-test "a cut or cancelled pane refuses every step" (step: Step) {
-  var pane = each(cut_pane(), cancelled_pane())
+test "turning a pane away takes off its circles or its approval, and leaves its readings" {
+  var pane = each(new_pane(), circled_pane(), approved_pane())
+  earlier = events(pane)
+  pane.turn_away("Too far.", now)
+  expect pane.status() is :turned_away and pane.remeasures().is_empty() and pane.cutting() is none
+  expect pane.readings == kitchen and events(pane) == earlier + [Event.turned_away("Too far.")]
+}
+
+test "a pane that's cut, cancelled or turned away refuses every step" (step: Step) {
+  var pane = each(cut_pane(), cancelled_pane(), turned_away_pane())
   expect pane.take_step(step, now) fails _
 }
 

@@ -20,6 +20,10 @@ pub fn Change.approves(self) -> Bool {
 
 pub fn Change.cuts(self) -> Bool { @after.stage is :cut(_) and @before.stage != @after.stage }
 
+pub fn Change.turns_away(self) -> Bool {
+  @after.stage is :turned_away and @before.stage != @after.stage
+}
+
 pub fn Change.sends_back(self) -> Bool {
   @after.stage is :open(now_out)
     and now_out.any(remeasure => not (@before.stage is :open(was_out) and was_out.has(remeasure)))
@@ -45,7 +49,7 @@ pub fn Change.accounts_for_each_circle(self, is_customer: Bool, is_glazier: Bool
   was_out.all(remeasure => {
     @keeps_circle(remeasure)
       or (is_customer and (@measures(remeasure.line) or @cancels()))
-      or (is_glazier and @records(:uncircled(remeasure.line)))
+      or (is_glazier and (@records(:uncircled(remeasure.line)) or @turns_away()))
   })
 }
 
@@ -82,6 +86,10 @@ pub fn Change.leaves_cut_glass_alone(self) -> Bool {
 
 pub fn Change.leaves_cancelled_pane_alone(self) -> Bool {
   @before.stage is not :cancelled or @after == @before
+}
+
+pub fn Change.leaves_turned_away_pane_alone(self) -> Bool {
+  @before.stage is not :turned_away or @after == @before
 }
 
 // The glazier's screen tells that a pane has changed by the length of its history.

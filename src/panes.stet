@@ -238,13 +238,14 @@ pub spec fn places_held(db: State, user: User, now: Moment) -> Int {
   access.own_ids(db, user).count(id => holds_place(id, db.saved_pane(id), now))
 }
 
-// A cancelled pane keeps its place for a while, or cancelling would get round the limit.
+// A cancelled pane keeps its place for a while, or cancelling would get round the limit. One
+// that's turned away counts the same.
 pub fn holds_place(id: Str, found: Pane?, now: Moment) -> Bool {
   pane = found else return false
   not is_sample(id) and match pane.stage {
     :open(_) | :approved(_) => true
     :cut(_) => false
-    :cancelled => now - pane.sent < 24h
+    :cancelled | :turned_away => now - pane.sent < 24h
   }
 }
 

@@ -29,7 +29,7 @@ pub PaneIndexes is store.Indexes<Text, Private<Pane>> {
   fn add_keys(edit self, _id: Text, row: Private<Pane>) {
     @customer.add(row.owner)
     status = row.read_for_index(@status).status()
-    @status.add(status.name)
+    @status.add(status.tray().name)
   }
 }
 
@@ -141,6 +141,21 @@ pub State is saved_state.Stored {
     kept_by_glazier = tx.keeps_rule("only a glazier can send back, approve or cut", by_glazier)
     proved require kept_by_glazier
 
+    may_turn_away = all_pane_changes(before, after, (_, it) => is_glazier or not it.turns_away())
+    kept_may_turn_away = tx.keeps_rule("only a glazier can turn a pane away", may_turn_away)
+    proved require kept_may_turn_away
+
+    as_measured = all_pane_changes(before, after, (_, change) => {
+      not (change.turns_away() and change.alters_figures())
+    })
+
+    kept_as_measured = tx.keeps_rule("turning a pane away changes no reading", as_measured)
+    proved require kept_as_measured
+
+    stays_away = all_pane_changes(before, after, (_, it) => it.leaves_turned_away_pane_alone())
+    kept_stays_away = tx.keeps_rule("a pane that's turned away can't be changed", stays_away)
+    proved require kept_stays_away
+
     when_clear = all_pane_changes(before, after, (_, it) => it.approves_only_when_clear())
     kept_when_clear =
       tx.keeps_rule("a pane is approved only when no remeasure is outstanding", when_clear)
@@ -175,7 +190,7 @@ pub State is saved_state.Stored {
     })
 
     kept_accounted_for = tx.keeps_rule(
-      "a circle stays until it's answered or rubbed out, or its pane is cancelled",
+      "a circle stays until it's answered or rubbed out, or its pane is cancelled or turned away",
       accounted_for,
     )
     proved require kept_accounted_for

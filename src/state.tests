@@ -3,7 +3,7 @@
 import ../share/cutting { Cutting }
 import ../share/history { Entry, Event }
 import ../share/readings { Line }
-import ./pane { approved_pane, cancelled_pane, circled_pane, cut_pane, new_pane }
+import ./pane { approved_pane, cancelled_pane, circled_pane, cut_pane, new_pane, turned_away_pane }
 
 // Returns the name of the rule that the edit breaks, if any. Ann has one pane, and Gil, the
 // glazier, has a sample.
@@ -36,6 +36,10 @@ fn renamed(pane: Pane) -> Pane {
   var other = with_event(pane, :details_changed)
   other.details.name = "Porch"
   other
+}
+
+fn turned_away(pane: Pane) -> Pane {
+  Pane { ..with_event(pane, :turned_away("")), stage: :turned_away }
 }
 
 const too_big = Cutting { width: 599, height: 796, clearance: 3 }
@@ -95,6 +99,31 @@ test "only a glazier can send back, approve or cut" {
   expect broken_rule("ann", before, db => db.panes.put("2", Private("ann", after))) == rule
 }
 
+test "only a glazier can turn a pane away, and never one that's cut or cancelled" {
+  before = each(new_pane(), circled_pane(), approved_pane())
+  rule = "only a glazier can turn a pane away"
+  expect broken_by_saving("gil", before, turned_away(before)) is none
+  expect broken_by_saving(each("ann", "bo"), before, turned_away(before)) == rule
+  expect broken_rule("ann", before, db => db.panes.put("2", Private("ann", turned_away_pane())))
+    == rule
+  expect broken_by_saving("gil", cut_pane(), turned_away(cut_pane()))
+    == "once the glass is cut, the figures lock"
+  expect broken_by_saving("gil", cancelled_pane(), turned_away(cancelled_pane()))
+    == "a cancelled pane can't be changed"
+}
+
+test "turning a pane away changes no reading, even of the glazier's own pane" {
+  changed = Private("gil", turned_away(each(widened(new_pane()), renamed(new_pane()))))
+  expect broken_rule("gil", new_pane(), db => db.panes.put("sample-1", changed))
+    == "turning a pane away changes no reading"
+}
+
+test "a pane that's turned away can't be changed" {
+  (pane, rule) = (turned_away_pane(), "a pane that's turned away can't be changed")
+  expect broken_by_saving("gil", pane, each(cleared(pane, :sent), turned_away(pane))) == rule
+  expect broken_by_saving("ann", pane, each(widened(pane), renamed(pane), cancelled_pane())) == rule
+}
+
 test "a pane is approved only when no remeasure is outstanding" {
   expect broken_by_saving("gil", each(circled_pane(), cancelled_pane()), approved_pane())
     == "a pane is approved only when no remeasure is outstanding"
@@ -130,7 +159,8 @@ test "once the glass is cut, the figures lock" {
   expect broken_by_saving("gil", cut_pane(), each(new_pane(), circled_pane())) == rule
 }
 
-const circle_rule = "a circle stays until it's answered or rubbed out, or its pane is cancelled"
+const circle_rule =
+  "a circle stays until it's answered or rubbed out, or its pane is cancelled or turned away"
 
 // Takes every circle off, and adds an event that may or may not account for that.
 fn cleared(pane: Pane, event: Event) -> Pane {

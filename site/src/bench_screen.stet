@@ -1,4 +1,4 @@
-// The glazier's bench: every pane, in a tray for each status.
+// The glazier's bench: every pane, in the tray for its status.
 import editing { Draft }
 import extra/data_table
 import widgets/dialog
@@ -6,7 +6,7 @@ import widgets/relative_time { RelativeTime }
 import widgets/tabs
 import ../../share/cutting { Clearance }
 import ../../share/doubts { doubts, is_very_small }
-import ../../share/history { Status }
+import ../../share/history { Status, trays }
 import ../../share/lean { describe_lean, may_bind, trusted_lean }
 import ../../src/bench { Listed, Tray }
 import ../../src/samples
@@ -33,8 +33,8 @@ view BenchScreen(edit tray: Status = :checking) at "/bench" in Shell {
     <tabs.Tabs
       id="trays"
       aria-label="Trays"
-      items={Status.all}
-      selected={@tray}
+      items={trays}
+      selected={@tray.tray()}
       on.select={@tray = value}
     >
       view label(status) {
@@ -73,7 +73,7 @@ table when_empty(status: Status) -> Str {
   :remeasuring => "No readings are out to be measured again."
   :approved    => "Nothing is waiting to be cut."
   :cut         => "No glass has been cut yet."
-  :cancelled   => "Nobody has cancelled a pane."
+  :cancelled or :turned_away => "No pane has been cancelled or turned away."
 }
 
 view TrayTable(tray: Tray) {

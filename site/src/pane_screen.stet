@@ -17,6 +17,7 @@ table what_next(status: Status) -> Str {
   :approved    => "The glazier is happy with your readings. If you change anything now, she'll have to approve it again."
   :cut         => "The glass has been cut, so the figures are locked."
   :cancelled   => "You cancelled this pane, so no glass will be cut."
+  :turned_away => "The glazier has turned this pane away, so no glass will be cut."
 }
 
 view PaneScreen(id: Text) at "/panes/{id}" in Shell {

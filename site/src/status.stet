@@ -8,6 +8,7 @@ pub table customer_label(status: Status) -> Str {
   :approved    => "Approved"
   :cut         => "Cut"
   :cancelled   => "Cancelled"
+  :turned_away => "Turned away"
 }
 
 pub table glazier_label(status: Status) -> Str {
@@ -16,6 +17,7 @@ pub table glazier_label(status: Status) -> Str {
   :approved    => "To cut"
   :cut         => "Cut"
   :cancelled   => "Cancelled"
+  :turned_away => "Turned away"
 }
 
 table tone(status: Status) -> Literal {
@@ -54,5 +56,7 @@ fn in_words(event: Event) -> Text {
     :approval_withdrawn => "Approval withdrawn"
     :cut => "Glass cut"
     :cancelled => "Cancelled"
+    :turned_away(message) if message.is_blank() => "Turned away"
+    :turned_away(message) => "Turned away: “{message}”"
   }
 }
