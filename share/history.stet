@@ -8,7 +8,9 @@ pub type Status = checking | remeasuring | approved | cut | cancelled | turned_a
 pub fn Status.is_finished(self) -> Bool { self is :cut | :cancelled | :turned_away }
 
 // The status that names its tray on the bench. Panes that were turned away have none of their own.
-pub fn Status.tray(self) -> Status { if self is :turned_away { :cancelled } else { self } }
+pub fn Status.tray(self) -> Status {
+  if self is :turned_away { :cancelled } else { self }
+}
 
 pub const trays: List<Status> = Status.all.filter(status => status.tray() == status)
 

@@ -5,7 +5,7 @@ import server/two_worlds
 import ../share/cutting { propose }
 import ../share/readings { Length }
 import ./account { joined, signed_in }
-import ./bench { Version, approve_now, cut_now, glazier, seen_now, send_back_now }
+import ./bench { Version, approve_now, cut_now, glazier, seen_now, send_back_now, turn_away_now }
 import ./main { play }
 import ./panes { Reading, kitchen, measure_again, named, send_kitchen }
 import ./people { invited }
@@ -51,7 +51,7 @@ test "a customer can't tell that someone else has sent a pane" with scenarios {
 
 test "nor what has become of someone else's pane since it was approved" with scenarios {
   set_time_limit(5m)
-  sequel = each(Sequel.cut, :withdrawn, :sent_back)
+  sequel = each(Sequel.cut, :withdrawn, :sent_back, :turned_away)
   two_worlds.run(play, worlds => {
     (gil, ann, bo) = (glazier(), joined("ann"), invited("bo").0)
     sent = worlds.secretly(owner: ann, outsiders: [bo, anonymous()], () => {
@@ -68,7 +68,7 @@ test "nor what has become of someone else's pane since it was approved" with sce
 }
 
 // What may happen to a pane once it's approved.
-pub type Sequel = still_approved | cut | withdrawn | sent_back | changed | cancelled
+pub type Sequel = still_approved | cut | withdrawn | sent_back | changed | cancelled | turned_away
 
 pub fn follow_approval(gil: TestClient, customer: TestClient, id: Str, sequel: Sequel) {
   match sequel {
@@ -78,6 +78,7 @@ pub fn follow_approval(gil: TestClient, customer: TestClient, id: Str, sequel: S
     :sent_back => send_back_now(gil, id, :top)
     :changed => measure_again(customer, id, :left, 790)
     :cancelled => customer.send(Server.panes.cancel(id))
+    :turned_away => turn_away_now(gil, id, "Too far to drive.")
   }
 }
 
@@ -103,6 +104,7 @@ pub fn try_each_step(outsider: TestClient) {
   expect outsider.send(Server.bench.uncircle(seen, :top)) fails e and e.kind is :forbidden
   expect outsider.send(Server.bench.withdraw_approval(seen)) fails e and e.kind is :forbidden
   expect outsider.send(Server.bench.mark_cut(seen)) fails e and e.kind is :forbidden
+  expect outsider.send(Server.bench.turn_away(seen, "")) fails e and e.kind is :forbidden
   expect outsider.send(Server.workshop.write_note(id, Edit.of("", "Paid."))) fails e
     and e.kind is :forbidden
 }

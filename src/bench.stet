@@ -183,6 +183,22 @@ export mutation mark_cut(staff: Staff, edit db: State, edit tx: Tx, seen: Seen<V
   decide(staff, edit db, edit tx, seen, (pane, now) => pane.mark_cut(now))
 }
 
+export mutation turn_away(
+  staff: Staff,
+  edit db: State,
+  edit tx: Tx,
+  seen: Seen<Version>,
+  message: Message,
+) {
+  claim succeeds == (pane_at(old db, seen.value)?.is_finished() == false)
+  claim if succeeds { db.saved_pane(seen.value.id)?.stage == :turned_away }
+  claim if succeeds {
+    db.took_step(old db, seen.value.id, :turn_away(message), tx.now)
+  }
+
+  decide(staff, edit db, edit tx, seen, (pane, now) => pane.turn_away(message, now))
+}
+
 // The saved pane, if it's still at that version. `State.rules` has every change add to the history,
 // so a pane that has changed is never at an earlier version again.
 spec fn pane_at(db: State, version: Version) -> Pane? {

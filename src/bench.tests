@@ -30,6 +30,10 @@ pub fn send_back_now(gil: TestClient, id: Str, line: Line, message: Message = ""
 
 pub fn cut_now(gil: TestClient, id: Str) { gil.send(Server.bench.mark_cut(seen_now(gil, id))) }
 
+pub fn turn_away_now(gil: TestClient, id: Str, message: Message = "") {
+  gil.send(Server.bench.turn_away(seen_now(gil, id), message))
+}
+
 fn status(gil: TestClient, id: Str) -> Status { gil.send(Server.bench.job(id)).status }
 
 test "one reading goes back, is measured again, and sets the size" {
@@ -88,6 +92,64 @@ test "once the glass is cut, everyone is told that the figures are locked" {
       and e.message == locked
     expect gil.send(Server.bench.job(id)).cutting
       == Cutting { width: 597, height: 796, clearance: 3 }
+  })
+}
+
+test "a pane that's turned away refuses everyone and frees its name, even after a restart" {
+  play(() => {
+    (gil, ann) = (glazier(), joined("ann"))
+    id = send_kitchen(ann)
+    send_back_now(gil, id, :top)
+    answering = seen_reading(ann, id, :top)
+    turn_away_now(gil, id, "I don't cut sealed units.")
+    if each(false, true) {
+      kill()
+      start([])
+    }
+
+    refusal = "This pane has been turned away."
+    renaming = calls.Edit.of(named("Kitchen"), named("Larder"))
+    expect ann.send(Server.panes.measure(answering, 603)) fails e and e.message == refusal
+    expect ann.send(Server.panes.describe(id, renaming)) fails e and e.message == refusal
+    expect ann.send(Server.panes.cancel(id)) fails e and e.message == refusal
+    expect approve_now(gil, id) fails e and e.message == refusal
+    expect turn_away_now(gil, id) fails e and e.message == refusal
+
+    after = ann.send(Server.panes.one(id))
+    expect after.status is :turned_away
+      and after.remeasures.is_empty()
+      and after.readings == kitchen
+    expect send_kitchen(ann) succeeds
+  })
+}
+
+test "an approved pane can be turned away, and a cut or cancelled one can't" {
+  play(() => {
+    (gil, ann) = (glazier(), joined("ann"))
+    ids = ["Attic", "Porch", "Shed"].map(name => ann.send(Server.panes.send(named(name), kitchen)))
+    for id in ids { approve_now(gil, id) }
+    cut_now(gil, ids[1])
+    ann.send(Server.panes.cancel(ids[2]))
+
+    turn_away_now(gil, ids[0])
+    expect gil.send(Server.bench.tray(:approved)).panes.is_empty()
+    expect gil.send(Server.bench.job(ids[0])).cutting is none
+    expect cut_now(gil, ids[0]) fails e and e.message == "This pane has been turned away."
+    expect turn_away_now(gil, ids[1]) fails e and e.message.contains("has been cut")
+    expect turn_away_now(gil, ids[2]) fails e and e.message == "This pane has been cancelled."
+    expect ids.map(id => status(gil, id)) == [Status.turned_away, :cut, :cancelled]
+  })
+}
+
+test "only a glazier can turn a pane away" {
+  play(() => {
+    (gil, ann) = (glazier(), joined("ann"))
+    id = send_kitchen(ann)
+    call = Server.bench.turn_away(seen_now(gil, id), "")
+    expect ann.send(call) fails e and e.kind is :forbidden
+    expect joined("bo").send(call) fails e and e.kind is :forbidden
+    expect anonymous().send(call) fails e and e.kind is :signed_out
+    expect status(gil, id) is :checking
   })
 }
 
@@ -196,6 +258,23 @@ test "if an approval races a second glazier's circle, exactly one of them wins" 
       other.new_call(Server.bench.send_back(seen_now(other, id), :top, "")),
     ])
     expect status(gil, id) == if is_approved { :approved } else { :remeasuring }
+  })
+}
+
+test "if turning away races a change, a cancellation or the cut, exactly one of them wins" {
+  play(() => {
+    (gil, other, ann) = (glazier(), signed_in("admin"), joined("ann"))
+    id = send_kitchen(ann)
+    approve_now(gil, id)
+    (rival, if_rival_wins) = match each(0..3) {
+      0 => (ann.new_call(Server.panes.measure(seen_reading(ann, id, :top), 590)), Status.checking)
+      1 => (ann.new_call(Server.panes.cancel(id)), Status.cancelled)
+      else => (other.new_call(Server.bench.mark_cut(seen_now(other, id))), Status.cut)
+    }
+
+    is_turned_away =
+      first_wins([gil.new_call(Server.bench.turn_away(seen_now(gil, id), "")), rival])
+    expect status(gil, id) == if is_turned_away { :turned_away } else { if_rival_wins }
   })
 }
 

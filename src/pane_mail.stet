@@ -1,11 +1,12 @@
-// Mail that tells a customer when a reading is sent back, and when their glass is cut. It's written
-// from the pane's name, circles and history, which they may read anyway.
+// Mail that tells a customer when a reading is sent back, and when their pane is cut or turned
+// away. It's written from the pane's name, circles and history, which they may read anyway.
 import error
 import json { Json }
 import smtp
 import server/backend { Tx }
 import server/jobs
 import server/mail
+import ../share/details { Message }
 import ../share/history { Event }
 import ../share/readings { Line }
 import ./mail_settings { Mailer }
@@ -41,11 +42,12 @@ pub fn letters(id: Str, pane: Pane, since: Size) -> List<Letter> {
   })
 }
 
-// Whatever else a step adds to the history, sending back and cutting each give one letter.
+// Whatever else a step adds to the history, sending back, cutting and turning away each give one
+// letter.
 pub proof fn only_news_is_mailed(id: Text, pane: Pane, step: Step, now: Moment) {
   claim if pane.after(step, now) is some(next)
       and letters(id, next, pane.history.size) returns sent {
-    is_news = step is :send_back(_, _) | :mark_cut and not is_sample(id)
+    is_news = step is :send_back(_, _) | :mark_cut | :turn_away(_) and not is_sample(id)
     sent.size == if is_news { 1 } else { 0 }
   }
 
@@ -61,12 +63,19 @@ fn wording(name: Str, circled: [Line], event: Event) -> (Text, Text)? {
       request = "Please take one reading of “{name}” again: {in_words(line)}."
       also_out = circled.filter(it => it != line).map(it => "\n- {in_words(it)}").join("")
       ending = if also_out.is_empty() { "." } else { ", except:{also_out}" }
-      remark = if message.is_blank() { "" } else { "\n\nThe glazier says: {message}" }
-      ("One reading to measure again", "{request} The others stand{ending}{remark}")
+      ("One reading to measure again", "{request} The others stand{ending}{remark(message)}")
     }
     :cut => ("Your glass has been cut", "The glass for “{name}” has been cut.")
+    :turned_away(message) => {
+      news = "The glazier has turned away “{name}”, so no glass will be cut."
+      ("Your pane has been turned away", "{news}{remark(message)}")
+    }
     else => none
   }
+}
+
+fn remark(message: Message) -> Text {
+  if message.is_blank() { "" } else { "\n\nThe glazier says: {message}" }
 }
 
 fn in_words(line: Line) -> Text { "{line.letter}, {line.title.lower_ascii()}" }

@@ -1,15 +1,17 @@
+import calls { Edit }
 import server/scenarios { Checkpoint, checkpoint, kill, set_peer, start, wait }
 import ../share/readings { Line }
 import ./account { joined }
-import ./bench { approve_now, cut_now, glazier, seen_now, send_back_now }
+import ./bench { approve_now, cut_now, glazier, seen_now, send_back_now, turn_away_now }
 import ./main { play }
 import ./pane { new_pane }
 import ./panes { send_kitchen }
 import ./samples
+import ./workshop
 
 with scenarios
 
-fn mail_to(name: Str, since: Checkpoint) -> List<Text> {
+pub fn mail_to(name: Str, since: Checkpoint) -> List<Text> {
   wait(30s)
   since.outgoing_calls("MAIL {name}@example.com").map(call => call.body.replace("\r", ""))
 }
@@ -76,6 +78,27 @@ test "news of the cut outlasts a mail outage and a restart, and doesn't give the
   })
 }
 
+test "a customer who is turned away gets one letter, with her message and nothing of her note" {
+  play(() => {
+    gil = glazier()
+    id = send_kitchen(joined("ann"))
+    _ = gil.send(Server.workshop.write_note(id, Edit.of("", "Slow to pay.")))
+    if each(false, true) { approve_now(gil, id) } else { send_back_now(gil, id, :top) }
+    (message, remark) = each(
+      ("I don't cut sealed units.", "\n\nThe glazier says: I don't cut sealed units."),
+      ("", ""),
+    )
+    wait(30s)
+    since = checkpoint()
+    turn_away_now(gil, id, message)
+    expect turn_away_now(gil, id, message) fails _
+
+    [letter] = mail_to("ann", since) else panic("there should be just one")
+    news = "The glazier has turned away “Kitchen”, so no glass will be cut."
+    expect letter.trim() == "{news}{remark}\n\nhttps://app.example/panes/{id}"
+  })
+}
+
 test "no other step is mailed, and no letter goes twice" {
   play(() => {
     gil = glazier()
@@ -95,6 +118,7 @@ test "nobody is mailed about a sample" {
     gil.send(Server.samples.load())
     since = checkpoint()
     cut_now(gil, "sample-approved")
+    turn_away_now(gil, "sample-leaning", "Too crooked.")
     expect mail_to(each("sample", "gil"), since).is_empty()
   })
 }

@@ -1,7 +1,7 @@
 // A customer's calls, made directly, as anyone could make them.
 import server/scenarios { TestClient, anonymous, wait }
 import ./account { joined }
-import ./bench { approve_now, cut_now, glazier }
+import ./bench { approve_now, cut_now, glazier, turn_away_now }
 import ./main { play }
 import ./samples
 
@@ -166,8 +166,14 @@ test "one account can't bury the bench, even by cancelling and sending again" {
     expect send_kitchen(ann) fails e and e.message.contains("200 panes")
     expect send_kitchen(joined("bo")) succeeds
 
-    // A cancelled pane gives up its place a day after it was sent, and a cut one at once.
-    ann.send(Server.panes.cancel(ids[0]))
+    // A pane that's cancelled or turned away gives up its place a day after it was sent, and a cut
+    // one at once.
+    if each(true, false) {
+      ann.send(Server.panes.cancel(ids[0]))
+    } else {
+      turn_away_now(gil, ids[0])
+    }
+
     wait(23h)
     expect send_kitchen(ann) fails e and e.message.contains("200 panes")
     wait(1h)

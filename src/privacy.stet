@@ -182,6 +182,7 @@ pub type Decision =
   | uncircle(Line)
   | withdraw_approval
   | mark_cut
+  | turn_away(Message)
 
 fn Decision.step(self) -> Step {
   match self {
@@ -190,6 +191,7 @@ fn Decision.step(self) -> Step {
     :uncircle(line) => :uncircle(line)
     :withdraw_approval => :withdraw_approval
     :mark_cut => :mark_cut
+    :turn_away(message) => :turn_away(message)
   }
 }
 
@@ -203,6 +205,7 @@ fn decide(staff: Staff, edit db: State, edit tx: Tx, seen: Seen<Version>, decisi
     :uncircle(line) => bench.uncircle(staff, edit db, edit tx, seen, line)
     :withdraw_approval => bench.withdraw_approval(staff, edit db, edit tx, seen)
     :mark_cut => bench.mark_cut(staff, edit db, edit tx, seen)
+    :turn_away(message) => bench.turn_away(staff, edit db, edit tx, seen, message)
   }
 }
 

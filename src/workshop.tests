@@ -40,7 +40,7 @@ test "a new usual clearance leaves an approved size as it was" {
 // an outsider something different.
 test "a customer can't tell whether there's a note on their pane" {
   set_time_limit(5m)
-  sequel = each(none, some(Sequel.cut), some(Sequel.sent_back))
+  sequel = each(none, some(Sequel.cut), some(Sequel.sent_back), some(Sequel.turned_away))
   two_worlds.run(play, worlds => {
     (gil, ann) = (glazier(), joined("ann"))
     id = send_kitchen(ann)

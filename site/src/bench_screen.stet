@@ -69,10 +69,10 @@ view SamplesButton() {
 }
 
 table when_empty(status: Status) -> Str {
-  :checking    => "There's nothing to check. Panes land here when customers send or change them."
-  :remeasuring => "No readings are out to be measured again."
-  :approved    => "Nothing is waiting to be cut."
-  :cut         => "No glass has been cut yet."
+  :checking                  => "There's nothing to check. Panes land here when customers send or change them."
+  :remeasuring               => "No readings are out to be measured again."
+  :approved                  => "Nothing is waiting to be cut."
+  :cut                       => "No glass has been cut yet."
   :cancelled or :turned_away => "No pane has been cancelled or turned away."
 }
 
@@ -112,7 +112,9 @@ view Cell(pane: Listed, field: Str) {
       </div>
     </div>
     "glass" => "{pane.glass.title}"
-    "lean" => <span class="lean">{trusted_lean(pane.readings).map(describe_lean) else "Can't tell"}</span>
+    "lean" => <span class="lean">
+      {trusted_lean(pane.readings).map(describe_lean) else "Can't tell"}
+    </span>
     "concerns" => <Concerns pane={pane}/>
     "cutting.width" => <span class="figures">{pane.cutting.size()}</span>
     else => <RelativeTime at={pane.changed} is_past={true}/>
