@@ -38,6 +38,7 @@ pub data Listed {
   customer: Text,
   name: Text,
   glass: Glass,
+  status: Status,
   readings: Readings,
   circled: List<Line>,
   cutting: Cutting,
@@ -74,6 +75,7 @@ fn Listed.new(id: Str, pane: Pane, usual_clearance: Clearance) -> Listed {
     customer: pane.contact.name,
     name: pane.details.name,
     glass: pane.details.glass,
+    status: pane.status(),
     readings: pane.readings,
     circled: pane.remeasures().map(it => it.line),
     cutting: pane.cutting() else propose(pane.readings, usual_clearance),

@@ -125,7 +125,9 @@ view Cell(pane: Listed, field: Str) {
 view Concerns(pane: Listed) {
   live doubted = doubts(pane.readings.entered()).map(it => it.line.letter)
 
-  if not pane.circled.is_empty() {
+  if pane.status is :turned_away {
+    <span class="status">{glazier_label(pane.status)}</span>
+  } else if not pane.circled.is_empty() {
     <span class="status danger">"{pane.circled.map(it => it.letter).join(", ")} sent back"</span>
   } else if not @doubted.is_empty() {
     <span class="status warning">"{@doubted.join(", ")} in doubt"</span>

@@ -12,7 +12,8 @@ import ./layout { Shell }
 import ./parts { DoubtNote, Plate }
 import ./reading_list { ReadingList }
 import ./size_card { SizeCard }
-import ./status { History, StatusBadge, glazier_label }
+import ./status { History, PartingMessage, StatusBadge, glazier_label }
+import ./turn_away { TurnAway }
 
 view JobScreen(id: Text) at "/bench/{id}" in Shell {
   live job = await Server.bench.job(id)
@@ -55,6 +56,8 @@ view JobScreen(id: Text) at "/bench/{id}" in Shell {
           usual_clearance={@usual_clearance}
           is_circling={@circling is not none}
         />
+        <PartingMessage history={@job.history}/>
+        <TurnAway job={@job} on.done={@circling = none}/>
       </div>
       <Plate number={1} caption={caption(@job)}>
         <Drawing

@@ -9,7 +9,7 @@ import ./layout { Shell }
 import ./pane_forms { ChangeDetails, ChangeReading, RemeasureCard }
 import ./parts { CentimetresNote, DoubtNote, Plate }
 import ./reading_list { ReadingList }
-import ./status { History, StatusBadge, customer_label }
+import ./status { History, PartingMessage, StatusBadge, customer_label }
 
 table what_next(status: Status) -> Str {
   :checking    => "The glazier will check your readings. There's nothing for you to do yet."
@@ -37,6 +37,7 @@ view PaneScreen(id: Text) at "/panes/{id}" in Shell {
     <div class="spread">
       <div class="stack">
         <p class="lede" role="status">{what_next(@pane.status)}</p>
+        <PartingMessage history={@pane.history}/>
         if @may_change and is_very_small(@pane.readings) { <CentimetresNote/> }
         for remeasure in @pane.remeasures key remeasure.line {
           <RemeasureCard pane={@pane} remeasure={remeasure}/>

@@ -43,6 +43,11 @@ pub view SizeCard(job: Job, usual_clearance: Clearance, is_circling: Bool) {
     return
   }
 
+  if job.status is :turned_away {
+    <p class="alert">"This pane has been turned away, so there's nothing to cut."</p>
+    return
+  }
+
   <div class="card stack size-card">
     <h2 class="eyebrow">
       if job.cutting is none { "Proposed cutting size" } else { "Cutting size" }

@@ -31,6 +31,16 @@ pub view StatusBadge(status: Status, label: Str) {
   <span class="badge {tone(status)}">{label}</span>
 }
 
+// What the glazier said as she turned a pane away, if she did.
+pub view PartingMessage(history: List<Entry>) {
+  if history.last()?.event is some(:turned_away(message)) and not message.is_blank() {
+    <div class="parting">
+      <small class="muted">"The glazier's message"</small>
+      <blockquote>{message}</blockquote>
+    </div>
+  }
+}
+
 pub view History(entries: List<Entry>) {
   <div class="stack part">
     <h2>"What has happened"</h2>
