@@ -1,5 +1,5 @@
 #!/usr/bin/env python3
-"""Takes 2,000 panes through the built server, kills it, and checks that the bench is as it was."""
+"""Takes 2,200 panes through the built server, kills it, and checks that the bench is as it was."""
 import json
 import os
 import subprocess
@@ -7,6 +7,8 @@ import time
 import urllib.request
 
 PANES = 2000
+TURNED_AWAY = 200  # the most that one account can have in a day
+LONGEST_MESSAGE = "é" * 1000
 READINGS = dict(
     top=602, across_middle=601, bottom=600, left=800, down_middle=799, right=801,
     from_left=1001, from_right=1000,
@@ -37,10 +39,15 @@ def start():
     raise SystemExit("The server didn't start.")
 
 
-def send_approve_and_cut(number):
-    details = dict(name=f"Pane {number}", glass="clear", message="é" * 1000)
+def send(name):
+    """Returns the new pane's version."""
+    details = dict(name=name, glass="clear", message=LONGEST_MESSAGE)
     pane = call("panes/send", details=details, readings=READINGS)
-    seen = call("bench/job", id=pane)["version"]
+    return call("bench/job", id=pane)["version"]
+
+
+def send_approve_and_cut(number):
+    seen = send(f"Pane {number}")
     call("bench/approve", seen=seen, shown=SIZE)
     call("bench/mark_cut", seen=dict(seen, number=2))
 
@@ -50,6 +57,8 @@ try:
     call("account/sign_in", email="gil@example.com", password="a-long-password")
     for number in range(PANES):
         send_approve_and_cut(number)
+    for _ in range(TURNED_AWAY):
+        call("bench/turn_away", seen=send("Junk"), message=LONGEST_MESSAGE)
     server.kill()
     server.wait()
 
@@ -59,6 +68,11 @@ try:
     print(f"The tray of {len(cut)} cut panes took {time.monotonic() - began:.2f} s.")
     assert len(cut) == PANES
     assert all(pane["cutting"] == SIZE for pane in cut)
+
+    junk = call("bench/tray", status="cancelled")["panes"]
+    assert [pane["status"] for pane in junk] == ["turned_away"] * TURNED_AWAY
+    last_event = call("bench/job", id=junk[-1]["id"])["history"][-1]["event"]
+    assert last_event == dict(turned_away=LONGEST_MESSAGE)
 finally:
     server.kill()
     server.wait()
