@@ -1,7 +1,8 @@
 # Notes
 
 ## Open questions
-None.
+- Should a doubted C also make the lean "Can't tell"? The lean is worked out over the bottom width, so a slip in C makes a real lean look bigger or smaller, though it can't invent one. For now the list follows the pane's screen, which trusts it.
+- Should her list say "May bind" beside "sent back", "in doubt" or "Very small"? For now it shows only the first that applies, and the pane's screen shows them all.
 
 ## Rules that always hold
 Who may see and do what:
@@ -54,7 +55,7 @@ On the bench:
 - The clearance that a lean needs is what the readings give, rounded up, plus 1 mm. So a square opening needs 1 mm. Her list and the pane's screen warn whenever the clearance is less, but a lean never stops an approval.
 - If it needs over 20 mm, she's given no figure, and is told that it needs a template.
 - She's warned of a pane that may bind even while a diagonal is in doubt, since it may turn out to be right.
-- Her list shows one thing about a pane's readings, the first of these that applies: sent back, in doubt, "Very small", "May bind" and "Agree".
+- Her list shows one thing about a pane's readings, the first of these that applies: "Turned away", sent back, in doubt, "Very small", "May bind" and "Agree".
 - A lean is given as how far the top is from above the sill, taking the sill to be level. It's drawn that way too, so any difference in the heights shows at the top.
 - A lean isn't trusted while D, F or a diagonal is in doubt. The pane's screen says so, and her list reads "Can't tell". Both still draw the readings as they are.
 - She can turn away any unfinished pane from its screen, after a confirmation, with an optional message of up to 1,000 characters. That finishes it as a cancellation does: its circles and any approval go, and its name is free again.
