@@ -20,7 +20,7 @@ pub fn trusted_lean(readings: Readings) -> Int? {
 }
 
 // Whether a slip in this reading would give a false lean.
-fn bears_on_lean(line: Line) -> Bool { line is :left | :right | :from_left | :from_right }
+fn bears_on_lean(line: Line) -> Bool { line is :bottom | :left | :right | :from_left | :from_right }
 
 pub fn describe_lean(millimetres: Int) -> Text {
   if millimetres == 0 { return "Square" }

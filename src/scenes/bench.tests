@@ -71,6 +71,17 @@ test "a mistyped side gives no lean until it's corrected, and a mistyped middle 
   })
 }
 
+test "a mistyped bottom width gives no lean, on her list or on the pane's screen" {
+  play(() => {
+    readings = lettered([1100, 1100, 110, 600, 600, 600, 1249, 1257])
+    _ = joined("ann").send(Server.panes.send(named("Attic"), readings))
+    tab = glazier().open_tab("/bench")
+    expect tab.texts(css(".lean, td .status")) == ["Can't tell", "C in doubt"]
+    tab.click("Attic")
+    expect tab.texts(css("figcaption"))[0].contains("The lean can't be trusted")
+  })
+}
+
 test "each pane is in one tray, and a new clearance changes only proposed sizes" {
   play(() => {
     (gil, ann) = (glazier(), joined("ann"))

@@ -90,7 +90,7 @@ test "the lean isn't trusted while a reading that it's worked out from is in dou
     readings.set(line, leaning.at(line) + 40)
     id = joined("ann").send(Server.panes.send(named("Shed"), readings))
     caption = text_of(glazier().open_tab("/bench/{id}"), "figcaption")
-    expect caption.contains("can't be trusted") == "DFGH".contains(line.letter)
+    expect caption.contains("can't be trusted") == "CDFGH".contains(line.letter)
   })
 }
 
