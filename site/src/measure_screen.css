@@ -13,6 +13,7 @@
 .instructions li::marker { font: 700 1.05rem var(--font-heading) }
 dfn { font-weight: 600 }
 
+form.readings { max-width: none }
 .reading-fields { display: grid; gap: min(1.75rem, 4vw); align-items: start; grid-template-columns: minmax(0, 4fr) minmax(0, 5fr) }
 [role=status]:empty { position: absolute }
 

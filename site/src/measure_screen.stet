@@ -3,57 +3,26 @@ import icons { Icon }
 import router
 import ../../share/doubts { doubts }
 import ../../share/readings { Direction, Line }
-import ./drawing { Drawing }
-import ./figures { RebateFigure, TapeFigure, TapesFigure }
+import ./figures { TapesFigure }
 import ./layout { Shell }
-import ./parts { DoubtNote, Letter, MillimetreField, Plate }
+import ./parts { DoubtNote, Letter, MillimetreField }
 import ./send_step { SendStep }
 import ./sheet
+import ./step_page { StepPage }
 import ./steps { Step, step_for }
 
 view MeasureScreen(step: Step = :prepare) at "/" in Shell {
   <title>"{step.short_title} · Measure for a New Pane"</title>
   <main class="flow">
     <Contents current={step}/>
-    <div class="spread">
-      <div class="stack" key={step}>
-        <hgroup>
-          <p class="eyebrow">"Measure for a new pane · Step {step.number()} of {Step.all.size}"</p>
-          <h1>{step.title}</h1>
-        </hgroup>
-        match step {
-          :prepare => <PrepareStep/>
-          :widths => <ReadingsStep direction={:width}/>
-          :heights => <ReadingsStep direction={:height}/>
-          :diagonals => <ReadingsStep direction={:diagonal}/>
-          :send => <SendStep/>
-        }
-      </div>
-      if step is :prepare {
-        <div class="stack"><RebateFigure/><TapeFigure/></div>
-      } else {
-        <OpeningSoFar step={step}/>
-      }
-    </div>
+    match step {
+      :prepare => <StepPage step={step}><PrepareStep/></StepPage>
+      :widths => <ReadingsStep direction={:width}/>
+      :heights => <ReadingsStep direction={:height}/>
+      :diagonals => <ReadingsStep direction={:diagonal}/>
+      :send => <SendStep/>
+    }
   </main>
-}
-
-view OpeningSoFar(step: Step) {
-  <Plate
-    number={6}
-    caption="Your opening, drawn as you measure. A hand points at any reading that disagrees with the rest."
-  >
-    <Drawing
-      entered={sheet.entered}
-      active={Line.all.filter(line => step_for(line.direction) == step)}
-      on.pick={go_to(value)}
-    />
-  </Plate>
-}
-
-fn go_to(line: Line) {
-  router.push(step_for(line.direction).address())
-  Window.focus("reading-{line.name}")
 }
 
 view Contents(current: Step) {
@@ -107,28 +76,32 @@ view ReadingsStep(direction: Direction) {
   // The sheet already has the readings. Passing the form has it stop at a field with a problem.
   fn go_on(_lengths: List<Text>) { router.push(@step.next().address()) }
 
-  <p class="lede">{advice(direction)}</p>
-  <form data-never-store="" on.submit={go_on(form)}>
-    <div class="reading-fields">
-      <TapesFigure direction={direction}/>
-      <div class="stack">
-        for line in direction.lines() { <ReadingField line={line}/> }
+  <form class="readings" data-never-store="" on.submit={go_on(form)}>
+    <StepPage step={@step}>
+      <p class="lede">{advice(direction)}</p>
+      <div class="reading-fields">
+        <TapesFigure direction={direction}/>
+        <div class="stack">
+          for line in direction.lines() { <ReadingField line={line}/> }
+        </div>
       </div>
-    </div>
-    <div class="stack" role="status">
-      for doubt in doubts(sheet.entered) if doubt.line.direction == direction {
-        <DoubtNote doubt={doubt}>
-          "Measure it again. If you get the same, leave it as it is."
-        </DoubtNote>
+      <div class="stack" role="status">
+        for doubt in doubts(sheet.entered) if doubt.line.direction == direction {
+          <DoubtNote doubt={doubt}>
+            "Measure it again. If you get the same, leave it as it is."
+          </DoubtNote>
+        }
+      </div>
+      view ending() {
+        <footer class="row">
+          <a class="button ghost" href={@step.previous().address()}>"Back"</a>
+          <button class="primary">
+            "Next: {@step.next().short_title.lower_ascii()}"
+            <Icon name={icons.arrow_right}/>
+          </button>
+        </footer>
       }
-    </div>
-    <footer class="row">
-      <a class="button ghost" href={@step.previous().address()}>"Back"</a>
-      <button class="primary">
-        "Next: {@step.next().short_title.lower_ascii()}"
-        <Icon name={icons.arrow_right}/>
-      </button>
-    </footer>
+    </StepPage>
   </form>
 }
 

@@ -10,25 +10,36 @@ import ../../src/panes
 import ./parts { CentimetresNote, DoubtNote, Letter }
 import ./sheet
 import ./sign_in { SignInForm }
+import ./step_page { StepPage }
 import ./steps { step_for }
 
 pub view SendStep() {
   // The sheet is blank once it's sent, and the next screen may take a while to come.
   var is_sent = false
 
-  if @is_sent {
-    <p class="lede">"Your readings are with the glazier."</p>
-  } else if complete(sheet.entered) is some(readings) {
-    <Verdict readings={readings}/>
-    <SendForm readings={readings} on.sent={@is_sent = true}/>
-  } else {
-    <p class="lede">"The glazier needs all eight readings. These are still to take:"</p>
-    <ul class="list missing">
-      for line in Line.all if not sheet.entered.has(line) {
-        <li><Letter line={line}/><a href={step_for(line.direction).address()}>{line.title}</a></li>
+  <StepPage step={:send}>
+    if @is_sent {
+      <p class="lede">"Your readings are with the glazier."</p>
+    } else if complete(sheet.entered) is some(readings) {
+      <Verdict readings={readings}/>
+    } else {
+      <MissingReadings/>
+    }
+    view ending() {
+      if not @is_sent and complete(sheet.entered) is some(readings) {
+        <SendForm readings={readings} on.sent={@is_sent = true}/>
       }
-    </ul>
-  }
+    }
+  </StepPage>
+}
+
+view MissingReadings() {
+  <p class="lede">"The glazier needs all eight readings. These are still to take:"</p>
+  <ul class="list missing">
+    for line in Line.all if not sheet.entered.has(line) {
+      <li><Letter line={line}/><a href={step_for(line.direction).address()}>{line.title}</a></li>
+    }
+  </ul>
 }
 
 view Verdict(readings: Readings) {

@@ -207,6 +207,26 @@ test "the figures are numbered in the order that they're met" {
   })
 }
 
+test "on a phone, the drawing comes between the readings and the button that goes on" {
+  play(() => {
+    tab = open_tab("/")
+    tab.resize(390, 800)
+    measure(tab, kitchen)
+    for (step, above) in [
+      ("widths", "#reading-bottom"),
+      ("heights", "#reading-right"),
+      ("diagonals", "#reading-from_right"),
+      ("send", ".alert"),
+    ] {
+      tab.visit("/?step={step}")
+      first = tab.bounding_box(css(above))
+      drawing = tab.bounding_box(css(".drawing"))
+      button = tab.bounding_box(css("form button.primary"))
+      expect first.y + first.height <= drawing.y and drawing.y + drawing.height <= button.y
+    }
+  })
+}
+
 test "on a slow network, a sheet that has gone isn't shown as unfinished" {
   play(() => {
     tab = joined("ann").open_tab("/")
