@@ -13,4 +13,23 @@ pub table Glass | title: Str {
   safety        | "Toughened or laminated"
 }
 
-pub data Details { name: PaneName, glass: Glass, message: Message }
+// The customer picks the first that fits.
+pub table Place | title: Str {
+  door          | "In a door"
+  near_door     | "Within 300 mm of a door"
+  low           | "Starts less than 800 mm above the floor"
+  elsewhere     | "None of these"
+}
+
+pub const place_wanted = "Say where the pane is."
+
+// Only a pane that was sent before the form asked for a place has none.
+pub data Details { name: PaneName, glass: Glass, message: Message, place: Place? = none }
+
+pub fn Details.place_title(self) -> Str { @place?.title else "Not asked" }
+
+pub fn Details.needs_safety_glass(self) -> Bool { needs_safety_glass(@glass, @place) }
+
+pub fn needs_safety_glass(asked_for: Glass, place: Place?) -> Bool {
+  asked_for is :safety or place is some(:door | :near_door | :low)
+}

@@ -3,6 +3,7 @@ import server/access_test { Customer }
 import server/scenarios { TestClient, anonymous }
 import server/two_worlds
 import ../share/cutting { propose }
+import ../share/details { Glass }
 import ../share/readings { Length }
 import ./account { joined, signed_in }
 import ./bench { Version, approve_now, cut_now, glazier, seen_now, send_back_now, turn_away_now }
@@ -122,6 +123,10 @@ fn set_up_users(name: Str) -> Customer {
   expect signed_out.post("/_calls/sign_out", "").status() == 204
   id = user.send(Server.panes.send(named("{name}'s kitchen"), kitchen))
   measure_again(user, id, :top, 603)
+  for glass in [Glass.obscured, :safety] {
+    _ = user.send(Server.panes.send(named("{name}'s {glass.name} door", glass, :door), kitchen))
+  }
+
   ((clerk, _), (leaver, leaver_id)) =
     (invited("clerk-{name}", :glazier), invited("left-{name}", :glazier))
   Customer {

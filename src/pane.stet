@@ -1,7 +1,7 @@
 // One pane as it's saved, and each step of its life. access.stet says who may take a step.
 import calls
 import ../share/cutting { Clearance, Cutting, propose }
-import ../share/details { Details, Message }
+import ../share/details { Details, Message, place_wanted }
 import ../share/history { Entry, Event, Remeasure, Status }
 import ../share/readings { Length, Line, Readings }
 
@@ -75,13 +75,17 @@ pub fn Pane.measure(edit self, line: Line, length: Length, now: Moment) {
 }
 
 pub fn Pane.describe(edit self, details: Details, now: Moment) {
-  claim succeeds == not old @is_finished()
+  claim succeeds
+    == (not old @is_finished() and (details.place is not none or old @details.place is none))
   claim if succeeds { @details == details }
   claim @readings == old @readings and @remeasures() == old @remeasures()
   claim if details == old @details { identical(self, old self) }
 
   @check_unfinished()
   if details == @details { return }
+  if details.place is none and @details.place is not none {
+    fail calls.invalid(place_wanted, field: "place")
+  }
 
   @record(:details_changed, now)
   @reopen(@remeasures(), now)

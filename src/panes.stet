@@ -4,7 +4,7 @@ import unicode
 import uuid
 import server/backend { After, Tx, User }
 import server/private_rows { Private }
-import ../share/details { Details }
+import ../share/details { Details, place_wanted }
 import ../share/history { Entry, Remeasure, Status }
 import ../share/readings { Length, Line, Readings }
 import ./access
@@ -83,7 +83,8 @@ pub data NewPane { id: Text, details: Details, readings: Readings } where not is
 pub NewPane is backend.Change {
   fn save(self, user: User, edit db: State, edit tx: Tx) -> Text {
     claim succeeds
-      == (not is_name_taken(old db, user.id, @id, @details.name)
+      == (@details.place is not none
+        and not is_name_taken(old db, user.id, @id, @details.name)
         and places_held(old db, user, tx.now) < most_places)
     claim if succeeds {
       db.pane_of(user.id, result) is some(pane)
@@ -100,6 +101,7 @@ pub NewPane is backend.Change {
       access.own_ids(old db, user).count(id => is_waiting(old db, id)) < 200
     }
 
+    if @details.place is none { fail calls.invalid(place_wanted, field: "place") }
     check_name_is_free(db, user, @id, @details.name)
     check_has_place(db, user, tx.now)
     email = tx.members.get(user.id)?.name else panic("a user has an account")
@@ -160,7 +162,8 @@ export mutation describe(
     succeeds
         == (not pane.is_finished()
           and not is_name_taken(old db, user.id, id, details.name)
-          and pane.history.size < most_entries)
+          and pane.history.size < most_entries
+          and (details.place is not none or pane.details.place is none))
       and if succeeds { result == details }
   }
 

@@ -1,5 +1,6 @@
 // A customer's calls, made directly, as anyone could make them.
 import server/scenarios { TestClient, anonymous, wait }
+import ../share/details { Glass, Place }
 import ./account { joined }
 import ./bench { approve_now, cut_now, glazier, turn_away_now }
 import ./main { play }
@@ -37,7 +38,9 @@ pub fn lettered(lengths: [Length; 8]) -> Readings {
   Readings { top, across_middle, bottom, left, down_middle, right, from_left, from_right }
 }
 
-pub fn named(name: Str) -> Details { Details { name, glass: :clear, message: "" } }
+pub fn named(name: Str, glass: Glass = :clear, place: Place? = Place.elsewhere) -> Details {
+  Details { name, glass, message: "", place }
+}
 
 pub fn send_kitchen(customer: TestClient) -> Text {
   customer.send(Server.panes.send(named("Kitchen"), kitchen))
@@ -71,6 +74,21 @@ test "a visitor has to sign in to send a pane" {
   play(() => {
     expect anonymous().send(Server.panes.send(named("Kitchen"), kitchen)) fails e
       and e.kind is :signed_out
+  })
+}
+
+test "a pane can't be sent without a place, nor have its place taken away" {
+  play(() => {
+    ann = joined("ann")
+    nowhere = named("Kitchen", place: none)
+    expect ann.send(Server.panes.send(nowhere, kitchen)) fails e and e.message == place_wanted
+    expect ann.send(Server.panes.mine()).is_empty()
+
+    in_door = named("Kitchen", place: :door)
+    id = ann.send(Server.panes.send(in_door, kitchen))
+    expect ann.send(Server.panes.describe(id, Edit.of(in_door, nowhere))) fails e
+      and e.message == place_wanted
+    expect ann.send(Server.panes.one(id)).details == in_door
   })
 }
 

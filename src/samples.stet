@@ -4,18 +4,18 @@ import calls
 import server/backend { Staff, Tx }
 import server/private_rows { Private }
 import ../share/cutting { Clearance, propose }
-import ../share/details { Details, Glass }
+import ../share/details { Details, Glass, Place }
 import ../share/readings { Length, Readings }
 import ./pane { Contact, Pane }
 import ./state { State, is_sample }
 
-table Sample | customer: Str    | window: Str            | glass: Glass | age: Duration {
-  true_up    | "Priya Nair"     | "Kitchen, by the sink" | :clear       | 3h
-  mistyped   | "Tom Ashworth"   | "Back bedroom sash"    | :unsure      | 7h
-  leaning    | "Maud Okafor"    | "Cottage landing"      | :clear       | 26h
-  bowed      | "Ian Petrie"     | "Fanlight"             | :obscured    | 30h
-  sent_back  | "Ruth Lindqvist" | "Bathroom"             | :obscured    | 52h
-  approved   | "Dev Sandhu"     | "Porch door"           | :safety      | 75h
+table Sample | customer: Str    | window: Str            | glass: Glass | place: Place | age: Duration {
+  true_up    | "Priya Nair"     | "Kitchen, by the sink" | :clear       | :elsewhere   | 3h
+  mistyped   | "Tom Ashworth"   | "Back bedroom sash"    | :unsure      | :elsewhere   | 7h
+  leaning    | "Maud Okafor"    | "Cottage landing"      | :clear       | :low         | 26h
+  bowed      | "Ian Petrie"     | "Fanlight"             | :obscured    | :near_door   | 30h
+  sent_back  | "Ruth Lindqvist" | "Bathroom"             | :obscured    | :elsewhere   | 52h
+  approved   | "Dev Sandhu"     | "Porch door"           | :safety      | :door        | 75h
 }
 
 // In the order of their letters, from A to H.
@@ -51,7 +51,7 @@ fn Sample.as_sent(self, now: Moment) -> Pane {
   [top, across_middle, bottom, left, down_middle, right, from_left, from_right] = lengths(self)
   Pane(
     Contact { name: @customer, email: "sample@example.com" },
-    Details { name: @window, glass: @glass, message: message(self) },
+    Details { name: @window, glass: @glass, message: message(self), place: @place },
     Readings { top, across_middle, bottom, left, down_middle, right, from_left, from_right },
     now - @age,
   )
@@ -87,7 +87,7 @@ export mutation clear(_: Staff, edit db: State) {
 
 spec fn begins_well(row: Private<Pane>) -> Bool {
   pane = row.read(private_rows.read_as(row.owner)) else return false
-  if pane.history.is_empty() { return false }
+  if pane.history.is_empty() or pane.details.place is none { return false }
   pane.stage is :open(_)
     or (pane.stage is :approved(cutting) and cutting == propose(pane.readings, cutting.clearance))
 }

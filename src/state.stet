@@ -127,6 +127,13 @@ pub State is saved_state.Stored {
       tx.keeps_rule("only a glazier can add a sample", is_glazier or no_new_sample)
     proved require kept_no_new_sample
 
+    placed = panes.all_changes(before.panes, (_, old_row, new_row) => {
+      not lacks_place(new_row) or lacks_place(old_row)
+    })
+
+    kept_placed = tx.keeps_rule("a new pane has a place, and no pane loses its place", placed)
+    proved require kept_placed
+
     by_customer = all_pane_changes(before, after, (owner, change) => {
       owner == tx.user_id or not (change.alters_figures() or change.cancels())
     })
@@ -236,6 +243,10 @@ fn all_pane_changes(before: State, after: State, is_allowed: fn(Str, Change) -> 
 
     is_allowed(row.owner, Change { before: old_pane, after: pane })
   })
+}
+
+fn lacks_place(found: Private<Pane>?) -> Bool {
+  found is some(row) and look_inside(row).details.place is none
 }
 
 // The claim in main.stet lets only the rules reach this.

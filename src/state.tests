@@ -83,6 +83,15 @@ test "only a glazier can add a sample" {
     == "only a glazier can add a sample"
 }
 
+test "a new pane has a place, and no pane loses its place" {
+  rule = "a new pane has a place, and no pane loses its place"
+  var older = new_pane()
+  older.details.place = none
+  expect broken_rule("ann", older, db => db.panes.put("2", Private("ann", older))) == rule
+  expect broken_by_saving("ann", new_pane(), renamed(older)) == rule
+  expect broken_by_saving("ann", older, each(renamed(older), renamed(new_pane()))) is none
+}
+
 test "only its customer can change or cancel a pane" {
   changed = each(widened(new_pane()), renamed(new_pane()), cancelled_pane())
   expect broken_by_saving("ann", new_pane(), changed) is none

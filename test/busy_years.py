@@ -41,7 +41,7 @@ def start():
 
 def send(name):
     """Returns the new pane's version."""
-    details = dict(name=name, glass="clear", message=LONGEST_MESSAGE)
+    details = dict(name=name, glass="clear", place="elsewhere", message=LONGEST_MESSAGE)
     pane = call("panes/send", details=details, readings=READINGS)
     return call("bench/job", id=pane)["version"]
 

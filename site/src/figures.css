@@ -6,6 +6,7 @@ text { fill: currentColor; font: 600 17px var(--font-sans); text-anchor: middle 
 .dashed { stroke-dasharray: 4 4 }
 .timber-fill { fill: var(--timber) }
 .glass { fill: var(--glass) }
+.risky { fill: var(--warning-soft) }
 .paper { fill: var(--card) }
 
 /* What's printed on the yellow tape stays dark in dark mode too. */

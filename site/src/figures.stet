@@ -86,6 +86,39 @@ pub view TapesFigure(direction: Direction) {
   </Plate>
 }
 
+pub view PlacesFigure() {
+  <Plate
+    number={7}
+    caption="Someone could fall against glass in the shaded places. A pane counts if any part of it is in one."
+  >
+    <svg
+      viewBox="0 0 520 282"
+      role="img"
+      aria-label="A wall with four panes: in a door, within 300 millimetres of it, less than 800 millimetres above the floor, and clear of all those."
+    >
+      <path class="risky" d="M8 22h196v144h308v84h-504z"/>
+      <path class="thin dashed" d="M8 250v-228h196v144h308"/>
+      <path class="outline timber-fill" d="M52 42h96v208h-96z"/>
+      <path
+        class="outline glass"
+        d="M66 56h68v96h-68zM178 78h64v74h-64zM286 78h76v140h-76zM412 56h84v76h-84z"
+      />
+      <circle class="case" cx="138" cy="166" r="4"/>
+      <path class="outline" d="M8 250h504"/>
+      <g class="right">
+        <path class="arrow" d="M148 58h56M158 54l-10 4 10 4M194 54l10 4-10 4"/>
+        <text x="242" y="64">"300 mm"</text>
+        <path class="arrow" d="M412 166v84M408 176l4-10 4 10M408 240l4 10 4-10"/>
+        <text x="452" y="214">"800 mm"</text>
+      </g>
+      <Callout at={Point { x: 100.0, y: 274.0 }} points="100,258 100,130">"In a door"</Callout>
+      <Callout at={Point { x: 210.0, y: 274.0 }} points="210,258 192,130">"Near a door"</Callout>
+      <Callout at={Point { x: 324.0, y: 274.0 }} points="324,258 324,196">"Low down"</Callout>
+      <Callout at={Point { x: 454.0, y: 30.0 }} points="454,38 454,84">"None of these"</Callout>
+    </svg>
+  </Plate>
+}
+
 // A window, with a tape held along each of these lines.
 pub view Tapes(lines: List<Line>) {
   <svg viewBox="0 0 220 230" role="img" aria-label="Where to hold the tape.">

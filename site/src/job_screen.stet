@@ -84,7 +84,8 @@ fn may_circle(job: Job, line: Line) -> Bool {
 
 fn caption(job: Job) -> Text {
   verdict = match trusted_lean(job.readings) {
-    none => "The lean can't be trusted while a diagonal, a side's height or the bottom width is in doubt."
+    none =>
+      "The lean can't be trusted while a diagonal, a side's height or the bottom width is in doubt."
     some(0) => "It has no lean."
     some(lean) => "The top leans {describe_lean(lean)}."
   }

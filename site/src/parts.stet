@@ -20,6 +20,10 @@ pub view CentimetresNote() {
   </p>
 }
 
+pub view SafetyNote() {
+  <p class="alert safety"><Icon name={icons.shield_alert}/>"This pane needs safety glass."</p>
+}
+
 // A drawing in a ruled box, with its number and its caption.
 pub view Plate(number: Int, caption: Str, children: view()) {
   <figure class="plate">

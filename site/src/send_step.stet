@@ -2,12 +2,13 @@
 import router
 import widgets/dialog
 import widgets/toasts
-import ../../share/details { Details, Glass }
+import ../../share/details { Details, Glass, Place, place_wanted }
 import ../../share/doubts { doubts, is_very_small }
 import ../../share/readings { Line, Readings, complete }
 import ../../src/account
 import ../../src/panes
-import ./parts { CentimetresNote, DoubtNote, Letter }
+import ./figures { PlacesFigure }
+import ./parts { CentimetresNote, DoubtNote, Letter, SafetyNote }
 import ./sheet
 import ./sign_in { SignInForm }
 import ./step_page { StepPage }
@@ -100,6 +101,7 @@ view SendForm(readings: Readings, on.sent) {
         />
       </label>
     </div>
+    <PlaceField/>
     <label>
       "What kind of glass?"
       <select
@@ -110,12 +112,15 @@ view SendForm(readings: Readings, on.sent) {
         for glass in Glass.all { <option value={glass.name}>{glass.title}</option> }
       </select>
     </label>
+    <div role="status">
+      if @typed.needs_safety_glass() { <SafetyNote/> }
+    </div>
     <div>
       <label>
         "Anything the glazier should know?"
         <textarea
           name="message"
-          placeholder="Is it in a door, or low down? Is the frame wood or metal?"
+          placeholder="Is the frame wood or metal?"
           value={@typed.message}
           on.input={sheet.kept.change(it => it.message = value)}
         ></textarea>
@@ -135,6 +140,29 @@ view SendForm(readings: Readings, on.sent) {
       <button class="ghost" on.click={@is_signing_in = false}>"Not now"</button>
     </dialog.Dialog>
   }
+}
+
+view PlaceField() {
+  live chosen = Place.from_name(sheet.kept.value.place)
+
+  <fieldset name="place" class="places">
+    <legend>"Where is the pane?"</legend>
+    <PlacesFigure/>
+    <small class="muted">"Pick the first that fits."</small>
+    for place in Place.all {
+      <label>
+        <input
+          type="radio"
+          name="place"
+          value={place.name}
+          checked={@chosen == place}
+          form-problem={if @chosen is none { place_wanted }}
+          on.change={sheet.kept.change(it => it.place = place.name)}
+        />
+        {place.title}
+      </label>
+    }
+  </fieldset>
 }
 
 fn start_again() {

@@ -2,7 +2,7 @@
 // reload, a trip to find a tape, and signing in.
 import json { Json }
 import storage
-import ../../share/details { Glass }
+import ../../share/details { Glass, Place, needs_safety_glass }
 import ../../share/readings { Entered, Length, Line }
 
 // `typed` has each field's text, by its line's name.
@@ -11,6 +11,7 @@ pub data Sheet is Json {
   name: Text = "",
   glass: Text = Glass.unsure.name,
   message: Text = "",
+  place: Text = "",
 }
 
 pub live kept = storage.slot("sheet", Sheet {}, area: :device)
@@ -19,6 +20,11 @@ pub live kept = storage.slot("sheet", Sheet {}, area: :device)
 pub live entered: Entered = lengths_in(@kept.value)
 
 pub fn Sheet.text_for(self, line: Line) -> Text { @typed.get(line.name) else "" }
+
+pub fn Sheet.needs_safety_glass(self) -> Bool {
+  glass = Glass.from_name(@glass) else :unsure
+  needs_safety_glass(glass, Place.from_name(@place))
+}
 
 pub fn discard() { @kept.set(Sheet {}) }
 

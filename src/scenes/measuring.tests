@@ -10,12 +10,18 @@ import ../panes { kitchen, send_kitchen }
 with scenarios, test_tabs
 
 // Fills in the three pages of readings, from the front page, and ends on the last step.
-pub fn measure(tab: BrowserTab, readings: Readings) {
+pub fn take_readings(tab: BrowserTab, readings: Readings) {
   tab.click("Start measuring")
   for line in Line.all {
     tab.type(line.title, "{readings.at(line)}")
     if line is :bottom | :right | :from_right { tab.click(css("form button.primary")) }
   }
+}
+
+// The same, and then says that the pane is nowhere that needs safety glass.
+pub fn measure(tab: BrowserTab, readings: Readings) {
+  take_readings(tab, readings)
+  tab.click("None of these")
 }
 
 test "a visitor measures, joins, and sends what they had typed" {
@@ -33,7 +39,7 @@ test "a visitor measures, joins, and sends what they had typed" {
     sent = account.signed_in("ann").send(Server.panes.mine())
     expect sent.size == 1 and sent[0].readings == kitchen
     expect sent[0].details
-      == Details { name: "Kitchen", glass: :safety, message: "It's in a door." }
+      == Details { name: "Kitchen", glass: :safety, message: "It's in a door.", place: :elsewhere }
     tab.visit("/?step=widths")
     expect tab.value("Width at the top") == ""
   })
@@ -204,6 +210,10 @@ test "the figures are numbered in the order that they're met" {
       expect tab.texts(css("figcaption b")) == ["Fig. {figure}.", "Fig. 6."]
       expect tab.texts(css(".initial")).join("") == letters
     }
+
+    tab.click("Prepare")
+    take_readings(tab, kitchen)
+    expect tab.texts(css("figcaption b")) == ["Fig. 6.", "Fig. 7."]
   })
 }
 

@@ -1,0 +1,1 @@
+[role=status]:empty { position: absolute }

@@ -1,0 +1,79 @@
+// Where a pane is, and whether that calls for safety glass, on each screen that says so.
+import test_tabs { BrowserTab, css, open_tab }
+import server/scenarios
+import ../../share/details { Glass, Place }
+import ../account { joined, sign_in_by_form }
+import ../main { play }
+import ../panes { kitchen, named }
+import ./job { text_of }
+import ./measuring { take_readings }
+
+with scenarios, test_tabs
+
+pub fn says_safety(tab: BrowserTab) -> Bool { tab.screen().contains("eeds safety glass") }
+
+test "a place has to be picked, and outlasts a reload and signing in" {
+  play(() => {
+    (bo, tab) = (joined("bo"), open_tab("/"))
+    take_readings(tab, kitchen)
+    tab.type("Which window is it?", "Back door")
+    tab.type("What kind of glass?", "clear")
+    expect tab.texts(css(".places label")) == [
+      "In a door",
+      "Within 300 mm of a door",
+      "Starts less than 800 mm above the floor",
+      "None of these",
+    ]
+    expect Place.all.all(place => not tab.is_checked(place.title)) and not says_safety(tab)
+    tab.click("Sign in to send it")
+    expect text_of(tab, ".field-error") == "Say where the pane is."
+
+    tab.click("In a door")
+    expect says_safety(tab) and tab.count(css(".field-error")) == 0
+    tab.reload()
+    expect tab.is_checked("In a door") and says_safety(tab)
+    tab.click("Sign in to send it")
+    sign_in_by_form(tab, "bo", "a-password")
+    expect tab.is_checked("In a door") and says_safety(tab)
+    tab.click("Send to the glazier")
+    expect bo.send(Server.panes.mine()).map(it => it.details) == [named("Back door", place: :door)]
+
+    tab.visit("/")
+    take_readings(tab, kitchen)
+    expect not tab.is_checked("In a door")
+  })
+}
+
+test "the form says that a pane needs safety glass just when it does" {
+  play(() => {
+    tab = open_tab("/")
+    take_readings(tab, kitchen)
+    for place in Place.all {
+      tab.click(place.title)
+      for glass in Glass.all {
+        tab.type("What kind of glass?", glass.name)
+        expect says_safety(tab) == (place is not :elsewhere or glass is :safety)
+      }
+    }
+  })
+}
+
+test "an unsent sheet from before there were places keeps its readings, and asks for one" {
+  play(() => {
+    ann = joined("ann")
+    tab = ann.open_tab("/")
+    typed = `"top":"602","across_middle":"601","bottom":"600","left":"800","down_middle":"799","right":"801","from_left":"1001","from_right":"1000"`
+    tab.store(
+      :device,
+      "sheet",
+      `{"typed":{` + typed + `},"name":"Hall","glass":"clear","message":""}`,
+    )
+    tab.visit("/?step=send")
+    tab.click("Send to the glazier")
+    expect text_of(tab, ".field-error") == "Say where the pane is."
+    tab.click("None of these")
+    tab.click("Send to the glazier")
+    expect ann.send(Server.panes.mine()).map(it => (it.details, it.readings))
+      == [(named("Hall"), kitchen)]
+  })
+}
