@@ -38,6 +38,7 @@ pub data Listed {
   customer: Text,
   name: Text,
   glass: Glass,
+  needs_safety_glass: Bool,
   status: Status,
   readings: Readings,
   circled: List<Line>,
@@ -75,6 +76,7 @@ fn Listed.new(id: Str, pane: Pane, usual_clearance: Clearance) -> Listed {
     customer: pane.contact.name,
     name: pane.details.name,
     glass: pane.details.glass,
+    needs_safety_glass: pane.details.needs_safety_glass(),
     status: pane.status(),
     readings: pane.readings,
     circled: pane.remeasures().map(it => it.line),

@@ -111,7 +111,10 @@ view Cell(pane: Listed, field: Str) {
         <small class="muted">{pane.customer}</small>
       </div>
     </div>
-    "glass" => "{pane.glass.title}"
+    "glass" => <div class="glass">
+      <span>{pane.glass.title}</span>
+      if pane.needs_safety_glass { <small class="warning">"Needs safety glass"</small> }
+    </div>
     "lean" => <span class="lean">
       {trusted_lean(pane.readings).map(describe_lean) else "Can't tell"}
     </span>

@@ -9,7 +9,7 @@ import ../../src/workshop { Note }
 import ./circles { Circles, SendBackForm }
 import ./drawing { Drawing }
 import ./layout { Shell }
-import ./parts { DoubtNote, Plate }
+import ./parts { DoubtNote, Plate, SafetyNote }
 import ./reading_list { ReadingList }
 import ./size_card { SizeCard }
 import ./status { History, PartingMessage, StatusBadge, glazier_label }
@@ -29,6 +29,7 @@ view JobScreen(id: Text) at "/bench/{id}" in Shell {
         <p class="eyebrow"><a href="/bench">"The bench"</a></p>
         <h1>{@job.details.name}</h1>
         <p>"{@job.customer} · {@job.email} · Glass: {@job.details.glass.title}"</p>
+        <p class="place">"Place: {@job.details.place_title()}"</p>
       </hgroup>
       <StatusBadge status={@job.status} label={glazier_label(@job.status)}/>
     </header>
@@ -51,6 +52,12 @@ view JobScreen(id: Text) at "/bench/{id}" in Shell {
             "This opening is very small. It may have been measured in centimetres."
           </p>
         }
+        if @job.details.place is none {
+          <p class="alert warning unplaced">
+            "The customer wasn't asked where this pane is. It may be in a door, near one or low down."
+          </p>
+        }
+        if @job.details.needs_safety_glass() { <SafetyNote/> }
         <SizeCard
           job={@job}
           usual_clearance={@usual_clearance}

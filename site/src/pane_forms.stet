@@ -3,13 +3,13 @@ import calls
 import editing { Draft }
 import widgets/dialog
 import widgets/toasts
-import ../../share/details { Glass }
+import ../../share/details { Glass, Place, needs_safety_glass }
 import ../../share/history { Remeasure }
 import ../../share/readings { Line }
 import ../../src/panes { OwnPane, Reading }
 import ./figures { Tapes }
 import ./layout { Field }
-import ./parts { Letter, MillimetreField }
+import ./parts { Letter, MillimetreField, SafetyNote }
 
 fn reading_of(pane: OwnPane, line: Line) -> Reading {
   remeasure = pane.remeasures.first_where(it => it.line == line)
@@ -75,11 +75,22 @@ pub view ChangeDetails(pane: OwnPane, on.close) {
       <h2>"Details of this pane"</h2>
       <Field label="Which window is it?" value={edit @draft.name} autocomplete="off"/>
       <label>
+        "Where is the pane?"
+        <select value={edit @draft.place}>
+          if pane.details.place is none { <option value="">{pane.details.place_title()}</option> }
+          for place in Place.all { <option value={place.name}>{place.title}</option> }
+        </select>
+      </label>
+      <small class="muted">"Pick the first that fits."</small>
+      <label>
         "What kind of glass?"
         <select value={edit @draft.glass}>
           for glass in Glass.all { <option value={glass.name}>{glass.title}</option> }
         </select>
       </label>
+      if @draft.glass.value() is some(glass) and needs_safety_glass(glass, @draft.place.value()) {
+        <SafetyNote/>
+      }
       <div>
         <label>
           "Anything the glazier should know?" <textarea value={edit @draft.message}></textarea>

@@ -7,7 +7,7 @@ import ../../src/panes { OwnPane }
 import ./drawing { Drawing }
 import ./layout { Shell }
 import ./pane_forms { ChangeDetails, ChangeReading, RemeasureCard }
-import ./parts { CentimetresNote, DoubtNote, Plate }
+import ./parts { CentimetresNote, DoubtNote, Plate, SafetyNote }
 import ./reading_list { ReadingList }
 import ./status { History, PartingMessage, StatusBadge, customer_label }
 
@@ -98,6 +98,8 @@ view DetailsPart(pane: OwnPane) {
   <div class="stack part">
     <h2>"Details"</h2>
     <p class="glass-kind">"Glass: {pane.details.glass.title}"</p>
+    <p class="place">"Place: {pane.details.place_title()}"</p>
+    if pane.details.needs_safety_glass() { <SafetyNote/> }
     if not pane.details.message.is_blank() { <blockquote>{pane.details.message}</blockquote> }
     if not pane.status.is_finished() {
       <div class="row">

@@ -3,8 +3,10 @@ import test_tabs { BrowserTab, css, open_tab }
 import server/scenarios
 import ../../share/details { Glass, Place }
 import ../account { joined, sign_in_by_form }
+import ../bench { approve_now, glazier }
 import ../main { play }
 import ../panes { kitchen, named }
+import ../samples
 import ./job { text_of }
 import ./measuring { take_readings }
 
@@ -55,6 +57,50 @@ test "the form says that a pane needs safety glass just when it does" {
         expect says_safety(tab) == (place is not :elsewhere or glass is :safety)
       }
     }
+  })
+}
+
+test "her list and both screens say that a pane needs safety glass just when it does" {
+  (place, glass) = (each(Place.all), each(Glass.clear, :safety))
+  is_needed = place is not :elsewhere or glass is :safety
+  play(() => {
+    ann = joined("ann")
+    id = ann.send(Server.panes.send(named("Hall", glass, place), kitchen))
+    tab = glazier().open_tab("/bench")
+    expect says_safety(tab) == is_needed and text_of(tab, "td .status") == "Agree"
+    tab.click("Hall")
+    for screen in [tab, ann.open_tab("/panes/{id}")] {
+      expect text_of(screen, ".place") == "Place: {place.title}"
+      expect says_safety(screen) == is_needed and screen.count(css(".unplaced")) == 0
+    }
+  })
+}
+
+test "changing the place withdraws an approval, and saving it unchanged doesn't" {
+  play(() => {
+    ann = joined("ann")
+    id = ann.send(Server.panes.send(named("Hall"), kitchen))
+    approve_now(glazier(), id)
+    tab = ann.open_tab("/panes/{id}")
+    tab.click("Change the details")
+    expect tab.value("Where is the pane?") == "elsewhere" and not tab.screen().contains("Not asked")
+    tab.click("Save")
+    expect text_of(tab, ".badge") == "Approved"
+
+    tab.click("Change the details")
+    tab.type("Where is the pane?", "low")
+    expect text_of(tab, "dialog .safety") == "This pane needs safety glass."
+    tab.click("Save")
+    expect text_of(tab, ".badge") == "With the glazier" and says_safety(tab)
+    expect text_of(tab, ".place") == "Place: Starts less than 800 mm above the floor"
+  })
+}
+
+test "the samples have places" {
+  play(() => {
+    gil = glazier()
+    gil.send(Server.samples.load())
+    expect gil.send(Server.panes.mine()).count(it => it.details.place is not none) == 6
   })
 }
 
