@@ -1,10 +1,12 @@
-// The size to cut the glass.
+// The size to cut, and the glass to cut it from.
 import ./readings { Line, Readings }
+import ./stock { Stock }
 
 // This comes off the width once, and off the height once, so half of it is at each edge.
 pub type Clearance = Int where 1 <= it <= 20, "Enter a clearance from 1 to 20 mm."
 
-pub data Cutting { width: Int, height: Int, clearance: Clearance }
+// There's no glass until she has chosen one, or if it was approved before glass was recorded.
+pub data Cutting { width: Int, height: Int, clearance: Clearance, glass: Stock? = none }
 
 pub fn tightest_width(readings: Readings) -> Int {
   min(readings.top, min(readings.across_middle, readings.bottom))
@@ -14,7 +16,7 @@ pub fn tightest_height(readings: Readings) -> Int {
   min(readings.left, min(readings.down_middle, readings.right))
 }
 
-pub fn propose(readings: Readings, clearance: Clearance) -> Cutting {
+pub fn propose(readings: Readings, clearance: Clearance, glass: Stock?) -> Cutting {
   // The glass is never as big as the opening, anywhere that it was measured.
   claim every line: Line {
     match line.direction {
@@ -31,12 +33,13 @@ pub fn propose(readings: Readings, clearance: Clearance) -> Cutting {
   claim every height in heights { height - result.height >= clearance }
   claim any width in widths { width - result.width == clearance }
   claim any height in heights { height - result.height == clearance }
-  claim result.clearance == clearance
+  claim result.clearance == clearance and result.glass == glass
 
   Cutting {
     width: tightest_width(readings) - clearance,
     height: tightest_height(readings) - clearance,
     clearance,
+    glass,
   }
 }
 

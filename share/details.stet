@@ -28,8 +28,8 @@ pub data Details { name: PaneName, glass: Glass, message: Message, place: Place?
 
 pub fn Details.place_title(self) -> Str { @place?.title else "Not asked" }
 
-pub fn Details.needs_safety_glass(self) -> Bool { needs_safety_glass(@glass, @place) }
+pub fn Details.needs_safety_glass(self) -> Bool { calls_for_safety_glass(@glass, @place) }
 
-pub fn needs_safety_glass(asked_for: Glass, place: Place?) -> Bool {
+pub fn calls_for_safety_glass(asked_for: Glass, place: Place?) -> Bool {
   asked_for is :safety or place is some(:door | :near_door | :low)
 }

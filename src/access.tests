@@ -100,7 +100,7 @@ pub fn try_each_step(outsider: TestClient) {
   id = outsider.send(Server.panes.send(named("Landing"), kitchen))
   measure_again(outsider, id, :top, 603)
   seen = Seen.of(Version { id, sent: outsider.send(Server.panes.one(id)).sent, number: 2 })
-  size = propose(kitchen, 3)
+  size = propose(kitchen, 3, :clear_4)
   expect outsider.send(Server.bench.approve(seen, size)) fails e and e.kind is :forbidden
   expect outsider.send(Server.bench.uncircle(seen, :top)) fails e and e.kind is :forbidden
   expect outsider.send(Server.bench.withdraw_approval(seen)) fails e and e.kind is :forbidden

@@ -17,7 +17,7 @@ import ./state { State }
 // and starts its numbers afresh, but has a new `sent`.
 pub data Version { id: Text, sent: Moment, number: Int }
 
-// A pane, as the glazier sees it. `cutting` is the size that she approved.
+// A pane, as the glazier sees it. `cutting` is the size and the glass that she approved.
 pub data Job {
   version: Version,
   customer: Text,
@@ -80,7 +80,7 @@ fn Listed.new(id: Str, pane: Pane, usual_clearance: Clearance) -> Listed {
     status: pane.status(),
     readings: pane.readings,
     circled: pane.remeasures().map(it => it.line),
-    cutting: pane.cutting() else propose(pane.readings, usual_clearance),
+    cutting: pane.cutting() else propose(pane.readings, usual_clearance, none),
     changed: pane.history.last()?.at else pane.sent,
   }
 }
@@ -108,7 +108,8 @@ export query job(staff: Staff, db: State, id: Text) -> Job {
   Job(id, access.any_pane(db, staff, id).pane)
 }
 
-// The page sends the size that it showed. That's only saved if the server's own sum agrees.
+// The page sends the size and the glass that it showed. They're only saved if the server's own sum
+// agrees, and the glass suits the pane.
 export mutation approve(
   staff: Staff,
   edit db: State,
@@ -119,14 +120,17 @@ export mutation approve(
   claim succeeds
     == (pane_at(old db, seen.value) is some(pane)
       and pane.stage == :open([])
-      and shown == propose(pane.readings, shown.clearance))
+      and shown.glass?.suits(pane.details) == true
+      and shown == propose(pane.readings, shown.clearance, shown.glass))
   claim if succeeds { db.saved_pane(seen.value.id)?.stage == :approved(shown) }
   claim if succeeds {
-    db.took_step(old db, seen.value.id, :approve(shown.clearance), tx.now)
+    shown.glass is some(glass)
+      and db.took_step(old db, seen.value.id, :approve(shown.clearance, glass), tx.now)
   }
 
   decide(staff, edit db, edit tx, seen, (pane, now) => {
-    pane.approve(shown.clearance, now)
+    glass = shown.glass else fail calls.invalid("Choose the glass.")
+    pane.approve(shown.clearance, glass, now)
     if pane.cutting() != shown { fail calls.invalid(wrong_size) }
   })
 }

@@ -1,6 +1,8 @@
 // The glazier's calls, made directly, and what happens between her and her customers.
 import tasks
 import server/scenarios { Call, TestClient, anonymous, kill, start }
+import ../share/details { Place }
+import ../share/stock { Stock }
 import ./account { joined, signed_in }
 import ./main { play }
 import ./panes { kitchen, measure_again, named, seen_reading, send_kitchen }
@@ -10,7 +12,7 @@ import ./workshop
 
 with scenarios
 
-const kitchen_size = Cutting { width: 597, height: 796, clearance: 3 }
+const kitchen_size = Cutting { width: 597, height: 796, clearance: 3, glass: :clear_4 }
 
 pub fn glazier() -> TestClient { invited("gil", :glazier).0 }
 
@@ -19,9 +21,9 @@ pub fn seen_now(gil: TestClient, id: Str) -> Seen<Version> {
   Seen.of(gil.send(Server.bench.job(id)).version)
 }
 
-pub fn approve_now(gil: TestClient, id: Str, clearance: Clearance = 3) {
+pub fn approve_now(gil: TestClient, id: Str, clearance: Clearance = 3, glass: Stock = :clear_4) {
   job = gil.send(Server.bench.job(id))
-  gil.send(Server.bench.approve(Seen.of(job.version), propose(job.readings, clearance)))
+  gil.send(Server.bench.approve(Seen.of(job.version), propose(job.readings, clearance, glass)))
 }
 
 pub fn send_back_now(gil: TestClient, id: Str, line: Line, message: Message = "") {
@@ -50,7 +52,7 @@ test "one reading goes back, is measured again, and sets the size" {
     approve_now(gil, id, clearance: 4)
     approved = gil.send(Server.bench.job(id))
     expect approved.readings == Readings { ..kitchen, bottom: 603 }
-    expect approved.cutting == Cutting { width: 597, height: 795, clearance: 4 }
+    expect approved.cutting == Cutting { width: 597, height: 795, clearance: 4, glass: :clear_4 }
   })
 }
 
@@ -90,8 +92,7 @@ test "once the glass is cut, everyone is told that the figures are locked" {
     expect approve_now(gil, id, clearance: 9) fails e and e.message == locked
     expect gil.send(Server.bench.withdraw_approval(seen_now(gil, id))) fails e
       and e.message == locked
-    expect gil.send(Server.bench.job(id)).cutting
-      == Cutting { width: 597, height: 796, clearance: 3 }
+    expect gil.send(Server.bench.job(id)).cutting == kitchen_size
   })
 }
 
@@ -182,6 +183,44 @@ test "a size that the readings don't give is refused, and no other is saved in i
     expect gil.send(Server.bench.approve(seen_now(gil, id), shown)) fails e
       and e.message == wrong_size
     expect status(gil, id) is :checking
+  })
+}
+
+test "an approval needs a glass, and safety glass wherever that's called for" {
+  (place, asked_for) = (each(Place.all), each(Glass.all))
+  takes_ordinary = place is :elsewhere and asked_for is not :safety
+  play(() => {
+    gil = glazier()
+    id = joined("ann").send(Server.panes.send(named("Hall", asked_for, place), kitchen))
+    without_glass = Cutting { ..kitchen_size, glass: none }
+    expect gil.send(Server.bench.approve(seen_now(gil, id), without_glass)) fails e
+      and e.message == "Choose the glass."
+
+    for glass in Stock.all {
+      if takes_ordinary or glass.title.ends_with("laminated") {
+        approve_now(gil, id, glass: glass)
+        expect gil.send(Server.bench.job(id)).cutting == Cutting { ..kitchen_size, glass }
+        gil.send(Server.bench.withdraw_approval(seen_now(gil, id)))
+      } else {
+        expect approve_now(gil, id, glass: glass) fails e
+          and e.message == "This pane needs safety glass, so it can't be approved in {glass.title}."
+      }
+    }
+  })
+}
+
+test "if approving ordinary glass races a move into a door, the door never gets it" {
+  play(() => {
+    (gil, ann) = (glazier(), joined("ann"))
+    id = send_kitchen(ann)
+    moving = calls.Edit.of(named("Kitchen"), named("Kitchen", place: :door))
+    racing = [
+      gil.new_call(Server.bench.approve(seen_now(gil, id), kitchen_size)),
+      ann.new_call(Server.panes.describe(id, moving)),
+    ]
+    _ = simulate(only: [], () => tasks.map_index(2, i => racing[i].send().status()))
+    after = gil.send(Server.bench.job(id))
+    expect after.details.place is some(:door) and after.cutting is none
   })
 }
 

@@ -4,11 +4,13 @@ import ../share/cutting { Clearance, Cutting, propose }
 import ../share/details { Details, Message, place_wanted }
 import ../share/history { Entry, Event, Remeasure, Status }
 import ../share/readings { Length, Line, Readings }
+import ../share/stock { Stock }
 
 // Who to ask for, and where to write. The account that owns a pane is on its row.
 pub data Contact { name: Text, email: Text }
 
-// Only an open pane has remeasures, so an approved one can't have any outstanding.
+// Only an open pane has remeasures, so an approved one can't have any outstanding. The glass is in
+// the Cutting, so it goes with the approval.
 pub type Stage = open(List<Remeasure>) | approved(Cutting) | cut(Cutting) | cancelled | turned_away
 
 pub data Pane {
@@ -137,9 +139,12 @@ pub fn Pane.uncircle(edit self, line: Line, now: Moment) {
   @reopen(@remeasures().filter(it => it.line != line), now)
 }
 
-pub fn Pane.approve(edit self, clearance: Clearance, now: Moment) {
-  claim succeeds == (old @stage is :open(remeasures) and remeasures.is_empty())
-  claim if succeeds { @stage == :approved(propose(old @readings, clearance)) }
+pub fn Pane.approve(edit self, clearance: Clearance, glass: Stock, now: Moment) {
+  claim succeeds
+    == (old @stage is :open(remeasures) and remeasures.is_empty() and glass.suits(old @details))
+  claim if succeeds {
+    @stage == :approved(propose(old @readings, clearance, glass))
+  }
 
   @check_unfinished()
   if @stage is :approved(_) { fail calls.invalid("This pane has already been approved.") }
@@ -147,8 +152,12 @@ pub fn Pane.approve(edit self, clearance: Clearance, now: Moment) {
     fail calls.invalid("This pane can't be approved while a reading is out to be measured again.")
   }
 
+  if not glass.suits(@details) {
+    fail calls.invalid("This pane needs safety glass, so it can't be approved in {glass.title}.")
+  }
+
   @record(:approved, now)
-  @stage = :approved(propose(@readings, clearance))
+  @stage = :approved(propose(@readings, clearance, glass))
 }
 
 pub fn Pane.withdraw_approval(edit self, now: Moment) {
@@ -195,7 +204,7 @@ pub type Step =
   | cancel
   | send_back(Line, Message)
   | uncircle(Line)
-  | approve(Clearance)
+  | approve(Clearance, Stock)
   | withdraw_approval
   | mark_cut
   | turn_away(Message)
@@ -207,7 +216,7 @@ fn Pane.take_step(edit self, step: Step, now: Moment) {
     :cancel => @cancel(now)
     :send_back(line, message) => @send_back(line, message, now)
     :uncircle(line) => @uncircle(line, now)
-    :approve(clearance) => @approve(clearance, now)
+    :approve(clearance, glass) => @approve(clearance, glass, now)
     :withdraw_approval => @withdraw_approval(now)
     :mark_cut => @mark_cut(now)
     :turn_away(message) => @turn_away(message, now)

@@ -15,7 +15,7 @@ pub fn circled_pane() -> Pane {
 
 pub fn approved_pane() -> Pane {
   var pane = new_pane()
-  pane.approve(3, now)
+  pane.approve(3, :clear_4, now)
   pane
 }
 
@@ -40,17 +40,18 @@ pub fn turned_away_pane() -> Pane {
 fn events(pane: Pane) -> List<Event> { pane.history.map(entry => entry.event) }
 
 test "the cutting size is the tightest readings less the clearance" {
-  expect approved_pane().stage == :approved(Cutting { width: 597, height: 796, clearance: 3 })
+  expect approved_pane().stage
+    == :approved(Cutting { width: 597, height: 796, clearance: 3, glass: :clear_4 })
 }
 
 test "approval waits for every remeasure, and the same length is an answer" {
   var pane = circled_pane()
   pane.send_back(:left, "", now)
   pane.measure(:bottom, 600, now)
-  expect pane.approve(3, now) fails e and e.message.contains("while a reading is out")
+  expect pane.approve(3, :clear_4, now) fails e and e.message.contains("while a reading is out")
   pane.measure(:left, 790, now)
-  pane.approve(3, now)
-  expect pane.stage == :approved(Cutting { width: 597, height: 787, clearance: 3 })
+  pane.approve(3, :clear_4, now)
+  expect pane.stage == :approved(Cutting { width: 597, height: 787, clearance: 3, glass: :clear_4 })
 }
 
 test "a change to something else doesn't answer a remeasure" {

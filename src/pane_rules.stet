@@ -72,7 +72,12 @@ pub fn Change.withdraws_approval_if_altered(self) -> Bool {
 
 pub fn Change.approves_the_proposed_size(self) -> Bool {
   :approved(cutting) = @after.stage else return true
-  not @approves() or cutting == propose(@after.readings, cutting.clearance)
+  not @approves() or cutting == propose(@after.readings, cutting.clearance, cutting.glass)
+}
+
+pub fn Change.approves_a_glass(self) -> Bool {
+  :approved(cutting) = @after.stage else return true
+  not @approves() or cutting.glass is not none
 }
 
 pub fn Change.cuts_only_as_approved(self) -> Bool {
@@ -114,4 +119,16 @@ fn is_too_big(pane: Pane) -> Bool {
   Readings { top, across_middle, bottom, left, down_middle, right, .. } = pane.readings
   glass.width >= min(top, min(across_middle, bottom))
     or glass.height >= min(left, min(down_middle, right))
+}
+
+// This is a harm too, so it names the places and the glass itself, and covers any change at all.
+pub fn Change.keeps_ordinary_glass_out_of_danger(self) -> Bool {
+  is_dangerous(@before) or not is_dangerous(@after)
+}
+
+fn is_dangerous(pane: Pane) -> Bool {
+  :approved(cutting) | :cut(cutting) = pane.stage else return false
+  is_ordinary = cutting.glass is not (none | some(:clear_laminated | :frosted_laminated))
+  is_exposed = pane.details.place is not (none | some(:elsewhere))
+  is_ordinary and (is_exposed or pane.details.glass is :safety)
 }

@@ -38,6 +38,12 @@ pub fn lettered(lengths: [Length; 8]) -> Readings {
   Readings { top, across_middle, bottom, left, down_middle, right, from_left, from_right }
 }
 
+// A square opening, with true diagonals.
+pub fn square(width: Length, height: Length) -> Readings {
+  diagonal = Length(F64(width).hypot(F64(height)).round().to_int() else panic("it's bounded"))
+  lettered([width, width, width, height, height, height, diagonal, diagonal])
+}
+
 pub fn named(name: Str, glass: Glass = :clear, place: Place? = Place.elsewhere) -> Details {
   Details { name, glass, message: "", place }
 }

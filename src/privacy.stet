@@ -8,6 +8,7 @@ import server/backend { Staff, Tx, User }
 import ../share/cutting { Clearance, Cutting }
 import ../share/details { Details, Message }
 import ../share/readings { Length, Line }
+import ../share/stock { Stock }
 import ./access
 import ./account
 import ./bench { Version }
@@ -17,7 +18,8 @@ import ./panes { NewPane, Reading }
 import ./state { Note, State }
 import ./workshop
 
-// The customer has the same name and the same panes in both, apart from the panes' sizes.
+// The customer has the same name and the same panes in both, apart from the panes' sizes. A
+// pane's glass is no secret from its customer.
 spec fn look_alike(a: State, b: State, customer: Text) -> Bool {
   a.names.row(customer) == b.names.row(customer) and every id: Text {
     identical(without_size(a.pane_of(customer, id)), without_size(b.pane_of(customer, id)))
@@ -29,8 +31,8 @@ const blank = Cutting { width: 0, height: 0, clearance: 1 }
 spec fn without_size(found: Pane?) -> Pane? {
   pane = try found
   match pane.stage {
-    :approved(_) => Pane { ..pane, stage: :approved(blank) }
-    :cut(_) => Pane { ..pane, stage: :cut(blank) }
+    :approved(it) => Pane { ..pane, stage: :approved(Cutting { ..blank, glass: it.glass }) }
+    :cut(it) => Pane { ..pane, stage: :cut(Cutting { ..blank, glass: it.glass }) }
     else => pane
   }
 }
@@ -177,7 +179,7 @@ pub fn cancel_tells_nothing(
 
 // The glazier may have been shown a different size in each store.
 pub type Decision =
-  | approve(Cutting)
+  | approve(Cutting, Stock)
   | send_back(Line, Message)
   | uncircle(Line)
   | withdraw_approval
@@ -186,7 +188,7 @@ pub type Decision =
 
 fn Decision.step(self) -> Step {
   match self {
-    :approve(size) => :approve(size.clearance)
+    :approve(size, glass) => :approve(size.clearance, glass)
     :send_back(line, message) => :send_back(line, message)
     :uncircle(line) => :uncircle(line)
     :withdraw_approval => :withdraw_approval
@@ -195,12 +197,16 @@ fn Decision.step(self) -> Step {
   }
 }
 
+spec fn differ_only_in_size(a: Step, b: Step) -> Bool {
+  a == b or (a is :approve(_, in_a) and b is :approve(_, in_b) and in_a == in_b)
+}
+
 fn decide(staff: Staff, edit db: State, edit tx: Tx, seen: Seen<Version>, decision: Decision) {
   claim if succeeds { db.took_step(old db, seen.value.id, decision.step(), tx.now) }
   claim tx.now == old tx.now
 
   match decision {
-    :approve(size) => bench.approve(staff, edit db, edit tx, seen, size)
+    :approve(size, glass) => bench.approve(staff, edit db, edit tx, seen, Cutting { ..size, glass })
     :send_back(line, message) => bench.send_back(staff, edit db, edit tx, seen, line, message)
     :uncircle(line) => bench.uncircle(staff, edit db, edit tx, seen, line)
     :withdraw_approval => bench.withdraw_approval(staff, edit db, edit tx, seen)
@@ -221,7 +227,7 @@ pub fn decision_tells_no_more(
   in_b: Decision,
 ) {
   proved require look_alike(a, b, customer)
-  proved require in_a == in_b or (in_a is :approve(_) and in_b is :approve(_))
+  proved require differ_only_in_size(in_a.step(), in_b.step())
   claim if succeeds { look_alike(a, b, customer) }
 
   (id, step_a, step_b) = (seen.value.id, in_a.step(), in_b.step())
@@ -323,7 +329,7 @@ proof fn stay_alike(
 ) {
   require look_alike(a.0, b.0, customer)
   require a.1.took_step(a.0, id, in_a, now) and b.1.took_step(b.0, id, in_b, now)
-  require in_a == in_b or (in_a is :approve(_) and in_b is :approve(_))
+  require differ_only_in_size(in_a, in_b)
   claim look_alike(a.1, b.1, customer)
 
   prove identical(

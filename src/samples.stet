@@ -39,7 +39,7 @@ fn Sample.id(self) -> Text { "{state.sample_prefix}{@name}" }
 
 fn Sample.pane(self, now: Moment, clearance: Clearance) -> Pane {
   var pane = @as_sent(now)
-  if self is :approved { pane.approve(clearance, now - 48h) }
+  if self is :approved { pane.approve(clearance, :clear_laminated, now - 48h) }
   if self is :sent_back {
     pane.send_back(:right, "Is there still putty in the bottom corner?", now - 28h)
   }
@@ -88,6 +88,6 @@ export mutation clear(_: Staff, edit db: State) {
 spec fn begins_well(row: Private<Pane>) -> Bool {
   pane = row.read(private_rows.read_as(row.owner)) else return false
   if pane.history.is_empty() or pane.details.place is none { return false }
-  pane.stage is :open(_)
-    or (pane.stage is :approved(cutting) and cutting == propose(pane.readings, cutting.clearance))
+  :approved(cutting) = pane.stage else return pane.stage is :open(_)
+  cutting == propose(pane.readings, cutting.clearance, :clear_laminated)
 }

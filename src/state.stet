@@ -184,6 +184,10 @@ pub State is saved_state.Stored {
       tx.keeps_rule("the size is the tightest readings less the clearance", right_size)
     proved require kept_right_size
 
+    with_glass = all_pane_changes(before, after, (_, it) => it.approves_a_glass())
+    kept_with_glass = tx.keeps_rule("every new approval has a glass", with_glass)
+    proved require kept_with_glass
+
     as_approved = all_pane_changes(before, after, (_, it) => it.cuts_only_as_approved())
     kept_as_approved = tx.keeps_rule("glass is cut only as it was approved", as_approved)
     proved require kept_as_approved
@@ -226,6 +230,10 @@ pub State is saved_state.Stored {
     smaller = all_pane_changes(before, after, (_, it) => it.keeps_glass_smaller_than_opening())
     kept_smaller = tx.keeps_rule("the glass is smaller than every width and height", smaller)
     proved require kept_smaller
+
+    safe = all_pane_changes(before, after, (_, it) => it.keeps_ordinary_glass_out_of_danger())
+    kept_safe = tx.keeps_rule("a pane that needs safety glass never has ordinary glass", safe)
+    proved require kept_safe
   }
 }
 

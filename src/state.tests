@@ -3,7 +3,9 @@
 import ../share/cutting { Cutting }
 import ../share/history { Entry, Event }
 import ../share/readings { Line }
+import ../share/stock { Stock }
 import ./pane { approved_pane, cancelled_pane, circled_pane, cut_pane, new_pane, turned_away_pane }
+import ./panes { named }
 
 // Returns the name of the rule that the edit breaks, if any. Ann has one pane, and Gil, the
 // glazier, has a sample.
@@ -42,7 +44,7 @@ fn turned_away(pane: Pane) -> Pane {
   Pane { ..with_event(pane, :turned_away("")), stage: :turned_away }
 }
 
-const too_big = Cutting { width: 599, height: 796, clearance: 3 }
+const too_big = Cutting { width: 599, height: 796, clearance: 3, glass: :clear_4 }
 
 test "only a glazier can set someone else's name" {
   expect broken_rule(each("ann", "gil"), new_pane(), db => db.names.put("ann", "Ann")) is none
@@ -153,6 +155,46 @@ test "sending a reading back changes no reading, even of the glazier's own pane"
 test "the size is the tightest readings less the clearance" {
   expect broken_by_saving("gil", new_pane(), Pane { ..new_pane(), stage: :approved(too_big) })
     == "the size is the tightest readings less the clearance"
+}
+
+// The pane, approved or cut at the same size in another glass.
+fn in_glass(pane: Pane, glass: Stock?) -> Pane {
+  match pane.stage {
+    :approved(it) => Pane { ..pane, stage: :approved(Cutting { ..it, glass }) }
+    :cut(it) => Pane { ..pane, stage: :cut(Cutting { ..it, glass }) }
+    else => panic("it has no glass")
+  }
+}
+
+test "every new approval has a glass, though an older one can be cut without" {
+  older = in_glass(approved_pane(), none)
+  expect broken_by_saving("gil", new_pane(), older) == "every new approval has a glass"
+  expect broken_by_saving("gil", older, in_glass(cut_pane(), none)) is none
+}
+
+test "a pane that needs safety glass never has ordinary glass" {
+  details = each(
+    named("Kitchen", place: :door),
+    named("Kitchen", place: :near_door),
+    named("Kitchen", place: :low),
+    named("Kitchen", :safety),
+    named("Kitchen", :safety, none),
+  )
+  (before, after) = (Pane { ..new_pane(), details }, Pane { ..approved_pane(), details })
+  for glass in [Stock.clear_4, :clear_6, :patterned_4] {
+    expect broken_by_saving("gil", before, in_glass(after, glass))
+      == "a pane that needs safety glass never has ordinary glass"
+  }
+
+  for glass in [Stock.clear_laminated, :frosted_laminated] {
+    expect broken_by_saving("gil", before, in_glass(after, glass)) is none
+  }
+}
+
+test "the glass that was approved is the one that's cut, and then it locks" {
+  other = in_glass(cut_pane(), each(none, some(Stock.clear_6)))
+  expect broken_by_saving("gil", approved_pane(), other) == "glass is cut only as it was approved"
+  expect broken_by_saving("gil", cut_pane(), other) is not none
 }
 
 test "glass is cut only as it was approved" {

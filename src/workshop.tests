@@ -79,5 +79,5 @@ test "a customer can't tell what clearance or size their pane was approved with"
 
 fn set_and_approve(gil: TestClient, seen: Seen<Version>, clearance: Clearance) -> Reply {
   _ = gil.send(Server.workshop.set_usual_clearance(Edit.of(3, clearance)))
-  gil.post_call(Server.bench.approve(seen, propose(kitchen, clearance)))
+  gil.post_call(Server.bench.approve(seen, propose(kitchen, clearance, :clear_4)))
 }

@@ -13,7 +13,7 @@ READINGS = dict(
     top=602, across_middle=601, bottom=600, left=800, down_middle=799, right=801,
     from_left=1001, from_right=1000,
 )
-SIZE = dict(width=597, height=796, clearance=3)
+SIZE = dict(width=597, height=796, clearance=3, glass="clear_4")
 URL = os.environ["URL"]
 browser = urllib.request.build_opener(
     urllib.request.ProxyHandler({}), urllib.request.HTTPCookieProcessor()

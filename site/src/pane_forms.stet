@@ -3,7 +3,7 @@ import calls
 import editing { Draft }
 import widgets/dialog
 import widgets/toasts
-import ../../share/details { Glass, Place, needs_safety_glass }
+import ../../share/details { Glass, Place, calls_for_safety_glass }
 import ../../share/history { Remeasure }
 import ../../share/readings { Line }
 import ../../src/panes { OwnPane, Reading }
@@ -88,7 +88,8 @@ pub view ChangeDetails(pane: OwnPane, on.close) {
           for glass in Glass.all { <option value={glass.name}>{glass.title}</option> }
         </select>
       </label>
-      if @draft.glass.value() is some(glass) and needs_safety_glass(glass, @draft.place.value()) {
+      if @draft.glass.value() is some(glass)
+          and calls_for_safety_glass(glass, @draft.place.value()) {
         <SafetyNote/>
       }
       <div>

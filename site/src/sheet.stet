@@ -2,7 +2,7 @@
 // reload, a trip to find a tape, and signing in.
 import json { Json }
 import storage
-import ../../share/details { Glass, Place, needs_safety_glass }
+import ../../share/details { Glass, Place, calls_for_safety_glass }
 import ../../share/readings { Entered, Length, Line }
 
 // `typed` has each field's text, by its line's name.
@@ -23,7 +23,7 @@ pub fn Sheet.text_for(self, line: Line) -> Text { @typed.get(line.name) else "" 
 
 pub fn Sheet.needs_safety_glass(self) -> Bool {
   glass = Glass.from_name(@glass) else :unsure
-  needs_safety_glass(glass, Place.from_name(@place))
+  calls_for_safety_glass(glass, Place.from_name(@place))
 }
 
 pub fn discard() { @kept.set(Sheet {}) }

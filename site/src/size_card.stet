@@ -1,14 +1,19 @@
-// The cutting size, how it was reached, and the buttons that settle it.
+// The cutting size, how it was reached, the glass, and the buttons that settle them.
 import calls
 import icons { Icon }
 import widgets/dialog
 import ../../share/cutting { Clearance, Cutting, propose, tightest_height, tightest_width }
+import ../../share/details { Details, Glass, Place }
 import ../../share/doubts { doubts }
 import ../../share/lean { clearance_needed, may_bind }
 import ../../share/readings { Direction, Readings }
+import ../../share/stock { Stock, usual_glass }
 import ../../src/bench
 import ../../src/bench { Job }
 import ./parts { MillimetreField }
+
+// What a choice of glass was made for. If the customer changes either, she chooses afresh.
+fn brief(details: Details) -> (Glass, Place?) { (details.glass, details.place) }
 
 // This view stays whatever the pane's status, so that it notices any change while she's looking.
 pub view SizeCard(job: Job, usual_clearance: Clearance, is_circling: Bool) {
@@ -16,8 +21,15 @@ pub view SizeCard(job: Job, usual_clearance: Clearance, is_circling: Bool) {
 
   live decision = calls.deciding_on(job.version)
   var clearance: Clearance? = job.cutting?.clearance else usual_clearance
+  var pick: ((Glass, Place?), Stock?)? = none
+  live glass = if @pick is some((made_for, picked)) and made_for == brief(job.details) {
+    picked
+  } else {
+    usual_glass(job.details)
+  }
+
   live cutting = if job.cutting is none {
-    @clearance.map(it => propose(job.readings, it))
+    @clearance.map(it => propose(job.readings, it, @glass))
   } else {
     job.cutting
   }
@@ -29,6 +41,7 @@ pub view SizeCard(job: Job, usual_clearance: Clearance, is_circling: Bool) {
 
     size = @cutting else panic("a clearance of {clearance} mm gives a size")
     await Server.bench.approve(@decision.seen, size)
+    @pick = none
   }
 
   fn mark_cut(size: Str) {
@@ -68,6 +81,11 @@ pub view SizeCard(job: Job, usual_clearance: Clearance, is_circling: Bool) {
       </div>
       else => <form class="approval" data-never-store="" on.submit={await approve(form)}>
         <MillimetreField label="Clearance" name="clearance" value={edit @clearance}/>
+        <GlassField
+          details={job.details}
+          glass={@glass}
+          on.pick={@pick = (brief(job.details), value)}
+        />
         <button class="primary" disabled={job.status is :remeasuring or is_circling}>
           "Approve this size"
         </button>
@@ -81,6 +99,20 @@ pub view SizeCard(job: Job, usual_clearance: Clearance, is_circling: Bool) {
     if job.status is :remeasuring {
       <small class="muted">"It can be approved once every circled reading is back."</small>
     }
+  </div>
+}
+
+view GlassField(details: Details, glass: Stock?, on.pick: Stock?) {
+  <div>
+    <label>
+      "Glass"
+      <select value={glass} required on.change={on.pick(value)}>
+        if glass is none { <option value="">"Choose…"</option> }
+        for stock in Stock.all if stock.suits(details) {
+          <option value={stock.name}>{stock.title}</option>
+        }
+      </select>
+    </label>
   </div>
 }
 

@@ -38,7 +38,7 @@ test "she sees the working, approves with her own clearance, and marks it cut" {
     tab.click("Mark it cut")
     expect text_of(tab, ".badge") == "Cut" and text_of(tab, "main button") == "Save notes"
     expect gil.send(Server.bench.job(id)).cutting
-      == Cutting { width: 595, height: 794, clearance: 5 }
+      == Cutting { width: 595, height: 794, clearance: 5, glass: :clear_4 }
   })
 }
 

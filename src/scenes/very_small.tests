@@ -33,6 +33,7 @@ test "a window that's typed in centimetres is queried, and can still be sent and
     expect text_of(tab, "td .status") == "Very small"
     tab.click("Kitchen")
     expect text_of(tab, ".alert") == warning
+    tab.type("Glass", "clear_4")
     tab.click("Approve this size")
     expect text_of(tab, ".badge") == "To cut" and text_of(tab, ".size") == "117 × 147 mm"
   })
