@@ -7,6 +7,9 @@ pub type Status = checking | remeasuring | approved | cut | cancelled | turned_a
 
 pub fn Status.is_finished(self) -> Bool { self is :cut | :cancelled | :turned_away }
 
+// Whether it has a size and a glass that the glazier has approved.
+pub fn Status.is_settled(self) -> Bool { self is :approved | :cut }
+
 // The status that names its tray on the bench. Panes that were turned away have none of their own.
 pub fn Status.tray(self) -> Status {
   if self is :turned_away { :cancelled } else { self }

@@ -9,6 +9,9 @@ pub table Stock     | title: Str                 | is_safety: Bool {
   frosted_laminated | "6.4 mm frosted laminated" | true
 }
 
+// For a pane that's approved or cut. An older one has no glass.
+pub fn glass_title(glass: Stock?) -> Str { glass?.title else "Glass not recorded" }
+
 pub fn Stock.suits(self, details: Details) -> Bool {
   @is_safety or not details.needs_safety_glass()
 }

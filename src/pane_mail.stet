@@ -1,5 +1,5 @@
 // Mail that tells a customer when a reading is sent back, and when their pane is cut or turned
-// away. It's written from the pane's name, circles and history, which they may read anyway.
+// away. It's written from the pane's name, circles, glass and history, which they may read anyway.
 import error
 import json { Json }
 import smtp
@@ -9,6 +9,7 @@ import server/mail
 import ../share/details { Message }
 import ../share/history { Event }
 import ../share/readings { Line }
+import ../share/stock { Stock }
 import ./mail_settings { Mailer }
 import ./pane { Pane, Step }
 import ./state { database, is_sample }
@@ -36,8 +37,9 @@ pub fn letters(id: Str, pane: Pane, since: Size) -> List<Letter> {
   if is_sample(id) { return [] }
 
   circled = pane.remeasures().map(it => it.line)
+  glass = pane.cutting()?.glass
   pane.history[since..].filter_map(entry => {
-    (subject, text) = try wording(pane.details.name, circled, entry.event)
+    (subject, text) = try wording(pane.details.name, circled, glass, entry.event)
     Letter { to: pane.contact.email, pane_id: id, subject, text }
   })
 }
@@ -57,7 +59,7 @@ pub proof fn only_news_is_mailed(id: Text, pane: Pane, step: Step, now: Moment) 
   }
 }
 
-fn wording(name: Str, circled: [Line], event: Event) -> (Text, Text)? {
+fn wording(name: Str, circled: [Line], glass: Stock?, event: Event) -> (Text, Text)? {
   match event {
     :sent_back(line, message) => {
       request = "Please take one reading of “{name}” again: {in_words(line)}."
@@ -65,7 +67,10 @@ fn wording(name: Str, circled: [Line], event: Event) -> (Text, Text)? {
       ending = if also_out.is_empty() { "." } else { ", except:{also_out}" }
       ("One reading to measure again", "{request} The others stand{ending}{remark(message)}")
     }
-    :cut => ("Your glass has been cut", "The glass for “{name}” has been cut.")
+    :cut => {
+      kind = if glass is some(stock) { ", in {stock.title}" } else { "" }
+      ("Your glass has been cut", "The glass for “{name}” has been cut{kind}.")
+    }
     :turned_away(message) => {
       news = "The glazier has turned away “{name}”, so no glass will be cut."
       ("Your pane has been turned away", "{news}{remark(message)}")

@@ -74,7 +74,7 @@ test "news of the cut outlasts a mail outage and a restart, and doesn't give the
 
     [letter] = mail_to("ann", since) else panic("there should be just one")
     expect letter.trim()
-      == "The glass for “Kitchen” has been cut.\n\nhttps://app.example/panes/{id}"
+      == "The glass for “Kitchen” has been cut, in 4 mm clear.\n\nhttps://app.example/panes/{id}"
   })
 }
 

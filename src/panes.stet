@@ -7,6 +7,7 @@ import server/private_rows { Private }
 import ../share/details { Details, place_wanted }
 import ../share/history { Entry, Remeasure, Status }
 import ../share/readings { Length, Line, Readings }
+import ../share/stock { Stock }
 import ./access
 import ./account
 import ./pane { Contact, Pane }
@@ -19,6 +20,7 @@ pub data OwnPane {
   readings: Readings,
   sent: Moment,
   status: Status,
+  approved_glass: Stock?,
   remeasures: List<Remeasure>,
   history: List<Entry>,
 }
@@ -31,6 +33,7 @@ fn OwnPane.new(id: Str, pane: Pane) -> OwnPane {
     readings,
     sent,
     status: pane.status(),
+    approved_glass: pane.cutting()?.glass,
     remeasures: pane.remeasures(),
     history,
   }
@@ -65,6 +68,7 @@ export query one(user: User, db: State, id: Text) -> OwnPane {
       and result.readings == pane.readings
       and result.details == pane.details
       and result.remeasures == pane.remeasures()
+      and result.approved_glass == pane.cutting()?.glass
   }
 
   OwnPane(id, access.own_pane(db, user, id))

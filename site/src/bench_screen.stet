@@ -8,6 +8,7 @@ import ../../share/cutting { Clearance }
 import ../../share/doubts { doubts, is_very_small }
 import ../../share/history { Status, trays }
 import ../../share/lean { describe_lean, may_bind, trusted_lean }
+import ../../share/stock { glass_title }
 import ../../src/bench { Listed, Tray }
 import ../../src/samples
 import ../../src/workshop
@@ -77,7 +78,7 @@ table when_empty(status: Status) -> Str {
 }
 
 view TrayTable(tray: Tray) {
-  live is_settled = tray.status is :approved | :cut
+  live is_settled = tray.status.is_settled()
   live columns = [
     data_table.column("name", "Pane", cell_class: "wrap", also_shows: ["customer"]),
     data_table.column("glass", "Glass", sortable: false),
@@ -112,7 +113,9 @@ view Cell(pane: Listed, field: Str) {
       </div>
     </div>
     "glass" => <div class="glass">
-      <span>{pane.glass.title}</span>
+      <span>
+        {if pane.status.is_settled() { glass_title(pane.cutting.glass) } else { pane.glass.title }}
+      </span>
       if pane.needs_safety_glass { <small class="warning">"Needs safety glass"</small> }
     </div>
     "lean" => <span class="lean">

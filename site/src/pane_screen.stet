@@ -3,6 +3,7 @@ import widgets/dialog
 import ../../share/doubts { doubts, is_very_small }
 import ../../share/history { Status }
 import ../../share/readings { Line }
+import ../../share/stock { glass_title }
 import ../../src/panes { OwnPane }
 import ./drawing { Drawing }
 import ./layout { Shell }
@@ -37,6 +38,12 @@ view PaneScreen(id: Text) at "/panes/{id}" in Shell {
     <div class="spread">
       <div class="stack">
         <p class="lede" role="status">{what_next(@pane.status)}</p>
+        if @pane.status.is_settled() {
+          <div>
+            <p class="eyebrow">"Your glass"</p>
+            <p class="lede stock">{glass_title(@pane.approved_glass)}</p>
+          </div>
+        }
         <PartingMessage history={@pane.history}/>
         if @may_change and is_very_small(@pane.readings) { <CentimetresNote/> }
         for remeasure in @pane.remeasures key remeasure.line {

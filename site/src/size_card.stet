@@ -7,7 +7,7 @@ import ../../share/details { Details, Glass, Place }
 import ../../share/doubts { doubts }
 import ../../share/lean { clearance_needed, may_bind }
 import ../../share/readings { Direction, Readings }
-import ../../share/stock { Stock, usual_glass }
+import ../../share/stock { Stock, glass_title, usual_glass }
 import ../../src/bench
 import ../../src/bench { Job }
 import ./parts { MillimetreField }
@@ -66,6 +66,7 @@ pub view SizeCard(job: Job, usual_clearance: Clearance, is_circling: Bool) {
       if job.cutting is none { "Proposed cutting size" } else { "Cutting size" }
     </h2>
     <p class="size figures">{@cutting?.size() else "··· × ···"} <small>" mm"</small></p>
+    if job.cutting is some(approved) { <p class="lede stock">{glass_title(approved.glass)}</p> }
     if @cutting is some(cutting) { <Working readings={job.readings} cutting={cutting}/> }
     match job.status {
       :cut => <p class="row">

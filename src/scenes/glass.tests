@@ -1,13 +1,15 @@
 // Settling the glass, on the glazier's screen for a pane.
 import calls { Edit }
 import test_tabs { BrowserTab, css }
-import server/scenarios { TestClient, wait }
+import server/scenarios { TestClient, checkpoint, wait }
 import ../../share/details { Glass, Place }
 import ../../share/stock { Stock }
 import ../account { joined }
-import ../bench { glazier }
+import ../bench { approve_now, cut_now, glazier }
 import ../main { play }
+import ../pane_mail { mail_to }
 import ../panes { measure_again, named, square }
+import ../samples
 import ./job { text_of }
 
 with scenarios, test_tabs
@@ -103,5 +105,57 @@ test "ordinary glass is refused from a screen that hasn't caught up with the mov
     tab.set_network(:ok)
     wait(20s)
     expect tab.screen().contains("has changed") and saved_glass(gil, id) is none
+  })
+}
+
+test "her list and both screens name the glass while it's approved or cut, and only then" {
+  play(() => {
+    (gil, ann) = (glazier(), joined("ann"))
+    id = send_hall(ann)
+    approve_now(gil, id, glass: :clear_4)
+    (list, job) = (gil.open_tab("/bench?tray=approved"), gil.open_tab("/bench/{id}"))
+    own = ann.open_tab("/panes/{id}")
+    expect text_of(list, ".glass span") == "4 mm clear"
+    expect text_of(job, ".stock") == "4 mm clear" and text_of(own, ".stock") == "4 mm clear"
+
+    move_hall_low(ann, id)
+    wait(2s)
+    list.click("To check 1")
+    expect text_of(list, ".glass span") == "Clear"
+    expect [job, own].all(tab => tab.count(css(".stock")) == 0)
+    expect not own.screen().contains("4 mm clear")
+
+    since = checkpoint()
+    approve_now(gil, id, glass: :clear_laminated)
+    cut_now(gil, id)
+    expect mail_to("ann", since).map(it => Text(it.lines()[0]))
+      == ["The glass for “Hall” has been cut, in 6.4 mm clear laminated."]
+    list.click("Cut 1")
+    expect text_of(list, ".glass span") == "6.4 mm clear laminated"
+    expect [job, own].all(tab => text_of(tab, ".stock") == "6.4 mm clear laminated")
+    expect not own.is_visible("Change the details")
+    moving = Edit.of(named("Hall", place: :low), named("Hall"))
+    expect ann.send(Server.panes.describe(id, moving)) fails e and e.message.contains("locked")
+  })
+}
+
+test "a door is approved in laminated, and its customer sees that glass but no size" {
+  play(() => {
+    bo = joined("bo")
+    id = bo.send(Server.panes.send(named("Back door", place: :door), square(500, 1200)))
+    tab = glazier().open_tab("/bench/{id}")
+    tab.click("Approve this size")
+    expect text_of(tab, ".size, .stock") == "497 × 1197 mm | 6.4 mm clear laminated"
+    own = bo.open_tab("/panes/{id}")
+    expect text_of(own, ".stock") == "6.4 mm clear laminated"
+    expect not own.screen().contains(each("497", "1197"))
+  })
+}
+
+test "the approved sample has a glass" {
+  play(() => {
+    gil = glazier()
+    gil.send(Server.samples.load())
+    expect saved_glass(gil, "sample-approved") is some(:clear_laminated)
   })
 }
