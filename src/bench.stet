@@ -51,7 +51,7 @@ pub Listed is fields.Fields
 // The panes in one tray, and how many there are in each.
 pub data Tray { status: Status, panes: List<Listed>, counts: Map<Status, Int> }
 
-fn Version.new(id: Str, pane: Pane) -> Version {
+pub fn Version.new(id: Str, pane: Pane) -> Version {
   Version { id, sent: pane.sent, number: pane.history.size }
 }
 

@@ -4,6 +4,7 @@ import server/http
 import ./account
 import ./account_mail
 import ./bench
+import ./cutting_list
 import ./pane_mail
 import ./panes
 import ./people
@@ -23,6 +24,7 @@ pub fn config() -> http.Config {
 pub fn add(edit router: backend.Router) {
   account.add_routes(edit router)
   bench.add_routes(edit router)
+  cutting_list.add_routes(edit router)
   panes.add_routes(edit router)
   people.add_routes(edit router)
   reset.add_routes(edit router)

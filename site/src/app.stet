@@ -8,6 +8,7 @@ import ../../src/panes
 import ./layout { Narrow }
 import ./account_screen
 import ./bench_screen
+import ./cutting_screens
 import ./job_screen
 import ./measure_screen
 import ./my_panes_screen

@@ -43,7 +43,12 @@ view BenchScreen(edit tray: Status = :checking) at "/bench" in Shell {
         <span class="count">{@shown.counts.get(status) else 0}</span>
       }
     </tabs.Tabs>
-    <tabs.Panel id="trays" class="stack"><TrayTable tray={@shown} key={@shown.status}/></tabs.Panel>
+    <tabs.Panel id="trays" class="stack">
+      if @shown.status is :approved {
+        <div><a class="button primary" href="/bench/cutting-list">"Open the cutting list"</a></div>
+      }
+      <TrayTable tray={@shown} key={@shown.status}/>
+    </tabs.Panel>
     <SamplesButton/>
     if @is_setting_clearance {
       <ClearanceDialog clearance={@clearance} on.close={@is_setting_clearance = false}/>
