@@ -7,6 +7,7 @@ import ../share/details { Glass }
 import ../share/readings { Length }
 import ./account { joined, signed_in }
 import ./bench { Version, approve_now, cut_now, glazier, seen_now, send_back_now, turn_away_now }
+import ./cutting_list
 import ./main { play }
 import ./panes { Reading, kitchen, measure_again, named, send_kitchen }
 import ./people { invited }
@@ -105,6 +106,7 @@ pub fn try_each_step(outsider: TestClient) {
   expect outsider.send(Server.bench.uncircle(seen, :top)) fails e and e.kind is :forbidden
   expect outsider.send(Server.bench.withdraw_approval(seen)) fails e and e.kind is :forbidden
   expect outsider.send(Server.bench.mark_cut(seen)) fails e and e.kind is :forbidden
+  expect outsider.send(Server.cutting_list.mark_all_cut([])) fails e and e.kind is :forbidden
   expect outsider.send(Server.bench.turn_away(seen, "")) fails e and e.kind is :forbidden
   expect outsider.send(Server.workshop.write_note(id, Edit.of("", "Paid."))) fails e
     and e.kind is :forbidden

@@ -268,7 +268,7 @@ test "a tray doesn't carry the customers' messages, which it doesn't show" {
 }
 
 // Sends two calls at once, in many orders, and returns whether the first was the one to be saved.
-fn first_wins(racing: [Call]) -> Bool {
+pub fn first_wins(racing: [Call]) -> Bool {
   won = simulate(only: [], () => tasks.map_index(2, i => racing[i].send().status() == 200))
   expect won[0] != won[1]
   won[0]

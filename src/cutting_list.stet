@@ -1,9 +1,11 @@
 // The glazier's cutting list. Every export here takes `Staff`, so customers are refused.
+import calls { Seen }
 import fields
-import server/backend { Staff }
+import server/backend { Staff, Tx }
 import ../share/cutting { Cutting }
 import ../share/history { Status }
 import ../share/stock { Stock }
+import ../share/ticks { check_tick_count, whose_pane }
 import ./access
 import ./bench { Version }
 import ./pane { Pane }
@@ -38,9 +40,33 @@ fn piece_of(id: Str, pane: Pane, status: Status) -> Piece? {
   }
 }
 
+// A sample may have been cleared away, so a pane that's missing isn't an error.
+fn find_piece(staff: Staff, db: State, id: Str, status: Status) -> Piece? {
+  if db.panes.has(id) { piece_of(id, access.any_pane(db, staff, id).pane, status) } else { none }
+}
+
 export query to_cut(staff: Staff, db: State) -> List<Group> {
   ids = db.panes.all_with_key(it => it.status, Status.approved.name).keys()
-  grouped(ids.filter_map(id => piece_of(id, access.any_pane(db, staff, id).pane, :approved)))
+  grouped(ids.filter_map(id => find_piece(staff, db, id, :approved)))
+}
+
+// `ticked` has each row as it was when she ticked it. They're cut in one change, so all are saved
+// or none is.
+export mutation mark_all_cut(staff: Staff, edit db: State, edit tx: Tx, ticked: List<Piece>) {
+  check_tick_count(ticked.size)
+  changed = ticked.filter(it => find_piece(staff, db, it.version.id, :approved) != it)
+  if not changed.is_empty() { fail calls.invalid(none_was_cut(changed)) }
+
+  // A pane that's given twice is refused here, since it's locked by then.
+  for piece in ticked {
+    bench.mark_cut(staff, edit db, edit tx, Seen.of(piece.version))
+  }
+}
+
+fn none_was_cut(changed: [Piece]) -> Text {
+  names = changed.map(it => whose_pane(it.name, it.customer)).join(", ")
+  (has, it) = if changed.size == 1 { ("has", "it") } else { ("have", "them") }
+  "Nothing was cut, because {names} {has} changed since you ticked {it}."
 }
 
 // In stock order, and then those whose glass wasn't recorded.

@@ -1,10 +1,14 @@
 // The cutting list's order and sums, and its calls, made directly.
-import server/scenarios { TestClient, anonymous, wait }
-import ../share/readings { Length }
-import ./account { joined }
-import ./bench { approve_now, glazier }
+import calls { Edit }
+import server/scenarios { TestClient, anonymous, checkpoint, wait }
+import ../share/history { Event }
+import ./account { joined, signed_in }
+import ./bench { approve_now, cut_now, first_wins, glazier, seen_now, turn_away_now }
 import ./main { play }
-import ./panes { named, square }
+import ./pane_mail { mail_to }
+import ./panes { measure_again, named, seen_reading, square }
+import ./samples
+import ./workshop
 
 with scenarios
 
@@ -39,6 +43,16 @@ pub fn five_to_cut() -> Bench {
 
 pub fn Bench.id(self, name: Str) -> Text { @ids.get(name) else panic("there's no {name}") }
 
+fn listed(gil: TestClient) -> List<Piece> {
+  gil.send(Server.cutting_list.to_cut()).flat_map(group => group.pieces)
+}
+
+pub fn Bench.still_to_cut(self) -> List<Text> { listed(@gil).map(it => it.name) }
+
+pub fn Bench.tick(self, names: [Str]) -> List<Piece> {
+  listed(@gil).filter(it => names.has(it.name))
+}
+
 fn piece(number: Int, glass: Stock?, width: Int, height: Int, day: u8 = 0) -> Piece {
   sent = Moment.epoch() + 24h * Int(day)
   Piece {
@@ -68,8 +82,8 @@ test "each piece is listed once, under its glass, largest first and then earlies
 ) {
   pieces = List.filled_by(drawn.size, i => piece(i, drawn[i].0, drawn[i].1, drawn[i].2, drawn[i].3))
   groups = grouped(pieces)
-  listed = groups.flat_map(group => group.pieces)
-  expect listed.size == pieces.size and pieces.all(it => listed.has(it))
+  rows = groups.flat_map(group => group.pieces)
+  expect rows.size == pieces.size and pieces.all(it => rows.has(it))
 
   ranks = groups.map(group => group.glass.map(it => Int(it)) else 99)
   for i in 1..ranks.size { expect ranks[i - 1] < ranks[i] }
@@ -83,11 +97,144 @@ test "each piece is listed once, under its glass, largest first and then earlies
   }
 }
 
-test "only a glazier can read the cutting list" {
+test "only a glazier can read the cutting list, or mark panes cut" {
   play(() => {
     bench = five_to_cut()
     call = Server.cutting_list.to_cut()
     expect bench.ann.send(call) fails e and e.kind is :forbidden
     expect anonymous().send(call) fails e and e.kind is :signed_out
+
+    cutting = Server.cutting_list.mark_all_cut(bench.tick(["Kitchen"]))
+    expect bench.ann.send(cutting) fails e and e.kind is :forbidden
+    expect anonymous().send(cutting) fails e and e.kind is :signed_out
+    expect bench.still_to_cut().size == 5
+  })
+}
+
+test "each ticked pane is cut and mailed as if singly, and a note doesn't stop that" {
+  play(() => {
+    bench = five_to_cut()
+    ticked = bench.tick(["Kitchen", "Landing", "Bathroom"])
+    _ = bench.gil.send(Server.workshop.write_note(bench.id("Kitchen"), Edit.of("", "Paid.")))
+    since = checkpoint()
+    bench.gil.send(Server.cutting_list.mark_all_cut(ticked))
+
+    expect bench.still_to_cut() == ["Larder", "Back door"]
+    for piece in ticked {
+      job = bench.gil.send(Server.bench.job(piece.version.id))
+      expect job.status is :cut and job.cutting == piece.cutting
+      expect job.history.map(it => it.event) == [Event.sent, :approved, :cut]
+    }
+
+    expect mail_to("ann", since).map(it => Text(it.lines()[0])).sorted() == [
+      "The glass for “Kitchen” has been cut, in 4 mm clear.",
+      "The glass for “Landing” has been cut, in 4 mm clear.",
+    ]
+    expect mail_to("bo", since).map(it => Text(it.lines()[0]))
+      == ["The glass for “Bathroom” has been cut, in 4 mm patterned."]
+  })
+}
+
+type Upset = other_glass | same_again | measured | cancelled | cut | turned_away
+
+test "if a ticked pane has changed in any way, none is cut or mailed, and she's told which" {
+  play(() => {
+    bench = five_to_cut()
+    (other, larder) = (signed_in("admin"), bench.id("Larder"))
+    ticked = bench.tick(["Kitchen", "Larder", "Bathroom"])
+    upset = each(Upset.all)
+    match upset {
+      :other_glass | :same_again => {
+        other.send(Server.bench.withdraw_approval(seen_now(other, larder)))
+        approve_now(other, larder, glass: if upset is :same_again { :clear_4 } else { :clear_6 })
+      }
+      :measured => measure_again(bench.ann, larder, :top, 801)
+      :cancelled => bench.ann.send(Server.panes.cancel(larder))
+      :cut => cut_now(other, larder)
+      :turned_away => turn_away_now(other, larder)
+    }
+
+    wait(30s)
+    (before, since) = (listed(bench.gil), checkpoint())
+    expect bench.gil.send(Server.cutting_list.mark_all_cut(ticked)) fails e
+      and e.message == "Nothing was cut, because “Larder” for ann has changed since you ticked it."
+    expect listed(bench.gil) == before
+    expect mail_to("ann", since).is_empty() and mail_to("bo", since).is_empty()
+  })
+}
+
+test "every pane that has changed is named, even a sample that has been cleared away" {
+  play(() => {
+    bench = five_to_cut()
+    bench.gil.send(Server.samples.load())
+    ticked = bench.tick(["Kitchen", "Larder", "Porch door"])
+    bench.gil.send(Server.samples.clear())
+    bench.ann.send(Server.panes.cancel(bench.id("Larder")))
+    expect bench.gil.send(Server.cutting_list.mark_all_cut(ticked)) fails e
+      and e.message.contains("because “Larder” for ann, “Porch door” for Dev Sandhu have changed")
+  })
+}
+
+test "a pane that's given twice, or at a size that it hasn't, stops them all" {
+  play(() => {
+    bench = five_to_cut()
+    var ticked = bench.tick(["Kitchen", "Larder"])
+    if each(true, false) { ticked.push(copy ticked[0]) } else { ticked[1].cutting.width += 1 }
+    since = checkpoint()
+    expect bench.gil.send(Server.cutting_list.mark_all_cut(ticked)) fails e and e.kind is :invalid
+    expect bench.still_to_cut().size == 5 and mail_to("ann", since).is_empty()
+  })
+}
+
+pub fn approve_flats(gil: TestClient, ann: TestClient, count: Size) {
+  for flat in 0..count {
+    approve_now(gil, ann.send(Server.panes.send(named("Flat {flat}"), square(600, 800))))
+  }
+}
+
+test "no ticks or 51 are refused, and 50 are cut" {
+  set_time_limit(120s)
+  play(() => {
+    gil = glazier()
+    approve_flats(gil, joined("ann"), 51)
+    (all, since) = (listed(gil), checkpoint())
+    for count in [0, 51] {
+      expect gil.send(Server.cutting_list.mark_all_cut(all[..count].list())) fails e
+        and e.message == "Tick from 1 to 50 panes."
+    }
+
+    gil.send(Server.cutting_list.mark_all_cut(all[..50].list()))
+    expect listed(gil) == all[50..] and mail_to("ann", since).size == 50
+  })
+}
+
+test "if a batch races a change or a batch that overlaps it, exactly one of them wins" {
+  play(() => {
+    bench = five_to_cut()
+    (rival, if_rival_wins) = if each(true, false) {
+      change = Server.panes.measure(seen_reading(bench.ann, bench.id("Larder"), :top), 790)
+      (bench.ann.new_call(change), "Landing, Kitchen, Bathroom, Back door")
+    } else {
+      overlapping = Server.cutting_list.mark_all_cut(bench.tick(["Larder", "Bathroom"]))
+      (signed_in("admin").new_call(overlapping), "Landing, Kitchen, Back door")
+    }
+
+    batch = Server.cutting_list.mark_all_cut(bench.tick(["Kitchen", "Larder"]))
+    is_cut = first_wins([bench.gil.new_call(batch), rival])
+    expect bench.still_to_cut().join(", ")
+      == if is_cut { "Landing, Bathroom, Back door" } else { if_rival_wins }
+  })
+}
+
+test "a batch is cut whole or not at all, even if the server crashes or its disk fails" {
+  set_time_limit(120s)
+  play(() => {
+    bench = five_to_cut()
+    batch = Server.cutting_list.mark_all_cut(bench.tick(["Kitchen", "Larder", "Bathroom"]))
+    same_call = bench.gil.with_header("idempotency-key", "first-batch")
+    _ = simulate(() => same_call.post_call(batch))
+    expect bench.still_to_cut().size is 2 | 5
+    same_call.send(batch)
+    expect bench.still_to_cut() == ["Landing", "Back door"]
   })
 }
