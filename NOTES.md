@@ -78,7 +78,7 @@ The cutting list:
 - It opens from To cut, and has every approved pane on one page, samples too. They're grouped by glass in stock order, with no empty groups. In a group the largest area comes first, and then the earliest sent.
 - A group's heading has its count, and its total area in square metres to two decimals, rounded once, with halves up.
 - She ticks 1 to 50 panes, and marks them cut after one confirmation. Each is cut and mailed as if she'd done it singly.
-- A tick stays even if its pane changes or leaves the list. Marking them cut is then refused, and names each such pane as it was when she ticked it. Those ticks then come off, and the others stay. A note isn't a change.
+- A tick stays even if its pane changes or leaves the list. Marking them cut is then refused, and names each such pane as it was when she ticked it. The list warns her of them as soon as it hears, and has a button that unticks just those. A note isn't a change.
 - A reload, or leaving the list, takes every tick off.
 - She's then shown those panes alone, laid out the same way. That page lasts, prints without menus, buttons or notes, and never lists a pane that isn't cut.
 

@@ -60,6 +60,8 @@ form.remeasure { display: grid; gap: 1rem; align-items: start; grid-template-col
 .plate figcaption { padding: .55rem .8rem; border-top: 1px solid var(--ink); font: italic 1rem/1.35 var(--font-heading) }
 .plate figcaption b { font-style: normal }
 
+@media print { .shell:has(.to-the-table) > header { display: none } }
+
 .sign-in { width: 100%; max-width: 24rem; margin-inline: auto }
 .sign-in-dialog[open] { display: grid; gap: .5rem; width: 26rem }
 .sign-in-dialog .sign-in { padding: 0; border: 0; background: none; box-shadow: none }

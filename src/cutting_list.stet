@@ -50,6 +50,12 @@ export query to_cut(staff: Staff, db: State) -> List<Group> {
   grouped(ids.filter_map(id => find_piece(staff, db, id, :approved)))
 }
 
+// Only cut panes are given, so what she takes to the table can no longer change.
+export query already_cut(staff: Staff, db: State, ids: Set<Text>) -> List<Group> {
+  check_tick_count(ids.size)
+  grouped(ids.keys().filter_map(id => find_piece(staff, db, id, :cut)))
+}
+
 // `ticked` has each row as it was when she ticked it. They're cut in one change, so all are saved
 // or none is.
 export mutation mark_all_cut(staff: Staff, edit db: State, edit tx: Tx, ticked: List<Piece>) {

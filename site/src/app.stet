@@ -4,6 +4,7 @@ import calls { CallError }
 import site
 import widgets/dialog
 import ../../src/bench
+import ../../src/cutting_list
 import ../../src/panes
 import ./layout { Narrow }
 import ./account_screen
@@ -21,8 +22,9 @@ import ./size_card
 // Approving is left to the card that shows the size, which has a claim about what it sends.
 claim never uses bench.approve except [size_card.SizeCard]
 
-// Neither of these can be undone.
+// None of these can be undone.
 claim before Server.bench.mark_cut(_) { dialog.confirm returned true }
+claim before Server.cutting_list.mark_all_cut(_) { dialog.confirm returned true }
 claim before Server.panes.cancel(_) { dialog.confirm returned true }
 
 // The page's settings, which an ordinary app leaves as they are.

@@ -1,8 +1,14 @@
-h2 { display: flex; flex-flow: row wrap; gap: 0 1rem; align-items: baseline; justify-content: space-between; break-after: avoid }
-h2 small { font: 600 1rem var(--font-sans) }
-.warning { display: block }
-.figures { font-size: 1.1rem }
+/* It stays in view, however long the list is. */
+form.batch {
+  position: sticky; bottom: 0; z-index: 3; gap: .5rem; max-width: none; padding-block: .75rem;
+  border-top: 1.5px solid var(--ink); background: var(--background);
+  box-shadow: .75rem 0 var(--background), -.75rem 0 var(--background);
+}
+input { scroll-margin-bottom: 9rem }
+.changed { display: flex; flex-flow: row wrap; gap: .5rem 1rem; align-items: center; justify-content: space-between }
+.changed span, .batch :global(.form-error) { max-height: 6rem; overflow: auto; overflow-wrap: anywhere }
 
-/* Each group has a table of its own, and these line their columns up. */
-.group :global(table) { table-layout: fixed }
-.group :global(td) { overflow-wrap: anywhere }
+/* On a phone, the nav is along the bottom too. */
+@media (max-width: 48rem) { form.batch { bottom: calc(3.5rem + env(safe-area-inset-bottom)) } }
+
+@media print { .eyebrow, button, form.batch { display: none } }

@@ -1,11 +1,15 @@
 // The cutting list, as the glazier uses it.
 import calls { Edit }
 import test_tabs { BrowserTab, css, open_tab }
-import server/scenarios { wait }
-import ../bench { cut_now, glazier }
-import ../cutting_list { five_to_cut }
+import server/scenarios { checkpoint, kill, start, wait }
+import ../account { joined, signed_in }
+import ../bench { approve_now, cut_now, glazier, seen_now }
+import ../cutting_list { approve_flats, five_to_cut }
 import ../main { play }
+import ../pane_mail { mail_to }
 import ../panes { named, square }
+import ../workshop
+import ./job { text_of }
 
 with scenarios, test_tabs
 
@@ -52,5 +56,146 @@ test "a customer is refused the list, and a visitor has to sign in" {
     expect customer.texts(css("h1")) == ["You don't have permission to do that."]
     visitor = open_tab(list_address)
     expect lines(visitor).is_empty() and visitor.is_visible("Password")
+  })
+}
+
+pub fn tick(tab: BrowserTab, names: [Str]) {
+  for name in names { tab.click(css("input[aria-label^='Tick “{name}”']")) }
+}
+
+pub fn confirm_cut(tab: BrowserTab) {
+  tab.click("Mark the ticked panes cut")
+  tab.click("Mark as cut")
+}
+
+test "she marks three cut after one question, and gets a page of just those, which lasts" {
+  play(() => {
+    bench = five_to_cut()
+    (tab, since) = (bench.gil.open_tab(list_address), checkpoint())
+    tick(tab, ["Bathroom", "Larder", "Kitchen", "Landing", "Larder"])
+    tab.click("Mark the ticked panes cut")
+    expect tab.is_visible("Mark 3 panes as cut?")
+    tab.click("Cancel")
+    expect bench.still_to_cut().size == 5
+
+    _ = bench.gil.send(Server.workshop.write_note(bench.id("Kitchen"), Edit.of("", "Paid.")))
+    wait(2s)
+    confirm_cut(tab)
+    expect mail_to("ann", since).size == 2 and mail_to("bo", since).size == 1
+    expect bench.still_to_cut() == ["Larder", "Back door"]
+    to_take: List<Text> = [
+      "4 mm clear 2 panes, 0.97 m²",
+      "ann Landing 997 × 497",
+      "ann Kitchen 597 × 797",
+      "4 mm patterned 1 pane, 0.13 m²",
+      "bo Bathroom 500 × 250",
+    ]
+    expect text_of(tab, "h1") == "To the table" and lines(tab) == to_take
+
+    cut_now(bench.gil, bench.id("Larder"))
+    tab.reload()
+    expect lines(tab) == to_take
+    kill()
+    start([])
+    tab.reload()
+    expect lines(tab) == to_take and not tab.screen().contains("Paid.")
+    expect text_of(bench.ann.open_tab(tab.address()), "h1")
+      == "You don't have permission to do that."
+  })
+}
+
+test "a ticked pane that changes stops them all, even if it leaves the list, until it's unticked" {
+  play(() => {
+    bench = five_to_cut()
+    (other, larder) = (signed_in("admin"), bench.id("Larder"))
+    tab = bench.gil.open_tab(list_address)
+    tick(tab, ["Kitchen", "Larder", "Bathroom"])
+    is_asking = each(false, true)
+    if is_asking { tab.click("Mark the ticked panes cut") }
+    match each(0..3) {
+      0 => {
+        other.send(Server.bench.withdraw_approval(seen_now(other, larder)))
+        wait(2s)
+        approve_now(other, larder, glass: :clear_6)
+      }
+      1 => bench.ann.send(Server.panes.cancel(larder))
+      else => cut_now(other, larder)
+    }
+
+    wait(2s)
+    before = bench.still_to_cut()
+    if is_asking { tab.click("Mark as cut") } else { confirm_cut(tab) }
+    expect text_of(tab, ".form-error")
+      == "Nothing was cut, because “Larder” for ann has changed since you ticked it."
+    expect bench.still_to_cut() == before
+    expect text_of(tab, ".changed span") == "Changed since you ticked: “Larder” for ann."
+
+    wait(1s)
+    tab.click("Untick what has changed")
+    confirm_cut(tab)
+    expect text_of(tab, "tbody td:nth-child(2)") == "Kitchen | Bathroom"
+  })
+}
+
+test "a reload takes the ticks off, so none comes back on a pane that has changed" {
+  play(() => {
+    tab = five_to_cut().gil.open_tab(list_address)
+    tick(tab, ["Kitchen"])
+    expect tab.is_visible("1 ticked")
+    tab.reload()
+    expect tab.is_visible("0 ticked") and tab.count(css("input:checked")) == 0
+  })
+}
+
+test "a batch is cut once, and she gets its page, whatever the network does" {
+  play(() => {
+    bench = five_to_cut()
+    (tab, since) = (bench.gil.open_tab(list_address), checkpoint())
+    tick(tab, ["Kitchen", "Landing"])
+    tab.set_network(each(:lost_request(1), :lost_reply(1), :repeat(5s)))
+    confirm_cut(tab)
+    expect mail_to("ann", since).size == 2
+    expect text_of(tab, "h1, h2") == "To the table | 4 mm clear 2 panes, 0.97 m²"
+  })
+}
+
+test "the list isn't in pages, and no ticks or 51 are refused before she's asked" {
+  set_time_limit(120s)
+  play(() => {
+    gil = glazier()
+    approve_flats(gil, joined("ann"), 51)
+    tab = gil.open_tab(list_address)
+    tab.click("Mark the ticked panes cut")
+    expect text_of(tab, ".form-error") == "Tick from 1 to 50 panes."
+    for flat in 0..51 { tick(tab, ["Flat {flat}"]) }
+    tab.click("Mark the ticked panes cut")
+    expect text_of(tab, ".form-error") == "Tick from 1 to 50 panes."
+
+    tick(tab, ["Flat 7"])
+    confirm_cut(tab)
+    tab.reload()
+    expect text_of(tab, "h2") == "4 mm clear 50 panes, 23.79 m²" and lines(tab).size == 51
+  })
+}
+
+test "an address that's made up can't put a pane that isn't cut on that page, or one twice" {
+  play(() => {
+    bench = five_to_cut()
+    (kitchen, larder) = (bench.id("Kitchen"), bench.id("Larder"))
+    cut_now(bench.gil, kitchen)
+    tab = bench.gil.open_tab("/bench/to-the-table/{kitchen}/{larder}/nothing/{kitchen}")
+    expect lines(tab) == ["4 mm clear 1 pane, 0.48 m²", "ann Kitchen 597 × 797"]
+  })
+}
+
+test "that page prints with no menu or button" {
+  play(() => {
+    tab = five_to_cut().gil.open_tab(list_address)
+    tick(tab, ["Bathroom"])
+    confirm_cut(tab)
+    tab.set_printing(true)
+    printed = tab.screen().lines()[1..].join(" ")  // The first line is the address.
+    expect printed.words().list().join(" ")
+      == "To the table 4 mm patterned 1 pane, 0.13 m² Customer Pane Width × height bo Bathroom 500 × 250"
   })
 }
