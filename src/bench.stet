@@ -209,7 +209,7 @@ export mutation turn_away(
 
 // The saved pane, if it's still at that version. `State.rules` has every change add to the history,
 // so a pane that has changed is never at an earlier version again.
-spec fn pane_at(db: State, version: Version) -> Pane? {
+pub spec fn pane_at(db: State, version: Version) -> Pane? {
   pane = try db.saved_pane(version.id)
   if pane.sent == version.sent and pane.history.size == version.number { pane } else { none }
 }

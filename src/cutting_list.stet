@@ -3,7 +3,7 @@ import calls { Seen }
 import fields
 import server/backend { Staff, Tx }
 import ../share/cutting { Cutting }
-import ../share/history { Status }
+import ../share/history { Entry, Status }
 import ../share/stock { Stock }
 import ../share/ticks { check_tick_count, whose_pane }
 import ./access
@@ -59,13 +59,60 @@ export query already_cut(staff: Staff, db: State, ids: Set<Text>) -> List<Group>
 // `ticked` has each row as it was when she ticked it. They're cut in one change, so all are saved
 // or none is.
 export mutation mark_all_cut(staff: Staff, edit db: State, edit tx: Tx, ticked: List<Piece>) {
+  claim succeeds
+    == (1 <= ticked.size <= 50
+      and are_distinct(ticked)
+      and every piece in ticked { is_as_ticked(old db, piece) })
+  claim if succeeds {
+    every piece in ticked {
+      db.saved_pane(piece.version.id)?.stage == :cut(piece.cutting)
+    }
+  }
+
+  claim if succeeds { cut_just(old db, db, ticked, tx.now) }
+
   check_tick_count(ticked.size)
   changed = ticked.filter(it => find_piece(staff, db, it.version.id, :approved) != it)
   if not changed.is_empty() { fail calls.invalid(none_was_cut(changed)) }
 
-  // A pane that's given twice is refused here, since it's locked by then.
-  for piece in ticked {
+  spec at_first = db
+  spec now = tx.now
+  for done, piece in ticked {
+    invariant tx.now == now and are_distinct(ticked[..done])
+    invariant cut_just(at_first, db, ticked[..done], now)
+
+    // A pane that's given twice is refused here, since it's locked by then.
     bench.mark_cut(staff, edit db, edit tx, Seen.of(piece.version))
+  }
+}
+
+spec fn are_distinct(pieces: [Piece]) -> Bool {
+  every j in 0..pieces.size {
+    every i in 0..j { pieces[i].version.id != pieces[j].version.id }
+  }
+}
+
+spec fn is_as_ticked(db: State, piece: Piece) -> Bool {
+  bench.pane_at(db, piece.version) is some(pane)
+    and pane.stage == :approved(piece.cutting)
+    and piece.name == pane.details.name
+    and piece.customer == pane.contact.name
+    and piece.needs_safety_glass == pane.details.needs_safety_glass()
+}
+
+// Whether each of these panes has been cut as it was approved, and no other has changed.
+pub spec fn cut_just(before: State, after: State, pieces: [Piece], now: Moment) -> Bool {
+  identical(after.names, before.names) and every id: Text {
+    if pieces.any(it => it.version.id == id) {
+      after.panes.row(id)?.owner == before.panes.row(id)?.owner
+        and before.saved_pane(id) is some(was)
+        and was.stage is :approved(cutting)
+        and after.saved_pane(id) is some(pane)
+        and identical(pane, Pane { ..was, stage: :cut(cutting), history: pane.history })
+        and identical(pane.history, was.history + [Entry { at: now, event: :cut }])
+    } else {
+      identical(after.panes.row(id), before.panes.row(id))
+    }
   }
 }
 

@@ -12,6 +12,7 @@ import ../share/stock { Stock }
 import ./access
 import ./account
 import ./bench { Version }
+import ./cutting_list { Piece }
 import ./pane { Pane, Step }
 import ./pane_mail
 import ./panes { NewPane, Reading }
@@ -253,6 +254,28 @@ pub fn decision_tells_nobody_else(
   claim look_alike(old db, db, customer)
 
   decide(staff, edit db, edit tx, seen, decision)
+}
+
+// She may have ticked other people's panes as well, and different ones in each store.
+pub fn batch_tells_no_more(
+  edit a: State,
+  edit b: State,
+  edit tx: Tx,
+  staff: Staff,
+  customer: Text,
+  in_a: List<Piece>,
+  in_b: List<Piece>,
+) {
+  proved require look_alike(a, b, customer)
+  proved require every id: Text {
+    a.pane_of(customer, id) is none
+      or in_a.any(it => it.version.id == id) == in_b.any(it => it.version.id == id)
+  }
+
+  claim if succeeds { look_alike(a, b, customer) }
+
+  cutting_list.mark_all_cut(staff, edit a, edit tx, in_a)
+  cutting_list.mark_all_cut(staff, edit b, edit tx, in_b)
 }
 
 pub type WorkshopCall = write_note(Text, Edit<Note>) | set_usual_clearance(Edit<Clearance>)

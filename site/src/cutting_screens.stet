@@ -32,6 +32,7 @@ view CuttingList() at "/bench/cutting-list" in Shell {
   }
 
   <title>"Cutting list"</title>
+
   // A tick that was put back after a reload would be for the pane as it is then.
   <main class="flow" data-never-store="">
     <hgroup>

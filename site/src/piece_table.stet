@@ -38,6 +38,7 @@ pub view GroupTable(group: Group, customer: view(Piece) = view(piece) { "{piece.
 
 view PaneName(piece: Piece) {
   "{piece.name}"
+
   // In any other group, the glass already allows for that.
   if piece.needs_safety_glass and piece.cutting.glass is none {
     <small class="warning">"Needs safety glass"</small>
