@@ -70,12 +70,24 @@ test "nor what has become of someone else's pane since it was approved" with sce
 }
 
 // What may happen to a pane once it's approved.
-pub type Sequel = still_approved | cut | withdrawn | sent_back | changed | cancelled | turned_away
+pub type Sequel =
+  | still_approved
+  | cut
+  | cut_from_list
+  | withdrawn
+  | sent_back
+  | changed
+  | cancelled
+  | turned_away
 
 pub fn follow_approval(gil: TestClient, customer: TestClient, id: Str, sequel: Sequel) {
   match sequel {
     :still_approved => {}
     :cut => cut_now(gil, id)
+    :cut_from_list => {
+      ticked = gil.send(Server.cutting_list.to_cut()).flat_map(group => group.pieces)
+      gil.send(Server.cutting_list.mark_all_cut(ticked))
+    }
     :withdrawn => gil.send(Server.bench.withdraw_approval(seen_now(gil, id)))
     :sent_back => send_back_now(gil, id, :top)
     :changed => measure_again(customer, id, :left, 790)
@@ -88,6 +100,7 @@ pub fn follow_approval(gil: TestClient, customer: TestClient, id: Str, sequel: S
 // two_worlds that checks the replies, which may be refusals.
 pub fn ask_about(outsider: TestClient, id: Str) {
   _ = outsider.post_call(Server.panes.one(id))
+  _ = outsider.post_call(Server.cutting_list.already_cut(Set.of([Text(id)])))
   for length in [Length(500), kitchen.bottom] {
     seen = Seen.of(Reading { pane_id: id, line: :bottom, length, remeasure: none })
     _ = outsider.post_call(Server.panes.measure(seen, kitchen.bottom))

@@ -1,13 +1,15 @@
 #!/usr/bin/env python3
-"""Takes 2,200 panes through the built server, kills it, and checks that the bench is as it was."""
+"""Takes 2,400 panes through the built server, kills it, and checks that the bench is as it was."""
 import json
 import os
 import subprocess
 import time
+import urllib.error
 import urllib.request
 
 PANES = 2000
 TURNED_AWAY = 200  # the most that one account can have in a day
+BATCHES, MOST_TICKED = 4, 50  # together, the most that one account can have waiting
 LONGEST_MESSAGE = "é" * 1000
 READINGS = dict(
     top=602, across_middle=601, bottom=600, left=800, down_middle=799, right=801,
@@ -52,11 +54,34 @@ def send_approve_and_cut(number):
     call("bench/mark_cut", seen=dict(seen, number=2))
 
 
+def to_cut():
+    return [piece for group in call("cutting_list/to_cut") for piece in group["pieces"]]
+
+
+def cut_in_batches():
+    """Returns the ids in the last batch."""
+    for number in range(BATCHES * MOST_TICKED):
+        call("bench/approve", seen=send(f"{number:03}" + "🪟" * 57), shown=SIZE)
+    for _ in range(BATCHES):
+        ticked = to_cut()[:MOST_TICKED]
+        call("cutting_list/mark_all_cut", ticked=ticked)
+    assert to_cut() == []
+
+    try:
+        call("cutting_list/mark_all_cut", ticked=ticked)
+        raise SystemExit("A batch was cut twice.")
+    except urllib.error.HTTPError as refusal:
+        reply = json.dumps(json.load(refusal), ensure_ascii=False)
+        assert all(piece["name"] in reply for piece in ticked)
+    return [piece["version"]["id"] for piece in ticked]
+
+
 server = start()
 try:
     call("account/sign_in", email="gil@example.com", password="a-long-password")
     for number in range(PANES):
         send_approve_and_cut(number)
+    last_batch = cut_in_batches()
     for _ in range(TURNED_AWAY):
         call("bench/turn_away", seen=send("Junk"), message=LONGEST_MESSAGE)
     server.kill()
@@ -66,8 +91,13 @@ try:
     began = time.monotonic()
     cut = call("bench/tray", status="cut")["panes"]
     print(f"The tray of {len(cut)} cut panes took {time.monotonic() - began:.2f} s.")
-    assert len(cut) == PANES
+    assert len(cut) == PANES + BATCHES * MOST_TICKED
     assert all(pane["cutting"] == SIZE for pane in cut)
+
+    # The server doesn't draw a glazier's screens, so this only shows that the address isn't too long.
+    browser.open(f"{URL}/bench/to-the-table/{'/'.join(last_batch)}", timeout=60)
+    [group] = call("cutting_list/already_cut", ids=last_batch)
+    assert len(group["pieces"]) == MOST_TICKED and group["area"] == 23.76
 
     junk = call("bench/tray", status="cancelled")["panes"]
     assert [pane["status"] for pane in junk] == ["turned_away"] * TURNED_AWAY
