@@ -31,7 +31,7 @@ The proofs take Stet's store, accounts and page runtime on trust, and say nothin
 - A customer's answer counts only for the reading and the circle that they saw.
 - A sent pane is saved with its sender's own address. It's refused if they already have 200 real panes waiting. Which other panes count toward that limit is only tested. The limit is for each account only, and anyone can open more accounts.
 
-**Panes that are ticked together** (src/cutting_list.stet). The call succeeds just when it's given 1 to 50 different panes, each still approved at the version, size and glass that it's given. Each is then cut, and no other pane changes. That a refused call saves nothing rests on Stet's store. That the page sends each pane as it was when she ticked it, and that a refusal names the right ones, are only tested.
+**Panes that are ticked together** (src/cutting_list.stet). The call succeeds just when it's given 1 to 50 different panes, each still approved and just as its row has it, with the same version, size and glass. Each is then cut, and no other pane changes. That a refused call saves nothing rests on Stet's store. That the page sends each pane as it was when she ticked it, and that a refusal names the right ones, are only tested.
 
 **The size and the glass that she approves.** The page sends the size and the glass that its card holds, nothing else on the page can approve, and the server saves those or nothing. That the card draws that value is only tested, since no claim can say what's drawn. It's also proved that the page marks glass cut, singly or from the list, or cancels a pane only after a confirmation. That it asks before turning a pane away is only tested. A sheet is only complete with all eight lengths, each under its own line. Getting those lengths from what was typed is only tested.
 

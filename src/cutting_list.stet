@@ -78,7 +78,6 @@ export mutation mark_all_cut(staff: Staff, edit db: State, edit tx: Tx, ticked: 
   spec at_first = db
   spec now = tx.now
   for done, piece in ticked {
-    invariant tx.now == now and are_distinct(ticked[..done])
     invariant cut_just(at_first, db, ticked[..done], now)
 
     // A pane that's given twice is refused here, since it's locked by then.
