@@ -1,8 +1,7 @@
 # Notes
 
 ## Open questions
-- Should an older approved pane that asked for "Toughened or laminated" be approved again before it's cut? Its glass isn't recorded, so nothing can check it. For now it can be marked cut, and the cutting list says beside it that it needs safety glass.
-- Should she be able to find a batch's page again once she has left it? For now only its address leads there, as from the browser's history or a bookmark.
+- She asked to change any ticked panes to any of her five glasses, but a pane that needs safety glass is never approved in ordinary glass. That rule stands, so such a change is refused whole, and names those panes. Is that what she wants, or should the rest be changed without them?
 
 ## Rules that always hold
 Who may see and do what:
@@ -11,7 +10,7 @@ Who may see and do what:
 - A customer never sees the glazier's notes, her clearance or a cutting size, even if their pane is turned away.
 - A pane is sent in its sender's own name, and never changes hands.
 - Only its customer can change a pane's readings or details, or cancel it. The glazier can't.
-- Only a glazier can send a reading back, approve a pane, mark it cut or turn it away.
+- Only a glazier can send a reading back, approve a pane, change its glass, mark it cut or turn it away.
 - Only a glazier can see the cutting list, or the page of panes that were cut together.
 - Only a glazier can write notes, set the usual clearance or load the samples.
 - An admin is a glazier who can also give out roles. Joining only ever makes a customer.
@@ -25,11 +24,13 @@ A pane's life:
 - A new pane has a place. Once a pane has one, it can be changed but never taken away.
 - Every new approval has a glass, and losing the approval drops it.
 - A pane that needs safety glass is never approved or cut in ordinary glass. It needs it if it's in a door, within 300 mm of one or starts less than 800 mm above the floor, or if its customer asked for "Toughened or laminated".
+- Only an approved pane has its glass changed, and it's then approved in the new glass. That changes no size, clearance, reading or detail, and touches no pane that she didn't tick.
+- Panes whose glass is changed together all end up in the glass that she picked, or none is changed.
 - Only an approved pane is marked cut, and at the size and in the glass that were approved.
 - Panes that are ticked together are all cut, each as she saw it when she ticked it, or none is.
 - Once the glass is marked cut, the figures, the place and the glass lock. Nobody can change them, not even the glazier.
 - A pane that's cut is never turned away. Turning one away leaves its readings as they were.
-- The glazier never approves, cuts or turns away a pane that has changed since she saw it.
+- The glazier never approves, cuts, turns away or changes the glass of a pane that has changed since she saw it.
 - The size and the glass on her screen when she presses Approve are the ones that are saved.
 - Every change to a pane adds to its history, which is never rewritten.
 - A real pane is never removed. One that's cancelled or turned away stays on both lists, and never changes again.
@@ -57,7 +58,7 @@ After sending:
 
 On the bench:
 - The clearance is 1 to 20 mm, and comes off the width once and the height once. The usual one starts at 3 mm, and she can use another for any pane. Changing it leaves approved sizes alone.
-- She stocks, in order, 4 mm clear, 6 mm clear, 4 mm patterned, 6.4 mm clear laminated and 6.4 mm frosted laminated. The last two are safety glass, and are all that's offered for a pane that needs it.
+- She stocks, in order, 4 mm clear, 6 mm clear, 4 mm patterned, 6.4 mm clear laminated and 6.4 mm frosted laminated. The last two are safety glass, and are all that's offered when she approves a pane that needs it.
 - Her screen starts on 4 mm clear for "Clear" and 4 mm patterned for "Frosted or patterned", or on the matching laminated if safety glass is needed. It starts on clear laminated for "Toughened or laminated", and on nothing for "Not sure".
 - A glass that she has picked stays while the readings change. Her screen starts afresh if the customer changes the place or the kind of glass, or if her approval is lost.
 - While a pane is approved or cut, her list and both of its screens name its glass. Otherwise her list gives the kind that was asked for.
@@ -78,11 +79,19 @@ The cutting list:
 - It opens from To cut, and has every approved pane on one page, samples too. They're grouped by glass in stock order, with no empty groups. In a group the largest area comes first, and then the earliest sent.
 - A group's heading has its count, and its total area in square metres to two decimals, rounded once, with halves up.
 - She ticks 1 to 50 panes, and marks them cut after one confirmation. Each is cut and mailed as if she'd done it singly.
-- A tick stays even if its pane changes or leaves the list. Marking them cut is then refused, and names each such pane as it was when she ticked it. The list warns her of them as soon as it hears, and has a button that unticks just those. A note isn't a change.
+- A tick stays even if its pane changes or leaves the list. Marking them cut or changing their glass is then refused, and names each such pane as it was when she ticked it. The list warns her of them as soon as it hears, and has a button that unticks just those. A change of glass is a change, even if it's changed back, and a note isn't.
 - A reload, or leaving the list, takes every tick off.
-- She's then shown those panes alone, laid out the same way. That page lasts, prints without menus, buttons or notes, and never lists a pane that isn't cut.
+- Once they're marked cut, she's shown those panes alone, laid out the same way. Only its address leads back to that page. It lasts, prints without menus, buttons or notes, and never lists a pane that isn't cut.
+
+Changing the glass:
+- On the cutting list she ticks 1 to 50 panes from any groups, presses "Change their glass", picks one of all five glasses and confirms. None is preselected, even the second time.
+- She then stays on the list, with nothing ticked. If she backs out or is refused, nothing changes and her ticks stay. Once she has confirmed, she can't back out while it's being sent.
+- Ordinary glass is refused if any ticked pane needs safety glass, and each such pane is named.
+- Each pane's history gains one entry, such as "Glass changed to 6 mm clear", which its customer sees too. Nobody is mailed.
+- A pane that's already in that glass is left alone, with no entry. It still counts toward the 50, and still stops the rest if it has changed since she ticked it.
 
 Older panes:
 - One that was sent before the form asked for a place reads "Not asked" until its customer answers, which they needn't do to change other details. Her screen for it warns her, but that alone doesn't call for safety glass.
 - Answering is a change like any other, so it withdraws an approval.
-- One that was approved or cut with no glass stays so, and says "Glass not recorded". That's the cutting list's last group. It can be marked cut, and its letter then names no glass.
+- One that was approved or cut with no glass says "Glass not recorded". That's the cutting list's last group, and changing its glass there gives it one like any other.
+- It can be marked cut as it is, and its letter then names no glass. That goes even for one that asked for "Toughened or laminated", though the list says beside it that it needs safety glass.
