@@ -2,6 +2,7 @@
 // cutting size, a clearance or a note of the glazier's.
 import ./details { Message }
 import ./readings { Length, Line }
+import ./stock { Stock }
 
 pub type Status = checking | remeasuring | approved | cut | cancelled | turned_away
 
@@ -31,5 +32,6 @@ pub type Event =
   | cut
   | cancelled
   | turned_away(message: Message)
+  | glass_changed(glass: Stock)
 
 pub data Entry { at: Moment, event: Event }

@@ -152,9 +152,7 @@ pub fn Pane.approve(edit self, clearance: Clearance, glass: Stock, now: Moment) 
     fail calls.invalid("This pane can't be approved while a reading is out to be measured again.")
   }
 
-  if not glass.suits(@details) {
-    fail calls.invalid("This pane needs safety glass, so it can't be approved in {glass.title}.")
-  }
+  @check_suits(glass)
 
   @record(:approved, now)
   @stage = :approved(propose(@readings, clearance, glass))
@@ -168,6 +166,25 @@ pub fn Pane.withdraw_approval(edit self, now: Moment) {
   if @stage is not :approved(_) { fail calls.invalid("This pane isn't approved.") }
 
   @reopen([], now)
+}
+
+// The approval stands, so the size isn't worked out again.
+pub fn Pane.change_glass(edit self, glass: Stock, now: Moment) {
+  claim succeeds == (old @stage is :approved(_) and glass.suits(old @details))
+  claim if succeeds and old @stage is :approved(cutting) {
+    @stage == :approved(Cutting { ..cutting, glass })
+  }
+
+  claim @readings == old @readings and @details == old @details
+  claim if old @cutting()?.glass == glass { identical(self, old self) }
+
+  @check_unfinished()
+  :approved(cutting) = copy @stage else fail calls.invalid("This pane isn't approved.")
+  @check_suits(glass)
+  if cutting.glass == glass { return }
+
+  @record(:glass_changed(glass), now)
+  @stage = :approved(Cutting { ..cutting, glass })
 }
 
 pub fn Pane.mark_cut(edit self, now: Moment) {
@@ -206,6 +223,7 @@ pub type Step =
   | uncircle(Line)
   | approve(Clearance, Stock)
   | withdraw_approval
+  | change_glass(Stock)
   | mark_cut
   | turn_away(Message)
 
@@ -218,6 +236,7 @@ fn Pane.take_step(edit self, step: Step, now: Moment) {
     :uncircle(line) => @uncircle(line, now)
     :approve(clearance, glass) => @approve(clearance, glass, now)
     :withdraw_approval => @withdraw_approval(now)
+    :change_glass(glass) => @change_glass(glass, now)
     :mark_cut => @mark_cut(now)
     :turn_away(message) => @turn_away(message, now)
   }
@@ -239,6 +258,12 @@ pub fn Pane.check_unfinished(self) {
 
   if @stage is :cancelled { fail calls.invalid("This pane has been cancelled.") }
   if @stage is :turned_away { fail calls.invalid("This pane has been turned away.") }
+}
+
+fn Pane.check_suits(self, glass: Stock) {
+  if not glass.suits(@details) {
+    fail calls.invalid("This pane needs safety glass, so it can't be approved in {glass.title}.")
+  }
 }
 
 fn Pane.reopen(edit self, take remeasures: List<Remeasure>, now: Moment) {

@@ -82,6 +82,23 @@ test "saving what's already there isn't a change" {
   expect pane == approved_pane()
 }
 
+test "a change of glass keeps the size and the clearance, and the same glass isn't a change" {
+  var pane = new_pane()
+  pane.approve(5, :clear_4, now)
+  for _ in 0..2 { pane.change_glass(:clear_6, now) }
+  expect pane.stage == :approved(Cutting { width: 595, height: 794, clearance: 5, glass: :clear_6 })
+  expect events(pane) == [Event.sent, :approved, :glass_changed(:clear_6)]
+}
+
+test "a change of glass doesn't approve a pane, or put ordinary glass in a door" {
+  var pane = each(new_pane(), circled_pane())
+  expect pane.change_glass(:clear_6, now) fails e and e.message == "This pane isn't approved."
+
+  var door = Pane { ..new_pane(), details: named("Back door", place: :door) }
+  door.approve(3, :clear_laminated, now)
+  expect door.change_glass(:clear_6, now) fails e and e.message.contains("needs safety glass")
+}
+
 test "turning a pane away takes off its circles or its approval, and leaves its readings" {
   var pane = each(new_pane(), circled_pane(), approved_pane())
   earlier = events(pane)

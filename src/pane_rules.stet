@@ -15,7 +15,12 @@ pub fn Change.alters_figures(self) -> Bool {
 pub fn Change.cancels(self) -> Bool { @after.stage is :cancelled and @before.stage != @after.stage }
 
 pub fn Change.approves(self) -> Bool {
-  @after.stage is :approved(_) and @before.stage != @after.stage
+  @after.stage is :approved(_) and @before.stage is not :approved(_)
+}
+
+// Whether an approval stands, but isn't as it was. The rules only let that be a change of glass.
+pub fn Change.amends_approval(self) -> Bool {
+  @after.stage is :approved(_) and @before.stage is :approved(_) and @before.stage != @after.stage
 }
 
 pub fn Change.cuts(self) -> Bool { @after.stage is :cut(_) and @before.stage != @after.stage }
@@ -78,6 +83,12 @@ pub fn Change.approves_the_proposed_size(self) -> Bool {
 pub fn Change.approves_a_glass(self) -> Bool {
   :approved(cutting) = @after.stage else return true
   not @approves() or cutting.glass is not none
+}
+
+pub fn Change.amends_only_the_glass(self) -> Bool {
+  (:approved(was), :approved(cutting)) = (@before.stage, @after.stage) else return true
+  (cutting.width, cutting.height, cutting.clearance) == (was.width, was.height, was.clearance)
+    and (cutting.glass is not none or was.glass is none)
 }
 
 pub fn Change.cuts_only_as_approved(self) -> Bool {

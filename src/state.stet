@@ -148,6 +148,10 @@ pub State is saved_state.Stored {
     kept_by_glazier = tx.keeps_rule("only a glazier can send back, approve or cut", by_glazier)
     proved require kept_by_glazier
 
+    may_amend = all_pane_changes(before, after, (_, it) => is_glazier or not it.amends_approval())
+    kept_may_amend = tx.keeps_rule("only a glazier can change the glass", may_amend)
+    proved require kept_may_amend
+
     may_turn_away = all_pane_changes(before, after, (_, it) => is_glazier or not it.turns_away())
     kept_may_turn_away = tx.keeps_rule("only a glazier can turn a pane away", may_turn_away)
     proved require kept_may_turn_away
@@ -187,6 +191,11 @@ pub State is saved_state.Stored {
     with_glass = all_pane_changes(before, after, (_, it) => it.approves_a_glass())
     kept_with_glass = tx.keeps_rule("every new approval has a glass", with_glass)
     proved require kept_with_glass
+
+    only_glass = all_pane_changes(before, after, (_, it) => it.amends_only_the_glass())
+    kept_only_glass =
+      tx.keeps_rule("an approval that stands can only be given another glass", only_glass)
+    proved require kept_only_glass
 
     as_approved = all_pane_changes(before, after, (_, it) => it.cuts_only_as_approved())
     kept_as_approved = tx.keeps_rule("glass is cut only as it was approved", as_approved)

@@ -191,6 +191,42 @@ test "a pane that needs safety glass never has ordinary glass" {
   }
 }
 
+fn reglazed(pane: Pane, glass: Stock) -> Pane {
+  with_event(in_glass(pane, glass), :glass_changed(glass))
+}
+
+test "only a glazier can change the glass" {
+  before = in_glass(approved_pane(), each(none, some(Stock.clear_4)))
+  expect broken_by_saving("gil", before, reglazed(before, :clear_6)) is none
+  expect broken_by_saving(each("ann", "bo"), before, reglazed(before, :clear_6))
+    == "only a glazier can change the glass"
+}
+
+test "an approval that stands can only be given another glass" {
+  amended = each(
+    Cutting { width: 596, height: 796, clearance: 3, glass: :clear_6 },
+    Cutting { width: 597, height: 795, clearance: 3, glass: :clear_6 },
+    Cutting { width: 597, height: 796, clearance: 4, glass: :clear_6 },
+    Cutting { width: 596, height: 795, clearance: 4, glass: :clear_4 },
+    Cutting { width: 597, height: 796, clearance: 3, glass: none },
+  )
+  after = Pane { ..reglazed(approved_pane(), :clear_6), stage: :approved(amended) }
+  expect broken_by_saving("gil", approved_pane(), after)
+    == "an approval that stands can only be given another glass"
+}
+
+test "a change of glass is no way round the rules for readings, safety glass or cut glass" {
+  changed = Private("gil", widened(reglazed(approved_pane(), :clear_6)))
+  expect broken_rule("gil", approved_pane(), db => db.panes.put("sample-1", changed))
+    == "any later change withdraws approval"
+
+  door = Pane { ..approved_pane(), details: named("Kitchen", place: :door) }
+  before = in_glass(door, each(none, some(Stock.clear_laminated)))
+  expect broken_by_saving("gil", before, reglazed(before, :clear_6))
+    == "a pane that needs safety glass never has ordinary glass"
+  expect broken_by_saving("gil", cut_pane(), reglazed(cut_pane(), :clear_6)) is not none
+}
+
 test "the glass that was approved is the one that's cut, and then it locks" {
   other = in_glass(cut_pane(), each(none, some(Stock.clear_6)))
   expect broken_by_saving("gil", approved_pane(), other) == "glass is cut only as it was approved"

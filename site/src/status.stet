@@ -64,6 +64,7 @@ fn in_words(event: Event) -> Text {
     :uncircled(line) => "{line.letter} no longer needs measuring again"
     :approved => "Approved"
     :approval_withdrawn => "Approval withdrawn"
+    :glass_changed(glass) => "Glass changed to {glass.title}"
     :cut => "Glass cut"
     :cancelled => "Cancelled"
     :turned_away(message) if message.is_blank() => "Turned away"
