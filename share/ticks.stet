@@ -1,4 +1,4 @@
-// How many panes can be marked cut together.
+// How many panes can be marked cut, or have their glass changed, together.
 import calls
 
 pub fn check_tick_count(count: Int) {

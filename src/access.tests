@@ -120,6 +120,8 @@ pub fn try_each_step(outsider: TestClient) {
   expect outsider.send(Server.bench.withdraw_approval(seen)) fails e and e.kind is :forbidden
   expect outsider.send(Server.bench.mark_cut(seen)) fails e and e.kind is :forbidden
   expect outsider.send(Server.cutting_list.mark_all_cut([])) fails e and e.kind is :forbidden
+  expect outsider.send(Server.cutting_list.change_glass([], :clear_6)) fails e
+    and e.kind is :forbidden
   expect outsider.send(Server.bench.turn_away(seen, "")) fails e and e.kind is :forbidden
   expect outsider.send(Server.workshop.write_note(id, Edit.of("", "Paid."))) fails e
     and e.kind is :forbidden

@@ -2,6 +2,7 @@
 import calls { Seen }
 import fields
 import server/backend { Staff, Tx }
+import server/private_rows { Private }
 import ../share/cutting { Cutting }
 import ../share/history { Entry, Status }
 import ../share/stock { Stock }
@@ -71,9 +72,7 @@ export mutation mark_all_cut(staff: Staff, edit db: State, edit tx: Tx, ticked: 
 
   claim if succeeds { cut_just(old db, db, ticked, tx.now) }
 
-  check_tick_count(ticked.size)
-  changed = ticked.filter(it => find_piece(staff, db, it.version.id, :approved) != it)
-  if not changed.is_empty() { fail calls.invalid(none_was_cut(changed)) }
+  check_ticks(staff, db, ticked, "Nothing was cut")
 
   spec at_first = db
   spec now = tx.now
@@ -83,6 +82,44 @@ export mutation mark_all_cut(staff: Staff, edit db: State, edit tx: Tx, ticked: 
     // A pane that's given twice is refused here, since it's locked by then.
     bench.mark_cut(staff, edit db, edit tx, Seen.of(piece.version))
   }
+}
+
+// This is one change too, so the panes all end up in that glass or none is changed.
+export mutation change_glass(
+  staff: Staff,
+  edit db: State,
+  edit tx: Tx,
+  ticked: List<Piece>,
+  glass: Stock,
+) {
+  check_ticks(staff, db, ticked, no_glass_changed)
+  unsuited = ticked.filter(it => it.needs_safety_glass and not glass.is_safety)
+  if not unsuited.is_empty() {
+    needs = if unsuited.size == 1 { "needs" } else { "need" }
+    fail calls.invalid("{no_glass_changed}, because {names(unsuited)} {needs} safety glass.")
+  }
+
+  for piece in ticked {
+    var found = access.any_pane(db, staff, piece.version.id)
+    found.pane.change_glass(glass, tx.now)
+    db.panes.put(piece.version.id, Private(found.owner, found.pane))
+  }
+}
+
+const no_glass_changed = "No glass was changed"
+
+// If any pane isn't as she ticked it, the refusal begins with `outcome` and names each.
+fn check_ticks(staff: Staff, db: State, ticked: [Piece], outcome: Str) {
+  check_tick_count(ticked.size)
+  changed = ticked.filter(it => find_piece(staff, db, it.version.id, :approved) != it)
+  if changed.is_empty() { return }
+
+  (has, it) = if changed.size == 1 { ("has", "it") } else { ("have", "them") }
+  fail calls.invalid("{outcome}, because {names(changed)} {has} changed since you ticked {it}.")
+}
+
+fn names(pieces: [Piece]) -> Text {
+  pieces.map(it => whose_pane(it.name, it.customer)).join(", ")
 }
 
 spec fn are_distinct(pieces: [Piece]) -> Bool {
@@ -113,12 +150,6 @@ pub spec fn cut_just(before: State, after: State, pieces: [Piece], now: Moment) 
       identical(after.panes.row(id), before.panes.row(id))
     }
   }
-}
-
-fn none_was_cut(changed: [Piece]) -> Text {
-  names = changed.map(it => whose_pane(it.name, it.customer)).join(", ")
-  (has, it) = if changed.size == 1 { ("has", "it") } else { ("have", "them") }
-  "Nothing was cut, because {names} {has} changed since you ticked {it}."
 }
 
 // In stock order, and then those whose glass wasn't recorded.

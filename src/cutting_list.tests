@@ -3,7 +3,7 @@ import calls { Edit }
 import server/scenarios { TestClient, anonymous, checkpoint, wait }
 import ../share/history { Event }
 import ./account { joined, signed_in }
-import ./bench { approve_now, cut_now, first_wins, glazier, seen_now, turn_away_now }
+import ./bench { Job, approve_now, cut_now, first_wins, glazier, seen_now, turn_away_now }
 import ./main { play }
 import ./pane_mail { mail_to }
 import ./panes { measure_again, named, seen_reading, square }
@@ -135,25 +135,31 @@ test "each ticked pane is cut and mailed as if singly, and a note doesn't stop t
   })
 }
 
-type Upset = other_glass | same_again | measured | cancelled | cut | turned_away
+type Upset = other_glass | same_again | changed_back | measured | cancelled | cut | turned_away
+
+// Someone else changes a pane of Ann's that's approved in 4 mm clear.
+fn Bench.upset(self, name: Str, upset: Upset) {
+  (other, id) = (signed_in("admin"), @id(name))
+  match upset {
+    :other_glass | :same_again => {
+      other.send(Server.bench.withdraw_approval(seen_now(other, id)))
+      approve_now(other, id, glass: if upset is :same_again { :clear_4 } else { :clear_6 })
+    }
+    :changed_back => for glass in [Stock.clear_6, :clear_4] {
+      other.send(Server.cutting_list.change_glass(@tick([name]), glass))
+    }
+    :measured => measure_again(@ann, id, :top, 801)
+    :cancelled => @ann.send(Server.panes.cancel(id))
+    :cut => cut_now(other, id)
+    :turned_away => turn_away_now(other, id)
+  }
+}
 
 test "if a ticked pane has changed in any way, none is cut or mailed, and she's told which" {
   play(() => {
     bench = five_to_cut()
-    (other, larder) = (signed_in("admin"), bench.id("Larder"))
     ticked = bench.tick(["Kitchen", "Larder", "Bathroom"])
-    upset = each(Upset.all)
-    match upset {
-      :other_glass | :same_again => {
-        other.send(Server.bench.withdraw_approval(seen_now(other, larder)))
-        approve_now(other, larder, glass: if upset is :same_again { :clear_4 } else { :clear_6 })
-      }
-      :measured => measure_again(bench.ann, larder, :top, 801)
-      :cancelled => bench.ann.send(Server.panes.cancel(larder))
-      :cut => cut_now(other, larder)
-      :turned_away => turn_away_now(other, larder)
-    }
-
+    bench.upset("Larder", each(Upset.all))
     wait(30s)
     (before, since) = (listed(bench.gil), checkpoint())
     expect bench.gil.send(Server.cutting_list.mark_all_cut(ticked)) fails e
@@ -236,5 +242,138 @@ test "a batch is cut whole or not at all, even if the server crashes or its disk
     expect bench.still_to_cut().size is 2 | 5
     same_call.send(batch)
     expect bench.still_to_cut() == ["Landing", "Back door"]
+  })
+}
+
+// ## Changing the glass
+
+pub fn Bench.job_of(self, name: Str) -> Job { @gil.send(Server.bench.job(@id(name))) }
+
+fn Bench.jobs(self) -> List<Job> { @ids.keys().map(name => @job_of(name)) }
+
+fn Bench.in_glass(self, glass: Stock) -> Text {
+  listed(@gil).filter(it => it.cutting.glass == glass).map(it => it.name).join(", ")
+}
+
+test "only a glazier can change the glass" {
+  play(() => {
+    bench = five_to_cut()
+    before = bench.jobs()
+    call = Server.cutting_list.change_glass(bench.tick(["Kitchen"]), :clear_6)
+    expect bench.ann.send(call) fails e and e.kind is :forbidden
+    expect anonymous().send(call) fails e and e.kind is :signed_out
+    expect bench.jobs() == before
+  })
+}
+
+test "ticked panes get the glass and one entry, and nothing else changes or is mailed" {
+  play(() => {
+    bench = five_to_cut()
+    var ticked = bench.tick(["Kitchen", "Landing", "Bathroom"])
+    if each(false, true) { ticked.push(copy ticked[0]) }
+    _ = bench.gil.send(Server.workshop.write_note(bench.id("Kitchen"), Edit.of("", "Paid.")))
+    (before, since) = (bench.jobs(), checkpoint())
+    bench.gil.send(Server.cutting_list.change_glass(ticked, :patterned_4))
+
+    for was in before {
+      job = bench.job_of(was.details.name)
+      var expected = copy was
+      if was.details.name is "Kitchen" | "Landing" {
+        expected.cutting = was.cutting.map(it => Cutting { ..it, glass: :patterned_4 })
+        expected.history.push(Entry { ..job.history[2], event: :glass_changed(:patterned_4) })
+        expected.version.number = 3
+      }
+
+      expect job == expected
+    }
+
+    expect mail_to("ann", since).is_empty() and mail_to("bo", since).is_empty()
+  })
+}
+
+test "if a ticked pane has changed, even one that's in that glass, no glass is changed" {
+  play(() => {
+    bench = five_to_cut()
+    ticked = bench.tick(["Kitchen", "Larder", "Bathroom"])
+    bench.upset("Larder", each(Upset.all))
+    before = bench.jobs()
+    for glass in [Stock.clear_4, :clear_6] {
+      expect bench.gil.send(Server.cutting_list.change_glass(ticked, glass)) fails e
+        and e.message
+          == "No glass was changed, because “Larder” for ann has changed since you ticked it."
+    }
+
+    expect bench.jobs() == before
+  })
+}
+
+test "ordinary glass is refused for them all if any needs safety glass, and each is named" {
+  play(() => {
+    bench = five_to_cut()
+    porch = bench.ann.send(Server.panes.send(named("Porch", :safety), square(300, 300)))
+    approve_now(bench.gil, porch, glass: :frosted_laminated)
+    (ticked, before) = (bench.tick(["Kitchen", "Back door", "Porch"]), listed(bench.gil))
+    for glass in [Stock.clear_4, :clear_6, :patterned_4] {
+      expect bench.gil.send(Server.cutting_list.change_glass(ticked, glass)) fails e
+        and e.message
+          == "No glass was changed, because “Back door” for bo, “Porch” for ann need safety glass."
+    }
+
+    disguised = ticked.map(it => Piece { ..it, needs_safety_glass: false })
+    expect bench.gil.send(Server.cutting_list.change_glass(disguised, :clear_6)) fails e
+      and e.kind is :invalid
+    expect listed(bench.gil) == before
+
+    bench.gil.send(Server.cutting_list.change_glass(ticked, :frosted_laminated))
+    expect bench.in_glass(:frosted_laminated) == "Back door, Kitchen, Porch"
+  })
+}
+
+test "a change of glass takes 50 ticks, and refuses none or 51" {
+  set_time_limit(120s)
+  play(() => {
+    gil = glazier()
+    approve_flats(gil, joined("ann"), 51)
+    all = listed(gil)
+    for count in [0, 51] {
+      expect gil.send(Server.cutting_list.change_glass(all[..count].list(), :clear_6)) fails e
+        and e.message == "Tick from 1 to 50 panes."
+    }
+
+    gil.send(Server.cutting_list.change_glass(all[..50].list(), :clear_6))
+    groups = gil.send(Server.cutting_list.to_cut())
+    expect groups.size == 2 and groups[0].pieces == all[50..]
+    expect groups[1].glass is some(:clear_6) and groups[1].pieces.size == 50
+  })
+}
+
+test "if a change of glass races a cut or another change of glass, exactly one of them wins" {
+  play(() => {
+    bench = five_to_cut()
+    (other, overlapping) = (signed_in("admin"), bench.tick(["Larder", "Bathroom"]))
+    rival = if each(true, false) {
+      other.new_call(Server.cutting_list.mark_all_cut(overlapping))
+    } else {
+      other.new_call(Server.cutting_list.change_glass(overlapping, :clear_laminated))
+    }
+
+    change = Server.cutting_list.change_glass(bench.tick(["Kitchen", "Larder"]), :clear_6)
+    is_changed = first_wins([bench.gil.new_call(change), rival])
+    expect (bench.in_glass(:clear_6), bench.in_glass(:patterned_4))
+      == if is_changed { ("Kitchen, Larder", "Bathroom") } else { ("", "") }
+  })
+}
+
+test "the glass is changed for all or none, and once, even if the server crashes or its disk fails" {
+  set_time_limit(120s)
+  play(() => {
+    bench = five_to_cut()
+    change = Server.cutting_list.change_glass(bench.tick(["Kitchen", "Bathroom"]), :clear_6)
+    same_call = bench.gil.with_header("idempotency-key", "first-change")
+    _ = simulate(() => same_call.post_call(change))
+    expect bench.in_glass(:clear_6) is "" | "Kitchen, Bathroom"
+    same_call.send(change)
+    expect bench.in_glass(:clear_6) == "Kitchen, Bathroom"
+      and bench.job_of("Kitchen").history.size == 3
   })
 }
