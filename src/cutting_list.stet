@@ -95,8 +95,7 @@ export mutation change_glass(
   check_ticks(staff, db, ticked, no_glass_changed)
   unsuited = ticked.filter(it => it.needs_safety_glass and not glass.is_safety)
   if not unsuited.is_empty() {
-    needs = if unsuited.size == 1 { "needs" } else { "need" }
-    fail calls.invalid("{no_glass_changed}, because {names(unsuited)} {needs} safety glass.")
+    fail calls.invalid("{no_glass_changed}, because safety glass is needed in {names(unsuited)}.")
   }
 
   for piece in ticked {

@@ -12,7 +12,6 @@ import ./workshop
 
 with scenarios
 
-// Ann has three panes in 4 mm clear, and Bo has one in patterned and one in laminated.
 pub data Bench {
   gil: TestClient,
   ann: TestClient,
@@ -20,24 +19,32 @@ pub data Bench {
   ids: Map<Text, Text>,  // by name
 }
 
-pub fn five_to_cut() -> Bench {
+// Ann has three panes in 4 mm clear, and Bo has one in patterned.
+pub fn four_to_cut() -> Bench {
   (gil, ann, bo) = (glazier(), joined("ann"), joined("bo"))
   var ids = Map<Text, Text>()
   for (customer, details, readings) in [
     (ann, named("Kitchen"), square(600, 800)),
     (ann, named("Larder"), square(800, 600)),
     (ann, named("Landing"), square(1000, 500)),
-    (bo, named("Bathroom"), square(503, 253)),
-    (bo, named("Back door", place: :door), square(500, 1200)),
+    (bo, named("Bathroom", :obscured), square(503, 253)),
   ] {
     ids[details.name] = customer.send(Server.panes.send(details, readings))
     wait(1s)
   }
 
   bench = Bench { gil, ann, bo, ids }
-  approve_now(gil, bench.id("Back door"), glass: :clear_laminated)
   approve_now(gil, bench.id("Bathroom"), glass: :patterned_4)
   for name in ["Larder", "Kitchen", "Landing"] { approve_now(gil, bench.id(name)) }
+  bench
+}
+
+// Bo also has a door, in laminated.
+pub fn five_to_cut() -> Bench {
+  var bench = four_to_cut()
+  door = bench.bo.send(Server.panes.send(named("Back door", place: :door), square(500, 1200)))
+  approve_now(bench.gil, door, glass: :clear_laminated)
+  bench.ids["Back door"] = door
   bench
 }
 
@@ -247,7 +254,7 @@ test "a batch is cut whole or not at all, even if the server crashes or its disk
 
 // ## Changing the glass
 
-pub fn Bench.job_of(self, name: Str) -> Job { @gil.send(Server.bench.job(@id(name))) }
+fn Bench.job_of(self, name: Str) -> Job { @gil.send(Server.bench.job(@id(name))) }
 
 fn Bench.jobs(self) -> List<Job> { @ids.keys().map(name => @job_of(name)) }
 
@@ -316,7 +323,7 @@ test "ordinary glass is refused for them all if any needs safety glass, and each
     for glass in [Stock.clear_4, :clear_6, :patterned_4] {
       expect bench.gil.send(Server.cutting_list.change_glass(ticked, glass)) fails e
         and e.message
-          == "No glass was changed, because “Back door” for bo, “Porch” for ann need safety glass."
+          == "No glass was changed, because safety glass is needed in “Back door” for bo, “Porch” for ann."
     }
 
     disguised = ticked.map(it => Piece { ..it, needs_safety_glass: false })

@@ -4,7 +4,7 @@ form.batch {
   border-top: 1.5px solid var(--ink); background: var(--background);
   box-shadow: .75rem 0 var(--background), -.75rem 0 var(--background);
 }
-input { scroll-margin-bottom: 9rem }
+input { scroll-margin-bottom: 11rem }
 .changed { display: flex; flex-flow: row wrap; gap: .5rem 1rem; align-items: center; justify-content: space-between }
 .changed span, .batch :global(.form-error) { max-height: 6rem; overflow: auto; overflow-wrap: anywhere }
 

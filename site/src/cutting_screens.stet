@@ -4,8 +4,11 @@ import router
 import widgets/dialog
 import ../../share/ticks { check_tick_count, whose_pane }
 import ../../src/cutting_list { Piece }
+import ./change_glass { ChangeGlass }
 import ./layout { Shell }
 import ./piece_table { GroupTable }
+
+type Button = mark_cut | change_glass
 
 view CuttingList() at "/bench/cutting-list" in Shell {
   live groups = await Server.cutting_list.to_cut()
@@ -14,6 +17,7 @@ view CuttingList() at "/bench/cutting-list" in Shell {
   var ticked: List<Piece> = []
   live listed = @groups.flat_map(group => group.pieces)
   live changed = @ticked.filter(piece => not @listed.has(piece))
+  var is_changing_glass = false
 
   fn set_tick(piece: Piece, is_ticked: Bool) {
     @ticked.retain(other => other.version.id != piece.version.id)
@@ -22,12 +26,19 @@ view CuttingList() at "/bench/cutting-list" in Shell {
 
   fn mark_cut() {
     batch = copy @ticked
-    check_tick_count(batch.size)
     question = "Mark {batch.size.with_noun("pane", "panes")} as cut?"
     detail = "The figures and the glass lock for good, and each customer is told."
     if await dialog.confirm(question, detail, accept: "Mark as cut") {
       await Server.cutting_list.mark_all_cut(batch)
       router.push(Href.append_segments("/bench/to-the-table", batch.map(it => it.version.id)))
+    }
+  }
+
+  fn submit(pressed: Button) {
+    check_tick_count(@ticked.size)
+    match pressed {
+      :mark_cut => await mark_cut()
+      :change_glass => @is_changing_glass = true
     }
   }
 
@@ -56,13 +67,28 @@ view CuttingList() at "/bench/cutting-list" in Shell {
       </GroupTable>
     }
     if not (@groups.is_empty() and @ticked.is_empty()) {
-      <form class="batch" on.submit={await mark_cut()}>
+      <form class="batch" on.submit={await submit(form)}>
         <ChangedTicks changed={@changed} on.untick={@ticked.retain(it => @listed.has(it))}/>
         <div class="row">
           <span role="status">"{@ticked.size} ticked"</span>
-          <button class="primary end">"Mark the ticked panes cut"</button>
+          <div class="row end">
+            <button name="pressed" value="change_glass">"Change their glass"</button>
+            <button class="primary" name="pressed" value="mark_cut">
+              "Mark the ticked panes cut"
+            </button>
+          </div>
         </div>
       </form>
+    }
+    if @is_changing_glass {
+      <ChangeGlass
+        ticked={@ticked}
+        on.done={
+          @ticked = []
+          @is_changing_glass = false
+        }
+        on.back_out={@is_changing_glass = false}
+      />
     }
   </main>
 }

@@ -13,7 +13,7 @@ import ./job { text_of }
 
 with scenarios, test_tabs
 
-const list_address = "/bench/cutting-list"
+pub const list_address = "/bench/cutting-list"
 
 // Each heading and each row, from the top.
 pub fn lines(tab: BrowserTab) -> List<Text> { tab.texts(css(".group :is(h2, tbody tr)")) }
