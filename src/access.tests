@@ -7,7 +7,7 @@ import ../share/details { Glass }
 import ../share/readings { Length }
 import ./account { joined, signed_in }
 import ./bench { Version, approve_now, cut_now, glazier, seen_now, send_back_now, turn_away_now }
-import ./cutting_list
+import ./cutting_list { listed }
 import ./main { play }
 import ./panes { Reading, kitchen, measure_again, named, send_kitchen }
 import ./people { invited }
@@ -74,6 +74,7 @@ pub type Sequel =
   | still_approved
   | cut
   | cut_from_list
+  | glass_changed
   | withdrawn
   | sent_back
   | changed
@@ -84,10 +85,8 @@ pub fn follow_approval(gil: TestClient, customer: TestClient, id: Str, sequel: S
   match sequel {
     :still_approved => {}
     :cut => cut_now(gil, id)
-    :cut_from_list => {
-      ticked = gil.send(Server.cutting_list.to_cut()).flat_map(group => group.pieces)
-      gil.send(Server.cutting_list.mark_all_cut(ticked))
-    }
+    :cut_from_list => gil.send(Server.cutting_list.mark_all_cut(listed(gil)))
+    :glass_changed => gil.send(Server.cutting_list.change_glass(listed(gil), :clear_6))
     :withdrawn => gil.send(Server.bench.withdraw_approval(seen_now(gil, id)))
     :sent_back => send_back_now(gil, id, :top)
     :changed => measure_again(customer, id, :left, 790)

@@ -50,7 +50,7 @@ pub fn five_to_cut() -> Bench {
 
 pub fn Bench.id(self, name: Str) -> Text { @ids.get(name) else panic("there's no {name}") }
 
-fn listed(gil: TestClient) -> List<Piece> {
+pub fn listed(gil: TestClient) -> List<Piece> {
   gil.send(Server.cutting_list.to_cut()).flat_map(group => group.pieces)
 }
 

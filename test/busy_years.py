@@ -58,21 +58,30 @@ def to_cut():
     return [piece for group in call("cutting_list/to_cut") for piece in group["pieces"]]
 
 
+def expect_all_named(export, ticked, **arguments):
+    try:
+        call(export, ticked=ticked, **arguments)
+        raise SystemExit(f"{export} took a batch twice.")
+    except urllib.error.HTTPError as refusal:
+        reply = json.dumps(json.load(refusal), ensure_ascii=False)
+        assert all(piece["name"] in reply for piece in ticked)
+
+
 def cut_in_batches():
-    """Returns the ids in the last batch."""
+    """Approves panes in another glass, changes that, and returns the ids in the last batch cut."""
     for number in range(BATCHES * MOST_TICKED):
-        call("bench/approve", seen=send(f"{number:03}" + "🪟" * 57), shown=SIZE)
+        seen = send(f"{number:03}" + "🪟" * 57)
+        call("bench/approve", seen=seen, shown=dict(SIZE, glass="clear_6"))
+    for _ in range(BATCHES):
+        ticked = to_cut()[-MOST_TICKED:]
+        call("cutting_list/change_glass", ticked=ticked, glass=SIZE["glass"])
+    expect_all_named("cutting_list/change_glass", ticked, glass="patterned_4")
+
     for _ in range(BATCHES):
         ticked = to_cut()[:MOST_TICKED]
         call("cutting_list/mark_all_cut", ticked=ticked)
     assert to_cut() == []
-
-    try:
-        call("cutting_list/mark_all_cut", ticked=ticked)
-        raise SystemExit("A batch was cut twice.")
-    except urllib.error.HTTPError as refusal:
-        reply = json.dumps(json.load(refusal), ensure_ascii=False)
-        assert all(piece["name"] in reply for piece in ticked)
+    expect_all_named("cutting_list/mark_all_cut", ticked)
     return [piece["version"]["id"] for piece in ticked]
 
 

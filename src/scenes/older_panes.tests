@@ -8,6 +8,7 @@ import ../main { play_with_files }
 import ../pane_mail { mail_to }
 import ../panes { kitchen, named }
 import ../reset
+import ./changing_glass { change_to }
 import ./cutting { confirm_cut, lines, tick }
 import ./job { text_of }
 import ./place { says_safety }
@@ -109,6 +110,32 @@ test "those that are approved are the list's last group, and can be marked cut" 
     tab.click("Mark it cut")
     expect mail_to("ann", since).map(it => Text(it.lines()[0]))
       == ["The glass for “Shed” has been cut.", "The glass for “Lobby” has been cut."]
+  })
+}
+
+test "one is given a glass like any other, at the size that it had, and still has no place" {
+  play_older(older => {
+    tab = older.gil.open_tab("/bench/cutting-list")
+    tick(tab, ["Lobby"])
+    change_to(tab, :clear_6)
+    expect text_of(tab, ".form-error")
+      == "No glass was changed, because safety glass is needed in “Lobby” for ann."
+    tab.type("New glass", "clear_laminated")
+    tab.click("Change the glass")
+
+    tick(tab, ["Shed"])
+    change_to(tab, :clear_6)
+    expect lines(tab) == [
+      "6 mm clear 1 pane, 0.48 m²",
+      "ann Shed 597 × 796",
+      "6.4 mm clear laminated 1 pane, 0.48 m²",
+      "ann Lobby 597 × 796",
+    ]
+    id = older.id("Shed")
+    for screen in [older.gil.open_tab("/bench/{id}"), older.ann.open_tab("/panes/{id}")] {
+      expect text_of(screen, ".place") == "Place: Not asked"
+      expect text_of(screen, ".stock") == "6 mm clear"
+    }
   })
 }
 
