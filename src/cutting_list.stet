@@ -9,7 +9,8 @@ import ../share/stock { Stock }
 import ../share/ticks { check_tick_count, whose_pane }
 import ./access
 import ./bench { Version }
-import ./pane { Pane }
+import ./pane { Pane, Stage }
+import ./pane_mail
 import ./state { State }
 
 // One row of the list: a pane that's approved or cut.
@@ -92,15 +93,35 @@ export mutation change_glass(
   ticked: List<Piece>,
   glass: Stock,
 ) {
+  claim succeeds
+    == (1 <= ticked.size <= 50 and every piece in ticked {
+      is_as_ticked(old db, piece) and (glass.is_safety or not piece.needs_safety_glass)
+    })
+
+  claim if succeeds {
+    every piece in ticked {
+      db.saved_pane(piece.version.id)?.stage == :approved(Cutting { ..piece.cutting, glass })
+    }
+  }
+
+  claim if succeeds { changed_just(old db, db, ticked, glass, tx.now) }
+  claim if fails { identical(db, old db) }
+  claim never uses pane_mail.tell_of_step
+
   check_ticks(staff, db, ticked, no_glass_changed)
   unsuited = ticked.filter(it => it.needs_safety_glass and not glass.is_safety)
   if not unsuited.is_empty() {
     fail calls.invalid("{no_glass_changed}, because safety glass is needed in {names(unsuited)}.")
   }
 
-  for piece in ticked {
+  spec at_first = db
+  for done, piece in ticked {
+    invariant changed_just(at_first, db, ticked[..done], glass, tx.now)
+
     var found = access.any_pane(db, staff, piece.version.id)
     found.pane.change_glass(glass, tx.now)
+    prove at_first.saved_pane(piece.version.id) is some(was)
+      and is_reglazed(was, found.pane, glass, tx.now)
     db.panes.put(piece.version.id, Private(found.owner, found.pane))
   }
 }
@@ -149,6 +170,36 @@ pub spec fn cut_just(before: State, after: State, pieces: [Piece], now: Moment) 
       identical(after.panes.row(id), before.panes.row(id))
     }
   }
+}
+
+// Whether each of these panes is as it was but for its glass, and no other has changed.
+pub spec fn changed_just(
+  before: State,
+  after: State,
+  pieces: [Piece],
+  glass: Stock,
+  now: Moment,
+) -> Bool {
+  identical(after.names, before.names) and every id: Text {
+    if pieces.any(it => it.version.id == id) {
+      after.panes.row(id)?.owner == before.panes.row(id)?.owner
+        and before.saved_pane(id) is some(was)
+        and after.saved_pane(id) is some(pane)
+        and is_reglazed(was, pane, glass, now)
+    } else {
+      identical(after.panes.row(id), before.panes.row(id))
+    }
+  }
+}
+
+// A pane gains one entry, unless it was already in that glass.
+spec fn is_reglazed(was: Pane, pane: Pane, glass: Stock, now: Moment) -> Bool {
+  :approved(cutting) = was.stage else return false
+  if cutting.glass == glass { return identical(pane, was) }
+
+  stage = Stage.approved(Cutting { ..cutting, glass })
+  identical(pane, Pane { ..was, stage, history: pane.history })
+    and identical(pane.history, was.history + [Entry { at: now, event: :glass_changed(glass) }])
 }
 
 // In stock order, and then those whose glass wasn't recorded.

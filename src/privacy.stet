@@ -257,6 +257,13 @@ pub fn decision_tells_nobody_else(
 }
 
 // She may have ticked other people's panes as well, and different ones in each store.
+spec fn ticks_alike(db: State, customer: Text, in_a: [Piece], in_b: [Piece]) -> Bool {
+  every id: Text {
+    db.pane_of(customer, id) is none
+      or in_a.any(it => it.version.id == id) == in_b.any(it => it.version.id == id)
+  }
+}
+
 pub fn batch_tells_no_more(
   edit a: State,
   edit b: State,
@@ -267,15 +274,29 @@ pub fn batch_tells_no_more(
   in_b: List<Piece>,
 ) {
   proved require look_alike(a, b, customer)
-  proved require every id: Text {
-    a.pane_of(customer, id) is none
-      or in_a.any(it => it.version.id == id) == in_b.any(it => it.version.id == id)
-  }
-
+  proved require ticks_alike(a, customer, in_a, in_b)
   claim if succeeds { look_alike(a, b, customer) }
 
   cutting_list.mark_all_cut(staff, edit a, edit tx, in_a)
   cutting_list.mark_all_cut(staff, edit b, edit tx, in_b)
+}
+
+pub fn change_of_glass_tells_no_more(
+  edit a: State,
+  edit b: State,
+  edit tx: Tx,
+  staff: Staff,
+  customer: Text,
+  in_a: List<Piece>,
+  in_b: List<Piece>,
+  glass: Stock,
+) {
+  proved require look_alike(a, b, customer)
+  proved require ticks_alike(a, customer, in_a, in_b)
+  claim if succeeds { look_alike(a, b, customer) }
+
+  cutting_list.change_glass(staff, edit a, edit tx, in_a, glass)
+  cutting_list.change_glass(staff, edit b, edit tx, in_b, glass)
 }
 
 pub type WorkshopCall = write_note(Text, Edit<Note>) | set_usual_clearance(Edit<Clearance>)

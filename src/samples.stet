@@ -78,7 +78,14 @@ export mutation load(_: Staff, edit db: State, edit tx: Tx) {
 }
 
 export mutation clear(_: Staff, edit db: State) {
+  spec at_first = db.panes
   for id in db.panes.all().keys() {
+    // Each row is either as it was, or a sample that has gone.
+    invariant every other: Text {
+      identical(db.panes.row(other), at_first.row(other))
+        or (is_sample(other) and db.panes.row(other) is none)
+    }
+
     if not is_sample(id) { continue }
     db.panes.remove(id)
     db.notes.remove(id)
