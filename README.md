@@ -1,6 +1,6 @@
 # Measure for a New Pane
 
-A householder measures a window opening through a form that's drawn like a workshop manual: three widths, three heights and both diagonals. A drawing follows their entries, and a hand points at any that disagrees. They say where the pane is, which may call for safety glass, and sign in to send it. On her private bench the glazier sees each opening with its lean exaggerated, and a proposed cutting size. She approves it in one of the glasses that she stocks, circles one reading and sends just that back, or turns the pane away. Her cutting list has every approved pane by its glass. She marks up to 50 cut at once, and prints those to take to the table. [NOTES.md](NOTES.md) has the rules and the open questions.
+A householder measures a window opening through a form that's drawn like a workshop manual: three widths, three heights and both diagonals. A drawing follows their entries, and a hand points at any that disagrees. They say where the pane is, which may call for safety glass, and sign in to send it. On her private bench the glazier sees each opening with its lean exaggerated, and a proposed cutting size. She approves it in one of the glasses that she stocks, circles one reading and sends just that back, or turns the pane away. Her cutting list has every approved pane by its glass. She marks up to 50 cut at once, and prints those to take to the table. If she runs out of a glass, she changes up to 50 to another. [NOTES.md](NOTES.md) has the rules and the open questions.
 
 ## Starting it
     ADMIN_EMAIL=you@example.com ADMIN_PASSWORD=… stet run --watch
@@ -20,10 +20,11 @@ The proofs take Stet's store, accounts and page runtime on trust, and say nothin
 - The approved size is the tightest width and the tightest height, each less the clearance. No change leaves approved or cut glass as big as any width or height that was measured.
 - A new pane has a place, and no pane loses its place.
 - Every new approval has a glass. No change leaves a pane approved or cut in ordinary glass if it's in a door, near one or low down, or if "Toughened or laminated" was asked for. **That goes by what the customer said,** and an older approval has no glass to check.
+- While an approval stands, its size and clearance never change. Its glass can be changed, but not taken away.
 - Glass is marked cut only at the size and in the glass that were approved. A pane that's cut, cancelled or turned away never changes again, so one that's cut is never turned away.
 - Every change to a pane adds to its history, and none rewrites it.
 - A pane never changes hands, and only its customer or a glazier can touch it. Only its customer can change its readings or details, or cancel it.
-- Only a glazier can send a reading back, approve, cut, turn a pane away, write notes, set the usual clearance or set someone else's name.
+- Only a glazier can send a reading back, approve, change the glass, cut, turn a pane away, write notes, set the usual clearance or set someone else's name.
 - Only a sample can be removed, and only a glazier can add or remove one.
 
 **Each of today's calls about a pane** takes the step that it's named for, on the pane and the reading that it was given, and changes no other pane. It succeeds whenever that step is due (src/panes.stet, src/bench.stet). Among other things:
@@ -31,19 +32,23 @@ The proofs take Stet's store, accounts and page runtime on trust, and say nothin
 - A customer's answer counts only for the reading and the circle that they saw.
 - A sent pane is saved with its sender's own address. It's refused if they already have 200 real panes waiting. Which other panes count toward that limit is only tested. The limit is for each account only, and anyone can open more accounts.
 
-**Panes that are ticked together** (src/cutting_list.stet). The call succeeds just when it's given 1 to 50 different panes, each still approved and just as its row has it, with the same version, size and glass. Each is then cut, and no other pane changes. That a refused call saves nothing rests on Stet's store. That the page sends each pane as it was when she ticked it, and that a refusal names the right ones, are only tested.
+**Panes that are ticked together** (src/cutting_list.stet). Both calls need 1 to 50 panes, each still approved and just as its row has it, with the same version, size and glass. Neither changes any other pane.
+- Marking them cut succeeds just when that's so and none is given twice. Each is then cut. That a refused call saves nothing rests on Stet's store.
+- Changing their glass succeeds just when that's so and it would give ordinary glass to none that needs safety glass. Each is then approved in that glass, with one more entry in its history, and is otherwise as it was. One that was already in that glass doesn't change at all. A refused call changes nothing, and the call never queues a letter.
+
+That the page sends each pane as it was when she ticked it, that it sends the glass that she picked and only once she confirms, and that a refusal names the right panes, are only tested.
 
 **The size and the glass that she approves.** The page sends the size and the glass that its card holds, nothing else on the page can approve, and the server saves those or nothing. That the card draws that value is only tested, since no claim can say what's drawn. It's also proved that the page marks glass cut, singly or from the list, or cancels a pane only after a confirmation. That it asks before turning a pane away is only tested. A sheet is only complete with all eight lengths, each under its own line. Getting those lengths from what was typed is only tested.
 
 **Privacy** (src/privacy.stet). Take two stores in which a customer has the same name and the same panes, apart from their sizes and clearances. Other people's panes, the notes and the usual clearance can be anything.
 - Listing, opening, sending, measuring, describing and cancelling give that customer the same reply or the same refusal from both.
-- The two still look alike to them afterwards, and after any decision of the glazier's, a batch that she cuts, a note, a new usual clearance or another customer's call. So none of those copies a secret to where they can see it.
-- A letter doesn't depend on the size, and goes to the address that's saved with its pane. Sending back, cutting and turning away each give one letter, unless it's a sample, and no other step gives any. A customer is told which glass was approved.
+- The two still look alike to them afterwards, and after any decision of the glazier's, a batch that she cuts or changes the glass of, a note, a new usual clearance or another customer's call. So none of those copies a secret to where they can see it.
+- A letter doesn't depend on the size, and goes to the address that's saved with its pane. Sending back, cutting and turning away each give one letter, unless it's a sample, and no other step gives any. A customer is told which glass was approved, and of each change of glass.
 
 That proof covers the calls that are listed in its file, and a new one has to be added. It leaves out the samples, signing in, People, and how long a reply takes. The compiler also checks that only src/access.stet and the rules can open a saved pane or note.
 
 ## What's only tested
-- **Privacy across the whole server,** including any route that's added later, and that customers are refused the glazier's calls. Scenes are played with and without a secret, and what the customer is sent is compared. They cover panes that are waiting, approved, cut singly or from the list, sent back, changed, cancelled, turned away, or whose approval was withdrawn.
+- **Privacy across the whole server,** including any route that's added later, and that customers are refused the glazier's calls. Scenes are played with and without a secret, and what the customer is sent is compared. They cover panes that are waiting, approved, cut singly or from the list, given another glass, sent back, changed, cancelled, turned away, or whose approval was withdrawn.
 - Which readings are pointed at, which is compared with a plain model.
 - That an opening under 250 mm each way is queried, in case it was measured in centimetres. **A bigger opening in centimetres isn't caught,** so 120 by 250 cm passes as 120 by 250 mm.
 - The lean and the clearance that it needs, which are compared with openings that are built from their corners, and that she's warned of any pane that may bind. That warning is an estimate, and **nothing proves that a pane will fit** an opening that leans (see below).
@@ -81,6 +86,6 @@ Stet's pages are experimental, and `stet doc KNOWN.pages` lists their known bugs
 For a hosting service, run `stet release --verify --target x86_64-linux-gnu` and then `stet deploy docker`, which adds a Dockerfile and out/backup. Ship everything in out/, and give it these settings. `stet doc DEPLOY BACKUPS` has the rest.
 - HOST=0.0.0.0 serves other machines, and PORT is 8080 by default. HOSTS lists the names that people call it by, separated by commas, such as notes.example.com or a router's nas.lan or nas.fritz.box. The server refuses any other, apart from an address or a local name such as localhost.
 - STET_BEHIND_PROXY=https says that a proxy in front of it handles TLS. With no proxy, as on a local network, set it to `none`. Passwords and cookies then travel unencrypted.
-- DATA is the folder that it saves in, which has to be on a disk that lasts. After the first start, set DATA_THERE=1, so that it won't start empty if that disk is missing. Back it up with `out/backup --from FOLDER --to NEW_FOLDER`, and never with cp. Once a pane has been turned away, or has a place or a glass, a release from before those refuses to open the folder.
+- DATA is the folder that it saves in, which has to be on a disk that lasts. After the first start, set DATA_THERE=1, so that it won't start empty if that disk is missing. Back it up with `out/backup --from FOLDER --to NEW_FOLDER`, and never with cp. Once a pane has been turned away, has a place or a glass, or has had its glass changed, a release from before those refuses to open the folder.
 - ADMIN_EMAIL and ADMIN_PASSWORD add an admin. Use an address that's yours, since its mail can reset the password. If no admin can sign in, a new address adds another.
 - SMTP is the mail relay's HOST:PORT, and SMTP_LOGIN is user:password@HOST if it needs a login. MAIL_FROM is the sender's address, and SITE_URL is where a mail's links lead.
