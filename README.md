@@ -10,16 +10,16 @@ Open http://127.0.0.1:8081, sign in as that admin, and press **Load sample jobs*
 `stet prove` checks the proofs, and `stet test --scripts` runs the tests. The tests and `stet run --watch` need Node 22.15 or later.
 
 ## What's proved
-The proofs take Stet's store, accounts and page runtime on trust, and say nothing of a call that panics.
+The proofs take Stet's store, accounts and page runtime on trust, and say nothing of a call that panics. Apart from those under "On the page", they're about the server, which goes by what the page sends it. **That the page sends what the person saw, ticked or picked is only tested.**
 
-**Every change that the server can save** keeps these rules, which are also checked as it runs (src/state.stet). They don't cover rows that another release saved.
+**Every change that the server can save** keeps these rules, which are also checked as it runs (src/state.stet). They don't vouch for what an earlier release saved.
 - A pane is approved only when no remeasure is outstanding.
 - A circle stays until its customer answers that very reading or cancels the pane, or a glazier rubs out that very circle or turns the pane away.
 - Sending a reading back changes no reading, and answering it changes no other. Turning a pane away changes no reading either.
 - Changing a pane's readings or details withdraws its approval.
 - The approved size is the tightest width and the tightest height, each less the clearance. No change leaves approved or cut glass as big as any width or height that was measured.
 - A new pane has a place, and no pane loses its place.
-- Every new approval has a glass. No change leaves a pane approved or cut in ordinary glass if it's in a door, near one or low down, or if "Toughened or laminated" was asked for. **That goes by what the customer said,** and an older approval has no glass to check.
+- Every new approval has a glass. No change leaves a pane approved or cut in ordinary glass if it's in a door, near one or low down, or if "Toughened or laminated" was asked for. **That goes by what the customer said.** An older pane whose place wasn't asked can be given ordinary glass, and one that was approved with no glass recorded can be cut as it is.
 - While an approval stands, its size and clearance never change. Its glass can be changed, but not taken away.
 - Glass is marked cut only at the size and in the glass that were approved. A pane that's cut, cancelled or turned away never changes again, so one that's cut is never turned away.
 - Every change to a pane adds to its history, and none rewrites it.
@@ -27,23 +27,26 @@ The proofs take Stet's store, accounts and page runtime on trust, and say nothin
 - Only a glazier can send a reading back, approve, change the glass, cut, turn a pane away, write notes, set the usual clearance or set someone else's name.
 - Only a sample can be removed, and only a glazier can add or remove one.
 
-**Each of today's calls about a pane** takes the step that it's named for, on the pane and the reading that it was given, and changes no other pane. It succeeds whenever that step is due (src/panes.stet, src/bench.stet). Among other things:
-- The glazier's decisions succeed only at the version that her screen sent, which is the length of the pane's history and the time that it was sent. So she never approves, cuts or turns away a pane that has changed since. A sample that's cleared and loaded again is only told apart by the clock, so a script that does that within a millisecond gets the same version.
-- A customer's answer counts only for the reading and the circle that they saw.
+**Each action on one pane,** such as measuring again or approving, does what it's named for, to the pane and the reading that it was given, and changes no other pane. It succeeds whenever the rules and limits in NOTES.md allow it (src/panes.stet, src/bench.stet). Among other things:
+- The glazier never approves, cuts or turns away a pane that has changed since she saw it. The proved part is that the server refuses a decision on any version of a pane but the latest. Stopping her when a change reaches her screen unnoticed is only tested, and **can fail while a note is being saved** ([REVIEWS.md](REVIEWS.md)). A sample that a script clears and loads again within a millisecond isn't seen as changed.
+- A customer's answer is refused if that reading or its circle is no longer as their page had it.
 - A sent pane is saved with its sender's own address. It's refused if they already have 200 real panes waiting. Which other panes count toward that limit is only tested. The limit is for each account only, and anyone can open more accounts.
 
-**Panes that are ticked together** (src/cutting_list.stet). Both calls need 1 to 50 panes, each still approved and just as its row has it, with the same version, size and glass. Neither changes any other pane.
+**Panes that are ticked together** (src/cutting_list.stet). Cutting them and changing their glass both need 1 to 50 panes, each still approved and unchanged since it was ticked. Neither changes any other pane.
 - Marking them cut succeeds just when that's so and none is given twice. Each is then cut. That a refused call saves nothing rests on Stet's store.
 - Changing their glass succeeds just when that's so and it would give ordinary glass to none that needs safety glass. Each is then approved in that glass, with one more entry in its history, and is otherwise as it was. One that was already in that glass doesn't change at all. A refused call changes nothing, and the call never queues a letter.
 
-That the page sends each pane as it was when she ticked it, that it sends the glass that she picked and only once she confirms, and that a refusal names the right panes, are only tested.
+That the page waits for her to confirm a change of glass, and that a refusal names the right panes, are only tested.
 
-**The size and the glass that she approves.** The page sends the size and the glass that its card holds, nothing else on the page can approve, and the server saves those or nothing. That the card draws that value is only tested, since no claim can say what's drawn. It's also proved that the page marks glass cut, singly or from the list, or cancels a pane only after a confirmation. That it asks before turning a pane away is only tested. A sheet is only complete with all eight lengths, each under its own line. Getting those lengths from what was typed is only tested.
+**On the page:**
+- Only the "Proposed cutting size" card can approve a pane. It sends the size and the glass that it holds, and the server saves those or nothing. That it shows what it holds is only tested.
+- Marking glass cut, singly or from the list, and cancelling a pane each need a confirmation. That turning a pane away needs one is only tested.
+- The measuring form is complete only with all eight lengths, each under its own letter. Getting those lengths from what was typed is only tested.
 
-**Privacy** (src/privacy.stet). Take two stores in which a customer has the same name and the same panes, apart from their sizes and clearances. Other people's panes, the notes and the usual clearance can be anything.
-- Listing, opening, sending, measuring, describing and cancelling give that customer the same reply or the same refusal from both.
-- The two still look alike to them afterwards, and after any decision of the glazier's, a batch that she cuts or changes the glass of, a note, a new usual clearance or another customer's call. So none of those copies a secret to where they can see it.
-- A letter doesn't depend on the size, and goes to the address that's saved with its pane. Sending back, cutting and turning away each give one letter, unless it's a sample, and no other step gives any. A customer is told which glass was approved, and of each change of glass.
+**Privacy** (src/privacy.stet). A customer learns nothing of other people's panes, the glazier's notes, a clearance or a cutting size. The glass that she approves is no secret from its customer.
+- When they list, open, send, measure, describe or cancel a pane, the reply or the refusal is the same whatever those secrets are.
+- Nothing that they, another customer or the glazier does to a pane copies a secret to where they can see it. Nor does writing a note or setting the usual clearance.
+- A letter doesn't depend on the size, and is addressed to the pane's sender. One is written for sending back, cutting and turning away, unless it's a sample, and none for any other step. **That it's then queued and delivered is only tested.**
 
 That proof covers the calls that are listed in its file, and a new one has to be added. It leaves out the samples, signing in, People, and how long a reply takes. The compiler also checks that only src/access.stet and the rules can open a saved pane or note.
 
@@ -58,7 +61,7 @@ That proof covers the calls that are listed in its file, and a new one has to be
 - Older panes, on a small store that the build before places wrote (src/scenes/older_panes.journal).
 - That an unsent sheet is kept, even if it's changed while it's being sent.
 - What happens in races, lost replies, crashes and restarts.
-- That a step's letters are queued and delivered, and what they say.
+- What a letter says, and that a pane's history names the right step.
 - Accounts and roles, the bench's trays, every screen and drawing, and that each button makes the right call.
 
 The limits on a length, a clearance or a text are checked at run time, as each call is read. So is the rule that a real pane's id isn't a sample's.
