@@ -1,7 +1,7 @@
 # Notes
 
 ## Open questions
-- She asked to change any ticked panes to any of her five glasses, but a pane that needs safety glass is never approved in ordinary glass. That rule stands, so such a change is refused whole, and names those panes. Is that what she wants, or should the rest be changed without them?
+There are none.
 
 ## Rules that always hold
 Who may see and do what:
@@ -86,7 +86,7 @@ The cutting list:
 Changing the glass:
 - On the cutting list she ticks 1 to 50 panes from any groups, presses "Change their glass", picks one of all five glasses and confirms. None is preselected, even the second time.
 - She then stays on the list, with nothing ticked. If she backs out or is refused, nothing changes and her ticks stay. Once she has confirmed, she can't back out while it's being sent.
-- Ordinary glass is refused if any ticked pane needs safety glass, and each such pane is named.
+- A change to ordinary glass is refused whole if any ticked pane needs safety glass, and each such pane is named.
 - Each pane's history gains one entry, such as "Glass changed to 6 mm clear", which its customer sees too. Nobody is mailed.
 - A pane that's already in that glass is left alone, with no entry. It still counts toward the 50, and still stops the rest if it has changed since she ticked it.
 
