@@ -1,11 +1,10 @@
 #!/usr/bin/env python3
 """Takes 2,400 panes through the built server, kills it, and checks that the bench is as it was."""
 import json
-import os
-import subprocess
 import time
 import urllib.error
-import urllib.request
+
+from built_server import URL, browser, call, sign_in, start
 
 PANES = 2000
 TURNED_AWAY = 200  # the most that one account can have in a day
@@ -16,29 +15,6 @@ READINGS = dict(
     from_left=1001, from_right=1000,
 )
 SIZE = dict(width=597, height=796, clearance=3, glass="clear_4")
-URL = os.environ["URL"]
-browser = urllib.request.build_opener(
-    urllib.request.ProxyHandler({}), urllib.request.HTTPCookieProcessor()
-)
-
-
-def call(export, **arguments):
-    headers = {"content-type": "application/json", "origin": URL}
-    request = urllib.request.Request(f"{URL}/_calls/{export}", json.dumps(arguments).encode(), headers)
-    return json.loads(browser.open(request, timeout=60).read() or "null")
-
-
-def start():
-    settings = dict(os.environ, ADMIN_EMAIL="gil@example.com", ADMIN_PASSWORD="a-long-password")
-    server = subprocess.Popen([os.environ["PROGRAM"]], env=settings, stderr=subprocess.DEVNULL)
-    for _ in range(300):
-        try:
-            browser.open(f"{URL}/healthz", timeout=5)
-            return server
-        except OSError:
-            time.sleep(0.1)
-    server.kill()
-    raise SystemExit("The server didn't start.")
 
 
 def send(name):
@@ -87,7 +63,7 @@ def cut_in_batches():
 
 server = start()
 try:
-    call("account/sign_in", email="gil@example.com", password="a-long-password")
+    sign_in()
     for number in range(PANES):
         send_approve_and_cut(number)
     last_batch = cut_in_batches()
