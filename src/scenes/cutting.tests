@@ -2,6 +2,7 @@
 import calls { Edit }
 import test_tabs { BrowserTab, css, open_tab }
 import server/scenarios { checkpoint, kill, start, wait }
+import ../../share/stock { Stock }
 import ../account { joined, signed_in }
 import ../bench { approve_now, cut_now, glazier, seen_now }
 import ../cutting_list { approve_flats, five_to_cut }
@@ -197,5 +198,28 @@ test "that page prints with no menu or button" {
     printed = tab.screen().lines()[1..].join(" ")  // The first line is the address.
     expect printed.words().list().join(" ")
       == "To the table 4 mm patterned 1 pane, 0.13 m² Customer Pane Width × height bo Bathroom 500 × 250"
+  })
+}
+
+// A sheet of paper can begin at any row, whatever its size, so no heading will do.
+test "on paper, each row names its own glass" (glasses: [Stock; 3]) {
+  play(() => {
+    (gil, ann) = (glazier(), joined("ann"))
+    var rows: List<Text> = []
+    for flat, glass in glasses {
+      id = ann.send(Server.panes.send(named("Flat {flat}"), square(600, 800)))
+      approve_now(gil, id, glass: glass)
+      rows.push("ann Flat {flat} {glass.title} 597 × 797")
+    }
+
+    tab = gil.open_tab(list_address)
+    tab.set_printing(true)
+    expect tab.texts(css("tbody tr")).sorted() == rows
+
+    tab.set_printing(false)
+    tick(tab, ["Flat 0", "Flat 1", "Flat 2"])
+    confirm_cut(tab)
+    tab.set_printing(true)
+    expect tab.texts(css("tbody tr")).sorted() == rows
   })
 }
