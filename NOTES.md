@@ -82,6 +82,7 @@ The cutting list:
 - A tick stays even if its pane changes or leaves the list. Marking them cut or changing their glass is then refused, and names each such pane as it was when she ticked it. The list warns her of them as soon as it hears, and has a button that unticks just those. A change of glass is a change, even if it's changed back, and a note isn't.
 - A reload, or leaving the list, takes every tick off.
 - Once they're marked cut, she's shown those panes alone, laid out the same way. Only its address leads back to that page. It lasts, prints without menus, buttons or notes, and never lists a pane that isn't cut.
+- On paper, that page and the list name each pane's glass beside its size, as well as in its group's heading.
 
 Changing the glass:
 - On the cutting list she ticks 1 to 50 panes from any groups, presses "Change their glass", picks one of all five glasses and confirms. None is preselected, even the second time.

@@ -7,3 +7,10 @@ h2 small { font: 600 1rem var(--font-sans) }
 .group :global(table) { table-layout: fixed }
 .group :global(th:last-child) { width: 9.25rem }
 .group :global(td) { min-width: 0; overflow-wrap: anywhere }
+
+.on-paper { display: none }
+
+@media print {
+  .on-paper { display: inline; margin-inline-end: .75rem; white-space: pre }
+  .group :global(th:last-child) { width: 22rem }
+}

@@ -26,7 +26,7 @@ pub view GroupTable(group: Group, customer: view(Piece) = view(piece) { "{piece.
               match field {
                 "customer" => customer(piece)
                 "name" => <PaneName piece={piece}/>
-                else => <span class="figures">{piece.cutting.size()}</span>
+                else => <CuttingSize piece={piece}/>
               }
             }
           </data_table.TableRow>
@@ -43,4 +43,10 @@ view PaneName(piece: Piece) {
   if piece.needs_safety_glass and piece.cutting.glass is none {
     <small class="warning">"Needs safety glass"</small>
   }
+}
+
+// A group can run on to a sheet that doesn't have its heading, so on paper each size has its glass.
+view CuttingSize(piece: Piece) {
+  <span class="on-paper">"{glass_title(piece.cutting.glass)} "</span>
+  <span class="figures">{piece.cutting.size()}</span>
 }

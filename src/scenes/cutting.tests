@@ -197,7 +197,7 @@ test "that page prints with no menu or button" {
     tab.set_printing(true)
     printed = tab.screen().lines()[1..].join(" ")  // The first line is the address.
     expect printed.words().list().join(" ")
-      == "To the table 4 mm patterned 1 pane, 0.13 m² Customer Pane Width × height bo Bathroom 500 × 250"
+      == "To the table 4 mm patterned 1 pane, 0.13 m² Customer Pane Width × height bo Bathroom 4 mm patterned 500 × 250"
   })
 }
 
