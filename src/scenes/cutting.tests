@@ -223,3 +223,29 @@ test "on paper, each row names its own glass" (glasses: [Stock; 3]) {
     expect tab.texts(css("tbody tr")).sorted() == rows
   })
 }
+
+// Whether the page shows just these sizes, each whole and on one line, with no scrolling sideways.
+fn shows_whole(tab: BrowserTab, window_width: Int, sizes: List<Text>) -> Bool {
+  boxes = tab.bounding_boxes(css("td .figures"))
+  tab.texts(css("td .figures")) == sizes
+    and boxes.all(box => 0.0 <= box.x and box.x + box.width <= F64(window_width))
+    and boxes.all(box => box.height < 30.0)
+    and not tab.overflows_horizontally(css("html, .group :has(table), td"))
+}
+
+test "a narrow phone shows each size whole, and she can tick it there" {
+  (window_width, long_name) = (each(320, 360, 375), "W".repeat(60))
+  play(() => {
+    (gil, ann) = (glazier(), joined("ann"))
+    approve_now(gil, ann.send(Server.panes.send(named("Kitchen"), square(600, 800))))
+    approve_now(gil, ann.send(Server.panes.send(named(long_name), square(1203, 1453))))
+    tab = gil.open_tab(list_address)
+    tab.resize(window_width, 640)
+    expect shows_whole(tab, window_width, ["1200 × 1450", "597 × 797"])
+
+    tick(tab, ["Kitchen", long_name])
+    confirm_cut(tab)
+    expect text_of(tab, "h1") == "To the table"
+    expect shows_whole(tab, window_width, ["1200 × 1450", "597 × 797"])
+  })
+}
