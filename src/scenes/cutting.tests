@@ -2,13 +2,17 @@
 import calls { Edit }
 import test_tabs { BrowserTab, css, open_tab }
 import server/scenarios { checkpoint, kill, start, wait }
+import ../../share/cutting { propose }
+import ../../share/details { PaneName }
+import ../../share/readings { Readings }
 import ../../share/stock { Stock }
 import ../account { joined, signed_in }
 import ../bench { approve_now, cut_now, glazier, seen_now }
 import ../cutting_list { approve_flats, five_to_cut }
 import ../main { play }
 import ../pane_mail { mail_to }
-import ../panes { named, square }
+import ../panes { lettered, named, square }
+import ../people { invited }
 import ../workshop
 import ./job { text_of }
 
@@ -247,5 +251,36 @@ test "a narrow phone shows each size whole, and she can tick it there" {
     confirm_cut(tab)
     expect text_of(tab, "h1") == "To the table"
     expect shows_whole(tab, window_width, ["1200 × 1450", "597 × 797"])
+  })
+}
+
+type WindowWidth = Int where 320 <= it <= 1_400
+
+test "any size shows whole from 320 pixels up, whatever the names and the glass" (
+  readings: Readings,
+  pane_name: PaneName,
+  glass: Stock,
+  drawn_widths: [WindowWidth; 4],
+) {
+  (longest, window_widths) = ("w".repeat(60), [320] + drawn_widths.map(it => Int(it)))
+  sizes: List<Text> = ["4999 × 4999", propose(readings, 3, glass).size()]
+  play(() => {
+    (gil, customer) = (invited(longest, :glazier).0, joined("m".repeat(60)))
+    largest = customer.send(Server.panes.send(named(longest), lettered([5_000; 8])))
+    drawn = customer.send(Server.panes.send(named(pane_name), readings))
+    approve_now(gil, largest, clearance: 1, glass: glass)
+    approve_now(gil, drawn, glass: glass)
+    tab = gil.open_tab(list_address)
+    for width in window_widths {
+      tab.resize(width, 640)
+      expect shows_whole(tab, width, sizes)
+    }
+
+    for id in [largest, drawn] { cut_now(gil, id) }
+    tab.visit("/bench/to-the-table/{largest}/{drawn}")
+    for width in window_widths {
+      tab.resize(width, 640)
+      expect shows_whole(tab, width, sizes)
+    }
   })
 }
