@@ -83,6 +83,7 @@ The cutting list:
 - A reload, or leaving the list, takes every tick off.
 - Once they're marked cut, she's shown those panes alone, laid out the same way. Only its address leads back to that page. It lasts, prints without menus, buttons or notes, and never lists a pane that isn't cut.
 - On paper, that page and the list name each pane's glass beside its size, as well as in its group's heading.
+- From 320 pixels wide, both show each size whole and on one line, with no scrolling sideways. On a phone, a pane's name goes under its customer's, and either may wrap.
 
 Changing the glass:
 - On the cutting list she ticks 1 to 50 panes from any groups, presses "Change their glass", picks one of all five glasses and confirms. None is preselected, even the second time.

@@ -19,7 +19,10 @@
 
 h1 { font-size: clamp(1.6rem, 1.2rem + 1.6vw, 2.3rem); line-height: 1.15; overflow-wrap: anywhere }
 h2 { font: 700 1.35rem/1.25 var(--font-heading) }
-.brand { font-family: var(--font-heading); font-size: 1.2rem }
+.brand { flex: none; font-family: var(--font-heading); font-size: 1.2rem }
+
+/* A long name gives way, so that the bar never makes a phone scroll sideways. */
+.row:has(> .account-link) { flex: 0 1 auto; flex-wrap: nowrap; min-width: 0 }
 .account-link { max-width: 10rem; overflow: hidden; text-overflow: ellipsis; white-space: nowrap }
 
 .eyebrow { color: var(--primary-text); font-size: .75rem; font-weight: 600; letter-spacing: .09em; text-transform: uppercase }
