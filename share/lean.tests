@@ -112,3 +112,30 @@ test "any readings at all get an answer" (readings: Readings) {
   expect clearance_needed(readings) >= 1
   expect (lean(readings) > 0) == describe_lean(lean(readings)).ends_with("right")
 }
+
+type Slip = Int where 0 <= it <= 100
+
+test "a reading that's in doubt for being too long gets the warning that its middle one would" (
+  width: Side,
+  height: Side,
+  left: Shift,
+  right: Shift,
+  rise: Shift,
+  slips: List<(Line, Slip)>,
+) {
+  exact = opening(width, height, left, right, rise).measured()
+  var typed = copy exact
+  for (line, slip) in slips { typed.set(line, exact.at(line) + slip) }
+
+  for line in Line.all {
+    if line.direction is :diagonal { continue }
+    middle = line.direction.lines().map(it => typed.at(it)).sorted()[1]
+    if typed.at(line) - middle <= 5 { continue }
+
+    var mended = copy typed
+    mended.set(line, middle)
+    for clearance in 1..=20 {
+      expect may_bind(typed, clearance) == may_bind(mended, clearance)
+    }
+  }
+}
