@@ -21,6 +21,7 @@ A pane's life:
 - Any later change by the customer withdraws the approval.
 - Sending one reading back leaves the others untouched, and so does answering it.
 - The cutting size is the tightest width and the tightest height, each less the clearance. So the glass is always smaller than every width and height that was measured.
+- A width or a height that's in doubt for being too long never costs the glazier the warning that a pane may bind, which she'd get if it were the middle one of its three.
 - A new pane has a place. Once a pane has one, it can be changed but never taken away.
 - Every new approval has a glass, and losing the approval drops it.
 - A pane that needs safety glass is never approved or cut in ordinary glass. It needs it if it's in a door, within 300 mm of one or starts less than 800 mm above the floor, or if its customer asked for "Toughened or laminated".
@@ -32,6 +33,7 @@ A pane's life:
 - A pane that's cut is never turned away. Turning one away leaves its readings as they were.
 - The glazier never approves, cuts, turns away or changes the glass of a pane that has changed since she saw it.
 - The size and the glass on her screen when she presses Approve are the ones that are saved.
+- Wherever she cuts from, on any one printed sheet or on a phone, she can read each pane's whole size and its glass.
 - Every change to a pane adds to its history, which is never rewritten.
 - A real pane is never removed. One that's cancelled or turned away stays on both lists, and never changes again.
 
@@ -65,6 +67,7 @@ On the bench:
 - She circles one reading at a time, and several may be out at once.
 - She can rub out a circle, or withdraw an approval. Circling a reading of an approved pane withdraws it too.
 - The clearance that a lean needs is what the readings give, rounded up, plus 1 mm. So a square opening needs 1 mm. Her list and the pane's screen warn whenever the clearance is less, but a lean never stops an approval.
+- That's also worked out with each width or height that's in doubt for being too long taken as the middle one of its three. If that gives more, it's the figure that she gets, and the warning names all those readings and says that it supposes they're slips. One that's too short is taken as it is. Nothing but the warning supposes this.
 - If it needs over 20 mm, she's given no figure, and is told that it needs a template.
 - She's warned of a pane that may bind even while a diagonal is in doubt, since it may turn out to be right.
 - Her list shows one thing about a pane's readings, the first of these that applies: "Turned away", sent back, in doubt, "Very small", "May bind" and "Agree".

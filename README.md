@@ -54,7 +54,7 @@ That proof covers the calls that are listed in its file, and a new one has to be
 - **Privacy across the whole server,** including any route that's added later, and that customers are refused the glazier's calls. Scenes are played with and without a secret, and what the customer is sent is compared. They cover panes that are waiting, approved, cut singly or from the list, given another glass, sent back, changed, cancelled, turned away, or whose approval was withdrawn.
 - Which readings are pointed at, which is compared with a plain model.
 - That an opening under 250 mm each way is queried, in case it was measured in centimetres. **A bigger opening in centimetres isn't caught,** so 120 by 250 cm passes as 120 by 250 mm.
-- The lean and the clearance that it needs, which are compared with openings that are built from their corners, and that she's warned of any pane that may bind. That warning is an estimate, and **nothing proves that a pane will fit** an opening that leans (see below).
+- The lean and the clearance that it needs, which are compared with openings that are built from their corners, and that she's warned of any pane that may bind, even if a width or a height is in doubt for being too long. That warning is an estimate, and **nothing proves that a pane will fit** an opening that leans (see below).
 - That her list gives no lean whenever the pane's screen says that it can't be trusted.
 - Which glass her screen offers and starts on, and where it's said that a pane needs safety glass.
 - That the cutting list has every approved pane, its order and its areas, and what the page for the table shows and prints.
@@ -71,6 +71,14 @@ It includes 1 mm for the rounding of the readings, and **can still be short.** T
 - For sides of 300 to 2000 mm whose top corners are within 12 mm of true, the tests allow it to be 0.5 mm short. If such an opening only leans, they don't allow it to be short at all.
 - It's worse for a great lean in a small opening. With no width or height in doubt, a one-off search found it 0.8 mm short where every side is at least 250 mm, and 3.4 mm short in an opening of about 100 by 100.
 - If the widths or the heights really differ by enough to be in doubt, it can be shorter still, and no limit is known.
+- **Sides that bow the same way aren't noticed.** Their readings are those of a square opening, so her list says "Agree".
+
+The readings can't say whether one of them is a slip. So the clearance is also worked out with each width or height that's in doubt for being too long taken as the middle one of its three, and she's given the greater figure. That rule has limits:
+- A slip of 5 mm or less isn't in doubt, so it still lowers the figure. In the sample "Cottage landing", an A of 515 for 510 gives 5 mm and not 6.
+- A reading that's too short is taken as it is, and can hide the warning. It makes the glass smaller, and an A of 450 there gives a pane that's 59 mm too narrow.
+- If two of the three are too long, the middle one is wrong too. The right one then looks too short, and the warning can be lost.
+- The middle one needn't be what a slip should have been, so the figure can still be out. A slip in a diagonal is always taken as it is.
+- An opening that really tapers can get a warning, or a call for a template, that it doesn't need. Sending the reading back doesn't clear that, if it comes back the same.
 
 ## Finding your way
 - share/ has the sums that both sides use: readings, doubts, lean, cutting size and the stock of glass.

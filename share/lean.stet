@@ -27,8 +27,8 @@ pub fn describe_lean(millimetres: Int) -> Text {
   "{millimetres.abs()} mm {if millimetres > 0 { "right" } else { "left" }}"
 }
 
-// About the least clearance with which a square pane goes in. The tightest readings don't allow
-// for a lean, since every width and height of a leaning opening can agree.
+// About the least clearance with which a square pane goes in, if every reading is right. The
+// tightest readings don't allow for a lean, since a leaning opening's widths and heights can agree.
 pub fn clearance_needed(readings: Readings) -> Int {
   (width, height) = (mean(readings.top, readings.bottom), mean(readings.left, readings.right))
 
@@ -45,8 +45,25 @@ pub fn clearance_needed(readings: Readings) -> Int {
   whole(if_exact.ceil()) + 1
 }
 
+// The clearance that she's told a pane needs, and the readings that this supposes are slips.
+pub data Advice { clearance: Int, slips: List<Line> }
+
+// A width or a height that's too long looks like a taper, and so like room that may not be there.
+// One that's too short is left as it is, since it already makes the glass smaller.
+pub fn advise(readings: Readings) -> Advice {
+  too_long = doubts(readings.entered())
+    .filter(it => it.line.direction is not :diagonal and it.length > it.expected)
+  var mended = copy readings
+  for doubt in too_long { mended.set(doubt.line, doubt.expected) }
+
+  (as_they_are, if_slips) = (clearance_needed(readings), clearance_needed(mended))
+  if if_slips <= as_they_are { return Advice { clearance: as_they_are, slips: [] } }
+
+  Advice { clearance: if_slips, slips: too_long.map(it => it.line) }
+}
+
 pub fn may_bind(readings: Readings, clearance: Clearance) -> Bool {
-  clearance < clearance_needed(readings)
+  clearance < advise(readings).clearance
 }
 
 fn squared_difference(a: Int, b: Int) -> F64 { F64(a * a - b * b) }

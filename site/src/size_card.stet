@@ -5,7 +5,7 @@ import widgets/dialog
 import ../../share/cutting { Clearance, Cutting, propose, tightest_height, tightest_width }
 import ../../share/details { Details, Glass, Place }
 import ../../share/doubts { doubts }
-import ../../share/lean { clearance_needed, may_bind }
+import ../../share/lean { advise, may_bind }
 import ../../share/readings { Direction, Readings }
 import ../../share/stock { Stock, glass_title, usual_glass }
 import ../../src/bench
@@ -134,12 +134,23 @@ view Working(readings: Readings, cutting: Cutting) {
 
 // She's only given a figure that she can enter.
 fn binding_advice(readings: Readings) -> Text {
-  is_in_doubt = doubts(readings.entered()).any(it => it.line.direction is :diagonal)
-  if Clearance.of(clearance_needed(readings)) is some(needed) {
-    premise = if is_in_doubt { "If the diagonals are right" } else { "With this lean" }
+  advice = advise(readings)
+  var suppositions: List<Text> = []
+  if not advice.slips.is_empty() {
+    letters = advice.slips.map(it => it.letter).join(" and ")
+    suppositions.push("{letters} {if advice.slips.size == 1 { "is a slip" } else { "are slips" }}")
+  }
+
+  if doubts(readings.entered()).any(it => it.line.direction is :diagonal) {
+    suppositions.push("the diagonals are right")
+  }
+
+  supposing = "If {suppositions.join(" and ")}"
+  if Clearance.of(advice.clearance) is some(needed) {
+    premise = if suppositions.is_empty() { "With this lean" } else { supposing }
     "{premise}, a square pane may bind. It needs about {needed} mm of clearance."
   } else {
-    beginning = if is_in_doubt { "If the diagonals are right, no" } else { "No" }
+    beginning = if suppositions.is_empty() { "No" } else { "{supposing}, no" }
     "{beginning} clearance up to 20 mm will let a square pane in. It needs a template."
   }
 }

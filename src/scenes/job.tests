@@ -169,7 +169,11 @@ test "whatever is in doubt, she's warned of a size that may bind, and still once
 ) {
   var readings = leaning
   readings.set(line, leaning.at(line) + slip)
-  warnings = if clearance_needed(readings) > clearance { 1 } else { 0 }
+
+  // This opening's widths are all alike, and so are its heights, so `leaning` has the middle ones.
+  is_too_long = slip > 5 and line.direction is not :diagonal
+  needed = max(clearance_needed(readings), if is_too_long { clearance_needed(leaning) } else { 0 })
+  warnings = if needed > clearance { 1 } else { 0 }
   play(() => {
     id = joined("ann").send(Server.panes.send(named("Shed"), readings))
     tab = glazier().open_tab("/bench/{id}")
