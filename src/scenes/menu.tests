@@ -1,0 +1,36 @@
+// The menu, which is in the top bar on a wide screen and along the bottom on a phone.
+import test_tabs { css, open_tab }
+import server/scenarios
+import ../account { joined }
+import ../bench { glazier }
+import ../main { play }
+import ./job { text_of }
+
+with scenarios, test_tabs
+
+test "Measure opens the form for anyone, on a wide screen or a phone" {
+  play(() => {
+    tab = match each(0..3) {
+      0 => open_tab("/sign-in")
+      1 => joined("ann").open_tab("/panes")
+      else => glazier().open_tab("/bench")
+    }
+
+    is_phone = each(false, true)
+    tab.resize(if is_phone { 360 } else { 1280 }, 800)
+    expect (tab.bounding_box(css("nav")).y > 700.0) == is_phone
+    tab.click("Measure")
+    expect text_of(tab, "h1") == "Find the true opening"
+  })
+}
+
+test "Measure leads back to the sheet as it was left" {
+  play(() => {
+    tab = joined("ann").open_tab("/?step=widths")
+    tab.type("Width at the top", "600")
+    tab.click("My panes")
+    tab.click("Measure")
+    tab.click("Start measuring")
+    expect tab.value("Width at the top") == "600"
+  })
+}
