@@ -4,6 +4,7 @@ import server/scenarios
 import ../account { joined }
 import ../bench { glazier }
 import ../main { play }
+import ../samples
 import ./job { text_of }
 
 with scenarios, test_tabs
@@ -32,5 +33,43 @@ test "Measure leads back to the sheet as it was left" {
     tab.click("Measure")
     tab.click("Start measuring")
     expect tab.value("Width at the top") == "600"
+  })
+}
+
+table heading_for(entry: Str) -> Str {
+  "Bench"   => "The bench"
+  "Measure" => "Find the true opening"
+  else      => entry
+}
+
+test "on every screen, each link has an address and each entry in the menu opens its own screen" {
+  play(() => {
+    gil = glazier()
+    gil.send(Server.samples.load())
+    tab = gil.open_tab("/")
+    address = each(
+      "/?step={each("prepare", "widths", "heights", "diagonals", "send")}",
+      "/panes",
+      "/panes/sample-mistyped",
+      "/bench?tray=approved",
+      "/bench/sample-mistyped",
+      "/bench/cutting-list",
+      "/bench/to-the-table/sample-approved",
+      "/people",
+      "/account",
+      "/forgot-password",
+      "/reset",
+      "/nowhere",
+    )
+
+    entries = tab.texts(css("nav a"))
+    expect entries == ["Bench", "Measure", "My panes", "People"]
+    for entry in entries {
+      tab.visit(address)
+      expect tab.texts(css("a:not([href])")) == []
+      tab.click(css("nav a", text: entry))
+      expect text_of(tab, "h1") == heading_for(entry)
+      expect text_of(tab, "nav [aria-current]") == entry
+    }
   })
 }
