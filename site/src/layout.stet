@@ -34,12 +34,12 @@ pub view Shell(children: view()) in Layout {
       <a class="brand" href="/"><Icon name={icons.grid_2x2}/>"New Pane"</a>
       <nav>
         if @me?.is_glazier == true {
-          <NavLink section="bench"><Icon name={icons.drafting_compass}/>"Bench"</NavLink>
+          <NavLink to="/bench"><Icon name={icons.drafting_compass}/>"Bench"</NavLink>
         }
-        <NavLink section=""><Icon name={icons.ruler}/>"Measure"</NavLink>
-        <NavLink section="panes"><Icon name={icons.layers}/>"My panes"</NavLink>
+        <NavLink to="/"><Icon name={icons.ruler}/>"Measure"</NavLink>
+        <NavLink to="/panes"><Icon name={icons.layers}/>"My panes"</NavLink>
         if @me?.is_glazier == true {
-          <NavLink section="people"><Icon name={icons.users}/>"People"</NavLink>
+          <NavLink to="/people"><Icon name={icons.users}/>"People"</NavLink>
         }
       </nav>
       <div class="row">
@@ -64,10 +64,10 @@ fn sign_out() {
 // For a screen that's just a form or a short list.
 pub view Narrow(children: view()) in Shell { <main class="flow narrow">children()</main> }
 
-view NavLink(section: Str, children: view()) {
-  live is_current = (router.segments().first() else "") == section
+view NavLink(to: Href, children: view()) {
+  live is_current = "/{router.segments().first() else ""}" == "{to}"
 
-  <a href="/{section}" aria-current={if @is_current { "page" }}>
+  <a href={to} aria-current={if @is_current { "page" }}>
     children()
   </a>
 }

@@ -69,7 +69,7 @@ test "on every screen, each link has an address and each entry in the menu opens
       expect tab.texts(css("a:not([href])")) == []
       tab.click(css("nav a", text: entry))
       expect text_of(tab, "h1") == heading_for(entry)
-      expect text_of(tab, "nav [aria-current]") == entry
+      expect text_of(tab, "header nav [aria-current]") == entry
     }
   })
 }
