@@ -1,8 +1,10 @@
 // Deciding on a pane while the screen is still saving something else.
+import test_server { NetworkMode }
 import test_tabs { BrowserTab, css }
 import server/scenarios { TestClient, checkpoint, wait }
+import ../../share/readings { Line }
 import ../account { joined }
-import ../bench { glazier }
+import ../bench { approve_now, glazier, seen_now, send_back_now }
 import ../main { play }
 import ../pane_mail { mail_to }
 import ../panes { measure_again, named, square }
@@ -63,5 +65,169 @@ test "a change while a note is being saved stops her approving, and a note alone
     wait(10s)
     expect gil.send(Server.bench.job(id)).cutting?.size()
       == if is_changed { "547 × 797" } else { "597 × 797" }
+  })
+}
+
+// `last_entry` is what the decision adds to the history.
+table Decision | button: Str               | last_entry: Str {
+  approve      | "Approve this size"       | "Approved"
+  withdraw     | "Withdraw approval"       | "Approval withdrawn"
+  mark_cut     | "Mark it cut"             | "Glass cut"
+  send_back    | "Send B back"             | "B sent back"
+  rub_out      | "Rub out the circle on C" | "C no longer needs measuring again"
+  turn_away    | "Turn it away"            | "Turned away"
+}
+
+fn Decision.needs_approval(self) -> Bool { self is :withdraw | :mark_cut }
+
+// Opens her screen on a pane that the decision can be made on.
+fn Decision.open_screen(self, gil: TestClient, id: Str) -> BrowserTab {
+  if @needs_approval() { approve_now(gil, id) }
+  if self is :rub_out { send_back_now(gil, id, :bottom) }
+  gil.open_tab("/bench/{id}")
+}
+
+// Presses for the decision, and returns whether it was made. If it wasn't, she must be told why.
+fn Decision.is_made(self, tab: BrowserTab) -> Bool {
+  if not tab.is_visible(@button) {
+    tab.click(match self {
+      :mark_cut => "Mark as cut"
+      :send_back => "Circle B"
+      else => "Turn this pane away…"
+    })
+  }
+
+  tab.click(@button)
+  wait(1m)
+  is_made = tab.texts(css(".history span")).last() == @last_entry
+  expect tab.screen().contains(stopped) == not is_made
+  is_made
+}
+
+// Changes a reading behind her screen, and leaves the decision as open to her as it was.
+fn Decision.change_the_pane(self, gil: TestClient, ann: TestClient, id: Str) {
+  measure_again(ann, id, :top, 550)
+  if @needs_approval() { approve_now(gil, id) }
+}
+
+fn slow_network() -> NetworkMode { each(:late_request(5s), :late_reply(5s), :lost_reply(1)) }
+
+test "each decision is stopped once by a change, and never by a note, however the note goes" {
+  (decision, is_changed, pause) = (each(Decision.all), each(true, false), each(10s, 0s))
+  play(() => {
+    (gil, ann) = (glazier(), joined("ann"))
+    id = send_square(ann)
+    tab = decision.open_screen(gil, id)
+    if decision is :send_back { tab.click("Circle B") }
+    tab.type("Your notes", "Junk?")
+    tab.set_network(slow_network())
+    tab.click("Save notes")
+    tab.set_network(:ok)
+    if is_changed { decision.change_the_pane(gil, ann, id) }
+    wait(pause)
+    if is_changed { expect not decision.is_made(tab) }
+    expect decision.is_made(tab)
+  })
+}
+
+test "a change that comes with the answer to her own decision stops the next, and hers doesn't" {
+  (next, is_changed) = (each(Decision.approve, :send_back, :rub_out, :turn_away), each(true, false))
+  play(() => {
+    (gil, ann) = (glazier(), joined("ann"))
+    id = send_square(ann)
+    send_back_now(gil, id, :from_right)
+    tab = next.open_screen(gil, id)
+    if next is :send_back { tab.click("Circle B") }
+    tab.set_network(each(:late_reply(5s), :lost_reply(1)))
+    tab.click("Rub out the circle on H")
+    tab.set_network(:ok)
+    if is_changed { next.change_the_pane(gil, ann, id) }
+    wait(10s)
+    if is_changed { expect not next.is_made(tab) }
+    expect next.is_made(tab)
+  })
+}
+
+test "a customer is stopped once by a new circle, whatever else they're saving" {
+  (other_save, button) = each(
+    ("Save", "Send reading C"),
+    ("Send reading A", "Send reading C"),
+    ("Send reading A", "Save"),
+  )
+  play(() => {
+    (gil, ann) = (glazier(), joined("ann"))
+    id = send_square(ann)
+    for line in [Line.top, :bottom] { send_back_now(gil, id, line) }
+    tab = ann.open_tab("/panes/{id}")
+    tab.type("Width at the top", "601")
+    if other_save == "Save" {
+      tab.click("Change the details")
+      tab.type("Which window is it?", "Scullery")
+    }
+
+    tab.set_network(slow_network())
+    tab.click(other_save)
+    tab.set_network(:ok)
+    if button == "Save" { tab.click("Change C") }
+    gil.send(Server.bench.uncircle(seen_now(gil, id), :bottom))
+    send_back_now(gil, id, :bottom, "Get into the corner.")
+    wait(10s)
+    tab.type(if button == "Save" { "New reading" } else { "Width at the bottom" }, "602")
+    tab.click(button)
+    expect text_of(tab, ".form-error") == stopped
+    tab.click(button)
+    expect ann.send(Server.panes.one(id)).readings.bottom == 602
+  })
+}
+
+test "her own decisions never stop one another" {
+  play(() => {
+    gil = glazier()
+    tab = gil.open_tab("/bench/{send_square(joined("ann"))}")
+    for decision in [Decision.approve, :withdraw, :approve] { expect decision.is_made(tab) }
+    tab.click("Circle C")
+    tab.click("Send C back")
+    for decision in [Decision.rub_out, :approve, each(:mark_cut, :turn_away)] {
+      expect decision.is_made(tab)
+    }
+  })
+}
+
+test "a button that a change has brought is only stopped by a later change" {
+  (decision, is_changed_later) =
+    (each(Decision.approve, :withdraw, :mark_cut, :rub_out), each(true, false))
+  play(() => {
+    (gil, ann) = (glazier(), joined("ann"))
+    id = send_square(ann)
+    if decision is :approve { approve_now(gil, id) }
+    tab = gil.open_tab("/bench/{id}")
+    match decision {
+      :approve => measure_again(ann, id, :top, 599)
+      :rub_out => send_back_now(gil, id, :bottom)
+      else => approve_now(gil, id)
+    }
+
+    wait(2s)
+    if is_changed_later {
+      decision.change_the_pane(gil, ann, id)
+      wait(2s)
+      expect not decision.is_made(tab)
+    }
+
+    expect decision.is_made(tab)
+  })
+}
+
+test "once she has approved a changed pane she can cut it, but is still stopped from turning it away" {
+  play(() => {
+    (gil, ann) = (glazier(), joined("ann"))
+    id = send_square(ann)
+    approve_now(gil, id)
+    tab = gil.open_tab("/bench/{id}")
+    measure_again(ann, id, :top, 550)
+    wait(2s)
+    expect Decision.approve.is_made(tab)
+    next = each(Decision.mark_cut, :turn_away)
+    expect next.is_made(tab) == (next is :mark_cut)
   })
 }
