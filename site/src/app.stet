@@ -22,6 +22,9 @@ import ./size_card
 // Approving is left to the card that shows the size, which has a claim about what it sends.
 claim never uses bench.approve except [size_card.SizeCard]
 
+// It takes whatever comes with the answer to any save for the person's own change, and so as seen.
+claim never uses calls.deciding_on
+
 // None of these can be undone.
 claim before Server.bench.mark_cut(_) { dialog.confirm returned true }
 claim before Server.cutting_list.mark_all_cut(_) { dialog.confirm returned true }
