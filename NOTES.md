@@ -31,7 +31,7 @@ A pane's life:
 - Panes that are ticked together are all cut, each as she saw it when she ticked it, or none is.
 - Once the glass is marked cut, the figures, the place and the glass lock. Nobody can change them, not even the glazier.
 - A pane that's cut is never turned away. Turning one away leaves its readings as they were.
-- The glazier never approves, cuts, turns away or changes the glass of a pane that has changed since she saw it.
+- The glazier never approves, cuts, turns away or changes the glass of a pane that has changed since she saw it, whatever else her screen is still saving.
 - The size and the glass on her screen when she presses Approve are the ones that are saved.
 - Wherever she cuts from, on any one printed sheet or on a phone, she can read each pane's whole size and its glass.
 - Every change to a pane adds to its history, which is never rewritten.
@@ -54,6 +54,7 @@ Measuring:
 After sending:
 - A customer changes one reading at a time. Saving what's already there isn't a change, and leaves an approval standing.
 - Sending the same length again answers a remeasure. Changing anything else doesn't.
+- If a reading or its circle changes while they have its form open, their first press is stopped, whatever else they're saving.
 - A customer can cancel a pane until it's cut, and that can't be undone.
 - Once a pane's history has 300 entries, its customer can only answer remeasures or cancel it.
 - A customer is mailed when a reading is sent back, with the glazier's message and any other readings that are still out, when the glass is cut, with the name of that glass, and when the pane is turned away, with her message. The glazier isn't mailed.
@@ -64,6 +65,7 @@ On the bench:
 - Her screen starts on 4 mm clear for "Clear" and 4 mm patterned for "Frosted or patterned", or on the matching laminated if safety glass is needed. It starts on clear laminated for "Toughened or laminated", and on nothing for "Not sure".
 - A glass that she has picked stays while the readings change. Her screen starts afresh if the customer changes the place or the kind of glass, or if her approval is lost.
 - While a pane is approved or cut, her list and both of its screens name its glass. Otherwise her list gives the kind that was asked for.
+- If someone else changes a pane while its screen is open, her next decision in each part of that screen is stopped with "this has changed since you opened it", and she can then press again. A button that the change brought is only stopped by later ones. Her own decisions and notes stop nothing once they're saved.
 - She circles one reading at a time, and several may be out at once.
 - She can rub out a circle, or withdraw an approval. Circling a reading of an approved pane withdraws it too.
 - The clearance that a lean needs is what the readings give, rounded up, plus 1 mm. So a square opening needs 1 mm. Her list and the pane's screen warn whenever the clearance is less, but a lean never stops an approval.

@@ -28,7 +28,7 @@ The proofs take Stet's store, accounts and page runtime on trust, and say nothin
 - Only a sample can be removed, and only a glazier can add or remove one.
 
 **Each action on one pane,** such as measuring again or approving, does what it's named for, to the pane and the reading that it was given, and changes no other pane. It succeeds whenever the rules and limits in NOTES.md allow it (src/panes.stet, src/bench.stet). Among other things:
-- The glazier never approves, cuts or turns away a pane that has changed since she saw it. The proved part is that the server refuses a decision on any version of a pane but the latest. Stopping her when a change reaches her screen unnoticed is only tested, and **can fail while a note is being saved** ([REVIEWS.md](REVIEWS.md)). A sample that a script clears and loads again within a millisecond isn't seen as changed.
+- The glazier never approves, cuts or turns away a pane that has changed since she saw it. The proved part is that the server refuses a decision on any version of a pane but the latest. Stopping her when a change reaches her screen unnoticed is only tested, for each decision, and with a note or another decision still being saved. A sample that a script clears and loads again within a millisecond isn't seen as changed.
 - A customer's answer is refused if that reading or its circle is no longer as their page had it.
 - A sent pane is saved with its sender's own address. It's refused if they already have 200 real panes waiting. Which other panes count toward that limit is only tested. The limit is for each account only, and anyone can open more accounts.
 
@@ -58,6 +58,8 @@ That proof covers the calls that are listed in its file, and a new one has to be
 - That her list gives no lean whenever the pane's screen says that it can't be trusted.
 - Which glass her screen offers and starts on, and where it's said that a pane needs safety glass.
 - That the cutting list has every approved pane, its order and its areas, and what the page for the table shows and prints.
+- That each printed sheet names the glass of every pane on it, which test/printed_sheets.py reads back from A4, and that each size shows whole from 320 pixels wide. Both are tried in Chromium only.
+- That each entry in the menu opens its own screen.
 - Older panes, on a small store that the build before places wrote (src/scenes/older_panes.journal).
 - That an unsent sheet is kept, even if it's changed while it's being sent.
 - What happens in races, lost replies, crashes and restarts.
@@ -83,7 +85,7 @@ The readings can't say whether one of them is a slip. So the clearance is also w
 ## Finding your way
 - share/ has the sums that both sides use: readings, doubts, lean, cutting size and the stock of glass.
 - src/ is the server. Start with pane.stet, state.stet and access.stet. panes.stet has the customer's calls, and bench.stet, cutting_list.stet and workshop.stet the glazier's. privacy.stet has only proofs. src/scenes/ tests the screens.
-- site/ is the page, which starts in site/src/app.stet.
+- site/ is the page, which starts in site/src/app.stet. Its buttons decide through decisions.stet, since Stet's `calls.deciding_on` misses a change that comes with the answer to any save.
 
 The page uses Stet's look, data_table, dialog, tabs, toasts, relative_time and icons. It leaves these parts that might have fitted:
 - `drafts`, since an unsent sheet has to pass from a visitor to the account that they sign in to. It's in a `storage.slot`.

@@ -1,18 +1,23 @@
 // Circling a reading to send it back, and the readings that are out.
-import calls
 import widgets/relative_time { RelativeTime }
 import widgets/toasts
+import ../../share/details { Message }
 import ../../share/readings { Line }
 import ../../src/bench { Job }
+import ./decisions { deciding_on_job }
 import ./parts { Letter }
 
 pub view SendBackForm(job: Job, line: Line, on.close) {
-  live decision = calls.deciding_on(job.version)
+  live decision = deciding_on_job(job)
+
+  fn send_back(message: Message) {
+    await @decision.decide(:other, seen => await Server.bench.send_back(seen, line, message))
+  }
 
   <form
     class="card sending-back"
     on.submit={
-      await Server.bench.send_back(@decision.seen, line, form)
+      await send_back(form)
       toasts.show("{line.letter} has gone back to {job.customer}.", kind: :success)
       on.close()
     }
@@ -41,7 +46,11 @@ pub view SendBackForm(job: Job, line: Line, on.close) {
 }
 
 pub view Circles(job: Job) {
-  live decision = calls.deciding_on(job.version)
+  live decision = deciding_on_job(job)
+
+  fn rub_out(line: Line) {
+    await @decision.decide(:rub_out(line), seen => await Server.bench.uncircle(seen, line))
+  }
 
   for remeasure in job.remeasures key remeasure.line {
     line = remeasure.line
@@ -59,7 +68,7 @@ pub view Circles(job: Job) {
       <button
         class="small"
         aria-label="Rub out the circle on {line.letter}"
-        on.click={await Server.bench.uncircle(@decision.seen, line)}
+        on.click={await rub_out(line)}
       >
         "Rub out"
       </button>

@@ -1,5 +1,4 @@
 // The cutting size, how it was reached, the glass, and the buttons that settle them.
-import calls
 import icons { Icon }
 import widgets/dialog
 import ../../share/cutting { Clearance, Cutting, propose, tightest_height, tightest_width }
@@ -10,6 +9,7 @@ import ../../share/readings { Direction, Readings }
 import ../../share/stock { Stock, glass_title, usual_glass }
 import ../../src/bench
 import ../../src/bench { Job }
+import ./decisions { deciding_on_job }
 import ./parts { MillimetreField }
 
 // What a choice of glass was made for. If the customer changes either, she chooses afresh.
@@ -19,7 +19,7 @@ fn brief(details: Details) -> (Glass, Place?) { (details.glass, details.place) }
 pub view SizeCard(job: Job, usual_clearance: Clearance, is_circling: Bool) {
   claim never uses bench.approve except [approve]
 
-  live decision = calls.deciding_on(job.version)
+  live decision = deciding_on_job(job)
   var clearance: Clearance? = job.cutting?.clearance else usual_clearance
   var pick: ((Glass, Place?), Stock?)? = none
   live glass = if @pick is some((made_for, picked)) and made_for == brief(job.details) {
@@ -40,15 +40,19 @@ pub view SizeCard(job: Job, usual_clearance: Clearance, is_circling: Bool) {
     claim before Server.bench.approve(_, sent) { @cutting == sent }
 
     size = @cutting else panic("a clearance of {clearance} mm gives a size")
-    await Server.bench.approve(@decision.seen, size)
+    await @decision.decide(:approve, seen => await Server.bench.approve(seen, size))
     @pick = none
   }
 
   fn mark_cut(size: Str) {
     detail = "The figures lock for good, and the customer can no longer change them."
     if await dialog.confirm("Mark {size} as cut?", detail, accept: "Mark it cut") {
-      await Server.bench.mark_cut(@decision.seen)
+      await @decision.decide(:cut_or_withdraw, seen => await Server.bench.mark_cut(seen))
     }
+  }
+
+  fn withdraw_approval() {
+    await @decision.decide(:cut_or_withdraw, seen => await Server.bench.withdraw_approval(seen))
   }
 
   if job.status is :cancelled {
@@ -76,9 +80,7 @@ pub view SizeCard(job: Job, usual_clearance: Clearance, is_circling: Bool) {
         <button class="primary" on.click={await mark_cut(@cutting?.size() else "")}>
           "Mark as cut"
         </button>
-        <button class="ghost" on.click={await Server.bench.withdraw_approval(@decision.seen)}>
-          "Withdraw approval"
-        </button>
+        <button class="ghost" on.click={await withdraw_approval()}>"Withdraw approval"</button>
       </div>
       else => <form class="approval" data-never-store="" on.submit={await approve(form)}>
         <MillimetreField label="Clearance" name="clearance" value={edit @clearance}/>

@@ -1,13 +1,18 @@
 // Turning a pane away, which finishes it for good.
-import calls
 import widgets/dialog
+import ../../share/details { Message }
 import ../../src/bench { Job }
+import ./decisions { deciding_on_job }
 
 // This view stays while the dialog is shut, so that it notices a change from before that opened.
 pub view TurnAway(job: Job, on.done) {
-  live decision = calls.deciding_on(job.version)
+  live decision = deciding_on_job(job)
   var is_confirming = false
   live question = "Turn “{job.details.name}” away?"
+
+  fn turn_away(message: Message) {
+    await @decision.decide(:other, seen => await Server.bench.turn_away(seen, message))
+  }
 
   if not job.status.is_finished() {
     <div><button on.click={@is_confirming = true}>"Turn this pane away…"</button></div>
@@ -16,7 +21,7 @@ pub view TurnAway(job: Job, on.done) {
     <dialog.AlertDialog aria-label={@question} on.close={@is_confirming = false}>
       <form
         on.submit={
-          await Server.bench.turn_away(@decision.seen, form)
+          await turn_away(form)
           @is_confirming = false
           on.done()
         }

@@ -148,6 +148,27 @@ test "a change that comes with the answer to her own decision stops the next, an
   })
 }
 
+test "a button that her own slow decision brings is stopped by a change that comes with it" {
+  (button, next) = each(
+    ("Withdraw approval", Decision.approve),
+    ("Approve this size", Decision.mark_cut),
+    ("Send C back", Decision.rub_out),
+  )
+  play(() => {
+    (gil, ann) = (glazier(), joined("ann"))
+    id = send_square(ann)
+    if next is not :mark_cut { approve_now(gil, id) }
+    tab = gil.open_tab("/bench/{id}")
+    if next is :rub_out { tab.click("Circle C") }
+    tab.set_network(:late_reply(5s))
+    tab.click(button)
+    tab.set_network(:ok)
+    next.change_the_pane(gil, ann, id)
+    wait(10s)
+    expect not next.is_made(tab) and next.is_made(tab)
+  })
+}
+
 test "a customer is stopped once by a new circle, whatever else they're saving" {
   (other_save, button) = each(
     ("Save", "Send reading C"),
@@ -201,19 +222,19 @@ test "a button that a change has brought is only stopped by a later change" {
     id = send_square(ann)
     if decision is :approve { approve_now(gil, id) }
     tab = gil.open_tab("/bench/{id}")
+    is_saving = each(false, true)
+    if is_saving { save_slow_note(tab) }
     match decision {
       :approve => measure_again(ann, id, :top, 599)
       :rub_out => send_back_now(gil, id, :bottom)
       else => approve_now(gil, id)
     }
 
-    wait(2s)
-    if is_changed_later {
-      decision.change_the_pane(gil, ann, id)
-      wait(2s)
-      expect not decision.is_made(tab)
-    }
-
+    // During a save, both changes reach her screen together.
+    if not is_saving { wait(2s) }
+    if is_changed_later { decision.change_the_pane(gil, ann, id) }
+    wait(10s)
+    if is_changed_later { expect not decision.is_made(tab) }
     expect decision.is_made(tab)
   })
 }
