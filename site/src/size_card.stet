@@ -39,8 +39,11 @@ pub view SizeCard(job: Job, usual_clearance: Clearance, is_circling: Bool) {
     // What's sent is the value that's drawn below, and the server saves that or nothing.
     claim before Server.bench.approve(_, sent) { @cutting == sent }
 
-    size = @cutting else panic("a clearance of {clearance} mm gives a size")
-    await @decision.decide(:approve, seen => await Server.bench.approve(seen, size))
+    await @decision.decide(:approve, seen => {
+      size = @cutting else panic("a clearance of {clearance} mm gives a size")
+      await Server.bench.approve(seen, size)
+    })
+
     @pick = none
   }
 
