@@ -65,7 +65,7 @@ On the bench:
 - Her screen starts on 4 mm clear for "Clear" and 4 mm patterned for "Frosted or patterned", or on the matching laminated if safety glass is needed. It starts on clear laminated for "Toughened or laminated", and on nothing for "Not sure".
 - A glass that she has picked stays while the readings change. Her screen starts afresh if the customer changes the place or the kind of glass, or if her approval is lost.
 - While a pane is approved or cut, her list and both of its screens name its glass. Otherwise her list gives the kind that was asked for.
-- If someone else changes a pane while its screen is open, her next decision in each part of that screen is stopped with "this has changed since you opened it", and she can then press again. A button that the change brought is only stopped by later ones. Her own decisions and notes stop nothing once they're saved.
+- If someone else changes a pane while its screen is open, her next decision in each part of that screen is stopped with "this has changed since you opened it", and she can then press again. A button that the change brought is only stopped by later ones. A note stops nothing, and nor does a decision of her own that has been saved.
 - She circles one reading at a time, and several may be out at once.
 - She can rub out a circle, or withdraw an approval. Circling a reading of an approved pane withdraws it too.
 - The clearance that a lean needs is what the readings give, rounded up, plus 1 mm. So a square opening needs 1 mm. Her list and the pane's screen warn whenever the clearance is less, but a lean never stops an approval.
