@@ -384,3 +384,14 @@ test "the glass is changed for all or none, and once, even if the server crashes
       and bench.job_of("Kitchen").history.size == 3
   })
 }
+
+test "a pane that's given twice has its glass changed once" {
+  play(() => {
+    gil = glazier()
+    id = joined("ann").send(Server.panes.send(named("Porch"), square(600, 800)))
+    approve_now(gil, id)
+    gil.send(Server.cutting_list.change_glass(listed(gil) + listed(gil), :clear_6))
+    expect gil.send(Server.bench.job(id)).history.map(it => it.event)
+      == [Event.sent, :approved, :glass_changed(:clear_6)]
+  })
+}

@@ -5,7 +5,7 @@ import ../../share/readings { Readings }
 import ../account { joined, sign_in_by_form }
 import ../bench { approve_now, cut_now, glazier, send_back_now }
 import ../main { play }
-import ../panes { kitchen, leaning, lettered, measure_again, named, send_kitchen }
+import ../panes { kitchen, leaning, lettered, measure_again, named, send_kitchen, square }
 import ../samples
 import ../workshop
 
@@ -130,5 +130,43 @@ test "she loads the samples once, and clearing them leaves real panes alone" {
     tab.click("Clear the sample jobs")
     expect trays(tab) == "To check 1, With customer 0, To cut 0, Cut 0, Cancelled 0"
     expect names(tab) == ["Kitchen"] and gil.send(Server.workshop.note("sample-leaning")) == ""
+  })
+}
+
+test "To cut has the earliest approved first, and Cut has the latest cut first" {
+  play(() => {
+    (gil, ann) = (glazier(), joined("ann"))
+    ids = Map.of(["Attic", "Porch", "Shed"], name => {
+      (name, ann.send(Server.panes.send(named(name), square(600, 800))))
+    })
+
+    for name in ["Porch", "Attic", "Shed"] {
+      wait(1m)
+      approve_now(gil, ids[name])
+    }
+
+    expect names(gil.open_tab("/bench?tray=approved")) == ["Porch", "Attic", "Shed"]
+    for name in ["Porch", "Shed", "Attic"] {
+      wait(1m)
+      cut_now(gil, ids[name])
+    }
+
+    expect names(gil.open_tab("/bench?tray=cut")) == ["Attic", "Shed", "Porch"]
+  })
+}
+
+test "on an empty bench, each tray says so in its own words" {
+  play(() => {
+    tab = glazier().open_tab("/bench")
+    for (tray, words) in [
+      ("To check", "There's nothing to check. Panes land here when customers send or change them."),
+      ("With customer", "No readings are out to be measured again."),
+      ("To cut", "Nothing is waiting to be cut."),
+      ("Cut", "No glass has been cut yet."),
+      ("Cancelled", "No pane has been cancelled or turned away."),
+    ] {
+      tab.click("{tray} 0")
+      expect tab.texts(css(".empty")) == [words]
+    }
   })
 }

@@ -193,6 +193,16 @@ test "an address that's made up can't put a pane that isn't cut on that page, or
   })
 }
 
+test "that page says so if none of its panes is cut" {
+  play(() => {
+    gil = glazier()
+    id = joined("ann").send(Server.panes.send(named("Porch"), square(600, 800)))
+    approve_now(gil, id)
+    tab = gil.open_tab("/bench/to-the-table/{id}")
+    expect lines(tab).is_empty() and text_of(tab, ".empty") == "None of these panes is marked cut."
+  })
+}
+
 test "that page prints with no menu or button" {
   play(() => {
     tab = five_to_cut().gil.open_tab(list_address)

@@ -8,7 +8,7 @@ import ../../share/readings { Line, Readings }
 import ../account { joined }
 import ../bench { approve_now, glazier, send_back_now }
 import ../main { play }
-import ../panes { leaning, lettered, measure_again, named, send_kitchen }
+import ../panes { leaning, lettered, measure_again, named, send_kitchen, square }
 import ../workshop
 
 with scenarios, test_tabs
@@ -304,5 +304,26 @@ test "her notes are saved, and nothing private reaches the customer's browser" {
     customer = ann.open_tab("/panes/{id}")
     expect text_of(customer, ".badge") == "Approved"
     expect not customer.received_text().contains(each("Slow to pay", "clearance\":"))
+  })
+}
+
+test "the same length again answers a circle, and her working names every tightest reading" {
+  play(() => {
+    (gil, ann) = (glazier(), joined("ann"))
+    id = ann.send(Server.panes.send(named("Porch"), square(600, 800)))
+    (tab, own) = (gil.open_tab("/bench/{id}"), ann.open_tab("/panes/{id}"))
+    tab.click("Circle C")
+    tab.click("Send C back")
+    wait(2s)
+    own.type("Width at the bottom", "600")
+    own.click("Send reading C")
+    wait(2s)
+    expect text_of(tab, ".badge") == "To check"
+    expect text_of(tab, ".working dt") == "Tightest width (A, B, C) | Tightest height (D, E, F)"
+    expect text_of(tab, ".working dd") == "600 − 3 = 597 | 800 − 3 = 797"
+    for screen in [tab, own] {
+      expect text_of(screen, ".history span")
+        == "Sent to the glazier | C sent back | C measured again, and still 600 mm"
+    }
   })
 }

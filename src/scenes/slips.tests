@@ -99,3 +99,16 @@ test "a slip that hides a need of over 20 mm calls for a template" {
       == "If A is a slip and the diagonals are right, no clearance up to 20 mm will let a square pane in. It needs a template."
   })
 }
+
+test "the warning supposes both that two readings are slips and that the diagonals are right" {
+  play(() => {
+    tab = screen_for(lettered([660, 600, 600, 800, 800, 860, 1026, 974]))
+    expect text_of(tab, ".size") == "597 × 797 mm"
+    expect text_of(tab, ".binds")
+      == "If A and F are slips and the diagonals are right, a square pane may bind. It needs about 20 mm of clearance."
+    tab.type("Clearance", "20")
+    expect text_of(tab, ".size") == "580 × 780 mm" and tab.count(css(".binds")) == 0
+    tab.visit("/bench")
+    expect text_of(tab, ".lean, td .status") == "Can't tell | A, F, G, H in doubt"
+  })
+}

@@ -5,6 +5,7 @@ import server/scenarios { TestClient, checkpoint, wait }
 import ../../share/readings { Line }
 import ../account { joined }
 import ../bench { approve_now, glazier, seen_now, send_back_now }
+import ../cutting_list { listed }
 import ../main { play }
 import ../pane_mail { mail_to }
 import ../panes { measure_again, named, square }
@@ -250,5 +251,34 @@ test "once she has approved a changed pane she can cut it, but is still stopped 
     expect Decision.approve.is_made(tab)
     next = each(Decision.mark_cut, :turn_away)
     expect next.is_made(tab) == (next is :mark_cut)
+  })
+}
+
+test "a change stops each part of her screen once, however long ago it came" {
+  play(() => {
+    (gil, ann) = (glazier(), joined("ann"))
+    id = send_square(ann)
+    tab = Decision.rub_out.open_screen(gil, id)
+    measure_again(ann, id, :top, 550)
+    for decision in [Decision.rub_out, :approve] {
+      wait(30m)
+      expect not decision.is_made(tab) and decision.is_made(tab)
+    }
+
+    expect text_of(tab, ".badge, .size") == "To cut | 547 × 797 mm"
+  })
+}
+
+test "a change of glass from the cutting list stops the cut once, and shows her the new glass" {
+  play(() => {
+    gil = glazier()
+    id = send_square(joined("ann"))
+    tab = Decision.mark_cut.open_screen(gil, id)
+    gil.send(Server.cutting_list.change_glass(listed(gil), :clear_6))
+    wait(each(2s, 0s))
+    expect not Decision.mark_cut.is_made(tab)
+    expect text_of(tab, ".badge, .stock") == "To cut | 6 mm clear"
+    expect Decision.mark_cut.is_made(tab)
+    expect text_of(tab, ".badge, .stock") == "Cut | 6 mm clear"
   })
 }
