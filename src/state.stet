@@ -6,7 +6,7 @@ import server/saved_state
 import server/store
 import ../share/cutting { Clearance }
 import ./pane { Pane, Step }
-import ./pane_rules { Change }
+import ./pane_rules { Actor, Change, RowChange }
 import ./roles { Role }
 
 // A form shows the message that follows each `where`.
@@ -83,173 +83,242 @@ pub State is saved_state.Stored {
   staff_role = Role.glazier.rank()  // The lowest rank for an export that takes `Staff`.
 
   // This runs after every change, whichever mutation, job or sign-up made it. If a rule is broken,
-  // nothing is saved.
+  // nothing is saved, and the log names the first such rule.
   fn rules(before: State, after: State, edit tx: saved_state.Tx) {
-    // A new table won't compile until it's listed here. Give it a rule, or write `name: _`.
-    State { names, panes, notes, usual_clearance } = after
-    is_glazier = tx.role >= Role.glazier.rank()
+    // A new table won't compile until it's listed here, so that its rules aren't forgotten.
+    State { names: _, panes: _, notes: _, usual_clearance: _ } = after
+    actor = Actor { id: tx.user_id, is_glazier: tx.role >= Role.glazier.rank() }
+    save = Save { before, after, actor }
 
-    only_own_name = names.all_changes(before.names, (member_id, _, _) => member_id == tx.user_id)
-    kept_own_name =
-      tx.keeps_rule("only a glazier can set someone else's name", only_own_name or is_glazier)
-    proved require kept_own_name
+    keep_ownership_rules(save, edit tx)
+    keep_permission_rules(save, edit tx)
+    keep_locking_rules(save, edit tx)
+    keep_reading_rules(save, edit tx)
+    keep_approval_rules(save, edit tx)
+    keep_record_rules(save, edit tx)
 
-    workshop_as_it_was = notes.all_changes(before.notes, (_, _, _) => false)
-      and usual_clearance == before.usual_clearance
-    kept_workshop = tx.keeps_rule(
-      "only a glazier can write notes or set the clearance",
-      is_glazier or workshop_as_it_was,
+    // The harms that the other rules are there to stop. These stay in `rules` itself, since the
+    // groups are only proved of each mutation if it has a `proved require` of its own.
+    never_too_big = tx.keeps_rule(
+      "the glass is smaller than every width and height",
+      save.all_panes(it => it.keeps_glass_smaller_than_opening()),
     )
-    proved require kept_workshop
+    proved require never_too_big
 
-    in_own_name = panes.all_changes(before.panes, (_, old_row, new_row) => {
-      new_row is none or new_row?.owner == (old_row?.owner else tx.user_id)
-    })
-
-    kept_in_own_name =
-      tx.keeps_rule("a pane is sent in its sender's name, and never changes hands", in_own_name)
-    proved require kept_in_own_name
-
-    none_removed = panes.all_changes(before.panes, (id, _, new_row) => {
-      new_row is not none or (is_glazier and is_sample(id))
-    })
-
-    kept_none_removed =
-      tx.keeps_rule("only a sample is ever removed, and only by a glazier", none_removed)
-    proved require kept_none_removed
-
-    // Otherwise a customer's pane could be cleared away with the samples.
-    no_new_sample = panes.all_changes(before.panes, (id, old_row, _) => {
-      old_row is not none or not is_sample(id)
-    })
-
-    kept_no_new_sample =
-      tx.keeps_rule("only a glazier can add a sample", is_glazier or no_new_sample)
-    proved require kept_no_new_sample
-
-    placed = panes.all_changes(before.panes, (_, old_row, new_row) => {
-      not lacks_place(new_row) or lacks_place(old_row)
-    })
-
-    kept_placed = tx.keeps_rule("a new pane has a place, and no pane loses its place", placed)
-    proved require kept_placed
-
-    by_customer = all_pane_changes(before, after, (owner, change) => {
-      owner == tx.user_id or not (change.alters_figures() or change.cancels())
-    })
-
-    kept_by_customer = tx.keeps_rule("only its customer can change or cancel a pane", by_customer)
-    proved require kept_by_customer
-
-    by_glazier = all_pane_changes(before, after, (_, change) => {
-      is_glazier or not (change.sends_back() or change.approves() or change.cuts())
-    })
-
-    kept_by_glazier = tx.keeps_rule("only a glazier can send back, approve or cut", by_glazier)
-    proved require kept_by_glazier
-
-    may_amend = all_pane_changes(before, after, (_, it) => is_glazier or not it.amends_approval())
-    kept_may_amend = tx.keeps_rule("only a glazier can change the glass", may_amend)
-    proved require kept_may_amend
-
-    may_turn_away = all_pane_changes(before, after, (_, it) => is_glazier or not it.turns_away())
-    kept_may_turn_away = tx.keeps_rule("only a glazier can turn a pane away", may_turn_away)
-    proved require kept_may_turn_away
-
-    as_measured = all_pane_changes(before, after, (_, change) => {
-      not (change.turns_away() and change.alters_figures())
-    })
-
-    kept_as_measured = tx.keeps_rule("turning a pane away changes no reading", as_measured)
-    proved require kept_as_measured
-
-    stays_away = all_pane_changes(before, after, (_, it) => it.leaves_turned_away_pane_alone())
-    kept_stays_away = tx.keeps_rule("a pane that's turned away can't be changed", stays_away)
-    proved require kept_stays_away
-
-    when_clear = all_pane_changes(before, after, (_, it) => it.approves_only_when_clear())
-    kept_when_clear =
-      tx.keeps_rule("a pane is approved only when no remeasure is outstanding", when_clear)
-    proved require kept_when_clear
-
-    withdrawn = all_pane_changes(before, after, (_, it) => it.withdraws_approval_if_altered())
-    kept_withdrawn = tx.keeps_rule("any later change withdraws approval", withdrawn)
-    proved require kept_withdrawn
-
-    untouched = all_pane_changes(before, after, (_, change) => {
-      not (change.sends_back() and change.alters_figures())
-    })
-
-    kept_untouched = tx.keeps_rule("sending a reading back changes no reading", untouched)
-    proved require kept_untouched
-
-    right_size = all_pane_changes(before, after, (_, it) => it.approves_the_proposed_size())
-    kept_right_size =
-      tx.keeps_rule("the size is the tightest readings less the clearance", right_size)
-    proved require kept_right_size
-
-    with_glass = all_pane_changes(before, after, (_, it) => it.approves_a_glass())
-    kept_with_glass = tx.keeps_rule("every new approval has a glass", with_glass)
-    proved require kept_with_glass
-
-    only_glass = all_pane_changes(before, after, (_, it) => it.amends_only_the_glass())
-    kept_only_glass =
-      tx.keeps_rule("an approval that stands can only be given another glass", only_glass)
-    proved require kept_only_glass
-
-    as_approved = all_pane_changes(before, after, (_, it) => it.cuts_only_as_approved())
-    kept_as_approved = tx.keeps_rule("glass is cut only as it was approved", as_approved)
-    proved require kept_as_approved
-
-    locked = all_pane_changes(before, after, (_, it) => it.leaves_cut_glass_alone())
-    kept_locked = tx.keeps_rule("once the glass is cut, the figures lock", locked)
-    proved require kept_locked
-
-    accounted_for = all_pane_changes(before, after, (owner, change) => {
-      change.accounts_for_each_circle(owner == tx.user_id, is_glazier)
-    })
-
-    kept_accounted_for = tx.keeps_rule(
-      "a circle stays until it's answered or rubbed out, or its pane is cancelled or turned away",
-      accounted_for,
+    never_dangerous = tx.keeps_rule(
+      "a pane that needs safety glass never has ordinary glass",
+      save.all_panes(it => it.keeps_ordinary_glass_out_of_danger()),
     )
-    proved require kept_accounted_for
-
-    just_that = all_pane_changes(before, after, (_, it) => it.alters_only_the_answered_reading())
-    kept_just_that = tx.keeps_rule("answering a circle changes no other reading", just_that)
-    proved require kept_just_that
-
-    final = all_pane_changes(before, after, (_, it) => it.leaves_cancelled_pane_alone())
-    kept_final = tx.keeps_rule("a cancelled pane can't be changed", final)
-    proved require kept_final
-
-    no_stranger = all_pane_changes(before, after, (owner, _) => owner == tx.user_id or is_glazier)
-    kept_no_stranger = tx.keeps_rule("only its customer or a glazier can touch a pane", no_stranger)
-    proved require kept_no_stranger
-
-    same_sender = all_pane_changes(before, after, (_, it) => it.keeps_the_sender())
-    kept_same_sender = tx.keeps_rule("who sent a pane, and when, never changes", same_sender)
-    proved require kept_same_sender
-
-    recorded = all_pane_changes(before, after, (_, it) => it.adds_to_history())
-    kept_recorded =
-      tx.keeps_rule("every change adds to the history, and none rewrites it", recorded)
-    proved require kept_recorded
-
-    smaller = all_pane_changes(before, after, (_, it) => it.keeps_glass_smaller_than_opening())
-    kept_smaller = tx.keeps_rule("the glass is smaller than every width and height", smaller)
-    proved require kept_smaller
-
-    safe = all_pane_changes(before, after, (_, it) => it.keeps_ordinary_glass_out_of_danger())
-    kept_safe = tx.keeps_rule("a pane that needs safety glass never has ordinary glass", safe)
-    proved require kept_safe
+    proved require never_dangerous
   }
 }
 
-// Tests each pane that was added or edited, given its owner. One that was added is taken to have
-// begun open, with nothing circled and no history.
-fn all_pane_changes(before: State, after: State, is_allowed: fn(Str, Change) -> Bool) -> Bool {
-  after.panes.all_changes(before.panes, (_, old_row, new_row) => {
+// ## Whose pane it is
+
+fn keep_ownership_rules(save: Save, edit tx: saved_state.Tx) {
+  owner_stays = tx.keeps_rule(
+    "a pane is sent in its sender's name, and never changes hands",
+    save.all_rows(it => it.keeps_its_owner(save.actor)),
+  )
+  proved require owner_stays
+
+  sender_stays = tx.keeps_rule(
+    "who sent a pane, and when, never changes",
+    save.all_panes(it => it.keeps_the_sender()),
+  )
+  proved require sender_stays
+
+  glazier_adds_samples = tx.keeps_rule(
+    "only a glazier can add a sample",
+    save.all_rows(it => it.leaves_adding_samples_to_glaziers(save.actor)),
+  )
+  proved require glazier_adds_samples
+
+  only_samples_go = tx.keeps_rule(
+    "only a sample is ever removed, and only by a glazier",
+    save.all_rows(it => it.removes_only_a_sample(save.actor)),
+  )
+  proved require only_samples_go
+}
+
+// ## Who may change what
+
+fn keep_permission_rules(save: Save, edit tx: saved_state.Tx) {
+  glazier_names_others = tx.keeps_rule(
+    "only a glazier can set someone else's name",
+    save.leaves_other_names_to_glaziers(),
+  )
+  proved require glazier_names_others
+
+  glazier_runs_workshop = tx.keeps_rule(
+    "only a glazier can write notes or set the clearance",
+    save.leaves_the_workshop_to_glaziers(),
+  )
+  proved require glazier_runs_workshop
+
+  customer_changes = tx.keeps_rule(
+    "only its customer can change or cancel a pane",
+    save.all_panes(it => it.leaves_figures_and_cancelling_to_owner()),
+  )
+  proved require customer_changes
+
+  glazier_decides = tx.keeps_rule(
+    "only a glazier can send back, approve or cut",
+    save.all_panes(it => it.leaves_decisions_to_glaziers()),
+  )
+  proved require glazier_decides
+
+  glazier_changes_glass = tx.keeps_rule(
+    "only a glazier can change the glass",
+    save.all_panes(it => it.leaves_the_glass_to_glaziers()),
+  )
+  proved require glazier_changes_glass
+
+  glazier_turns_away = tx.keeps_rule(
+    "only a glazier can turn a pane away",
+    save.all_panes(it => it.leaves_turning_away_to_glaziers()),
+  )
+  proved require glazier_turns_away
+
+  strangers_kept_out = tx.keeps_rule(
+    "only its customer or a glazier can touch a pane",
+    save.all_panes(it => it.is_by_no_stranger()),
+  )
+  proved require strangers_kept_out
+}
+
+// ## A finished pane is locked
+
+fn keep_locking_rules(save: Save, edit tx: saved_state.Tx) {
+  cut_is_locked = tx.keeps_rule(
+    "once the glass is cut, the figures lock",
+    save.all_panes(it => it.leaves_cut_pane_alone()),
+  )
+  proved require cut_is_locked
+
+  cancelled_is_locked = tx.keeps_rule(
+    "a cancelled pane can't be changed",
+    save.all_panes(it => it.leaves_cancelled_pane_alone()),
+  )
+  proved require cancelled_is_locked
+
+  turned_away_is_locked = tx.keeps_rule(
+    "a pane that's turned away can't be changed",
+    save.all_panes(it => it.leaves_turned_away_pane_alone()),
+  )
+  proved require turned_away_is_locked
+}
+
+// ## Steps that leave the readings alone
+
+fn keep_reading_rules(save: Save, edit tx: saved_state.Tx) {
+  sent_back_as_measured = tx.keeps_rule(
+    "sending a reading back changes no reading",
+    save.all_panes(it => it.sends_back_as_measured()),
+  )
+  proved require sent_back_as_measured
+
+  turned_away_as_measured = tx.keeps_rule(
+    "turning a pane away changes no reading",
+    save.all_panes(it => it.turns_away_as_measured()),
+  )
+  proved require turned_away_as_measured
+
+  answer_changes_no_other = tx.keeps_rule(
+    "answering a circle changes no other reading",
+    save.all_panes(it => it.alters_only_the_answered_reading()),
+  )
+  proved require answer_changes_no_other
+}
+
+// ## Approving and cutting
+
+fn keep_approval_rules(save: Save, edit tx: saved_state.Tx) {
+  approved_when_clear = tx.keeps_rule(
+    "a pane is approved only when no remeasure is outstanding",
+    save.all_panes(it => it.approves_only_when_clear()),
+  )
+  proved require approved_when_clear
+
+  approved_as_proposed = tx.keeps_rule(
+    "the size is the tightest readings less the clearance",
+    save.all_panes(it => it.approves_the_proposed_size()),
+  )
+  proved require approved_as_proposed
+
+  approved_with_glass =
+    tx.keeps_rule("every new approval has a glass", save.all_panes(it => it.approves_a_glass()))
+  proved require approved_with_glass
+
+  change_withdraws_approval = tx.keeps_rule(
+    "any later change withdraws approval",
+    save.all_panes(it => it.withdraws_approval_if_altered()),
+  )
+  proved require change_withdraws_approval
+
+  only_glass_is_amended = tx.keeps_rule(
+    "an approval that stands can only be given another glass",
+    save.all_panes(it => it.amends_only_the_glass()),
+  )
+  proved require only_glass_is_amended
+
+  cut_as_approved = tx.keeps_rule(
+    "glass is cut only as it was approved",
+    save.all_panes(it => it.cuts_only_as_approved()),
+  )
+  proved require cut_as_approved
+}
+
+// ## What's never lost
+
+fn keep_record_rules(save: Save, edit tx: saved_state.Tx) {
+  circles_stay = tx.keeps_rule(
+    "a circle stays until it's answered or rubbed out, or its pane is cancelled or turned away",
+    save.all_panes(it => it.accounts_for_each_circle()),
+  )
+  proved require circles_stay
+
+  place_stays = tx.keeps_rule(
+    "a new pane has a place, and no pane loses its place",
+    save.all_panes(it => it.keeps_a_place()),
+  )
+  proved require place_stays
+
+  history_only_grows = tx.keeps_rule(
+    "every change adds to the history, and none rewrites it",
+    save.all_panes(it => it.adds_to_history()),
+  )
+  proved require history_only_grows
+}
+
+// ## What the rules look at
+
+// All that one change would save.
+data Save { before: read State, after: read State, actor: Actor }
+
+fn Save.leaves_other_names_to_glaziers(self) -> Bool {
+  @actor.is_glazier or @after.names.all_changes(@before.names, (id, _, _) => id == @actor.id)
+}
+
+fn Save.leaves_the_workshop_to_glaziers(self) -> Bool {
+  has_same_notes = @after.notes.all_changes(@before.notes, (_, _, _) => false)
+  @actor.is_glazier or (has_same_notes and @after.usual_clearance == @before.usual_clearance)
+}
+
+// Tests the row of each pane that was added, edited or removed.
+fn Save.all_rows(self, is_allowed: fn(RowChange) -> Bool) -> Bool {
+  @after.panes.all_changes(@before.panes, (id, old_row, new_row) => {
+    is_allowed(RowChange {
+      old_owner: old_row?.owner,
+      new_owner: new_row?.owner,
+      is_sample: is_sample(id),
+    })
+  })
+}
+
+// Tests each pane that was added or edited.
+fn Save.all_panes(self, is_allowed: fn(Change) -> Bool) -> Bool {
+  @after.panes.all_changes(@before.panes, (_, old_row, new_row) => {
     row = new_row else return true
     pane = look_inside(row)
     old_pane = if old_row is some(stored) {
@@ -258,12 +327,14 @@ fn all_pane_changes(before: State, after: State, is_allowed: fn(Str, Change) -> 
       Pane { ..pane, stage: :open([]), history: [] }
     }
 
-    is_allowed(row.owner, Change { before: old_pane, after: pane })
+    is_allowed(Change {
+      before: old_pane,
+      after: pane,
+      is_new: old_row is none,
+      is_by_owner: row.owner == @actor.id,
+      is_by_glazier: @actor.is_glazier,
+    })
   })
-}
-
-fn lacks_place(found: Private<Pane>?) -> Bool {
-  found is some(row) and look_inside(row).details.place is none
 }
 
 // The claim in main.stet lets only the rules reach this.

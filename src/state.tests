@@ -24,6 +24,12 @@ fn broken_by_saving(user_id: Str, before: Pane, after: Pane) -> Text? {
   broken_rule(user_id, before, db => db.panes.put("1", Private("ann", after)))
 }
 
+// For trying a rule's test by itself, on a change that an earlier rule refuses first.
+fn change_by(user_id: Str, before: Pane, after: Pane) -> Change {
+  (is_by_owner, is_by_glazier) = (user_id == "ann", user_id == "gil")
+  Change { before, after, is_new: false, is_by_owner, is_by_glazier }
+}
+
 fn with_event(pane: Pane, event: Event) -> Pane {
   Pane { ..pane, history: pane.history + [Entry { at: pane.sent, event }] }
 }
@@ -136,8 +142,9 @@ test "a pane that's turned away can't be changed" {
 }
 
 test "a pane is approved only when no remeasure is outstanding" {
-  expect broken_by_saving("gil", each(circled_pane(), cancelled_pane()), approved_pane())
+  expect broken_by_saving("gil", circled_pane(), approved_pane())
     == "a pane is approved only when no remeasure is outstanding"
+  expect not change_by("gil", cancelled_pane(), approved_pane()).approves_only_when_clear()
 }
 
 test "any later change withdraws approval" {
@@ -224,13 +231,14 @@ test "a change of glass is no way round the rules for readings, safety glass or 
   before = in_glass(door, each(none, some(Stock.clear_laminated)))
   expect broken_by_saving("gil", before, reglazed(before, :clear_6))
     == "a pane that needs safety glass never has ordinary glass"
-  expect broken_by_saving("gil", cut_pane(), reglazed(cut_pane(), :clear_6)) is not none
+  expect broken_by_saving("gil", cut_pane(), reglazed(cut_pane(), :clear_6))
+    == "once the glass is cut, the figures lock"
 }
 
 test "the glass that was approved is the one that's cut, and then it locks" {
   other = in_glass(cut_pane(), each(none, some(Stock.clear_6)))
   expect broken_by_saving("gil", approved_pane(), other) == "glass is cut only as it was approved"
-  expect broken_by_saving("gil", cut_pane(), other) is not none
+  expect broken_by_saving("gil", cut_pane(), other) == "once the glass is cut, the figures lock"
 }
 
 test "glass is cut only as it was approved" {
@@ -259,7 +267,8 @@ test "only its customer's answer to that very reading answers a circle" {
   pane = circled_pane()
   answered = cleared(pane, :measured(:bottom, 600, 600))
   expect broken_by_saving("ann", pane, answered) is none
-  expect broken_by_saving(each("bo", "gil"), pane, answered) == circle_rule
+  expect broken_by_saving("gil", pane, answered) == circle_rule
+  expect not change_by("bo", pane, answered).accounts_for_each_circle()
 
   something_else =
     each(Event.measured(:top, 602, 602), :measured(:bottom, 600, 610), :details_changed)
@@ -299,13 +308,16 @@ test "a cancelled pane can't be changed" {
   (pane, rule) = (cancelled_pane(), "a cancelled pane can't be changed")
   expect broken_by_saving(each("ann", "gil"), pane, cleared(pane, :sent)) == rule
   expect broken_by_saving("ann", pane, each(widened(pane), renamed(pane))) == rule
+  expect broken_by_saving("gil", pane, approved_pane()) == rule
 }
 
 test "only its customer or a glazier can touch a pane" {
   withdrawn = cleared(approved_pane(), :approval_withdrawn)
   expect broken_by_saving("gil", approved_pane(), withdrawn) is none
-  expect broken_by_saving(each("bo", ""), approved_pane(), withdrawn)
-    == "only its customer or a glazier can touch a pane"
+  rule = "only its customer or a glazier can touch a pane"
+  expect broken_by_saving(each("bo", ""), approved_pane(), withdrawn) == rule
+  answered = cleared(circled_pane(), :measured(:bottom, 600, 600))
+  expect broken_by_saving("bo", circled_pane(), answered) == rule
 }
 
 test "who sent a pane, and when, never changes" {
@@ -327,6 +339,6 @@ test "the glass is smaller than every width and height" {
   (before, line) = (each(approved_pane(), cut_pane()), each(Line.all))
   var after = copy before
   after.readings.set(line, if line.direction is :width { 597 } else { 796 })
-  expect Change { before, after }.keeps_glass_smaller_than_opening()
+  expect change_by("ann", before, after).keeps_glass_smaller_than_opening()
     == (line.direction is :diagonal)
 }
