@@ -35,3 +35,10 @@ pub type Event =
   | glass_changed(glass: Stock)
 
 pub data Entry { at: Moment, event: Event }
+
+// Whether this entry only says that the step before it cost the pane its approval. That can be told
+// because src/pane.stet writes a step's own entry first.
+pub fn is_side_effect(history: [Entry], number: Int) -> Bool {
+  history[number].event is :approval_withdrawn
+    and history[number - 1].event is :measured(..) | :details_changed | :sent_back(..)
+}

@@ -266,6 +266,8 @@ fn Pane.check_suits(self, glass: Stock) {
   }
 }
 
+// A step records its own entry before it calls this. `history.is_side_effect` goes by that order,
+// and the glazier's screen uses it to tell her own decisions from other people's changes.
 fn Pane.reopen(edit self, take remeasures: List<Remeasure>, now: Moment) {
   if @stage is :approved(_) { @record(:approval_withdrawn, now) }
   @stage = :open(remeasures)

@@ -1,4 +1,5 @@
 // The steps of a pane's life, with no server.
+import ../share/history { is_side_effect }
 import ./panes { kitchen, named }
 
 const now = Moment.epoch()
@@ -119,5 +120,20 @@ test "every change adds to the history" (steps: List<Step>) {
     before = copy pane
     pane.take_step(step, now) catch _ {}
     expect pane == before or pane.history.size > before.history.size
+  }
+}
+
+// And on this, to tell where one step ends and the next begins.
+test "a step's own entry comes first, and any after it is a side effect" (steps: List<Step>) {
+  var pane = new_pane()
+  for step in steps {
+    // Only an approved pane has side effects, and drawn steps seldom leave it approved.
+    for next in [Step.approve(3, :clear_laminated), step] {
+      first = pane.history.size
+      pane.take_step(next, now) catch _ {}
+      for number in first..pane.history.size {
+        expect is_side_effect(pane.history, number) == (number > first)
+      }
+    }
   }
 }

@@ -22,7 +22,7 @@ import ./size_card
 // Approving is left to the card that shows the size, which has a claim about what it sends.
 claim never uses bench.approve except [size_card.SizeCard]
 
-// It takes whatever comes with the answer to any save for the person's own change, and so as seen.
+// It can miss someone else's change. decisions.stet says how, and takes its place.
 claim never uses calls.deciding_on
 
 // None of these can be undone.

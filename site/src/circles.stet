@@ -11,7 +11,7 @@ pub view SendBackForm(job: Job, line: Line, on.close) {
   live decision = deciding_on_job(job)
 
   fn send_back(message: Message) {
-    await @decision.decide(:other, seen => await Server.bench.send_back(seen, line, message))
+    await @decision.decide(:send_back, seen => await Server.bench.send_back(seen, line, message))
   }
 
   <form

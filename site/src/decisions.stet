@@ -1,14 +1,98 @@
 // Stops a decision, once, if someone else has changed what it's about while that was on the screen.
 // The page can't tell what has been read, so a change only counts as seen once they've been told.
+//
+// This replaces Stet's `calls.deciding_on`, which takes whatever comes with the answer to a save
+// for the person's own change. A new reading that arrived while a note was being saved would then
+// stop nothing. A claim in app.stet keeps that helper out of the page.
 import calls { CallError, Seen }
-import ../../share/history { Entry, Event }
+import ../../share/history { Event, is_side_effect }
 import ../../share/readings { Line }
 import ../../src/bench { Job, Version }
+import ../../src/panes { Reading }
+
+// ## On a customer's screen
+
+pub helper deciding_on_reading(reading: Reading) {
+  live guard = change_guard(reading, reading)
+
+  pub fn decide(send: fn(Seen<Reading>) fails CallError) {
+    await @guard.send_unless((seen, now) => seen != now, send)
+  }
+}
+
+// ## On the glazier's screen
+
+pub type Button = approve | withdraw_approval | mark_cut | rub_out(Line) | send_back | turn_away
+
+// The versions that her own saved decisions were made on, so the change that follows each is hers.
+// The whole page shares this, since each part of her screen has its own helper, and a decision in
+// one mustn't stop the next in another. Nothing is taken out, since a part may not look for hours.
+// That costs one small entry for each decision, until the page is reloaded.
+var own_decisions = Set<Version>()
+
+pub helper deciding_on_job(job: Job) {
+  live guard = change_guard(job, job.version)
+  var opened = job
+
+  pub fn decide(button: Button, send: fn(Seen<Version>) fails CallError) {
+    await @guard.send_unless(
+      (seen, now) => others_have_changed(now, seen.version, button.first_offered(@opened, now)),
+      send,
+    )
+
+    @own_decisions.add(job.version)
+  }
+}
+
+// This goes by the history, so it makes no difference which changes reach the screen together. It
+// relies on src/pane.stet to write a step's own entry first, and its side effect after that.
+fn others_have_changed(job: Job, seen: Version, first_offered: Int) -> Bool {
+  if job.version.sent != seen.sent { return true }
+
+  any number in max(seen.number, first_offered)..job.history.size {
+    not @own_decisions.has(Version { ..seen, number }) and not is_side_effect(job.history, number)
+  }
+}
+
+// The number of the first version, since the screen was opened, that had this button. One that a
+// change has brought is only stopped by later changes.
+fn Button.first_offered(self, opened: Job, now: Job) -> Int {
+  since = opened.version.number
+  if @is_offered(opened) { return since }
+
+  for number in since..now.history.size {
+    if @is_brought_by(now.history[number].event) { return number + 1 }
+  }
+
+  since
+}
+
+fn Button.is_offered(self, job: Job) -> Bool {
+  match self {
+    :approve => not job.status.is_settled()
+    :withdraw_approval | :mark_cut => job.status.is_settled()
+    :rub_out(line) => job.remeasures.any(it => it.line == line)
+    :send_back | :turn_away => true
+  }
+}
+
+fn Button.is_brought_by(self, event: Event) -> Bool {
+  match self {
+    :approve => event is :approval_withdrawn
+    :withdraw_approval | :mark_cut => event is :approved
+    :rub_out(line) => event is :sent_back(circled, _) and circled == line
+    :send_back | :turn_away => false
+  }
+}
+
+// ## What the two share
 
 const changed =
   "That wasn't saved, because this has changed since you opened it. Please check it and try again."
 
-pub helper deciding_on<T: Owned + Copy + Equal>(shown: T) {
+// Remembers what the person is known to have seen. The server is sent `version`, which stands for
+// `shown`, so that it can refuse a change that the page hasn't had yet.
+helper change_guard<T: Owned + Copy + Equal, V: Owned + Copy + Equal>(shown: T, version: V) {
   var seen = shown
 
   // A handler keeps the `shown` that it began with, so after a wait it has to read this.
@@ -27,9 +111,11 @@ pub helper deciding_on<T: Owned + Copy + Equal>(shown: T) {
   }
 
   // `has_changed` is given what they last saw, and what there is now.
-  pub fn decide(has_changed: fn(T, T) -> Bool, send: fn(T) fails CallError) {
+  pub fn send_unless(has_changed: fn(T, T) -> Bool, send: fn(Seen<V>) fails CallError) {
     check_unchanged(has_changed)
-    await send(shown) catch error {
+
+    // allow(unchecked-edit): it has just been checked.
+    await send(Seen.of(version)) catch error {
       // A slow save holds back other people's changes, which then come with this refusal.
       if error.kind is :invalid {
         await next_draw()
@@ -38,72 +124,5 @@ pub helper deciding_on<T: Owned + Copy + Equal>(shown: T) {
 
       fail error
     }
-  }
-}
-
-// ## On the glazier's screen
-
-// All but the last come and go. One that a change has brought is only stopped by later changes.
-pub type Button = approve | cut_or_withdraw | rub_out(Line) | other
-
-// The versions that her own decisions were made on. The change that follows each is hers.
-var decided_on = Set<Version>()
-
-pub helper deciding_on_job(job: Job) {
-  live decision = deciding_on(job)
-  var opened = job
-
-  pub fn decide(button: Button, send: fn(Seen<Version>) fails CallError) {
-    await @decision.decide(
-      (seen, now) => others_have_changed(now, seen.version, button.first_offered(@opened, now)),
-      // allow(unchecked-edit): `decide` has just checked it.
-      shown => await send(Seen.of(shown.version)),
-    )
-
-    @decided_on.add(job.version)
-  }
-}
-
-// This goes by the history, so it makes no difference which changes reach the screen together.
-fn others_have_changed(job: Job, seen: Version, first_offered: Int) -> Bool {
-  if job.version.sent != seen.sent { return true }
-
-  any number in max(seen.number, first_offered)..job.history.size {
-    not @decided_on.has(Version { ..seen, number }) and not is_side_effect(job.history, number)
-  }
-}
-
-// Whether this entry only says that the change before it cost the pane its approval.
-fn is_side_effect(history: [Entry], number: Int) -> Bool {
-  history[number].event is :approval_withdrawn
-    and history[number - 1].event is :measured(..) | :details_changed | :sent_back(..)
-}
-
-// The number of the first version, since the screen was opened, that had this button.
-fn Button.first_offered(self, opened: Job, now: Job) -> Int {
-  since = opened.version.number
-  if @is_offered(opened) { return since }
-
-  for number in since..now.history.size {
-    if @is_brought_by(now.history[number].event) { return number + 1 }
-  }
-
-  since
-}
-
-fn Button.is_offered(self, job: Job) -> Bool {
-  match self {
-    :approve => not job.status.is_settled()
-    :cut_or_withdraw => job.status.is_settled()
-    :rub_out(line) => job.remeasures.any(it => it.line == line)
-    :other => true
-  }
-}
-
-fn Button.is_brought_by(self, event: Event) -> Bool {
-  match (self, event) {
-    (:approve, :approval_withdrawn) | (:cut_or_withdraw, :approved) => true
-    (:rub_out(line), :sent_back(circled, _)) => line == circled
-    else => false
   }
 }

@@ -1,5 +1,4 @@
 // The forms by which a customer changes a pane that they've sent.
-import calls { Seen }
 import editing { Draft }
 import widgets/dialog
 import widgets/toasts
@@ -7,7 +6,7 @@ import ../../share/details { Glass, Place, calls_for_safety_glass }
 import ../../share/history { Remeasure }
 import ../../share/readings { Length, Line }
 import ../../src/panes { OwnPane, Reading }
-import ./decisions { deciding_on }
+import ./decisions { deciding_on_reading }
 import ./figures { Tapes }
 import ./layout { Field }
 import ./parts { Letter, MillimetreField, SafetyNote }
@@ -17,18 +16,14 @@ fn reading_of(pane: OwnPane, line: Line) -> Reading {
   Reading { pane_id: pane.id, line, length: pane.readings.at(line), remeasure }
 }
 
-fn measure(decision: deciding_on<Reading>, length: Length) {
-  await decision.decide(
-    (seen, now) => seen != now,
-    // allow(unchecked-edit): `decide` has just checked it.
-    shown => await Server.panes.measure(Seen.of(shown), length),
-  )
+fn measure(decision: deciding_on_reading, length: Length) {
+  await decision.decide(seen => await Server.panes.measure(seen, length))
 }
 
 // A reading that the glazier has sent back.
 pub view RemeasureCard(pane: OwnPane, remeasure: Remeasure) {
   live line = remeasure.line
-  live decision = deciding_on(reading_of(pane, @line))
+  live decision = deciding_on_reading(reading_of(pane, @line))
 
   // allow(unchecked-edit): the field starts blank, and the decision checks what it replaces.
   <form
@@ -53,7 +48,7 @@ pub view RemeasureCard(pane: OwnPane, remeasure: Remeasure) {
 }
 
 pub view ChangeReading(pane: OwnPane, line: Line, on.close) {
-  live decision = deciding_on(reading_of(pane, line))
+  live decision = deciding_on_reading(reading_of(pane, line))
 
   <dialog.Dialog aria-label="Change reading {line.letter}" on.close={on.close()}>
     <form

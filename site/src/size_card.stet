@@ -50,12 +50,12 @@ pub view SizeCard(job: Job, usual_clearance: Clearance, is_circling: Bool) {
   fn mark_cut(size: Str) {
     detail = "The figures lock for good, and the customer can no longer change them."
     if await dialog.confirm("Mark {size} as cut?", detail, accept: "Mark it cut") {
-      await @decision.decide(:cut_or_withdraw, seen => await Server.bench.mark_cut(seen))
+      await @decision.decide(:mark_cut, seen => await Server.bench.mark_cut(seen))
     }
   }
 
   fn withdraw_approval() {
-    await @decision.decide(:cut_or_withdraw, seen => await Server.bench.withdraw_approval(seen))
+    await @decision.decide(:withdraw_approval, seen => await Server.bench.withdraw_approval(seen))
   }
 
   if job.status is :cancelled {

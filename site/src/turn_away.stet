@@ -11,7 +11,7 @@ pub view TurnAway(job: Job, on.done) {
   live question = "Turn “{job.details.name}” away?"
 
   fn turn_away(message: Message) {
-    await @decision.decide(:other, seen => await Server.bench.turn_away(seen, message))
+    await @decision.decide(:turn_away, seen => await Server.bench.turn_away(seen, message))
   }
 
   if not job.status.is_finished() {

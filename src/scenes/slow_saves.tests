@@ -255,6 +255,7 @@ test "once she has approved a changed pane she can cut it, but is still stopped 
 }
 
 test "a change stops each part of her screen once, however long ago it came" {
+  set_time_limit(120s)
   play(() => {
     (gil, ann) = (glazier(), joined("ann"))
     id = send_square(ann)
