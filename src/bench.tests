@@ -4,37 +4,19 @@ import server/scenarios { Call, TestClient, anonymous, kill, start }
 import ../share/details { Place }
 import ../share/stock { Stock }
 import ./account { joined, signed_in }
+import ./helpers/openings { kitchen, named }
+import ./helpers/steps {
+  approve_now, cut_now, first_wins, glazier, measure_again, seen_now, seen_reading, send_back_now,
+  send_kitchen, turn_away_now,
+}
 import ./main { play }
-import ./panes { kitchen, measure_again, named, seen_reading, send_kitchen }
-import ./people { invited }
+import ./panes
 import ./samples
 import ./workshop
 
 with scenarios
 
 const kitchen_size = Cutting { width: 597, height: 796, clearance: 3, glass: :clear_4 }
-
-pub fn glazier() -> TestClient { invited("gil", :glazier).0 }
-
-// What a screen that was opened just now would say that it had seen.
-pub fn seen_now(gil: TestClient, id: Str) -> Seen<Version> {
-  Seen.of(gil.send(Server.bench.job(id)).version)
-}
-
-pub fn approve_now(gil: TestClient, id: Str, clearance: Clearance = 3, glass: Stock = :clear_4) {
-  job = gil.send(Server.bench.job(id))
-  gil.send(Server.bench.approve(Seen.of(job.version), propose(job.readings, clearance, glass)))
-}
-
-pub fn send_back_now(gil: TestClient, id: Str, line: Line, message: Message = "") {
-  gil.send(Server.bench.send_back(seen_now(gil, id), line, message))
-}
-
-pub fn cut_now(gil: TestClient, id: Str) { gil.send(Server.bench.mark_cut(seen_now(gil, id))) }
-
-pub fn turn_away_now(gil: TestClient, id: Str, message: Message = "") {
-  gil.send(Server.bench.turn_away(seen_now(gil, id), message))
-}
 
 fn status(gil: TestClient, id: Str) -> Status { gil.send(Server.bench.job(id)).status }
 
@@ -265,13 +247,6 @@ test "a tray doesn't carry the customers' messages, which it doesn't show" {
     tray = glazier().post_call(Server.bench.tray(:checking))
     expect tray.contains("Kitchen") and not tray.contains("Ring twice.")
   })
-}
-
-// Sends two calls at once, in many orders, and returns whether the first was the one to be saved.
-pub fn first_wins(racing: [Call]) -> Bool {
-  won = simulate(only: [], () => tasks.map_index(2, i => racing[i].send().status() == 200))
-  expect won[0] != won[1]
-  won[0]
 }
 
 test "if a change races the cut, exactly one of them wins" {

@@ -2,19 +2,16 @@ import calls { Edit }
 import server/scenarios { Checkpoint, checkpoint, kill, set_peer, start, wait }
 import ../share/readings { Line }
 import ./account { joined }
-import ./bench { approve_now, cut_now, glazier, seen_now, send_back_now, turn_away_now }
+import ./bench
+import ./helpers/stages { new_pane }
+import ./helpers/steps {
+  approve_now, cut_now, glazier, mail_to, seen_now, send_back_now, send_kitchen, turn_away_now,
+}
 import ./main { play }
-import ./pane { new_pane }
-import ./panes { send_kitchen }
 import ./samples
 import ./workshop
 
 with scenarios
-
-pub fn mail_to(name: Str, since: Checkpoint) -> List<Text> {
-  wait(30s)
-  since.outgoing_calls("MAIL {name}@example.com").map(call => call.body.replace("\r", ""))
-}
 
 test "a customer is told which reading to take again, even of an approved pane" {
   play(() => {

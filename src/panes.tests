@@ -2,66 +2,14 @@
 import server/scenarios { TestClient, anonymous, wait }
 import ../share/details { Glass, Place }
 import ./account { joined }
-import ./bench { approve_now, cut_now, glazier, turn_away_now }
+import ./helpers/openings { kitchen, named }
+import ./helpers/steps {
+  approve_now, cut_now, glazier, measure_again, seen_reading, send_kitchen, turn_away_now,
+}
 import ./main { play }
 import ./samples
 
 with scenarios
-
-// The tightest width is 600, at the bottom, and the tightest height is 799, at the middle.
-pub const kitchen = Readings {
-  top: 602,
-  across_middle: 601,
-  bottom: 600,
-  left: 800,
-  down_middle: 799,
-  right: 801,
-  from_left: 1001,
-  from_right: 1000,
-}
-
-// Its top is 10 mm to the left of its sill.
-pub const leaning = Readings {
-  top: 600,
-  across_middle: 600,
-  bottom: 600,
-  left: 800,
-  down_middle: 800,
-  right: 800,
-  from_left: 1006,
-  from_right: 994,
-}
-
-// In the order of their letters, from A to H.
-pub fn lettered(lengths: [Length; 8]) -> Readings {
-  [top, across_middle, bottom, left, down_middle, right, from_left, from_right] = lengths
-  Readings { top, across_middle, bottom, left, down_middle, right, from_left, from_right }
-}
-
-// A square opening, with true diagonals.
-pub fn square(width: Length, height: Length) -> Readings {
-  diagonal = Length(F64(width).hypot(F64(height)).round().to_int() else panic("it's bounded"))
-  lettered([width, width, width, height, height, height, diagonal, diagonal])
-}
-
-pub fn named(name: Str, glass: Glass = :clear, place: Place? = Place.elsewhere) -> Details {
-  Details { name, glass, message: "", place }
-}
-
-pub fn send_kitchen(customer: TestClient) -> Text {
-  customer.send(Server.panes.send(named("Kitchen"), kitchen))
-}
-
-// What a page that was opened just now would say that it had seen.
-pub fn seen_reading(customer: TestClient, id: Str, line: Line) -> Seen<Reading> {
-  pane = customer.send(Server.panes.one(id))
-  remeasure = pane.remeasures.first_where(it => it.line == line)
-  Seen.of(Reading { pane_id: id, line, length: pane.readings.at(line), remeasure })
-}
-
-pub fn measure_again(customer: TestClient, id: Str, line: Line, length: Length) {
-  customer.send(Server.panes.measure(seen_reading(customer, id, line), length))
-}
 
 test "a customer sees only their own panes, with the newest first" {
   play(() => {

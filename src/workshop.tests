@@ -2,11 +2,12 @@ import calls { Seen }
 import server/scenarios { Reply, TestClient, anonymous }
 import server/two_worlds
 import ../share/cutting { propose }
-import ./access { Sequel, follow_approval, try_each_step, ask_about }
 import ./account { joined, signed_in }
-import ./bench { Version, approve_now, cut_now, glazier, seen_now }
+import ./bench { Version }
+import ./helpers/openings { kitchen }
+import ./helpers/outsiders { Sequel, ask_about, follow_approval, try_each_step }
+import ./helpers/steps { approve_now, cut_now, glazier, seen_now, send_kitchen }
 import ./main { play }
-import ./panes { kitchen, send_kitchen }
 
 with scenarios
 

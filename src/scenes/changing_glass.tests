@@ -4,26 +4,15 @@ import test_tabs { BrowserTab, css }
 import server/scenarios { checkpoint, kill, start, wait }
 import ../../share/stock { Stock }
 import ../account { joined, signed_in }
-import ../bench { approve_now, cut_now, glazier, seen_now }
-import ../cutting_list { Bench, approve_flats, five_to_cut, four_to_cut }
+import ../bench
+import ../helpers/screens { change_to, confirm_cut, lines, list_address, pick, text_of, tick }
+import ../helpers/steps { approve_now, cut_now, glazier, mail_to, measure_again, seen_now }
+import ../helpers/to_cut { Bench, approve_flats, five_to_cut, four_to_cut }
 import ../main { play }
-import ../pane_mail { mail_to }
-import ../panes { measure_again }
+import ../panes
 import ../workshop
-import ./cutting { confirm_cut, lines, list_address, tick }
-import ./job { text_of }
 
 with scenarios, test_tabs
-
-fn pick(tab: BrowserTab, glass: Stock) {
-  tab.click("Change their glass")
-  tab.type("New glass", glass.name)
-}
-
-pub fn change_to(tab: BrowserTab, glass: Stock) {
-  pick(tab, glass)
-  tab.click("Change the glass")
-}
 
 fn history(tab: BrowserTab) -> Text { text_of(tab, ".history span") }
 

@@ -3,9 +3,10 @@ import test_tabs { BrowserTab, css, open_tab }
 import server/scenarios { becomes_true, wait }
 import ../../share/readings { Readings }
 import ../account { joined, sign_in_by_form }
-import ../bench { approve_now, cut_now, glazier, send_back_now }
+import ../helpers/openings { kitchen, named }
+import ../helpers/steps { approve_now, cut_now, glazier, send_back_now, send_kitchen }
 import ../main { play }
-import ../panes { kitchen, named, send_kitchen }
+import ../panes
 
 with scenarios, test_tabs
 

@@ -7,21 +7,17 @@ import ../../share/details { PaneName }
 import ../../share/readings { Readings }
 import ../../share/stock { Stock }
 import ../account { joined, signed_in }
-import ../bench { approve_now, cut_now, glazier, seen_now }
-import ../cutting_list { approve_flats, five_to_cut }
+import ../bench
+import ../helpers/openings { lettered, named, square }
+import ../helpers/screens { confirm_cut, lines, list_address, text_of, tick }
+import ../helpers/steps { approve_now, cut_now, glazier, mail_to, seen_now }
+import ../helpers/to_cut { approve_flats, five_to_cut }
 import ../main { play }
-import ../pane_mail { mail_to }
-import ../panes { lettered, named, square }
+import ../panes
 import ../people { invited }
 import ../workshop
-import ./job { text_of }
 
 with scenarios, test_tabs
-
-pub const list_address = "/bench/cutting-list"
-
-// Each heading and each row, from the top.
-pub fn lines(tab: BrowserTab) -> List<Text> { tab.texts(css(".group :is(h2, tbody tr)")) }
 
 test "she opens the list from To cut, and it has each approved pane under its glass" {
   play(() => {
@@ -62,15 +58,6 @@ test "a customer is refused the list, and a visitor has to sign in" {
     visitor = open_tab(list_address)
     expect lines(visitor).is_empty() and visitor.is_visible("Password")
   })
-}
-
-pub fn tick(tab: BrowserTab, names: [Str]) {
-  for name in names { tab.click(css("input[aria-label^='Tick “{name}”']")) }
-}
-
-pub fn confirm_cut(tab: BrowserTab) {
-  tab.click("Mark the ticked panes cut")
-  tab.click("Mark as cut")
 }
 
 test "she marks three cut after one question, and gets a page of just those, which lasts" {

@@ -5,12 +5,13 @@ import server/scenarios { TestClient, checkpoint, wait }
 import ../../share/details { Glass, Place }
 import ../../share/stock { Stock }
 import ../account { joined }
-import ../bench { approve_now, cut_now, glazier }
+import ../bench
+import ../helpers/openings { named, square }
+import ../helpers/screens { text_of }
+import ../helpers/steps { approve_now, cut_now, glazier, mail_to, measure_again }
 import ../main { play }
-import ../pane_mail { mail_to }
-import ../panes { measure_again, named, square }
+import ../panes
 import ../samples
-import ./job { text_of }
 
 with scenarios, test_tabs
 

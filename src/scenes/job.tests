@@ -6,14 +6,15 @@ import ../../share/cutting { Clearance, Cutting }
 import ../../share/lean { clearance_needed }
 import ../../share/readings { Line, Readings }
 import ../account { joined }
-import ../bench { approve_now, glazier, send_back_now }
+import ../bench
+import ../helpers/openings { leaning, lettered, named, square }
+import ../helpers/screens { text_of }
+import ../helpers/steps { approve_now, glazier, measure_again, send_back_now, send_kitchen }
 import ../main { play }
-import ../panes { leaning, lettered, measure_again, named, send_kitchen, square }
+import ../panes
 import ../workshop
 
 with scenarios, test_tabs
-
-pub fn text_of(tab: BrowserTab, selector: Str) -> Text { tab.texts(css(selector)).join(" | ") }
 
 test "she sees the working, approves with her own clearance, and marks it cut" {
   play(() => {

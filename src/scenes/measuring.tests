@@ -4,25 +4,13 @@ import server/scenarios { wait }
 import ../../share/details { Details }
 import ../../share/readings { Length, Line, Readings }
 import ../account { join_by_form, joined }
+import ../helpers/openings { kitchen }
+import ../helpers/screens { measure, take_readings }
+import ../helpers/steps { send_kitchen }
 import ../main { play }
-import ../panes { kitchen, send_kitchen }
+import ../panes
 
 with scenarios, test_tabs
-
-// Fills in the three pages of readings, from the front page, and ends on the last step.
-pub fn take_readings(tab: BrowserTab, readings: Readings) {
-  tab.click("Start measuring")
-  for line in Line.all {
-    tab.type(line.title, "{readings.at(line)}")
-    if line is :bottom | :right | :from_right { tab.click(css("form button.primary")) }
-  }
-}
-
-// The same, and then says that the pane is nowhere that needs safety glass.
-pub fn measure(tab: BrowserTab, readings: Readings) {
-  take_readings(tab, readings)
-  tab.click("None of these")
-}
 
 test "a visitor measures, joins, and sends what they had typed" {
   play(() => {

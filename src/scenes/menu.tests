@@ -2,10 +2,10 @@
 import test_tabs { css, open_tab }
 import server/scenarios
 import ../account { joined }
-import ../bench { glazier }
+import ../helpers/screens { text_of }
+import ../helpers/steps { glazier }
 import ../main { play }
 import ../samples
-import ./job { text_of }
 
 with scenarios, test_tabs
 

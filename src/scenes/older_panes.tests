@@ -2,16 +2,14 @@
 import test_tabs { css }
 import server/scenarios { anonymous, checkpoint }
 import ../account { mailed_code, signed_in }
-import ../bench { approve_now, glazier, seen_now }
-import ../cutting_list { Bench }
+import ../bench
+import ../helpers/openings { kitchen, named }
+import ../helpers/screens { change_to, confirm_cut, lines, says_safety, text_of, tick }
+import ../helpers/steps { approve_now, glazier, mail_to, seen_now }
+import ../helpers/to_cut { Bench }
 import ../main { play_with_files }
-import ../pane_mail { mail_to }
-import ../panes { kitchen, named }
+import ../panes
 import ../reset
-import ./changing_glass { change_to }
-import ./cutting { confirm_cut, lines, tick }
-import ./job { text_of }
-import ./place { says_safety }
 
 with scenarios, test_tabs
 

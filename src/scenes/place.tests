@@ -3,16 +3,14 @@ import test_tabs { BrowserTab, css, open_tab }
 import server/scenarios
 import ../../share/details { Glass, Place }
 import ../account { joined, sign_in_by_form }
-import ../bench { approve_now, glazier }
+import ../helpers/openings { kitchen, named }
+import ../helpers/screens { says_safety, take_readings, text_of }
+import ../helpers/steps { approve_now, glazier }
 import ../main { play }
-import ../panes { kitchen, named }
+import ../panes
 import ../samples
-import ./job { text_of }
-import ./measuring { take_readings }
 
 with scenarios, test_tabs
-
-pub fn says_safety(tab: BrowserTab) -> Bool { tab.screen().contains("eeds safety glass") }
 
 test "a place has to be picked, and outlasts a reload and signing in" {
   play(() => {

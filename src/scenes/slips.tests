@@ -3,11 +3,12 @@ import test_tabs { BrowserTab, css }
 import server/scenarios
 import ../../share/readings { Readings }
 import ../account { joined }
-import ../bench { glazier }
+import ../helpers/openings { lettered, named }
+import ../helpers/screens { text_of }
+import ../helpers/steps { glazier }
 import ../main { play }
-import ../panes { lettered, named }
+import ../panes
 import ../samples
-import ./job { text_of }
 
 with scenarios, test_tabs
 

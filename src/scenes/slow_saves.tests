@@ -4,13 +4,15 @@ import test_tabs { BrowserTab, css }
 import server/scenarios { TestClient, checkpoint, wait }
 import ../../share/readings { Line }
 import ../account { joined }
-import ../bench { approve_now, glazier, seen_now, send_back_now }
-import ../cutting_list { listed }
+import ../bench
+import ../cutting_list
+import ../helpers/openings { named, square }
+import ../helpers/screens { text_of }
+import ../helpers/steps { approve_now, glazier, mail_to, measure_again, seen_now, send_back_now }
+import ../helpers/to_cut { listed }
 import ../main { play }
-import ../pane_mail { mail_to }
-import ../panes { measure_again, named, square }
+import ../panes
 import ../workshop
-import ./job { text_of }
 
 with scenarios, test_tabs
 

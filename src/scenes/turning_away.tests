@@ -3,13 +3,16 @@ import calls { Edit }
 import test_tabs { css }
 import server/scenarios { checkpoint, kill, start, wait }
 import ../account { joined }
-import ../bench { approve_now, cut_now, glazier, send_back_now, turn_away_now }
+import ../bench
+import ../helpers/openings { kitchen, named }
+import ../helpers/screens { text_of }
+import ../helpers/steps {
+  approve_now, cut_now, glazier, mail_to, measure_again, send_back_now, send_kitchen, turn_away_now,
+}
 import ../main { play }
-import ../pane_mail { mail_to }
-import ../panes { kitchen, measure_again, named, send_kitchen }
+import ../panes
 import ../samples
 import ../workshop
-import ./job { text_of }
 
 with scenarios, test_tabs
 

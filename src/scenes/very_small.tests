@@ -3,11 +3,11 @@ import test_tabs { BrowserTab, css }
 import server/scenarios
 import ../../share/readings { Line }
 import ../account { joined }
-import ../bench { approve_now, cut_now, glazier, send_back_now }
+import ../helpers/openings { lettered, named }
+import ../helpers/screens { measure, text_of }
+import ../helpers/steps { approve_now, cut_now, glazier, send_back_now }
 import ../main { play }
-import ../panes { lettered, named }
-import ./job { text_of }
-import ./measuring { measure }
+import ../panes
 
 with scenarios, test_tabs
 

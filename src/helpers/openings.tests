@@ -1,0 +1,43 @@
+// The openings that tests measure, and what their customers say of them.
+import ../../share/details { Details, Glass, Place }
+import ../../share/readings { Length, Readings }
+
+// The tightest width is 600, at the bottom, and the tightest height is 799, at the middle.
+pub const kitchen = Readings {
+  top: 602,
+  across_middle: 601,
+  bottom: 600,
+  left: 800,
+  down_middle: 799,
+  right: 801,
+  from_left: 1001,
+  from_right: 1000,
+}
+
+// Its top is 10 mm to the left of its sill.
+pub const leaning = Readings {
+  top: 600,
+  across_middle: 600,
+  bottom: 600,
+  left: 800,
+  down_middle: 800,
+  right: 800,
+  from_left: 1006,
+  from_right: 994,
+}
+
+// In the order of their letters, from A to H.
+pub fn lettered(lengths: [Length; 8]) -> Readings {
+  [top, across_middle, bottom, left, down_middle, right, from_left, from_right] = lengths
+  Readings { top, across_middle, bottom, left, down_middle, right, from_left, from_right }
+}
+
+// A square opening, with true diagonals.
+pub fn square(width: Length, height: Length) -> Readings {
+  diagonal = Length(F64(width).hypot(F64(height)).round().to_int() else panic("it's bounded"))
+  lettered([width, width, width, height, height, height, diagonal, diagonal])
+}
+
+pub fn named(name: Str, glass: Glass = :clear, place: Place? = Place.elsewhere) -> Details {
+  Details { name, glass, message: "", place }
+}
