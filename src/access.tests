@@ -6,7 +6,7 @@ import ../share/details { Glass }
 import ./account { joined, signed_in }
 import ./helpers/openings { kitchen, named }
 import ./helpers/outsiders { Sequel, ask_about, follow_approval, try_each_step }
-import ./helpers/steps { approve_now, glazier, measure_again }
+import ./helpers/steps { approve_now, glazier, measure_again, send_pane }
 import ./main { play }
 import ./panes { Reading }
 import ./people { invited }
@@ -78,10 +78,10 @@ const only_for_admins = """
 fn set_up_users(name: Str) -> Customer {
   (user, signed_out, admin) = (joined(name), joined("old-{name}"), signed_in("admin"))
   expect signed_out.post("/_calls/sign_out", "").status() == 204
-  id = user.send(Server.panes.send(named("{name}'s kitchen"), kitchen))
+  id = send_pane(user, "{name}'s kitchen", kitchen)
   measure_again(user, id, :top, 603)
   for glass in [Glass.obscured, :safety] {
-    _ = user.send(Server.panes.send(named("{name}'s {glass.name} door", glass, :door), kitchen))
+    _ = send_pane(user, "{name}'s {glass.name} door", kitchen, glass, :door)
   }
 
   ((clerk, _), (leaver, leaver_id)) =

@@ -7,7 +7,7 @@ import ./account { joined, signed_in }
 import ./helpers/openings { kitchen, named }
 import ./helpers/steps {
   approve_now, cut_now, first_wins, glazier, measure_again, seen_now, seen_reading, send_back_now,
-  send_kitchen, turn_away_now,
+  send_kitchen, send_pane, turn_away_now,
 }
 import ./main { play }
 import ./panes
@@ -109,7 +109,7 @@ test "a pane that's turned away refuses everyone and frees its name, even after 
 test "an approved pane can be turned away, and a cut or cancelled one can't" {
   play(() => {
     (gil, ann) = (glazier(), joined("ann"))
-    ids = ["Attic", "Porch", "Shed"].map(name => ann.send(Server.panes.send(named(name), kitchen)))
+    ids = ["Attic", "Porch", "Shed"].map(name => send_pane(ann, name, kitchen))
     for id in ids { approve_now(gil, id) }
     cut_now(gil, ids[1])
     ann.send(Server.panes.cancel(ids[2]))
@@ -173,7 +173,7 @@ test "an approval needs a glass, and safety glass wherever that's called for" {
   takes_ordinary = place is :elsewhere and asked_for is not :safety
   play(() => {
     gil = glazier()
-    id = joined("ann").send(Server.panes.send(named("Hall", asked_for, place), kitchen))
+    id = send_pane(joined("ann"), "Hall", kitchen, asked_for, place)
     without_glass = Cutting { ..kitchen_size, glass: none }
     expect gil.send(Server.bench.approve(seen_now(gil, id), without_glass)) fails e
       and e.message == "Choose the glass."

@@ -4,10 +4,10 @@ import server/scenarios { TestClient, anonymous, checkpoint, wait }
 import ../share/history { Event }
 import ./account { joined, signed_in }
 import ./bench { Job }
-import ./helpers/openings { named, square }
+import ./helpers/openings { square }
 import ./helpers/steps {
   approve_now, cut_now, first_wins, glazier, mail_to, measure_again, seen_now, seen_reading,
-  turn_away_now,
+  send_pane, turn_away_now,
 }
 import ./helpers/to_cut { Bench, approve_flats, five_to_cut, listed }
 import ./main { play }
@@ -268,7 +268,7 @@ test "if a ticked pane has changed, even one that's in that glass, no glass is c
 test "ordinary glass is refused for them all if any needs safety glass, and each is named" {
   play(() => {
     bench = five_to_cut()
-    porch = bench.ann.send(Server.panes.send(named("Porch", :safety), square(300, 300)))
+    porch = send_pane(bench.ann, "Porch", square(300, 300), :safety)
     approve_now(bench.gil, porch, glass: :frosted_laminated)
     (ticked, before) = (bench.tick(["Kitchen", "Back door", "Porch"]), listed(bench.gil))
     for glass in [Stock.clear_4, :clear_6, :patterned_4] {
@@ -339,7 +339,7 @@ test "the glass is changed for all or none, and once, even if the server crashes
 test "a pane that's given twice has its glass changed once" {
   play(() => {
     gil = glazier()
-    id = joined("ann").send(Server.panes.send(named("Porch"), square(600, 800)))
+    id = send_pane(joined("ann"), "Porch", square(600, 800))
     approve_now(gil, id)
     gil.send(Server.cutting_list.change_glass(listed(gil) + listed(gil), :clear_6))
     expect gil.send(Server.bench.job(id)).history.map(it => it.event)

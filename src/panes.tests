@@ -4,7 +4,8 @@ import ../share/details { Glass, Place }
 import ./account { joined }
 import ./helpers/openings { kitchen, named }
 import ./helpers/steps {
-  approve_now, cut_now, glazier, measure_again, seen_reading, send_kitchen, turn_away_now,
+  approve_now, cut_now, glazier, measure_again, seen_reading, send_kitchen, send_pane,
+  turn_away_now,
 }
 import ./main { play }
 import ./samples
@@ -15,7 +16,7 @@ test "a customer sees only their own panes, with the newest first" {
   play(() => {
     (ann, bo) = (joined("ann"), joined("bo"))
     for name in ["Kitchen", "Attic", "Porch"] {
-      _ = ann.send(Server.panes.send(named(name), kitchen))
+      _ = send_pane(ann, name, kitchen)
       wait(1m)
     }
 
@@ -26,8 +27,7 @@ test "a customer sees only their own panes, with the newest first" {
 
 test "a visitor has to sign in to send a pane" {
   play(() => {
-    expect anonymous().send(Server.panes.send(named("Kitchen"), kitchen)) fails e
-      and e.kind is :signed_out
+    expect send_pane(anonymous(), "Kitchen", kitchen) fails e and e.kind is :signed_out
   })
 }
 
@@ -77,9 +77,9 @@ test "two of a customer's panes can't share a name until one is finished" {
   play(() => {
     ann = joined("ann")
     id = send_kitchen(ann)
-    porch = ann.send(Server.panes.send(named("Porch"), kitchen))
+    porch = send_pane(ann, "Porch", kitchen)
     taken = "You've already sent a pane with that name. It's under My panes."
-    expect ann.send(Server.panes.send(named(" KITCHEN "), kitchen)) fails e and e.message == taken
+    expect send_pane(ann, " KITCHEN ", kitchen) fails e and e.message == taken
     expect ann.send(Server.panes.describe(porch, Edit.of(named("Porch"), named("Kitchen")))) fails e
       and e.message == taken
 
@@ -92,7 +92,7 @@ test "two of a customer's panes can't share a name until one is finished" {
 test "a sample doesn't stand in the way of a real pane with its name, nor the other way round" {
   play(() => {
     gil = glazier()
-    id = gil.send(Server.panes.send(named("Bathroom"), kitchen))
+    id = send_pane(gil, "Bathroom", kitchen)
     gil.send(Server.samples.load())
     for pane_id in [id[..], "sample-sent_back"] {
       was = gil.send(Server.panes.one(pane_id)).details
@@ -100,7 +100,7 @@ test "a sample doesn't stand in the way of a real pane with its name, nor the ot
       expect gil.send(Server.panes.describe(pane_id, Edit.of(was, safer))) == safer
     }
 
-    expect gil.send(Server.panes.send(named("Fanlight"), kitchen)) succeeds
+    expect send_pane(gil, "Fanlight", kitchen) succeeds
   })
 }
 
@@ -127,7 +127,7 @@ test "a pane can't be corrected for ever, but can always be cancelled" {
 
 // It's more than anyone would have measured at once, at ten minutes each.
 fn send_a_block_of_flats(customer: TestClient) -> List<Text> {
-  List.filled_by(200, flat => customer.send(Server.panes.send(named("Flat {flat}"), kitchen)))
+  List.filled_by(200, flat => send_pane(customer, "Flat {flat}", kitchen))
 }
 
 test "one account can't bury the bench, even by cancelling and sending again" {
@@ -151,9 +151,8 @@ test "one account can't bury the bench, even by cancelling and sending again" {
     wait(1h)
     expect send_kitchen(ann) succeeds
     approve_now(gil, ids[1])
-    expect ann.send(Server.panes.send(named("Porch"), kitchen)) fails e
-      and e.message.contains("200 panes")
+    expect send_pane(ann, "Porch", kitchen) fails e and e.message.contains("200 panes")
     cut_now(gil, ids[1])
-    expect ann.send(Server.panes.send(named("Porch"), kitchen)) succeeds
+    expect send_pane(ann, "Porch", kitchen) succeeds
   })
 }

@@ -8,7 +8,7 @@ import ../cutting_list
 import ../panes { Reading }
 import ../workshop
 import ./openings { kitchen, named }
-import ./steps { cut_now, measure_again, seen_now, send_back_now, turn_away_now }
+import ./steps { cut_now, measure_again, seen_now, send_back_now, send_pane, turn_away_now }
 import ./to_cut { listed }
 
 // What may happen to a pane once it's approved.
@@ -52,7 +52,7 @@ pub fn ask_about(outsider: TestClient, id: Str) {
 
 // Makes the calls whose arguments have to agree, which two_worlds can't make up by itself.
 pub fn try_each_step(outsider: TestClient) {
-  id = outsider.send(Server.panes.send(named("Landing"), kitchen))
+  id = send_pane(outsider, "Landing", kitchen)
   measure_again(outsider, id, :top, 603)
   seen = Seen.of(Version { id, sent: outsider.send(Server.panes.one(id)).sent, number: 2 })
   size = propose(kitchen, 3, :clear_4)

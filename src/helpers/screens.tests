@@ -7,6 +7,9 @@ import ../../share/stock { Stock }
 
 pub fn text_of(tab: BrowserTab, selector: Str) -> Text { tab.texts(css(selector)).join(" | ") }
 
+// Each entry under "What has happened", on either screen for a pane.
+pub fn history(tab: BrowserTab) -> List<Text> { tab.texts(css(".history span")) }
+
 pub fn says_safety(tab: BrowserTab) -> Bool { tab.screen().contains("eeds safety glass") }
 
 // ## The measuring form

@@ -3,8 +3,8 @@ import calls { Seen }
 import tasks
 import server/scenarios { Call, Checkpoint, TestClient, wait }
 import ../../share/cutting { Clearance, propose }
-import ../../share/details { Message }
-import ../../share/readings { Length, Line }
+import ../../share/details { Glass, Message, Place }
+import ../../share/readings { Length, Line, Readings }
 import ../../share/stock { Stock }
 import ../bench { Version }
 import ../panes { Reading }
@@ -13,9 +13,18 @@ import ./openings { kitchen, named }
 
 // ## A customer's steps
 
-pub fn send_kitchen(customer: TestClient) -> Text {
-  customer.send(Server.panes.send(named("Kitchen"), kitchen))
+// Returns the new pane's id.
+pub fn send_pane(
+  customer: TestClient,
+  name: Str,
+  readings: Readings,
+  glass: Glass = :clear,
+  place: Place = :elsewhere,
+) -> Text {
+  customer.send(Server.panes.send(named(name, glass, place), readings))
 }
+
+pub fn send_kitchen(customer: TestClient) -> Text { send_pane(customer, "Kitchen", kitchen) }
 
 // What a page that was opened just now would say that it had seen.
 pub fn seen_reading(customer: TestClient, id: Str, line: Line) -> Seen<Reading> {

@@ -1,10 +1,10 @@
 // Benches that have approved panes, for tests of the cutting list.
 import server/scenarios { TestClient, wait }
+import ../../share/details { Glass }
 import ../account { joined }
 import ../cutting_list { Piece }
-import ../panes
-import ./openings { named, square }
-import ./steps { approve_now, glazier }
+import ./openings { square }
+import ./steps { approve_now, glazier, send_pane }
 
 pub data Bench {
   gil: TestClient,
@@ -17,13 +17,13 @@ pub data Bench {
 pub fn four_to_cut() -> Bench {
   (gil, ann, bo) = (glazier(), joined("ann"), joined("bo"))
   var ids = Map<Text, Text>()
-  for (customer, details, readings) in [
-    (ann, named("Kitchen"), square(600, 800)),
-    (ann, named("Larder"), square(800, 600)),
-    (ann, named("Landing"), square(1000, 500)),
-    (bo, named("Bathroom", :obscured), square(503, 253)),
+  for (customer, name, readings, glass) in [
+    (ann, "Kitchen", square(600, 800), Glass.clear),
+    (ann, "Larder", square(800, 600), Glass.clear),
+    (ann, "Landing", square(1000, 500), Glass.clear),
+    (bo, "Bathroom", square(503, 253), Glass.obscured),
   ] {
-    ids[details.name] = customer.send(Server.panes.send(details, readings))
+    ids[name] = send_pane(customer, name, readings, glass)
     wait(1s)
   }
 
@@ -36,7 +36,7 @@ pub fn four_to_cut() -> Bench {
 // Bo also has a door, in laminated.
 pub fn five_to_cut() -> Bench {
   var bench = four_to_cut()
-  door = bench.bo.send(Server.panes.send(named("Back door", place: :door), square(500, 1200)))
+  door = send_pane(bench.bo, "Back door", square(500, 1200), place: :door)
   approve_now(bench.gil, door, glass: :clear_laminated)
   bench.ids["Back door"] = door
   bench
@@ -44,7 +44,7 @@ pub fn five_to_cut() -> Bench {
 
 pub fn approve_flats(gil: TestClient, ann: TestClient, count: Size) {
   for flat in 0..count {
-    approve_now(gil, ann.send(Server.panes.send(named("Flat {flat}"), square(600, 800))))
+    approve_now(gil, send_pane(ann, "Flat {flat}", square(600, 800)))
   }
 }
 

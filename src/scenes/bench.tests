@@ -3,9 +3,9 @@ import test_tabs { BrowserTab, css, open_tab }
 import server/scenarios { becomes_true, wait }
 import ../../share/readings { Readings }
 import ../account { joined, sign_in_by_form }
-import ../helpers/openings { kitchen, leaning, lettered, named, square }
+import ../helpers/openings { kitchen, leaning, lettered, square }
 import ../helpers/steps {
-  approve_now, cut_now, glazier, measure_again, send_back_now, send_kitchen,
+  approve_now, cut_now, glazier, measure_again, send_back_now, send_kitchen, send_pane,
 }
 import ../main { play }
 import ../panes
@@ -35,9 +35,9 @@ test "a glazier signs in to her bench, and a customer can't open it" {
 test "each pane to check has its lean, its doubts and its proposed size, oldest first" {
   play(() => {
     (gil, ann, bo) = (glazier(), joined("ann"), joined("bo"))
-    shed = ann.send(Server.panes.send(named("Shed"), leaning))
+    shed = send_pane(ann, "Shed", leaning)
     wait(1m)
-    _ = bo.send(Server.panes.send(named("Attic"), Readings { ..kitchen, right: 780 }))
+    _ = send_pane(bo, "Attic", Readings { ..kitchen, right: 780 })
     wait(1m)
     tab = gil.open_tab("/bench")
     _ = send_kitchen(ann)
@@ -62,7 +62,7 @@ test "a mistyped side gives no lean until it's corrected, and a mistyped middle 
   play(() => {
     (gil, ann) = (glazier(), joined("ann"))
     readings = lettered([600, 600, 600, 800, 800, 780, 1000, 1000])
-    id = ann.send(Server.panes.send(named("Attic"), readings))
+    id = send_pane(ann, "Attic", readings)
     tab = gil.open_tab("/bench")
     expect tab.texts(css(".lean, td .status")) == ["Can't tell", "F in doubt"]
     measure_again(ann, id, :right, 800)
@@ -77,7 +77,7 @@ test "a mistyped side gives no lean until it's corrected, and a mistyped middle 
 test "a mistyped bottom width gives no lean, on her list or on the pane's screen" {
   play(() => {
     readings = lettered([1100, 1100, 110, 600, 600, 600, 1249, 1257])
-    _ = joined("ann").send(Server.panes.send(named("Attic"), readings))
+    _ = send_pane(joined("ann"), "Attic", readings)
     tab = glazier().open_tab("/bench")
     expect tab.texts(css(".lean, td .status")) == ["Can't tell", "C in doubt"]
     tab.click("Attic")
@@ -88,9 +88,7 @@ test "a mistyped bottom width gives no lean, on her list or on the pane's screen
 test "each pane is in one tray, and a new clearance changes only proposed sizes" {
   play(() => {
     (gil, ann) = (glazier(), joined("ann"))
-    ids = ["A", "B", "C", "D", "E", "F"].map(
-      name => ann.send(Server.panes.send(named(name), kitchen))
-    )
+    ids = ["A", "B", "C", "D", "E", "F"].map(name => send_pane(ann, name, kitchen))
     send_back_now(gil, ids[2], :left)
     approve_now(gil, ids[3], clearance: 2)
     approve_now(gil, ids[4], clearance: 4)
@@ -140,7 +138,7 @@ test "To cut has the earliest approved first, and Cut has the latest cut first" 
   play(() => {
     (gil, ann) = (glazier(), joined("ann"))
     ids = Map.of(["Attic", "Porch", "Shed"], name => {
-      (name, ann.send(Server.panes.send(named(name), square(600, 800))))
+      (name, send_pane(ann, name, square(600, 800)))
     })
 
     for name in ["Porch", "Attic", "Shed"] {

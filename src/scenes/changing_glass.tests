@@ -5,7 +5,9 @@ import server/scenarios { checkpoint, kill, start, wait }
 import ../../share/stock { Stock }
 import ../account { joined, signed_in }
 import ../bench
-import ../helpers/screens { change_to, confirm_cut, lines, list_address, pick, text_of, tick }
+import ../helpers/screens {
+  change_to, confirm_cut, history, lines, list_address, pick, text_of, tick,
+}
 import ../helpers/steps { approve_now, cut_now, glazier, mail_to, measure_again, seen_now }
 import ../helpers/to_cut { Bench, approve_flats, five_to_cut, four_to_cut }
 import ../main { play }
@@ -14,13 +16,11 @@ import ../workshop
 
 with scenarios, test_tabs
 
-fn history(tab: BrowserTab) -> Text { text_of(tab, ".history span") }
-
-fn Bench.history_of(self, name: Str) -> Text { history(@gil.open_tab("/bench/{@id(name)}")) }
+fn Bench.history_of(self, name: Str) -> List<Text> { history(@gil.open_tab("/bench/{@id(name)}")) }
 
 fn is_asking(tab: BrowserTab) -> Bool { tab.is_visible("New glass") }
 
-const just_approved = "Sent to the glazier | Approved"
+const just_approved: List<Text> = ["Sent to the glazier", "Approved"]
 
 test "two panes move to another glass, which every screen and the letter then name" {
   play(() => {
@@ -50,7 +50,7 @@ test "two panes move to another glass, which every screen and the letter then na
     expect text_of(own, ".badge") == "Approved"
     for screen in [own, bench.gil.open_tab("/bench/{bench.id("Kitchen")}")] {
       expect text_of(screen, ".stock") == "6 mm clear"
-      expect history(screen) == "{just_approved} | Glass changed to 6 mm clear"
+      expect history(screen) == just_approved + ["Glass changed to 6 mm clear"]
     }
 
     expect bench.gil.open_tab("/bench?tray=approved").texts(css(".glass span")).sorted()
@@ -82,7 +82,7 @@ test "a pane keeps its own clearance, whatever the usual one is now" {
     }
 
     expect bench.history_of("Kitchen")
-      == "{earlier} | Glass changed to 6.4 mm clear laminated | Glass changed to 4 mm clear"
+      == earlier + ["Glass changed to 6.4 mm clear laminated", "Glass changed to 4 mm clear"]
   })
 }
 
@@ -133,7 +133,7 @@ test "a ticked pane that changes stops them all until it's unticked, but a note 
       change_to(tab, :clear_6)
     }
 
-    expect bench.history_of("Kitchen") == "{just_approved} | Glass changed to 6 mm clear"
+    expect bench.history_of("Kitchen") == just_approved + ["Glass changed to 6 mm clear"]
   })
 }
 
@@ -223,7 +223,7 @@ test "the glass is changed once, and her ticks come off, whatever the network do
     change_to(tab, :clear_6)
     wait(30s)
     expect tab.is_visible("0 ticked") and not is_asking(tab) and text_of(tab, ".form-error") == ""
-    expect bench.history_of("Kitchen") == "{just_approved} | Glass changed to 6 mm clear"
+    expect bench.history_of("Kitchen") == just_approved + ["Glass changed to 6 mm clear"]
   })
 }
 

@@ -3,23 +3,20 @@ import test_tabs { BrowserTab, css, open_tab }
 import server/scenarios { becomes_true, wait }
 import ../../share/readings { Readings }
 import ../account { joined, sign_in_by_form }
-import ../helpers/openings { kitchen, named }
-import ../helpers/steps { approve_now, cut_now, glazier, send_back_now, send_kitchen }
+import ../helpers/openings { kitchen }
+import ../helpers/screens { history, text_of }
+import ../helpers/steps { approve_now, cut_now, glazier, send_back_now, send_kitchen, send_pane }
 import ../main { play }
 import ../panes
 
 with scenarios, test_tabs
-
-fn history(tab: BrowserTab) -> List<Text> { tab.texts(css(".history span")) }
-
-fn badge(tab: BrowserTab) -> Text { tab.texts(css(".badge")).join(", ") }
 
 test "the list has only their own panes, with any that needs them first" {
   play(() => {
     (gil, ann, bo) = (glazier(), joined("ann"), joined("bo"))
     ids = ["Attic", "Porch", "Shed"].map(name => {
       wait(1m)
-      ann.send(Server.panes.send(named(name), kitchen))
+      send_pane(ann, name, kitchen)
     })
 
     send_back_now(gil, ids[0], :top)
@@ -27,7 +24,7 @@ test "the list has only their own panes, with any that needs them first" {
 
     tab = ann.open_tab("/panes")
     expect tab.texts(css(".card h2")) == ["Attic", "Shed", "Porch"]
-    expect badge(tab) == "Please measure again, With the glazier, Approved"
+    expect text_of(tab, ".badge") == "Please measure again | With the glazier | Approved"
 
     stranger = bo.open_tab("/panes")
     expect stranger.count(css(".card")) == 0 and stranger.count(css(".empty")) == 1
@@ -61,7 +58,7 @@ test "a circled reading appears as they watch, and they answer just that" {
     wait(1s)
     tab.type("Width at the bottom", "603")
     tab.click("Send reading C")
-    expect badge(tab) == "With the glazier" and tab.count(css(".pencil")) == 0
+    expect text_of(tab, ".badge") == "With the glazier" and tab.count(css(".pencil")) == 0
     expect ann.send(Server.panes.one(id)).readings == Readings { ..kitchen, bottom: 603 }
     expect history(tab) == [
       "Sent to the glazier",
@@ -86,7 +83,7 @@ test "they're warned that a change withdraws approval, and it does" {
     expect tab.is_visible("This pane is approved. Changing it withdraws that approval.")
     tab.type(field, typed)
     tab.click("Save")
-    expect badge(tab) == "With the glazier"
+    expect text_of(tab, ".badge") == "With the glazier"
     expect history(tab) == ["Sent to the glazier", "Approved", entry, "Approval withdrawn"]
   })
 }
@@ -104,7 +101,7 @@ test "a change that's too late for the cut is refused, and nothing more is offer
     tab.click("Save")
     expect tab.texts(css(".form-error")) == ["The glass has been cut, so the figures are locked."]
     tab.click("Leave it")
-    expect badge(tab) == "Cut" and tab.count(css("main button")) == 0
+    expect text_of(tab, ".badge") == "Cut" and tab.count(css("main button")) == 0
     expect ann.send(Server.panes.one(id)).readings == kitchen
   })
 }
@@ -115,9 +112,9 @@ test "cancelling asks first" {
     tab = ann.open_tab("/panes/{send_kitchen(ann)}")
     tab.click("Cancel this pane")
     tab.click("Keep it")
-    expect badge(tab) == "With the glazier"
+    expect text_of(tab, ".badge") == "With the glazier"
     tab.click("Cancel this pane")
     tab.click("Cancel it")
-    expect badge(tab) == "Cancelled"
+    expect text_of(tab, ".badge") == "Cancelled"
   })
 }

@@ -10,7 +10,7 @@ import ../account { joined, signed_in }
 import ../bench
 import ../helpers/openings { lettered, named, square }
 import ../helpers/screens { confirm_cut, lines, list_address, text_of, tick }
-import ../helpers/steps { approve_now, cut_now, glazier, mail_to, seen_now }
+import ../helpers/steps { approve_now, cut_now, glazier, mail_to, seen_now, send_pane }
 import ../helpers/to_cut { approve_flats, five_to_cut }
 import ../main { play }
 import ../panes
@@ -22,7 +22,7 @@ with scenarios, test_tabs
 test "she opens the list from To cut, and it has each approved pane under its glass" {
   play(() => {
     bench = five_to_cut()
-    _ = bench.ann.send(Server.panes.send(named("Unchecked"), square(900, 900)))
+    _ = send_pane(bench.ann, "Unchecked", square(900, 900))
     tab = bench.gil.open_tab("/bench?tray=approved")
     tab.click("Open the cutting list")
     expect lines(tab) == [
@@ -183,7 +183,7 @@ test "an address that's made up can't put a pane that isn't cut on that page, or
 test "that page says so if none of its panes is cut" {
   play(() => {
     gil = glazier()
-    id = joined("ann").send(Server.panes.send(named("Porch"), square(600, 800)))
+    id = send_pane(joined("ann"), "Porch", square(600, 800))
     approve_now(gil, id)
     tab = gil.open_tab("/bench/to-the-table/{id}")
     expect lines(tab).is_empty() and text_of(tab, ".empty") == "None of these panes is marked cut."
@@ -208,7 +208,7 @@ test "on paper, each row names its own glass" (glasses: [Stock; 3]) {
     (gil, ann) = (glazier(), joined("ann"))
     var rows: List<Text> = []
     for flat, glass in glasses {
-      id = ann.send(Server.panes.send(named("Flat {flat}"), square(600, 800)))
+      id = send_pane(ann, "Flat {flat}", square(600, 800))
       approve_now(gil, id, glass: glass)
       rows.push("ann Flat {flat} {glass.title} 597 × 797")
     }
@@ -238,8 +238,8 @@ test "a narrow phone shows each size whole, and she can tick it there" {
   (window_width, long_name) = (each(320, 360, 375), "W".repeat(60))
   play(() => {
     (gil, ann) = (glazier(), joined("ann"))
-    approve_now(gil, ann.send(Server.panes.send(named("Kitchen"), square(600, 800))))
-    approve_now(gil, ann.send(Server.panes.send(named(long_name), square(1203, 1453))))
+    approve_now(gil, send_pane(ann, "Kitchen", square(600, 800)))
+    approve_now(gil, send_pane(ann, long_name, square(1203, 1453)))
     tab = gil.open_tab(list_address)
     tab.resize(window_width, 640)
     expect shows_whole(tab, window_width, ["1200 × 1450", "597 × 797"])
@@ -263,8 +263,8 @@ test "any size shows whole from 320 pixels up, whatever the names and the glass"
   sizes: List<Text> = ["4999 × 4999", propose(readings, 3, glass).size()]
   play(() => {
     (gil, customer) = (invited(longest, :glazier).0, joined("m".repeat(60)))
-    largest = customer.send(Server.panes.send(named(longest), lettered([5_000; 8])))
-    drawn = customer.send(Server.panes.send(named(pane_name), readings))
+    largest = send_pane(customer, longest, lettered([5_000; 8]))
+    drawn = send_pane(customer, pane_name, readings)
     approve_now(gil, largest, clearance: 1, glass: glass)
     approve_now(gil, drawn, glass: glass)
     tab = gil.open_tab(list_address)

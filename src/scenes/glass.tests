@@ -8,23 +8,20 @@ import ../account { joined }
 import ../bench
 import ../helpers/openings { named, square }
 import ../helpers/screens { text_of }
-import ../helpers/steps { approve_now, cut_now, glazier, mail_to, measure_again }
+import ../helpers/steps { approve_now, cut_now, glazier, mail_to, measure_again, send_pane }
 import ../main { play }
 import ../panes
 import ../samples
 
 with scenarios, test_tabs
 
+const hall = square(200, 300)
 const laminated = "6.4 mm clear laminated | 6.4 mm frosted laminated"
 const all_five = "4 mm clear | 6 mm clear | 4 mm patterned | {laminated}"
 
 fn offered(tab: BrowserTab) -> Text { text_of(tab, ".approval option:not([value=''])") }
 
 fn saved_glass(gil: TestClient, id: Str) -> Stock? { gil.send(Server.bench.job(id)).cutting?.glass }
-
-fn send_hall(ann: TestClient, glass: Glass = :clear, place: Place = :elsewhere) -> Text {
-  ann.send(Server.panes.send(named("Hall", glass, place), square(200, 300)))
-}
 
 fn move_hall_low(ann: TestClient, id: Str) {
   _ = ann.send(Server.panes.describe(id, Edit.of(named("Hall"), named("Hall", place: :low))))
@@ -40,7 +37,7 @@ test "her screen starts on the glass that fits what was asked for, and saves it"
   )
   play(() => {
     gil = glazier()
-    id = send_hall(joined("ann"), asked_for, place)
+    id = send_pane(joined("ann"), "Hall", hall, asked_for, place)
     tab = gil.open_tab("/bench/{id}")
     expect tab.value("Glass") == glass.name and offered(tab) == on_offer
     tab.click("Approve this size")
@@ -52,7 +49,7 @@ test "if the customer isn't sure she has to choose, and again once her approval 
   (place, on_offer) = each((Place.elsewhere, all_five), (Place.low, laminated))
   play(() => {
     gil = glazier()
-    id = send_hall(joined("ann"), :unsure, place)
+    id = send_pane(joined("ann"), "Hall", hall, :unsure, place)
     tab = gil.open_tab("/bench/{id}")
     expect tab.value("Glass") == "" and offered(tab) == on_offer
     tab.click("Approve this size")
@@ -70,7 +67,7 @@ test "she may pick any glass on offer, and it stays while a reading changes" {
   glass = each(Stock.all)
   play(() => {
     (gil, ann) = (glazier(), joined("ann"))
-    id = send_hall(ann)
+    id = send_pane(ann, "Hall", hall)
     tab = gil.open_tab("/bench/{id}")
     tab.type("Glass", glass.name)
     measure_again(ann, id, :top, 201)
@@ -83,7 +80,7 @@ test "she may pick any glass on offer, and it stays while a reading changes" {
 test "a move to a low place takes ordinary glass off her screen, whether or not she picked it" {
   play(() => {
     (gil, ann) = (glazier(), joined("ann"))
-    id = send_hall(ann)
+    id = send_pane(ann, "Hall", hall)
     tab = gil.open_tab("/bench/{id}")
     if each(false, true) { tab.type("Glass", "clear_6") }
     if each(false, true) { tab.click("Approve this size") }
@@ -97,7 +94,7 @@ test "a move to a low place takes ordinary glass off her screen, whether or not 
 test "ordinary glass is refused from a screen that hasn't caught up with the move" {
   play(() => {
     (gil, ann) = (glazier(), joined("ann"))
-    id = send_hall(ann)
+    id = send_pane(ann, "Hall", hall)
     tab = gil.open_tab("/bench/{id}")
     tab.set_network(:offline)
     move_hall_low(ann, id)
@@ -112,7 +109,7 @@ test "ordinary glass is refused from a screen that hasn't caught up with the mov
 test "her list and both screens name the glass while it's approved or cut, and only then" {
   play(() => {
     (gil, ann) = (glazier(), joined("ann"))
-    id = send_hall(ann)
+    id = send_pane(ann, "Hall", hall)
     approve_now(gil, id, glass: :clear_4)
     (list, job) = (gil.open_tab("/bench?tray=approved"), gil.open_tab("/bench/{id}"))
     own = ann.open_tab("/panes/{id}")
@@ -143,7 +140,7 @@ test "her list and both screens name the glass while it's approved or cut, and o
 test "a door is approved in laminated, and its customer sees that glass but no size" {
   play(() => {
     bo = joined("bo")
-    id = bo.send(Server.panes.send(named("Back door", place: :door), square(500, 1200)))
+    id = send_pane(bo, "Back door", square(500, 1200), place: :door)
     tab = glazier().open_tab("/bench/{id}")
     tab.click("Approve this size")
     expect text_of(tab, ".size, .stock") == "497 × 1197 mm | 6.4 mm clear laminated"

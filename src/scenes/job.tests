@@ -7,9 +7,11 @@ import ../../share/lean { clearance_needed }
 import ../../share/readings { Line, Readings }
 import ../account { joined }
 import ../bench
-import ../helpers/openings { leaning, lettered, named, square }
-import ../helpers/screens { text_of }
-import ../helpers/steps { approve_now, glazier, measure_again, send_back_now, send_kitchen }
+import ../helpers/openings { leaning, lettered, square }
+import ../helpers/screens { history, text_of }
+import ../helpers/steps {
+  approve_now, glazier, measure_again, send_back_now, send_kitchen, send_pane,
+}
 import ../main { play }
 import ../panes
 import ../workshop
@@ -68,7 +70,7 @@ test "the size on her screen is the one that's saved, though the usual clearance
 test "the lean is exaggerated, and she's told what clearance it needs" {
   play(() => {
     (gil, ann) = (glazier(), joined("ann"))
-    id = ann.send(Server.panes.send(named("Shed"), leaning))
+    id = send_pane(ann, "Shed", leaning)
     tab = gil.open_tab("/bench/{id}")
     expect text_of(tab, "figcaption").contains("The top leans 10 mm left.")
 
@@ -89,7 +91,7 @@ test "the lean isn't trusted while a reading that it's worked out from is in dou
     var readings = leaning
     line = each(Line.all)
     readings.set(line, leaning.at(line) + 40)
-    id = joined("ann").send(Server.panes.send(named("Shed"), readings))
+    id = send_pane(joined("ann"), "Shed", readings)
     caption = text_of(glazier().open_tab("/bench/{id}"), "figcaption")
     expect caption.contains("can't be trusted") == "CDFGH".contains(line.letter)
   })
@@ -98,7 +100,7 @@ test "the lean isn't trusted while a reading that it's worked out from is in dou
 test "she's warned of a lean that's so great that both diagonals are pointed at" {
   play(() => {
     crooked = Readings { ..leaning, from_left: 1026, from_right: 974 }
-    id = joined("ann").send(Server.panes.send(named("Shed"), crooked))
+    id = send_pane(joined("ann"), "Shed", crooked)
     tab = glazier().open_tab("/bench/{id}")
     expect tab.count(css(".hand")) == 2 and tab.is_enabled("Approve this size")
     expect text_of(tab, ".binds").starts_with("If the diagonals are right, a square pane may bind.")
@@ -109,7 +111,7 @@ test "she's warned of a lean that's so great that both diagonals are pointed at"
 test "a slight lean in a wide opening may bind at 3 mm, on her list and on its screen" {
   play(() => {
     readings = lettered([1100, 1100, 1100, 600, 600, 600, 1249, 1257])
-    _ = joined("ann").send(Server.panes.send(named("Shed"), readings))
+    _ = send_pane(joined("ann"), "Shed", readings)
     tab = glazier().open_tab("/bench")
     expect text_of(tab, "td .status") == "May bind"
     tab.click("Shed")
@@ -125,12 +127,12 @@ test "an opening that needs 4.2 mm still warns at 4, and a square one doesn't ev
   play(() => {
     (gil, ann) = (glazier(), joined("ann"))
     shed = lettered([500, 500, 500, 800, 800, 800, 938, 949])
-    tab = gil.open_tab("/bench/{ann.send(Server.panes.send(named("Shed"), shed))}")
+    tab = gil.open_tab("/bench/{send_pane(ann, "Shed", shed)}")
     tab.type("Clearance", "4")
     expect text_of(tab, ".binds").contains("about 5 mm of clearance")
 
     porch = lettered([600, 600, 600, 800, 800, 800, 1000, 1000])
-    tab.visit("/bench/{ann.send(Server.panes.send(named("Porch"), porch))}")
+    tab.visit("/bench/{send_pane(ann, "Porch", porch)}")
     tab.type("Clearance", "1")
     expect text_of(tab, ".size") == "599 × 799 mm" and tab.count(css(".binds")) == 0
   })
@@ -140,7 +142,7 @@ test "a lean that needs over 20 mm needs a template, and can still be approved" 
   play(() => {
     (gil, ann) = (glazier(), joined("ann"))
     readings = lettered([600, 600, 600, 800, 800, 800, 1027, 973])
-    tab = gil.open_tab("/bench/{ann.send(Server.panes.send(named("Shed"), readings))}")
+    tab = gil.open_tab("/bench/{send_pane(ann, "Shed", readings)}")
     for clearance in ["20", "3"] {
       tab.type("Clearance", clearance)
       expect text_of(tab, ".binds")
@@ -155,7 +157,7 @@ test "a lean that needs over 20 mm needs a template, and can still be approved" 
 test "a template is called for outright when nothing is in doubt" {
   play(() => {
     readings = lettered([2000, 2000, 2000, 300, 300, 300, 2047, 1997])
-    id = joined("ann").send(Server.panes.send(named("Shed"), readings))
+    id = send_pane(joined("ann"), "Shed", readings)
     expect text_of(glazier().open_tab("/bench/{id}"), ".binds")
       == "No clearance up to 20 mm will let a square pane in. It needs a template."
   })
@@ -176,7 +178,7 @@ test "whatever is in doubt, she's warned of a size that may bind, and still once
   needed = max(clearance_needed(readings), if is_too_long { clearance_needed(leaning) } else { 0 })
   warnings = if needed > clearance { 1 } else { 0 }
   play(() => {
-    id = joined("ann").send(Server.panes.send(named("Shed"), readings))
+    id = send_pane(joined("ann"), "Shed", readings)
     tab = glazier().open_tab("/bench/{id}")
     tab.type("Clearance", "{clearance}")
     expect tab.count(css(".binds")) == warnings
@@ -189,7 +191,7 @@ test "her list gives just the lean that the pane's screen does" (line: Line, sli
   var readings = leaning
   readings.set(line, leaning.at(line) + slip)
   play(() => {
-    _ = joined("ann").send(Server.panes.send(named("Shed"), readings))
+    _ = send_pane(joined("ann"), "Shed", readings)
     tab = glazier().open_tab("/bench")
     listed = text_of(tab, ".lean")
     tab.click("Shed")
@@ -205,7 +207,7 @@ test "she can follow any advice, and then neither her list nor the screen warns 
   readings = lettered([2000, 2000, 2000, 300, 300, 300, 2022 + skew, 2022 - skew])
   play(() => {
     gil = glazier()
-    tab = gil.open_tab("/bench/{joined("ann").send(Server.panes.send(named("Shed"), readings))}")
+    tab = gil.open_tab("/bench/{send_pane(joined("ann"), "Shed", readings)}")
     tab.type("Clearance", "1")
     (_, advice) = text_of(tab, ".binds").cut_text("It needs about ")
     if advice is some(words) {
@@ -311,7 +313,7 @@ test "her notes are saved, and nothing private reaches the customer's browser" {
 test "the same length again answers a circle, and her working names every tightest reading" {
   play(() => {
     (gil, ann) = (glazier(), joined("ann"))
-    id = ann.send(Server.panes.send(named("Porch"), square(600, 800)))
+    id = send_pane(ann, "Porch", square(600, 800))
     (tab, own) = (gil.open_tab("/bench/{id}"), ann.open_tab("/panes/{id}"))
     tab.click("Circle C")
     tab.click("Send C back")
@@ -323,8 +325,8 @@ test "the same length again answers a circle, and her working names every tighte
     expect text_of(tab, ".working dt") == "Tightest width (A, B, C) | Tightest height (D, E, F)"
     expect text_of(tab, ".working dd") == "600 − 3 = 597 | 800 − 3 = 797"
     for screen in [tab, own] {
-      expect text_of(screen, ".history span")
-        == "Sent to the glazier | C sent back | C measured again, and still 600 mm"
+      expect history(screen)
+        == ["Sent to the glazier", "C sent back", "C measured again, and still 600 mm"]
     }
   })
 }

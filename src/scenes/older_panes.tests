@@ -3,9 +3,9 @@ import test_tabs { css }
 import server/scenarios { anonymous, checkpoint }
 import ../account { mailed_code, signed_in }
 import ../bench
-import ../helpers/openings { kitchen, named }
+import ../helpers/openings { kitchen }
 import ../helpers/screens { change_to, confirm_cut, lines, says_safety, text_of, tick }
-import ../helpers/steps { approve_now, glazier, mail_to, seen_now }
+import ../helpers/steps { approve_now, glazier, mail_to, seen_now, send_pane }
 import ../helpers/to_cut { Bench }
 import ../main { play_with_files }
 import ../panes
@@ -89,7 +89,7 @@ test "an approval stands until the customer answers, and the answer can't be tak
 
 test "those that are approved are the list's last group, and can be marked cut" {
   play_older(older => {
-    hall = older.ann.send(Server.panes.send(named("Hall"), kitchen))
+    hall = send_pane(older.ann, "Hall", kitchen)
     approve_now(older.gil, hall, glass: :frosted_laminated)
     (tab, since) = (older.gil.open_tab("/bench/cutting-list"), checkpoint())
     expect lines(tab) == [

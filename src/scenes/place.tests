@@ -5,7 +5,7 @@ import ../../share/details { Glass, Place }
 import ../account { joined, sign_in_by_form }
 import ../helpers/openings { kitchen, named }
 import ../helpers/screens { says_safety, take_readings, text_of }
-import ../helpers/steps { approve_now, glazier }
+import ../helpers/steps { approve_now, glazier, send_pane }
 import ../main { play }
 import ../panes
 import ../samples
@@ -63,7 +63,7 @@ test "her list and both screens say that a pane needs safety glass just when it 
   is_needed = place is not :elsewhere or glass is :safety
   play(() => {
     ann = joined("ann")
-    id = ann.send(Server.panes.send(named("Hall", glass, place), kitchen))
+    id = send_pane(ann, "Hall", kitchen, glass, place)
     tab = glazier().open_tab("/bench")
     expect says_safety(tab) == is_needed and text_of(tab, "td .status") == "Agree"
     tab.click("Hall")
@@ -77,7 +77,7 @@ test "her list and both screens say that a pane needs safety glass just when it 
 test "changing the place withdraws an approval, and saving it unchanged doesn't" {
   play(() => {
     ann = joined("ann")
-    id = ann.send(Server.panes.send(named("Hall"), kitchen))
+    id = send_pane(ann, "Hall", kitchen)
     approve_now(glazier(), id)
     tab = ann.open_tab("/panes/{id}")
     tab.click("Change the details")

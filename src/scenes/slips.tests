@@ -3,9 +3,9 @@ import test_tabs { BrowserTab, css }
 import server/scenarios
 import ../../share/readings { Readings }
 import ../account { joined }
-import ../helpers/openings { lettered, named }
+import ../helpers/openings { lettered }
 import ../helpers/screens { text_of }
-import ../helpers/steps { glazier }
+import ../helpers/steps { glazier, send_pane }
 import ../main { play }
 import ../panes
 import ../samples
@@ -14,7 +14,7 @@ with scenarios, test_tabs
 
 // Her screen for a new pane with these readings, from A to H.
 fn screen_for(readings: Readings) -> BrowserTab {
-  id = joined("ann").send(Server.panes.send(named("Landing"), readings))
+  id = send_pane(joined("ann"), "Landing", readings)
   glazier().open_tab("/bench/{id}")
 }
 

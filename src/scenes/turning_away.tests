@@ -4,10 +4,11 @@ import test_tabs { css }
 import server/scenarios { checkpoint, kill, start, wait }
 import ../account { joined }
 import ../bench
-import ../helpers/openings { kitchen, named }
-import ../helpers/screens { text_of }
+import ../helpers/openings { kitchen }
+import ../helpers/screens { history, text_of }
 import ../helpers/steps {
-  approve_now, cut_now, glazier, mail_to, measure_again, send_back_now, send_kitchen, turn_away_now,
+  approve_now, cut_now, glazier, mail_to, measure_again, send_back_now, send_kitchen, send_pane,
+  turn_away_now,
 }
 import ../main { play }
 import ../panes
@@ -42,8 +43,7 @@ test "both lists and both screens say that it was turned away, even after a rest
     for screen in [copy tab, copy customer] {
       expect text_of(screen, ".badge") == "Turned away" and screen.count(css(".pencil")) == 0
       expect text_of(screen, ".parting blockquote") == message
-      expect text_of(screen, ".history span")
-        == "Sent to the glazier | A sent back | Turned away: “{message}”"
+      expect history(screen) == ["Sent to the glazier", "A sent back", "Turned away: “{message}”"]
       expect not screen.screen().lower_ascii().contains("cancel")
     }
 
@@ -77,7 +77,7 @@ test "she's asked first, and her message may be blank or up to 1,000 characters"
 
     tab.type(field, message)
     tab.click("Turn it away")
-    expect text_of(tab, ".history span") == "Sent to the glazier | Approved | {entry}"
+    expect history(tab) == ["Sent to the glazier", "Approved", entry]
     expect tab.count(css(".parting")) == if message.is_empty() { 0 } else { 1 }
     expect tab.count(css(".size")) == 0
   })
@@ -104,7 +104,7 @@ test "a change while she's being asked stops it, whether or not her screen has h
 test "a finished pane isn't offered, and a cancelled one still says who cancelled it" {
   play(() => {
     (gil, ann) = (glazier(), joined("ann"))
-    ids = ["Attic", "Porch", "Shed"].map(name => ann.send(Server.panes.send(named(name), kitchen)))
+    ids = ["Attic", "Porch", "Shed"].map(name => send_pane(ann, name, kitchen))
     approve_now(gil, ids[0])
     cut_now(gil, ids[0])
     ann.send(Server.panes.cancel(ids[1]))

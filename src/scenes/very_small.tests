@@ -3,9 +3,9 @@ import test_tabs { BrowserTab, css }
 import server/scenarios
 import ../../share/readings { Line }
 import ../account { joined }
-import ../helpers/openings { lettered, named }
+import ../helpers/openings { lettered }
 import ../helpers/screens { measure, text_of }
-import ../helpers/steps { approve_now, cut_now, glazier, send_back_now }
+import ../helpers/steps { approve_now, cut_now, glazier, send_back_now, send_pane }
 import ../main { play }
 import ../panes
 
@@ -51,7 +51,7 @@ test "on her list, it comes after sent back and in doubt, and before may bind" {
   )
   play(() => {
     gil = glazier()
-    id = joined("ann").send(Server.panes.send(named("Kitchen"), readings))
+    id = send_pane(joined("ann"), "Kitchen", readings)
     if is_sent_back { send_back_now(gil, id, :top) }
     tab = gil.open_tab(if is_sent_back { "/bench?tray=remeasuring" } else { "/bench" })
     expect text_of(tab, "td .status") == listed
@@ -71,7 +71,7 @@ test "the customer is asked until the pane is finished" {
   play(() => {
     (gil, ann) = (glazier(), joined("ann"))
     readings = lettered([120, 120, 120, 150, 150, 150, 192, 192])
-    id = ann.send(Server.panes.send(named("Kitchen"), readings))
+    id = send_pane(ann, "Kitchen", readings)
     approve_now(gil, id)
     tab = ann.open_tab("/panes/{id}")
     expect tab.is_visible(question)
