@@ -4,7 +4,7 @@ import server/scenarios { TestClient, anonymous, checkpoint, wait }
 import ../share/history { Event }
 import ./account { joined, signed_in }
 import ./bench { Job }
-import ./helpers/openings { square }
+import ./helpers/openings { dormer, square }
 import ./helpers/steps {
   approve_now, cut_now, first_wins, glazier, mail_to, measure_again, seen_now, seen_reading,
   send_pane, turn_away_now,
@@ -68,7 +68,7 @@ test "only a glazier can read the cutting list, or mark panes cut" {
     expect bench.ann.send(call) fails e and e.kind is :forbidden
     expect anonymous().send(call) fails e and e.kind is :signed_out
 
-    cutting = Server.cutting_list.mark_all_cut(bench.tick(["Kitchen"]))
+    cutting = Server.cutting_list.mark_all_cut(bench.tick(["Dormer"]))
     expect bench.ann.send(cutting) fails e and e.kind is :forbidden
     expect anonymous().send(cutting) fails e and e.kind is :signed_out
     expect bench.still_to_cut().size == 5
@@ -78,8 +78,8 @@ test "only a glazier can read the cutting list, or mark panes cut" {
 test "each ticked pane is cut and mailed as if singly, and a note doesn't stop that" {
   play(() => {
     bench = five_to_cut()
-    ticked = bench.tick(["Kitchen", "Landing", "Bathroom"])
-    _ = bench.gil.send(Server.workshop.write_note(bench.id("Kitchen"), Edit.of("", "Paid.")))
+    ticked = bench.tick(["Dormer", "Landing", "Bathroom"])
+    _ = bench.gil.send(Server.workshop.write_note(bench.id("Dormer"), Edit.of("", "Paid.")))
     since = checkpoint()
     bench.gil.send(Server.cutting_list.mark_all_cut(ticked))
 
@@ -91,7 +91,7 @@ test "each ticked pane is cut and mailed as if singly, and a note doesn't stop t
     }
 
     expect mail_to("ann", since).map(it => Text(it.lines()[0])).sorted() == [
-      "The glass for “Kitchen” has been cut, in 4 mm clear.",
+      "The glass for “Dormer” has been cut, in 4 mm clear.",
       "The glass for “Landing” has been cut, in 4 mm clear.",
     ]
     expect mail_to("bo", since).map(it => Text(it.lines()[0]))
@@ -122,7 +122,7 @@ fn Bench.upset(self, name: Str, upset: Upset) {
 test "if a ticked pane has changed in any way, none is cut or mailed, and she's told which" {
   play(() => {
     bench = five_to_cut()
-    ticked = bench.tick(["Kitchen", "Larder", "Bathroom"])
+    ticked = bench.tick(["Dormer", "Larder", "Bathroom"])
     bench.upset("Larder", each(Upset.all))
     wait(30s)
     (before, since) = (listed(bench.gil), checkpoint())
@@ -137,7 +137,7 @@ test "every pane that has changed is named, even a sample that has been cleared 
   play(() => {
     bench = five_to_cut()
     bench.gil.send(Server.samples.load())
-    ticked = bench.tick(["Kitchen", "Larder", "Porch door"])
+    ticked = bench.tick(["Dormer", "Larder", "Porch door"])
     bench.gil.send(Server.samples.clear())
     bench.ann.send(Server.panes.cancel(bench.id("Larder")))
     expect bench.gil.send(Server.cutting_list.mark_all_cut(ticked)) fails e
@@ -148,7 +148,7 @@ test "every pane that has changed is named, even a sample that has been cleared 
 test "a pane that's given twice, or at a size that it hasn't, stops them all" {
   play(() => {
     bench = five_to_cut()
-    var ticked = bench.tick(["Kitchen", "Larder"])
+    var ticked = bench.tick(["Dormer", "Larder"])
     if each(true, false) { ticked.push(copy ticked[0]) } else { ticked[1].cutting.width += 1 }
     since = checkpoint()
     expect bench.gil.send(Server.cutting_list.mark_all_cut(ticked)) fails e and e.kind is :invalid
@@ -177,13 +177,13 @@ test "if a batch races a change or a batch that overlaps it, exactly one of them
     bench = five_to_cut()
     (rival, if_rival_wins) = if each(true, false) {
       change = Server.panes.measure(seen_reading(bench.ann, bench.id("Larder"), :top), 790)
-      (bench.ann.new_call(change), "Landing, Kitchen, Bathroom, Back door")
+      (bench.ann.new_call(change), "Landing, Dormer, Bathroom, Back door")
     } else {
       overlapping = Server.cutting_list.mark_all_cut(bench.tick(["Larder", "Bathroom"]))
-      (signed_in("admin").new_call(overlapping), "Landing, Kitchen, Back door")
+      (signed_in("admin").new_call(overlapping), "Landing, Dormer, Back door")
     }
 
-    batch = Server.cutting_list.mark_all_cut(bench.tick(["Kitchen", "Larder"]))
+    batch = Server.cutting_list.mark_all_cut(bench.tick(["Dormer", "Larder"]))
     is_cut = first_wins([bench.gil.new_call(batch), rival])
     expect bench.still_to_cut().join(", ")
       == if is_cut { "Landing, Bathroom, Back door" } else { if_rival_wins }
@@ -194,7 +194,7 @@ test "a batch is cut whole or not at all, even if the server crashes or its disk
   set_time_limit(120s)
   play(() => {
     bench = five_to_cut()
-    batch = Server.cutting_list.mark_all_cut(bench.tick(["Kitchen", "Larder", "Bathroom"]))
+    batch = Server.cutting_list.mark_all_cut(bench.tick(["Dormer", "Larder", "Bathroom"]))
     same_call = bench.gil.with_header("idempotency-key", "first-batch")
     _ = simulate(() => same_call.post_call(batch))
     expect bench.still_to_cut().size is 2 | 5
@@ -217,7 +217,7 @@ test "only a glazier can change the glass" {
   play(() => {
     bench = five_to_cut()
     before = bench.jobs()
-    call = Server.cutting_list.change_glass(bench.tick(["Kitchen"]), :clear_6)
+    call = Server.cutting_list.change_glass(bench.tick(["Dormer"]), :clear_6)
     expect bench.ann.send(call) fails e and e.kind is :forbidden
     expect anonymous().send(call) fails e and e.kind is :signed_out
     expect bench.jobs() == before
@@ -227,16 +227,16 @@ test "only a glazier can change the glass" {
 test "ticked panes get the glass and one entry, and nothing else changes or is mailed" {
   play(() => {
     bench = five_to_cut()
-    var ticked = bench.tick(["Kitchen", "Landing", "Bathroom"])
+    var ticked = bench.tick(["Dormer", "Landing", "Bathroom"])
     if each(false, true) { ticked.push(copy ticked[0]) }
-    _ = bench.gil.send(Server.workshop.write_note(bench.id("Kitchen"), Edit.of("", "Paid.")))
+    _ = bench.gil.send(Server.workshop.write_note(bench.id("Dormer"), Edit.of("", "Paid.")))
     (before, since) = (bench.jobs(), checkpoint())
     bench.gil.send(Server.cutting_list.change_glass(ticked, :patterned_4))
 
     for was in before {
       job = bench.job_of(was.details.name)
       var expected = copy was
-      if was.details.name is "Kitchen" | "Landing" {
+      if was.details.name is "Dormer" | "Landing" {
         expected.cutting = was.cutting.map(it => Cutting { ..it, glass: :patterned_4 })
         expected.history.push(Entry { ..job.history[2], event: :glass_changed(:patterned_4) })
         expected.version.number = 3
@@ -252,7 +252,7 @@ test "ticked panes get the glass and one entry, and nothing else changes or is m
 test "if a ticked pane has changed, even one that's in that glass, no glass is changed" {
   play(() => {
     bench = five_to_cut()
-    ticked = bench.tick(["Kitchen", "Larder", "Bathroom"])
+    ticked = bench.tick(["Dormer", "Larder", "Bathroom"])
     bench.upset("Larder", each(Upset.all))
     before = bench.jobs()
     for glass in [Stock.clear_4, :clear_6] {
@@ -270,7 +270,7 @@ test "ordinary glass is refused for them all if any needs safety glass, and each
     bench = five_to_cut()
     porch = send_pane(bench.ann, "Porch", square(300, 300), :safety)
     approve_now(bench.gil, porch, glass: :frosted_laminated)
-    (ticked, before) = (bench.tick(["Kitchen", "Back door", "Porch"]), listed(bench.gil))
+    (ticked, before) = (bench.tick(["Dormer", "Back door", "Porch"]), listed(bench.gil))
     for glass in [Stock.clear_4, :clear_6, :patterned_4] {
       expect bench.gil.send(Server.cutting_list.change_glass(ticked, glass)) fails e
         and e.message
@@ -283,7 +283,7 @@ test "ordinary glass is refused for them all if any needs safety glass, and each
     expect listed(bench.gil) == before
 
     bench.gil.send(Server.cutting_list.change_glass(ticked, :frosted_laminated))
-    expect bench.in_glass(:frosted_laminated) == "Back door, Kitchen, Porch"
+    expect bench.in_glass(:frosted_laminated) == "Back door, Dormer, Porch"
   })
 }
 
@@ -315,10 +315,10 @@ test "if a change of glass races a cut or another change of glass, exactly one o
       other.new_call(Server.cutting_list.change_glass(overlapping, :clear_laminated))
     }
 
-    change = Server.cutting_list.change_glass(bench.tick(["Kitchen", "Larder"]), :clear_6)
+    change = Server.cutting_list.change_glass(bench.tick(["Dormer", "Larder"]), :clear_6)
     is_changed = first_wins([bench.gil.new_call(change), rival])
     expect (bench.in_glass(:clear_6), bench.in_glass(:patterned_4))
-      == if is_changed { ("Kitchen, Larder", "Bathroom") } else { ("", "") }
+      == if is_changed { ("Dormer, Larder", "Bathroom") } else { ("", "") }
   })
 }
 
@@ -326,20 +326,20 @@ test "the glass is changed for all or none, and once, even if the server crashes
   set_time_limit(120s)
   play(() => {
     bench = five_to_cut()
-    change = Server.cutting_list.change_glass(bench.tick(["Kitchen", "Bathroom"]), :clear_6)
+    change = Server.cutting_list.change_glass(bench.tick(["Dormer", "Bathroom"]), :clear_6)
     same_call = bench.gil.with_header("idempotency-key", "first-change")
     _ = simulate(() => same_call.post_call(change))
-    expect bench.in_glass(:clear_6) is "" | "Kitchen, Bathroom"
+    expect bench.in_glass(:clear_6) is "" | "Dormer, Bathroom"
     same_call.send(change)
-    expect bench.in_glass(:clear_6) == "Kitchen, Bathroom"
-      and bench.job_of("Kitchen").history.size == 3
+    expect bench.in_glass(:clear_6) == "Dormer, Bathroom"
+      and bench.job_of("Dormer").history.size == 3
   })
 }
 
 test "a pane that's given twice has its glass changed once" {
   play(() => {
     gil = glazier()
-    id = send_pane(joined("ann"), "Porch", square(600, 800))
+    id = send_pane(joined("ann"), "Dormer", dormer)
     approve_now(gil, id)
     gil.send(Server.cutting_list.change_glass(listed(gil) + listed(gil), :clear_6))
     expect gil.send(Server.bench.job(id)).history.map(it => it.event)

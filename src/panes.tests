@@ -3,10 +3,7 @@ import server/scenarios { TestClient, anonymous, wait }
 import ../share/details { Glass, Place }
 import ./account { joined }
 import ./helpers/openings { kitchen, named }
-import ./helpers/steps {
-  approve_now, cut_now, glazier, measure_again, seen_reading, send_kitchen, send_pane,
-  turn_away_now,
-}
+import ./helpers/steps { approve_now, cut_now, glazier, measure_again, seen_reading, send_kitchen, send_pane, turn_away_now }
 import ./main { play }
 import ./samples
 

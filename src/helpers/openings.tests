@@ -2,7 +2,8 @@
 import ../../share/details { Details, Glass, Place }
 import ../../share/readings { Length, Readings }
 
-// The tightest width is 600, at the bottom, and the tightest height is 799, at the middle.
+// The tightest width is 600, at the bottom, and the tightest height is 799, at the middle. So at the
+// usual clearance it's cut at 597 × 796. A pane that's called "Kitchen" starts from these readings.
 pub const kitchen = Readings {
   top: 602,
   across_middle: 601,
@@ -13,6 +14,9 @@ pub const kitchen = Readings {
   from_left: 1001,
   from_right: 1000,
 }
+
+// It's dead square, and is cut at 597 × 797. So is any pane that's called "Dormer".
+pub const dormer = square(600, 800)
 
 // Its top is 10 mm to the left of its sill.
 pub const leaning = Readings {

@@ -3,7 +3,7 @@ import server/scenarios { TestClient, wait }
 import ../../share/details { Glass }
 import ../account { joined }
 import ../cutting_list { Piece }
-import ./openings { square }
+import ./openings { dormer, square }
 import ./steps { approve_now, glazier, send_pane }
 
 pub data Bench {
@@ -18,7 +18,7 @@ pub fn four_to_cut() -> Bench {
   (gil, ann, bo) = (glazier(), joined("ann"), joined("bo"))
   var ids = Map<Text, Text>()
   for (customer, name, readings, glass) in [
-    (ann, "Kitchen", square(600, 800), Glass.clear),
+    (ann, "Dormer", dormer, Glass.clear),
     (ann, "Larder", square(800, 600), Glass.clear),
     (ann, "Landing", square(1000, 500), Glass.clear),
     (bo, "Bathroom", square(503, 253), Glass.obscured),
@@ -29,7 +29,7 @@ pub fn four_to_cut() -> Bench {
 
   bench = Bench { gil, ann, bo, ids }
   approve_now(gil, bench.id("Bathroom"), glass: :patterned_4)
-  for name in ["Larder", "Kitchen", "Landing"] { approve_now(gil, bench.id(name)) }
+  for name in ["Larder", "Dormer", "Landing"] { approve_now(gil, bench.id(name)) }
   bench
 }
 
@@ -44,7 +44,7 @@ pub fn five_to_cut() -> Bench {
 
 pub fn approve_flats(gil: TestClient, ann: TestClient, count: Size) {
   for flat in 0..count {
-    approve_now(gil, send_pane(ann, "Flat {flat}", square(600, 800)))
+    approve_now(gil, send_pane(ann, "Flat {flat}", dormer))
   }
 }
 

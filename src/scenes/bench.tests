@@ -3,7 +3,7 @@ import test_tabs { BrowserTab, css, open_tab }
 import server/scenarios { becomes_true, wait }
 import ../../share/readings { Readings }
 import ../account { joined, sign_in_by_form }
-import ../helpers/openings { kitchen, leaning, lettered, square }
+import ../helpers/openings { dormer, kitchen, leaning, lettered }
 import ../helpers/steps {
   approve_now, cut_now, glazier, measure_again, send_back_now, send_kitchen, send_pane,
 }
@@ -137,9 +137,7 @@ test "she loads the samples once, and clearing them leaves real panes alone" {
 test "To cut has the earliest approved first, and Cut has the latest cut first" {
   play(() => {
     (gil, ann) = (glazier(), joined("ann"))
-    ids = Map.of(["Attic", "Porch", "Shed"], name => {
-      (name, send_pane(ann, name, square(600, 800)))
-    })
+    ids = Map.of(["Attic", "Porch", "Shed"], name => { (name, send_pane(ann, name, dormer)) })
 
     for name in ["Porch", "Attic", "Shed"] {
       wait(1m)

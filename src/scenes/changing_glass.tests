@@ -26,7 +26,7 @@ test "two panes move to another glass, which every screen and the letter then na
   play(() => {
     bench = four_to_cut()
     (tab, since) = (bench.gil.open_tab(list_address), checkpoint())
-    tick(tab, ["Kitchen", "Landing"])
+    tick(tab, ["Dormer", "Landing"])
     change_to(tab, :clear_6)
     expect tab.address() == list_address and not is_asking(tab)
     expect tab.is_visible("0 ticked") and tab.count(css("input:checked, .changed")) == 0
@@ -42,46 +42,45 @@ test "two panes move to another glass, which every screen and the letter then na
       "ann Larder 797 × 597",
       "6 mm clear 2 panes, 0.97 m²",
       "ann Landing 997 × 497",
-      "ann Kitchen 597 × 797",
+      "ann Dormer 597 × 797",
       "4 mm patterned 1 pane, 0.13 m²",
       "bo Bathroom 500 × 250",
     ]
-    own = bench.ann.open_tab("/panes/{bench.id("Kitchen")}")
+    own = bench.ann.open_tab("/panes/{bench.id("Dormer")}")
     expect text_of(own, ".badge") == "Approved"
-    for screen in [own, bench.gil.open_tab("/bench/{bench.id("Kitchen")}")] {
+    for screen in [own, bench.gil.open_tab("/bench/{bench.id("Dormer")}")] {
       expect text_of(screen, ".stock") == "6 mm clear"
       expect history(screen) == just_approved + ["Glass changed to 6 mm clear"]
     }
 
     expect bench.gil.open_tab("/bench?tray=approved").texts(css(".glass span")).sorted()
       == ["4 mm clear", "4 mm patterned", "6 mm clear", "6 mm clear"]
-    tick(tab, ["Kitchen"])
+    tick(tab, ["Dormer"])
     confirm_cut(tab)
     expect mail_to("ann", since).map(it => Text(it.lines()[0]))
-      == ["The glass for “Kitchen” has been cut, in 6 mm clear."]
+      == ["The glass for “Dormer” has been cut, in 6 mm clear."]
   })
 }
 
 test "a pane keeps its own clearance, whatever the usual one is now" {
   play(() => {
     bench = four_to_cut()
-    (gil, kitchen) = (copy bench.gil, bench.id("Kitchen"))
-    gil.send(Server.bench.withdraw_approval(seen_now(gil, kitchen)))
-    approve_now(gil, kitchen, clearance: 5)
+    (gil, id) = (copy bench.gil, bench.id("Dormer"))
+    gil.send(Server.bench.withdraw_approval(seen_now(gil, id)))
+    approve_now(gil, id, clearance: 5)
     _ = gil.send(Server.workshop.set_usual_clearance(Edit.of(3, 2)))
-    (tab, earlier) = (gil.open_tab(list_address), bench.history_of("Kitchen"))
+    (tab, earlier) = (gil.open_tab(list_address), bench.history_of("Dormer"))
     for glass in [Stock.clear_laminated, :clear_4] {
-      tick(tab, ["Kitchen"])
+      tick(tab, ["Dormer"])
       change_to(tab, glass)
-      expect text_of(gil.open_tab("/bench/{kitchen}"), ".size, .stock, .working dd")
+      expect text_of(gil.open_tab("/bench/{id}"), ".size, .stock, .working dd")
         == "595 × 795 mm | {glass.title} | 600 − 5 = 595 | 800 − 5 = 795"
       if glass is :clear_laminated {
-        expect lines(tab)[5..]
-          == ["6.4 mm clear laminated 1 pane, 0.47 m²", "ann Kitchen 595 × 795"]
+        expect lines(tab)[5..] == ["6.4 mm clear laminated 1 pane, 0.47 m²", "ann Dormer 595 × 795"]
       }
     }
 
-    expect bench.history_of("Kitchen")
+    expect bench.history_of("Dormer")
       == earlier + ["Glass changed to 6.4 mm clear laminated", "Glass changed to 4 mm clear"]
   })
 }
@@ -95,7 +94,7 @@ test "a pane that's already in that glass is left alone, and what was asked for 
     expect lines(tab) == [
       "4 mm clear 4 panes, 1.57 m²",
       "ann Landing 997 × 497",
-      "ann Kitchen 597 × 797",
+      "ann Dormer 597 × 797",
       "ann Larder 797 × 597",
       "bo Bathroom 500 × 250",
     ]
@@ -109,7 +108,7 @@ test "a ticked pane that changes stops them all until it's unticked, but a note 
   play(() => {
     bench = four_to_cut()
     (tab, larder) = (bench.gil.open_tab(list_address), bench.id("Larder"))
-    tick(tab, ["Kitchen", "Larder"])
+    tick(tab, ["Dormer", "Larder"])
     has_picked = each(false, true)
     if has_picked { pick(tab, :clear_6) }
     meanwhile = each("measured", "cancelled", "cut", "noted")
@@ -127,13 +126,13 @@ test "a ticked pane that changes stops them all until it's unticked, but a note 
       expect text_of(tab, "dialog .form-error")
         == "No glass was changed, because “Larder” for ann has changed since you ticked it."
       expect lines(tab).first() == "4 mm clear 2 panes, 0.97 m²"
-      expect bench.history_of("Kitchen") == just_approved
+      expect bench.history_of("Dormer") == just_approved
       tab.click("Cancel")
       tab.click("Untick what has changed")
       change_to(tab, :clear_6)
     }
 
-    expect bench.history_of("Kitchen") == just_approved + ["Glass changed to 6 mm clear"]
+    expect bench.history_of("Dormer") == just_approved + ["Glass changed to 6 mm clear"]
   })
 }
 
@@ -141,16 +140,16 @@ test "another glazier's tick is out of date, even once the glass is changed back
   play(() => {
     (tab, other) = (four_to_cut().gil.open_tab(list_address), signed_in("admin"))
     hers = other.open_tab(list_address)
-    tick(hers, ["Kitchen"])
+    tick(hers, ["Dormer"])
     for glass in [Stock.clear_6, :clear_4] {
-      tick(tab, ["Kitchen"])
+      tick(tab, ["Dormer"])
       change_to(tab, glass)
     }
 
     wait(2s)
     confirm_cut(hers)
     expect text_of(hers, ".form-error")
-      == "Nothing was cut, because “Kitchen” for ann has changed since you ticked it."
+      == "Nothing was cut, because “Dormer” for ann has changed since you ticked it."
   })
 }
 
@@ -158,13 +157,13 @@ test "she has to pick one of the five, and backing out keeps her ticks but not h
   play(() => {
     tab = four_to_cut().gil.open_tab(list_address)
     before = lines(tab)
-    tick(tab, ["Kitchen", "Bathroom"])
+    tick(tab, ["Dormer", "Bathroom"])
     pick(tab, :clear_6)
     expect text_of(tab, "dialog h2") == "Change the glass of 2 panes?"
     expect tab.texts(css("dialog option"))[1..] == Stock.all.map(it => Text(it.title))
     if each(true, false) { tab.click("Cancel") } else { tab.press("escape") }
     expect not is_asking(tab) and tab.is_visible("2 ticked")
-    expect ["“Kitchen” for ann", "“Bathroom” for bo"].all(it => tab.is_checked("Tick {it}"))
+    expect ["“Dormer” for ann", "“Bathroom” for bo"].all(it => tab.is_checked("Tick {it}"))
 
     tab.click("Change their glass")
     expect tab.value("New glass") == ""
@@ -198,7 +197,7 @@ test "she's told which pane needs safety glass, and can pick again" {
   play(() => {
     tab = five_to_cut().gil.open_tab(list_address)
     before = lines(tab)
-    tick(tab, ["Kitchen", "Back door"])
+    tick(tab, ["Dormer", "Back door"])
     change_to(tab, :clear_6)
     expect text_of(tab, "dialog .form-error")
       == "No glass was changed, because safety glass is needed in “Back door” for bo."
@@ -209,7 +208,7 @@ test "she's told which pane needs safety glass, and can pick again" {
     expect lines(tab)[5..] == [
       "6.4 mm frosted laminated 2 panes, 1.07 m²",
       "bo Back door 497 × 1197",
-      "ann Kitchen 597 × 797",
+      "ann Dormer 597 × 797",
     ]
   })
 }
@@ -218,19 +217,19 @@ test "the glass is changed once, and her ticks come off, whatever the network do
   play(() => {
     bench = four_to_cut()
     tab = bench.gil.open_tab(list_address)
-    tick(tab, ["Kitchen"])
+    tick(tab, ["Dormer"])
     tab.set_network(each(:lost_request(1), :lost_reply(1), :repeat(5s)))
     change_to(tab, :clear_6)
     wait(30s)
     expect tab.is_visible("0 ticked") and not is_asking(tab) and text_of(tab, ".form-error") == ""
-    expect bench.history_of("Kitchen") == just_approved + ["Glass changed to 6 mm clear"]
+    expect bench.history_of("Dormer") == just_approved + ["Glass changed to 6 mm clear"]
   })
 }
 
 test "she can't back out of a change that's on its way" {
   play(() => {
     tab = four_to_cut().gil.open_tab(list_address)
-    tick(tab, ["Kitchen"])
+    tick(tab, ["Dormer"])
     tab.set_network(:offline)
     change_to(tab, :clear_6)
     tab.press("escape")

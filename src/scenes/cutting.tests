@@ -8,7 +8,7 @@ import ../../share/readings { Readings }
 import ../../share/stock { Stock }
 import ../account { joined, signed_in }
 import ../bench
-import ../helpers/openings { lettered, named, square }
+import ../helpers/openings { dormer, lettered, named, square }
 import ../helpers/screens { confirm_cut, lines, list_address, text_of, tick }
 import ../helpers/steps { approve_now, cut_now, glazier, mail_to, seen_now, send_pane }
 import ../helpers/to_cut { approve_flats, five_to_cut }
@@ -28,7 +28,7 @@ test "she opens the list from To cut, and it has each approved pane under its gl
     expect lines(tab) == [
       "4 mm clear 3 panes, 1.45 m²",
       "ann Landing 997 × 497",
-      "ann Kitchen 597 × 797",
+      "ann Dormer 597 × 797",
       "ann Larder 797 × 597",
       "4 mm patterned 1 pane, 0.13 m²",
       "bo Bathroom 500 × 250",
@@ -41,7 +41,7 @@ test "she opens the list from To cut, and it has each approved pane under its gl
     for name in ["Bathroom", "Back door"] { cut_now(bench.gil, bench.id(name)) }
     wait(2s)
     expect lines(tab)
-      == ["4 mm clear 2 panes, 0.95 m²", "ann Kitchen 597 × 797", "ann Larder 797 × 597"]
+      == ["4 mm clear 2 panes, 0.95 m²", "ann Dormer 597 × 797", "ann Larder 797 × 597"]
   })
 }
 
@@ -64,13 +64,13 @@ test "she marks three cut after one question, and gets a page of just those, whi
   play(() => {
     bench = five_to_cut()
     (tab, since) = (bench.gil.open_tab(list_address), checkpoint())
-    tick(tab, ["Bathroom", "Larder", "Kitchen", "Landing", "Larder"])
+    tick(tab, ["Bathroom", "Larder", "Dormer", "Landing", "Larder"])
     tab.click("Mark the ticked panes cut")
     expect tab.is_visible("Mark 3 panes as cut?")
     tab.click("Cancel")
     expect bench.still_to_cut().size == 5
 
-    _ = bench.gil.send(Server.workshop.write_note(bench.id("Kitchen"), Edit.of("", "Paid.")))
+    _ = bench.gil.send(Server.workshop.write_note(bench.id("Dormer"), Edit.of("", "Paid.")))
     wait(2s)
     confirm_cut(tab)
     expect mail_to("ann", since).size == 2 and mail_to("bo", since).size == 1
@@ -78,7 +78,7 @@ test "she marks three cut after one question, and gets a page of just those, whi
     to_take: List<Text> = [
       "4 mm clear 2 panes, 0.97 m²",
       "ann Landing 997 × 497",
-      "ann Kitchen 597 × 797",
+      "ann Dormer 597 × 797",
       "4 mm patterned 1 pane, 0.13 m²",
       "bo Bathroom 500 × 250",
     ]
@@ -101,7 +101,7 @@ test "a ticked pane that changes stops them all, even if it leaves the list, unt
     bench = five_to_cut()
     (other, larder) = (signed_in("admin"), bench.id("Larder"))
     tab = bench.gil.open_tab(list_address)
-    tick(tab, ["Kitchen", "Larder", "Bathroom"])
+    tick(tab, ["Dormer", "Larder", "Bathroom"])
     is_asking = each(false, true)
     if is_asking { tab.click("Mark the ticked panes cut") }
     match each(0..3) {
@@ -125,14 +125,14 @@ test "a ticked pane that changes stops them all, even if it leaves the list, unt
     wait(1s)
     tab.click("Untick what has changed")
     confirm_cut(tab)
-    expect text_of(tab, "tbody td:nth-child(2)") == "Kitchen | Bathroom"
+    expect text_of(tab, "tbody td:nth-child(2)") == "Dormer | Bathroom"
   })
 }
 
 test "a reload takes the ticks off, so none comes back on a pane that has changed" {
   play(() => {
     tab = five_to_cut().gil.open_tab(list_address)
-    tick(tab, ["Kitchen"])
+    tick(tab, ["Dormer"])
     expect tab.is_visible("1 ticked")
     tab.reload()
     expect tab.is_visible("0 ticked") and tab.count(css("input:checked")) == 0
@@ -143,7 +143,7 @@ test "a batch is cut once, and she gets its page, whatever the network does" {
   play(() => {
     bench = five_to_cut()
     (tab, since) = (bench.gil.open_tab(list_address), checkpoint())
-    tick(tab, ["Kitchen", "Landing"])
+    tick(tab, ["Dormer", "Landing"])
     tab.set_network(each(:lost_request(1), :lost_reply(1), :repeat(5s)))
     confirm_cut(tab)
     expect mail_to("ann", since).size == 2
@@ -173,17 +173,17 @@ test "the list isn't in pages, and no ticks or 51 are refused before she's asked
 test "an address that's made up can't put a pane that isn't cut on that page, or one twice" {
   play(() => {
     bench = five_to_cut()
-    (kitchen, larder) = (bench.id("Kitchen"), bench.id("Larder"))
-    cut_now(bench.gil, kitchen)
-    tab = bench.gil.open_tab("/bench/to-the-table/{kitchen}/{larder}/nothing/{kitchen}")
-    expect lines(tab) == ["4 mm clear 1 pane, 0.48 m²", "ann Kitchen 597 × 797"]
+    (cut, uncut) = (bench.id("Dormer"), bench.id("Larder"))
+    cut_now(bench.gil, cut)
+    tab = bench.gil.open_tab("/bench/to-the-table/{cut}/{uncut}/nothing/{cut}")
+    expect lines(tab) == ["4 mm clear 1 pane, 0.48 m²", "ann Dormer 597 × 797"]
   })
 }
 
 test "that page says so if none of its panes is cut" {
   play(() => {
     gil = glazier()
-    id = send_pane(joined("ann"), "Porch", square(600, 800))
+    id = send_pane(joined("ann"), "Dormer", dormer)
     approve_now(gil, id)
     tab = gil.open_tab("/bench/to-the-table/{id}")
     expect lines(tab).is_empty() and text_of(tab, ".empty") == "None of these panes is marked cut."
@@ -208,7 +208,7 @@ test "on paper, each row names its own glass" (glasses: [Stock; 3]) {
     (gil, ann) = (glazier(), joined("ann"))
     var rows: List<Text> = []
     for flat, glass in glasses {
-      id = send_pane(ann, "Flat {flat}", square(600, 800))
+      id = send_pane(ann, "Flat {flat}", dormer)
       approve_now(gil, id, glass: glass)
       rows.push("ann Flat {flat} {glass.title} 597 × 797")
     }
@@ -238,13 +238,13 @@ test "a narrow phone shows each size whole, and she can tick it there" {
   (window_width, long_name) = (each(320, 360, 375), "W".repeat(60))
   play(() => {
     (gil, ann) = (glazier(), joined("ann"))
-    approve_now(gil, send_pane(ann, "Kitchen", square(600, 800)))
+    approve_now(gil, send_pane(ann, "Dormer", dormer))
     approve_now(gil, send_pane(ann, long_name, square(1203, 1453)))
     tab = gil.open_tab(list_address)
     tab.resize(window_width, 640)
     expect shows_whole(tab, window_width, ["1200 × 1450", "597 × 797"])
 
-    tick(tab, ["Kitchen", long_name])
+    tick(tab, ["Dormer", long_name])
     confirm_cut(tab)
     expect text_of(tab, "h1") == "To the table"
     expect shows_whole(tab, window_width, ["1200 × 1450", "597 × 797"])

@@ -7,7 +7,7 @@ import ../../share/lean { clearance_needed }
 import ../../share/readings { Line, Readings }
 import ../account { joined }
 import ../bench
-import ../helpers/openings { leaning, lettered, square }
+import ../helpers/openings { dormer, leaning, lettered }
 import ../helpers/screens { history, text_of }
 import ../helpers/steps {
   approve_now, glazier, measure_again, send_back_now, send_kitchen, send_pane,
@@ -313,7 +313,7 @@ test "her notes are saved, and nothing private reaches the customer's browser" {
 test "the same length again answers a circle, and her working names every tightest reading" {
   play(() => {
     (gil, ann) = (glazier(), joined("ann"))
-    id = send_pane(ann, "Porch", square(600, 800))
+    id = send_pane(ann, "Dormer", dormer)
     (tab, own) = (gil.open_tab("/bench/{id}"), ann.open_tab("/panes/{id}"))
     tab.click("Circle C")
     tab.click("Send C back")

@@ -6,7 +6,7 @@ import ../../share/readings { Line }
 import ../account { joined }
 import ../bench
 import ../cutting_list
-import ../helpers/openings { square }
+import ../helpers/openings { dormer }
 import ../helpers/screens { history, text_of }
 import ../helpers/steps {
   approve_now, glazier, mail_to, measure_again, seen_now, send_back_now, send_pane,
@@ -31,7 +31,7 @@ fn save_slow_note(tab: BrowserTab) {
 test "a change while a note is being saved stops her turning the pane away, once" {
   play(() => {
     (gil, ann) = (glazier(), joined("ann"))
-    id = send_pane(ann, "Kitchen", square(600, 800))
+    id = send_pane(ann, "Dormer", dormer)
     (tab, since) = (gil.open_tab("/bench/{id}"), checkpoint())
     save_slow_note(tab)
     tab.click("Turn this pane away…")
@@ -50,7 +50,7 @@ test "a change while a note is being saved stops her turning the pane away, once
 test "a change while a note is being saved stops her approving, and a note alone doesn't" {
   play(() => {
     (gil, ann) = (glazier(), joined("ann"))
-    id = send_pane(ann, "Kitchen", square(600, 800))
+    id = send_pane(ann, "Dormer", dormer)
     tab = gil.open_tab("/bench/{id}")
     save_slow_note(tab)
     is_changed = each(true, false)
@@ -117,7 +117,7 @@ test "each decision is stopped once by a change, and never by a note, however th
   (decision, is_changed, pause) = (each(Decision.all), each(true, false), each(10s, 0s))
   play(() => {
     (gil, ann) = (glazier(), joined("ann"))
-    id = send_pane(ann, "Kitchen", square(600, 800))
+    id = send_pane(ann, "Dormer", dormer)
     tab = decision.open_screen(gil, id)
     if decision is :send_back { tab.click("Circle B") }
     tab.type("Your notes", "Junk?")
@@ -135,7 +135,7 @@ test "a change that comes with the answer to her own decision stops the next, an
   (next, is_changed) = (each(Decision.approve, :send_back, :rub_out, :turn_away), each(true, false))
   play(() => {
     (gil, ann) = (glazier(), joined("ann"))
-    id = send_pane(ann, "Kitchen", square(600, 800))
+    id = send_pane(ann, "Dormer", dormer)
     send_back_now(gil, id, :from_right)
     tab = next.open_screen(gil, id)
     if next is :send_back { tab.click("Circle B") }
@@ -157,7 +157,7 @@ test "a button that her own slow decision brings is stopped by a change that com
   )
   play(() => {
     (gil, ann) = (glazier(), joined("ann"))
-    id = send_pane(ann, "Kitchen", square(600, 800))
+    id = send_pane(ann, "Dormer", dormer)
     if next is not :mark_cut { approve_now(gil, id) }
     tab = gil.open_tab("/bench/{id}")
     if next is :rub_out { tab.click("Circle C") }
@@ -178,7 +178,7 @@ test "a customer is stopped once by a new circle, whatever else they're saving" 
   )
   play(() => {
     (gil, ann) = (glazier(), joined("ann"))
-    id = send_pane(ann, "Kitchen", square(600, 800))
+    id = send_pane(ann, "Dormer", dormer)
     for line in [Line.top, :bottom] { send_back_now(gil, id, line) }
     tab = ann.open_tab("/panes/{id}")
     tab.type("Width at the top", "601")
@@ -205,7 +205,7 @@ test "a customer is stopped once by a new circle, whatever else they're saving" 
 test "her own decisions never stop one another" {
   play(() => {
     gil = glazier()
-    tab = gil.open_tab("/bench/{send_pane(joined("ann"), "Kitchen", square(600, 800))}")
+    tab = gil.open_tab("/bench/{send_pane(joined("ann"), "Dormer", dormer)}")
     for decision in [Decision.approve, :withdraw, :approve] { expect decision.is_made(tab) }
     tab.click("Circle C")
     tab.click("Send C back")
@@ -220,7 +220,7 @@ test "a button that a change has brought is only stopped by a later change" {
     (each(Decision.approve, :withdraw, :mark_cut, :rub_out), each(true, false))
   play(() => {
     (gil, ann) = (glazier(), joined("ann"))
-    id = send_pane(ann, "Kitchen", square(600, 800))
+    id = send_pane(ann, "Dormer", dormer)
     if decision is :approve { approve_now(gil, id) }
     tab = gil.open_tab("/bench/{id}")
     is_saving = each(false, true)
@@ -243,7 +243,7 @@ test "a button that a change has brought is only stopped by a later change" {
 test "once she has approved a changed pane she can cut it, but is still stopped from turning it away" {
   play(() => {
     (gil, ann) = (glazier(), joined("ann"))
-    id = send_pane(ann, "Kitchen", square(600, 800))
+    id = send_pane(ann, "Dormer", dormer)
     approve_now(gil, id)
     tab = gil.open_tab("/bench/{id}")
     measure_again(ann, id, :top, 550)
@@ -258,7 +258,7 @@ test "a change stops each part of her screen once, however long ago it came" {
   set_time_limit(120s)
   play(() => {
     (gil, ann) = (glazier(), joined("ann"))
-    id = send_pane(ann, "Kitchen", square(600, 800))
+    id = send_pane(ann, "Dormer", dormer)
     tab = Decision.rub_out.open_screen(gil, id)
     measure_again(ann, id, :top, 550)
     for decision in [Decision.rub_out, :approve] {
@@ -273,7 +273,7 @@ test "a change stops each part of her screen once, however long ago it came" {
 test "a change of glass from the cutting list stops the cut once, and shows her the new glass" {
   play(() => {
     gil = glazier()
-    id = send_pane(joined("ann"), "Kitchen", square(600, 800))
+    id = send_pane(joined("ann"), "Dormer", dormer)
     tab = Decision.mark_cut.open_screen(gil, id)
     gil.send(Server.cutting_list.change_glass(listed(gil), :clear_6))
     wait(each(2s, 0s))

@@ -6,10 +6,7 @@ import ../account { joined }
 import ../bench
 import ../helpers/openings { kitchen }
 import ../helpers/screens { history, text_of }
-import ../helpers/steps {
-  approve_now, cut_now, glazier, mail_to, measure_again, send_back_now, send_kitchen, send_pane,
-  turn_away_now,
-}
+import ../helpers/steps { approve_now, cut_now, glazier, mail_to, measure_again, send_back_now, send_kitchen, send_pane, turn_away_now }
 import ../main { play }
 import ../panes
 import ../samples

@@ -16,7 +16,7 @@ const question = "This opening is very small. Was it measured in centimetres? Ev
 const warning = "This opening is very small. It may have been measured in centimetres."
 
 fn send_sheet(tab: BrowserTab) {
-  tab.type("Which window is it?", "Kitchen")
+  tab.type("Which window is it?", "Hatch")
   tab.click("Send to the glazier")
 }
 
@@ -27,11 +27,11 @@ test "a window that's typed in centimetres is queried, and can still be sent and
     expect not customer.screen().contains("readings agree")
     expect text_of(customer, ".alert") == question
     send_sheet(customer)
-    expect text_of(customer, "h1") == "Kitchen" and text_of(customer, ".alert") == question
+    expect text_of(customer, "h1") == "Hatch" and text_of(customer, ".alert") == question
 
     tab = glazier().open_tab("/bench")
     expect text_of(tab, "td .status") == "Very small"
-    tab.click("Kitchen")
+    tab.click("Hatch")
     expect text_of(tab, ".alert") == warning
     tab.type("Glass", "clear_4")
     tab.click("Approve this size")
@@ -51,7 +51,7 @@ test "on her list, it comes after sent back and in doubt, and before may bind" {
   )
   play(() => {
     gil = glazier()
-    id = send_pane(joined("ann"), "Kitchen", readings)
+    id = send_pane(joined("ann"), "Hatch", readings)
     if is_sent_back { send_back_now(gil, id, :top) }
     tab = gil.open_tab(if is_sent_back { "/bench?tray=remeasuring" } else { "/bench" })
     expect text_of(tab, "td .status") == listed
@@ -71,13 +71,13 @@ test "the customer is asked until the pane is finished" {
   play(() => {
     (gil, ann) = (glazier(), joined("ann"))
     readings = lettered([120, 120, 120, 150, 150, 150, 192, 192])
-    id = send_pane(ann, "Kitchen", readings)
+    id = send_pane(ann, "Hatch", readings)
     approve_now(gil, id)
     tab = ann.open_tab("/panes/{id}")
     expect tab.is_visible(question)
     if each(true, false) { cut_now(gil, id) } else { ann.send(Server.panes.cancel(id)) }
     tab.reload()
-    expect text_of(tab, "h1") == "Kitchen" and not tab.is_visible(question)
+    expect text_of(tab, "h1") == "Hatch" and not tab.is_visible(question)
   })
 }
 
@@ -99,12 +99,12 @@ test "every screen queries an opening just when all its widths and heights are u
     expect customer.is_visible(question) == is_very_small
     expect not (is_very_small and customer.screen().contains("readings agree"))
     send_sheet(customer)
-    expect text_of(customer, "h1") == "Kitchen" and customer.is_visible(question) == is_very_small
+    expect text_of(customer, "h1") == "Hatch" and customer.is_visible(question) == is_very_small
 
     tab = glazier().open_tab("/bench")
     listed = text_of(tab, "td .status")
     expect listed.ends_with("in doubt") or (listed == "Very small") == is_very_small
-    tab.click("Kitchen")
+    tab.click("Hatch")
     expect tab.is_visible(warning) == is_very_small
   })
 }
