@@ -1,6 +1,5 @@
-import calls { Edit, Seen }
 import server/access_test { Customer }
-import server/scenarios { TestClient, anonymous }
+import server/scenarios { anonymous }
 import server/two_worlds
 import ../share/details { Glass }
 import ./account { joined, signed_in }
@@ -8,7 +7,7 @@ import ./helpers/openings { kitchen, named }
 import ./helpers/outsiders { Sequel, ask_about, follow_approval, try_each_step }
 import ./helpers/steps { approve_now, glazier, measure_again, send_pane }
 import ./main { play }
-import ./panes { Reading }
+import ./panes
 import ./people { invited }
 
 // This fails if a user can see or change what's another's, or use what's only for staff. It finds

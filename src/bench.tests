@@ -1,11 +1,14 @@
 // The glazier's calls, made directly, and what happens between her and her customers.
 import tasks
-import server/scenarios { Call, TestClient, anonymous, kill, start }
+import server/scenarios { TestClient, anonymous, kill, start }
 import ../share/details { Place }
 import ../share/stock { Stock }
 import ./account { joined, signed_in }
 import ./helpers/openings { kitchen, named }
-import ./helpers/steps { approve_now, cut_now, first_wins, glazier, measure_again, seen_now, seen_reading, send_back_now, send_kitchen, send_pane, turn_away_now }
+import ./helpers/steps {
+  approve_now, cut_now, first_wins, glazier, measure_again, seen_now, seen_reading, send_back_now,
+  send_kitchen, send_pane, turn_away_now,
+}
 import ./main { play }
 import ./panes
 import ./samples

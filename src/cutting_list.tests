@@ -1,6 +1,6 @@
 // The cutting list's order and sums, and its calls, made directly.
 import calls { Edit }
-import server/scenarios { TestClient, anonymous, checkpoint, wait }
+import server/scenarios { anonymous, checkpoint, wait }
 import ../share/history { Event }
 import ./account { joined, signed_in }
 import ./bench { Job }

@@ -1,7 +1,9 @@
 // The steps of a pane's life, with no server.
 import ../share/history { is_side_effect }
 import ./helpers/openings { kitchen, named }
-import ./helpers/stages { approved_pane, cancelled_pane, circled_pane, cut_pane, new_pane, turned_away_pane }
+import ./helpers/stages {
+  approved_pane, cancelled_pane, circled_pane, cut_pane, new_pane, turned_away_pane,
+}
 
 const now = Moment.epoch()
 

@@ -1,10 +1,12 @@
 import calls { Edit }
-import server/scenarios { Checkpoint, checkpoint, kill, set_peer, start, wait }
+import server/scenarios { checkpoint, kill, set_peer, start, wait }
 import ../share/readings { Line }
 import ./account { joined }
 import ./bench
 import ./helpers/stages { new_pane }
-import ./helpers/steps { approve_now, cut_now, glazier, mail_to, seen_now, send_back_now, send_kitchen, turn_away_now }
+import ./helpers/steps {
+  approve_now, cut_now, glazier, mail_to, seen_now, send_back_now, send_kitchen, turn_away_now,
+}
 import ./main { play }
 import ./samples
 import ./workshop

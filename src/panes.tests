@@ -1,9 +1,12 @@
 // A customer's calls, made directly, as anyone could make them.
 import server/scenarios { TestClient, anonymous, wait }
-import ../share/details { Glass, Place }
+import ../share/details
 import ./account { joined }
 import ./helpers/openings { kitchen, named }
-import ./helpers/steps { approve_now, cut_now, glazier, measure_again, seen_reading, send_kitchen, send_pane, turn_away_now }
+import ./helpers/steps {
+  approve_now, cut_now, glazier, measure_again, seen_reading, send_kitchen, send_pane,
+  turn_away_now,
+}
 import ./main { play }
 import ./samples
 

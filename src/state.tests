@@ -5,7 +5,9 @@ import ../share/history { Entry, Event }
 import ../share/readings { Line }
 import ../share/stock { Stock }
 import ./helpers/openings { named }
-import ./helpers/stages { approved_pane, cancelled_pane, circled_pane, cut_pane, new_pane, turned_away_pane }
+import ./helpers/stages {
+  approved_pane, cancelled_pane, circled_pane, cut_pane, new_pane, turned_away_pane,
+}
 
 // Returns the name of the rule that the edit breaks, if any. Ann has one pane, and Gil, the
 // glazier, has a sample.

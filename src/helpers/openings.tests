@@ -2,8 +2,9 @@
 import ../../share/details { Details, Glass, Place }
 import ../../share/readings { Length, Readings }
 
-// The tightest width is 600, at the bottom, and the tightest height is 799, at the middle. So at the
-// usual clearance it's cut at 597 × 796. A pane that's called "Kitchen" starts from these readings.
+// The tightest width is 600, at the bottom, and the tightest height is 799, at the middle. So at
+// the usual clearance it's cut at 597 × 796. A pane that's called "Kitchen" starts from these
+// readings.
 pub const kitchen = Readings {
   top: 602,
   across_middle: 601,

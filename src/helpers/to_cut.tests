@@ -43,9 +43,7 @@ pub fn five_to_cut() -> Bench {
 }
 
 pub fn approve_flats(gil: TestClient, ann: TestClient, count: Size) {
-  for flat in 0..count {
-    approve_now(gil, send_pane(ann, "Flat {flat}", dormer))
-  }
+  for flat in 0..count { approve_now(gil, send_pane(ann, "Flat {flat}", dormer)) }
 }
 
 pub fn Bench.id(self, name: Str) -> Text { @ids.get(name) else panic("there's no {name}") }

@@ -1,5 +1,5 @@
 // What a customer sees of the panes that they've sent.
-import test_tabs { BrowserTab, css, open_tab }
+import test_tabs { css, open_tab }
 import server/scenarios { becomes_true, wait }
 import ../../share/readings { Readings }
 import ../account { joined, sign_in_by_form }

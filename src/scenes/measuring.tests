@@ -1,5 +1,5 @@
 // The public form, as a householder uses it.
-import test_tabs { BrowserTab, css, open_tab }
+import test_tabs { css, open_tab }
 import server/scenarios { wait }
 import ../../share/details { Details }
 import ../../share/readings { Length, Line, Readings }

@@ -1,5 +1,5 @@
 // Where a pane is, and whether that calls for safety glass, on each screen that says so.
-import test_tabs { BrowserTab, css, open_tab }
+import test_tabs { css, open_tab }
 import server/scenarios
 import ../../share/details { Glass, Place }
 import ../account { joined, sign_in_by_form }

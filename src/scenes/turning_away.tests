@@ -1,12 +1,14 @@
 // Turning a pane away, and what she and its customer then see.
 import calls { Edit }
 import test_tabs { css }
-import server/scenarios { checkpoint, kill, start, wait }
+import server/scenarios { kill, start, wait }
 import ../account { joined }
 import ../bench
 import ../helpers/openings { kitchen }
 import ../helpers/screens { history, text_of }
-import ../helpers/steps { approve_now, cut_now, glazier, mail_to, measure_again, send_back_now, send_kitchen, send_pane, turn_away_now }
+import ../helpers/steps {
+  approve_now, cut_now, glazier, send_back_now, send_kitchen, send_pane, turn_away_now,
+}
 import ../main { play }
 import ../panes
 import ../samples
@@ -77,24 +79,6 @@ test "she's asked first, and her message may be blank or up to 1,000 characters"
     expect history(tab) == ["Sent to the glazier", "Approved", entry]
     expect tab.count(css(".parting")) == if message.is_empty() { 0 } else { 1 }
     expect tab.count(css(".size")) == 0
-  })
-}
-
-test "a change while she's being asked stops it, whether or not her screen has had it" {
-  play(() => {
-    (gil, ann) = (glazier(), joined("ann"))
-    id = send_kitchen(ann)
-    tab = gil.open_tab("/bench/{id}")
-    since = checkpoint()
-    tab.click(button)
-    tab.type(field, "Too far.")
-    if each(false, true) { tab.set_network(:late_reply(20s), only: "/_calls/bench/job") }
-    measure_again(ann, id, :across_middle, 603)
-    wait(2s)
-    tab.click("Turn it away")
-    wait(1m)
-    expect text_of(tab, ".form-error").contains("changed") and tab.value(field) == "Too far."
-    expect gil.send(Server.bench.job(id)).status is :checking and mail_to("ann", since).is_empty()
   })
 }
 

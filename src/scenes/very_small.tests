@@ -1,5 +1,5 @@
 // An opening so small that it may have been measured in centimetres, on each screen that shows it.
-import test_tabs { BrowserTab, css }
+import test_tabs { BrowserTab }
 import server/scenarios
 import ../../share/readings { Line }
 import ../account { joined }
