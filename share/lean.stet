@@ -27,9 +27,10 @@ pub fn describe_lean(millimetres: Int) -> Text {
   "{millimetres.abs()} mm {if millimetres > 0 { "right" } else { "left" }}"
 }
 
-// About the least clearance with which a square pane goes in, if every reading is right. The
-// tightest readings don't allow for a lean, since a leaning opening's widths and heights can agree.
-pub fn clearance_needed(readings: Readings) -> Int {
+// About the least clearance with which a square pane goes in, if every reading is right. The figure
+// that the glazier is told comes from `advise`, and may be more. The tightest readings don't allow
+// for a lean, since a leaning opening's widths and heights can agree.
+pub fn clearance_as_measured(readings: Readings) -> Int {
   (width, height) = (mean(readings.top, readings.bottom), mean(readings.left, readings.right))
 
   // These are angles. The tilt is how far the opening's two centre lines are from square. An
@@ -56,8 +57,8 @@ pub fn advise(readings: Readings) -> Advice {
   var mended = copy readings
   for doubt in too_long { mended.set(doubt.line, doubt.expected) }
 
-  (as_they_are, if_slips) = (clearance_needed(readings), clearance_needed(mended))
-  if if_slips <= as_they_are { return Advice { clearance: as_they_are, slips: [] } }
+  (as_measured, if_slips) = (clearance_as_measured(readings), clearance_as_measured(mended))
+  if if_slips <= as_measured { return Advice { clearance: as_measured, slips: [] } }
 
   Advice { clearance: if_slips, slips: too_long.map(it => it.line) }
 }

@@ -82,8 +82,8 @@ test "the lean is how far the top has moved, however the sides taper or the head
 
 // 10 × 600 / (600 + 800) is 4.3, which is rounded up before the extra millimetre is added.
 test "a lean of 10 mm in 600 by 800 needs 6 mm, and a mere taper needs only 1" {
-  expect clearance_needed(opening(600, 800, 10, 10).measured()) == 6
-  expect clearance_needed(opening(600, 800, 0, 12).measured()) == 1
+  expect clearance_as_measured(opening(600, 800, 10, 10).measured()) == 6
+  expect clearance_as_measured(opening(600, 800, 0, 12).measured()) == 1
 }
 
 test "a pane goes into a leaning opening with the clearance that's advised" (
@@ -92,12 +92,12 @@ test "a pane goes into a leaning opening with the clearance that's advised" (
 ) {
   for shift in -12..=12 {
     built = opening(width, height, shift, shift)
-    expect F64(clearance_needed(built.measured())) >= built.least_clearance()
+    expect F64(clearance_as_measured(built.measured())) >= built.least_clearance()
   }
 }
 
 // Each reading is rounded to a millimetre, and the answer is rounded up and has 1 mm added.
-test "the clearance needed is close to what trying every angle finds" (
+test "the clearance as measured is close to what trying every angle finds" (
   width: Side,
   height: Side,
   left: Shift,
@@ -105,11 +105,11 @@ test "the clearance needed is close to what trying every angle finds" (
   rise: Shift,
 ) {
   built = opening(width, height, left, right, rise)
-  expect -0.5 <= F64(clearance_needed(built.measured())) - built.least_clearance() <= 3.5
+  expect -0.5 <= F64(clearance_as_measured(built.measured())) - built.least_clearance() <= 3.5
 }
 
 test "any readings at all get an answer" (readings: Readings) {
-  expect clearance_needed(readings) >= 1
+  expect clearance_as_measured(readings) >= 1
   expect (lean(readings) > 0) == describe_lean(lean(readings)).ends_with("right")
 }
 

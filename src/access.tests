@@ -1,7 +1,7 @@
 import server/access_test { Customer }
 import server/scenarios { anonymous }
 import server/two_worlds
-import ../share/details { Glass }
+import ../share/details { GlassKind }
 import ./account { joined, signed_in }
 import ./helpers/openings { kitchen, named }
 import ./helpers/outsiders { Sequel, ask_about, follow_approval, try_each_step }
@@ -79,8 +79,8 @@ fn set_up_users(name: Str) -> Customer {
   expect signed_out.post("/_calls/sign_out", "").status() == 204
   id = send_pane(user, "{name}'s kitchen", kitchen)
   measure_again(user, id, :top, 603)
-  for glass in [Glass.obscured, :safety] {
-    _ = send_pane(user, "{name}'s {glass.name} door", kitchen, glass, :door)
+  for kind in [GlassKind.obscured, :safety] {
+    _ = send_pane(user, "{name}'s {kind.name} door", kitchen, kind, :door)
   }
 
   ((clerk, _), (leaver, leaver_id)) =

@@ -4,7 +4,7 @@ import fields
 import server/backend { Staff, Tx }
 import server/private_rows { Private }
 import ../share/cutting { Clearance, Cutting, propose }
-import ../share/details { Details, Glass, Message }
+import ../share/details { Details, GlassKind, Message }
 import ../share/history { Entry, Remeasure, Status, trays }
 import ../share/readings { Line, Readings }
 import ./access
@@ -37,7 +37,7 @@ pub data Listed {
   id: Text,
   customer: Text,
   name: Text,
-  glass: Glass,
+  glass: GlassKind,  // as it was asked for
   needs_safety_glass: Bool,
   status: Status,
   readings: Readings,

@@ -169,7 +169,7 @@ test "a size that the readings don't give is refused, and no other is saved in i
 }
 
 test "an approval needs a glass, and safety glass wherever that's called for" {
-  (place, asked_for) = (each(Place.all), each(Glass.all))
+  (place, asked_for) = (each(Place.all), each(GlassKind.all))
   takes_ordinary = place is :elsewhere and asked_for is not :safety
   play(() => {
     gil = glazier()

@@ -68,8 +68,8 @@ fn wording(name: Str, circled: [Line], glass: Stock?, event: Event) -> (Text, Te
       ("One reading to measure again", "{request} The others stand{ending}{remark(message)}")
     }
     :cut => {
-      kind = if glass is some(stock) { ", in {stock.title}" } else { "" }
-      ("Your glass has been cut", "The glass for “{name}” has been cut{kind}.")
+      in_glass = if glass is some(stock) { ", in {stock.title}" } else { "" }
+      ("Your glass has been cut", "The glass for “{name}” has been cut{in_glass}.")
     }
     :turned_away(message) => {
       news = "The glazier has turned away “{name}”, so no glass will be cut."

@@ -144,10 +144,10 @@ pub fn Change.keeps_glass_smaller_than_opening(self) -> Bool {
 }
 
 fn is_too_big(pane: Pane) -> Bool {
-  :approved(glass) | :cut(glass) = pane.stage else return false
+  :approved(cutting) | :cut(cutting) = pane.stage else return false
   Readings { top, across_middle, bottom, left, down_middle, right, .. } = pane.readings
-  glass.width >= min(top, min(across_middle, bottom))
-    or glass.height >= min(left, min(down_middle, right))
+  cutting.width >= min(top, min(across_middle, bottom))
+    or cutting.height >= min(left, min(down_middle, right))
 }
 
 // This names the places and the glass itself, and covers any change at all.

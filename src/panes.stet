@@ -47,7 +47,7 @@ pub data Reading { pane_id: Text, line: Line, length: Length, remeasure: Remeasu
 const most_entries = 300
 
 // Anyone can join, and the glazier can't remove a pane, so a script mustn't be able to bury her.
-const most_places = 200
+const most_panes = 200
 
 // The newest comes first.
 export query mine(user: User, db: State) -> List<OwnPane> {
@@ -89,7 +89,7 @@ pub NewPane is backend.Change {
     claim succeeds
       == (@details.place is not none
         and not is_name_taken(old db, user.id, @id, @details.name)
-        and places_held(old db, user, tx.now) < most_places)
+        and panes_counted(old db, user, tx.now) < most_panes)
     claim if succeeds {
       db.pane_of(user.id, result) is some(pane)
         and pane.readings == @readings
@@ -107,7 +107,7 @@ pub NewPane is backend.Change {
 
     if @details.place is none { fail calls.invalid(place_wanted, field: "place") }
     check_name_is_free(db, user, @id, @details.name)
-    check_has_place(db, user, tx.now)
+    check_pane_limit(db, user, tx.now)
     email = tx.members.get(user.id)?.name else panic("a user has an account")
     contact = Contact { name: account.name_of(db, user.id), email }
     db.panes.insert(@id, Private(user.id, Pane(contact, @details, @readings, tx.now)))
@@ -148,7 +148,7 @@ export mutation measure(
   pane.check_unfinished()
   remeasure = pane.remeasures().first_where(it => it.line == line)
   seen.check_unchanged(Reading { pane_id, line, length: pane.readings.at(line), remeasure })
-  if remeasure is none { check_has_room(pane) }
+  if remeasure is none { check_history_limit(pane) }
 
   pane.measure(line, length, tx.now)
   db.panes.put(pane_id, Private(user.id, pane))
@@ -177,7 +177,7 @@ export mutation describe(
   pane.check_unfinished()
   details = change.over(pane.details)
   check_name_is_free(db, user, id, details.name)
-  check_has_room(pane)
+  check_history_limit(pane)
 
   pane.describe(details, tx.now)
   db.panes.put(id, Private(user.id, pane))
@@ -226,28 +226,28 @@ pub spec fn is_name_taken(db: State, customer: Text, id: Text, name: Text) -> Bo
   }
 }
 
-fn check_has_place(db: State, user: User, now: Moment) {
-  claim succeeds == (places_held(db, user, now) < most_places)
+fn check_pane_limit(db: State, user: User, now: Moment) {
+  claim succeeds == (panes_counted(db, user, now) < most_panes)
   claim if succeeds {
-    access.own_ids(db, user).count(id => is_waiting(db, id)) < most_places
+    access.own_ids(db, user).count(id => is_waiting(db, id)) < most_panes
   }
 
   ids = access.own_ids(db, user)
-  held = ids.count(id => holds_place(id, access.own_pane(db, user, id), now))
-  proof waiting_panes_hold_places(db, ids, now)
-  if held >= most_places {
-    message = "You have {most_places} panes that are waiting, or were sent in the last day."
+  counted = ids.count(id => counts_toward_limit(id, access.own_pane(db, user, id), now))
+  proof waiting_panes_are_counted(db, ids, now)
+  if counted >= most_panes {
+    message = "You have {most_panes} panes that are waiting, or were sent in the last day."
     fail calls.invalid("{message} This one can go once some are cut.")
   }
 }
 
-pub spec fn places_held(db: State, user: User, now: Moment) -> Int {
-  access.own_ids(db, user).count(id => holds_place(id, db.saved_pane(id), now))
+pub spec fn panes_counted(db: State, user: User, now: Moment) -> Int {
+  access.own_ids(db, user).count(id => counts_toward_limit(id, db.saved_pane(id), now))
 }
 
-// A cancelled pane keeps its place for a while, or cancelling would get round the limit. One
-// that's turned away counts the same.
-pub fn holds_place(id: Str, found: Pane?, now: Moment) -> Bool {
+// A cancelled pane still counts for a while, or cancelling would get round the limit. One that's
+// turned away counts the same.
+pub fn counts_toward_limit(id: Str, found: Pane?, now: Moment) -> Bool {
   pane = found else return false
   not is_sample(id) and match pane.stage {
     :open(_) | :approved(_) => true
@@ -260,14 +260,14 @@ spec fn is_waiting(db: State, id: Text) -> Bool {
   not is_sample(id) and db.saved_pane(id)?.is_finished() == false
 }
 
-proof fn waiting_panes_hold_places(db: State, ids: [Text], now: Moment) {
+proof fn waiting_panes_are_counted(db: State, ids: [Text], now: Moment) {
   claim ids.count(id => is_waiting(db, id))
-    <= ids.count(id => holds_place(id, db.saved_pane(id), now))
+    <= ids.count(id => counts_toward_limit(id, db.saved_pane(id), now))
 
-  if not ids.is_empty() { waiting_panes_hold_places(db, ids[..ids.size - 1], now) }
+  if not ids.is_empty() { waiting_panes_are_counted(db, ids[..ids.size - 1], now) }
 }
 
-fn check_has_room(pane: Pane) {
+fn check_history_limit(pane: Pane) {
   if pane.history.size >= most_entries {
     fail calls.invalid("This pane has been changed too many times. Cancel it and send it afresh.")
   }

@@ -138,8 +138,8 @@ test "one account can't bury the bench, even by cancelling and sending again" {
     expect send_kitchen(ann) fails e and e.message.contains("200 panes")
     expect send_kitchen(joined("bo")) succeeds
 
-    // A pane that's cancelled or turned away gives up its place a day after it was sent, and a cut
-    // one at once.
+    // A pane that's cancelled or turned away stops counting a day after it was sent, and a cut one
+    // at once.
     if each(true, false) {
       ann.send(Server.panes.cancel(ids[0]))
     } else {

@@ -96,7 +96,7 @@ pub fn send_tells_nothing(
   proved require look_alike(a, b, user.id)
   claim result
 
-  proof same_places(a, b, user, tx.now)
+  proof same_panes_counted(a, b, user, tx.now)
   in_a = outcome(() => sheet.save(user, edit a, edit tx))
   in_b = outcome(() => sheet.save(user, edit b, edit tx))
   proof_only(identical(in_a, in_b) and look_alike(a, b, user.id))
@@ -349,15 +349,15 @@ proof fn same_ids(a: State, b: State, user: User) {
   same_members_sorted(access.own_ids(a, user), access.own_ids(b, user), (x, y) => x < y)
 }
 
-proof fn same_places(a: State, b: State, user: User, now: Moment) {
+proof fn same_panes_counted(a: State, b: State, user: User, now: Moment) {
   require look_alike(a, b, user.id)
-  claim panes.places_held(a, user, now) == panes.places_held(b, user, now)
+  claim panes.panes_counted(a, user, now) == panes.panes_counted(b, user, now)
 
   same_ids(a, b, user)
   count_same(
     access.own_ids(a, user),
-    id => panes.holds_place(id, a.saved_pane(id), now),
-    id => panes.holds_place(id, b.saved_pane(id), now),
+    id => panes.counts_toward_limit(id, a.saved_pane(id), now),
+    id => panes.counts_toward_limit(id, b.saved_pane(id), now),
   )
 }
 

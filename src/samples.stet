@@ -4,18 +4,18 @@ import calls
 import server/backend { Staff, Tx }
 import server/private_rows { Private }
 import ../share/cutting { Clearance, propose }
-import ../share/details { Details, Glass, Place }
+import ../share/details { Details, GlassKind, Place }
 import ../share/readings { Length, Readings }
 import ./pane { Contact, Pane }
 import ./state { State, is_sample }
 
-table Sample | customer: Str    | window: Str            | glass: Glass | place: Place | age: Duration {
-  true_up    | "Priya Nair"     | "Kitchen, by the sink" | :clear       | :elsewhere   | 3h
-  mistyped   | "Tom Ashworth"   | "Back bedroom sash"    | :unsure      | :elsewhere   | 7h
-  leaning    | "Maud Okafor"    | "Cottage landing"      | :clear       | :low         | 26h
-  bowed      | "Ian Petrie"     | "Fanlight"             | :obscured    | :near_door   | 30h
-  sent_back  | "Ruth Lindqvist" | "Bathroom"             | :obscured    | :elsewhere   | 52h
-  approved   | "Dev Sandhu"     | "Porch door"           | :safety      | :door        | 75h
+table Sample | customer: Str    | window: Str            | asked_for: GlassKind | place: Place | age: Duration {
+  true_up    | "Priya Nair"     | "Kitchen, by the sink" | :clear               | :elsewhere   | 3h
+  mistyped   | "Tom Ashworth"   | "Back bedroom sash"    | :unsure              | :elsewhere   | 7h
+  leaning    | "Maud Okafor"    | "Cottage landing"      | :clear               | :low         | 26h
+  bowed      | "Ian Petrie"     | "Fanlight"             | :obscured            | :near_door   | 30h
+  sent_back  | "Ruth Lindqvist" | "Bathroom"             | :obscured            | :elsewhere   | 52h
+  approved   | "Dev Sandhu"     | "Porch door"           | :safety              | :door        | 75h
 }
 
 // In the order of their letters, from A to H.
@@ -51,7 +51,7 @@ fn Sample.as_sent(self, now: Moment) -> Pane {
   [top, across_middle, bottom, left, down_middle, right, from_left, from_right] = lengths(self)
   Pane(
     Contact { name: @customer, email: "sample@example.com" },
-    Details { name: @window, glass: @glass, message: message(self), place: @place },
+    Details { name: @window, glass: @asked_for, message: message(self), place: @place },
     Readings { top, across_middle, bottom, left, down_middle, right, from_left, from_right },
     now - @age,
   )

@@ -2,7 +2,7 @@
 import editing { Draft }
 import widgets/dialog
 import widgets/toasts
-import ../../share/details { Glass, Place, calls_for_safety_glass }
+import ../../share/details { GlassKind, Place, calls_for_safety_glass }
 import ../../share/history { Remeasure }
 import ../../share/readings { Length, Line }
 import ../../src/panes { OwnPane, Reading }
@@ -90,11 +90,11 @@ pub view ChangeDetails(pane: OwnPane, on.close) {
       <label>
         "What kind of glass?"
         <select value={edit @draft.glass}>
-          for glass in Glass.all { <option value={glass.name}>{glass.title}</option> }
+          for kind in GlassKind.all { <option value={kind.name}>{kind.title}</option> }
         </select>
       </label>
-      if @draft.glass.value() is some(glass)
-          and calls_for_safety_glass(glass, @draft.place.value()) {
+      if @draft.glass.value() is some(asked_for)
+          and calls_for_safety_glass(asked_for, @draft.place.value()) {
         <SafetyNote/>
       }
       <div>

@@ -2,7 +2,7 @@
 import router
 import widgets/dialog
 import widgets/toasts
-import ../../share/details { Details, Glass, Place, place_wanted }
+import ../../share/details { Details, GlassKind, Place, place_wanted }
 import ../../share/doubts { doubts, is_very_small }
 import ../../share/readings { Line, Readings, complete }
 import ../../src/account
@@ -109,7 +109,7 @@ view SendForm(readings: Readings, on.sent) {
         value={@typed.glass}
         on.change={sheet.kept.change(it => it.glass = value)}
       >
-        for glass in Glass.all { <option value={glass.name}>{glass.title}</option> }
+        for kind in GlassKind.all { <option value={kind.name}>{kind.title}</option> }
       </select>
     </label>
     <div role="status">

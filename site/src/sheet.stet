@@ -2,14 +2,14 @@
 // reload, a trip to find a tape, and signing in.
 import json { Json }
 import storage
-import ../../share/details { Glass, Place, calls_for_safety_glass }
+import ../../share/details { GlassKind, Place, calls_for_safety_glass }
 import ../../share/readings { Entered, Length, Line }
 
-// `typed` has each field's text, by its line's name.
+// `typed` has each field's text, by its line's name. `glass` names the kind that's asked for.
 pub data Sheet is Json {
   typed: Map<Text, Text> = Map(),
   name: Text = "",
-  glass: Text = Glass.unsure.name,
+  glass: Text = GlassKind.unsure.name,
   message: Text = "",
   place: Text = "",
 }
@@ -22,8 +22,8 @@ pub live entered: Entered = lengths_in(@kept.value)
 pub fn Sheet.text_for(self, line: Line) -> Text { @typed.get(line.name) else "" }
 
 pub fn Sheet.needs_safety_glass(self) -> Bool {
-  glass = Glass.from_name(@glass) else :unsure
-  calls_for_safety_glass(glass, Place.from_name(@place))
+  asked_for = GlassKind.from_name(@glass) else :unsure
+  calls_for_safety_glass(asked_for, Place.from_name(@place))
 }
 
 pub fn discard() { @kept.set(Sheet {}) }

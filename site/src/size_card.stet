@@ -2,7 +2,7 @@
 import icons { Icon }
 import widgets/dialog
 import ../../share/cutting { Clearance, Cutting, propose, tightest_height, tightest_width }
-import ../../share/details { Details, Glass, Place }
+import ../../share/details { Details, GlassKind, Place }
 import ../../share/doubts { doubts }
 import ../../share/lean { advise, may_bind }
 import ../../share/readings { Direction, Readings }
@@ -13,7 +13,7 @@ import ./decisions { deciding_on_job }
 import ./parts { MillimetreField }
 
 // What a choice of glass was made for. If the customer changes either, she chooses afresh.
-fn brief(details: Details) -> (Glass, Place?) { (details.glass, details.place) }
+fn brief(details: Details) -> (GlassKind, Place?) { (details.glass, details.place) }
 
 // This view stays whatever the pane's status, so that it notices any change while she's looking.
 pub view SizeCard(job: Job, usual_clearance: Clearance, is_circling: Bool) {
@@ -21,7 +21,7 @@ pub view SizeCard(job: Job, usual_clearance: Clearance, is_circling: Bool) {
 
   live decision = deciding_on_job(job)
   var clearance: Clearance? = job.cutting?.clearance else usual_clearance
-  var pick: ((Glass, Place?), Stock?)? = none
+  var pick: ((GlassKind, Place?), Stock?)? = none
   live glass = if @pick is some((made_for, picked)) and made_for == brief(job.details) {
     picked
   } else {

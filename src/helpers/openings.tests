@@ -1,5 +1,5 @@
 // The openings that tests measure, and what their customers say of them.
-import ../../share/details { Details, Glass, Place }
+import ../../share/details { Details, GlassKind, Place }
 import ../../share/readings { Length, Readings }
 
 // The tightest width is 600, at the bottom, and the tightest height is 799, at the middle. So at
@@ -43,6 +43,6 @@ pub fn square(width: Length, height: Length) -> Readings {
   lettered([width, width, width, height, height, height, diagonal, diagonal])
 }
 
-pub fn named(name: Str, glass: Glass = :clear, place: Place? = Place.elsewhere) -> Details {
-  Details { name, glass, message: "", place }
+pub fn named(name: Str, asked_for: GlassKind = :clear, place: Place? = Place.elsewhere) -> Details {
+  Details { name, glass: asked_for, message: "", place }
 }

@@ -3,7 +3,7 @@ import calls { Seen }
 import tasks
 import server/scenarios { Call, Checkpoint, TestClient, wait }
 import ../../share/cutting { Clearance, propose }
-import ../../share/details { Glass, Message, Place }
+import ../../share/details { GlassKind, Message, Place }
 import ../../share/readings { Length, Line, Readings }
 import ../../share/stock { Stock }
 import ../bench { Version }
@@ -18,10 +18,10 @@ pub fn send_pane(
   customer: TestClient,
   name: Str,
   readings: Readings,
-  glass: Glass = :clear,
+  asked_for: GlassKind = :clear,
   place: Place = :elsewhere,
 ) -> Text {
-  customer.send(Server.panes.send(named(name, glass, place), readings))
+  customer.send(Server.panes.send(named(name, asked_for, place), readings))
 }
 
 pub fn send_kitchen(customer: TestClient) -> Text { send_pane(customer, "Kitchen", kitchen) }

@@ -1,6 +1,6 @@
 // Benches that have approved panes, for tests of the cutting list.
 import server/scenarios { TestClient, wait }
-import ../../share/details { Glass }
+import ../../share/details { GlassKind }
 import ../account { joined }
 import ../cutting_list { Piece }
 import ./openings { dormer, square }
@@ -17,13 +17,13 @@ pub data Bench {
 pub fn four_to_cut() -> Bench {
   (gil, ann, bo) = (glazier(), joined("ann"), joined("bo"))
   var ids = Map<Text, Text>()
-  for (customer, name, readings, glass) in [
-    (ann, "Dormer", dormer, Glass.clear),
-    (ann, "Larder", square(800, 600), Glass.clear),
-    (ann, "Landing", square(1000, 500), Glass.clear),
-    (bo, "Bathroom", square(503, 253), Glass.obscured),
+  for (customer, name, readings, asked_for) in [
+    (ann, "Dormer", dormer, GlassKind.clear),
+    (ann, "Larder", square(800, 600), GlassKind.clear),
+    (ann, "Landing", square(1000, 500), GlassKind.clear),
+    (bo, "Bathroom", square(503, 253), GlassKind.obscured),
   ] {
-    ids[name] = send_pane(customer, name, readings, glass)
+    ids[name] = send_pane(customer, name, readings, asked_for)
     wait(1s)
   }
 

@@ -2,7 +2,7 @@
 import test_tabs { BrowserTab, css }
 import server/scenarios { becomes_true }
 import ../../share/cutting { Clearance }
-import ../../share/lean { clearance_needed }
+import ../../share/lean { clearance_as_measured }
 import ../../share/readings { Line, Readings }
 import ../account { joined }
 import ../helpers/openings { leaning, lettered }
@@ -146,7 +146,10 @@ test "whatever is in doubt, she's warned of a size that may bind, and still once
 
   // This opening's widths are all alike, and so are its heights, so `leaning` has the middle ones.
   is_too_long = slip > 5 and line.direction is not :diagonal
-  needed = max(clearance_needed(readings), if is_too_long { clearance_needed(leaning) } else { 0 })
+  needed = max(
+    clearance_as_measured(readings),
+    if is_too_long { clearance_as_measured(leaning) } else { 0 },
+  )
   warnings = if needed > clearance { 1 } else { 0 }
   play(() => {
     tab = screen_for(readings)

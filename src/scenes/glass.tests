@@ -2,7 +2,7 @@
 import calls { Edit }
 import test_tabs { BrowserTab, css }
 import server/scenarios { TestClient, checkpoint, wait }
-import ../../share/details { Glass, Place }
+import ../../share/details { GlassKind, Place }
 import ../../share/stock { Stock }
 import ../account { joined }
 import ../bench
@@ -29,11 +29,11 @@ fn move_hall_low(ann: TestClient, id: Str) {
 
 test "her screen starts on the glass that fits what was asked for, and saves it" {
   (asked_for, place, glass, on_offer) = each(
-    (Glass.clear, Place.elsewhere, Stock.clear_4, all_five),
-    (Glass.clear, Place.door, Stock.clear_laminated, laminated),
-    (Glass.obscured, Place.elsewhere, Stock.patterned_4, all_five),
-    (Glass.obscured, Place.near_door, Stock.frosted_laminated, laminated),
-    (Glass.safety, Place.elsewhere, Stock.clear_laminated, laminated),
+    (GlassKind.clear, Place.elsewhere, Stock.clear_4, all_five),
+    (GlassKind.clear, Place.door, Stock.clear_laminated, laminated),
+    (GlassKind.obscured, Place.elsewhere, Stock.patterned_4, all_five),
+    (GlassKind.obscured, Place.near_door, Stock.frosted_laminated, laminated),
+    (GlassKind.safety, Place.elsewhere, Stock.clear_laminated, laminated),
   )
   play(() => {
     gil = glazier()

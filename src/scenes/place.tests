@@ -1,7 +1,7 @@
 // Where a pane is, and whether that calls for safety glass, on each screen that says so.
 import test_tabs { css, open_tab }
 import server/scenarios
-import ../../share/details { Glass, Place }
+import ../../share/details { GlassKind, Place }
 import ../account { joined, sign_in_by_form }
 import ../helpers/openings { kitchen, named }
 import ../helpers/screens { says_safety, take_readings, text_of }
@@ -50,20 +50,20 @@ test "the form says that a pane needs safety glass just when it does" {
     take_readings(tab, kitchen)
     for place in Place.all {
       tab.click(place.title)
-      for glass in Glass.all {
-        tab.type("What kind of glass?", glass.name)
-        expect says_safety(tab) == (place is not :elsewhere or glass is :safety)
+      for asked_for in GlassKind.all {
+        tab.type("What kind of glass?", asked_for.name)
+        expect says_safety(tab) == (place is not :elsewhere or asked_for is :safety)
       }
     }
   })
 }
 
 test "her list and both screens say that a pane needs safety glass just when it does" {
-  (place, glass) = (each(Place.all), each(Glass.clear, :safety))
-  is_needed = place is not :elsewhere or glass is :safety
+  (place, asked_for) = (each(Place.all), each(GlassKind.clear, :safety))
+  is_needed = place is not :elsewhere or asked_for is :safety
   play(() => {
     ann = joined("ann")
-    id = send_pane(ann, "Hall", kitchen, glass, place)
+    id = send_pane(ann, "Hall", kitchen, asked_for, place)
     tab = glazier().open_tab("/bench")
     expect says_safety(tab) == is_needed and text_of(tab, "td .status") == "Agree"
     tab.click("Hall")
