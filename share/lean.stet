@@ -46,21 +46,25 @@ pub fn clearance_as_measured(readings: Readings) -> Int {
   whole(if_exact.ceil()) + 1
 }
 
-// The clearance that she's told a pane needs, and the readings that this supposes are slips.
-pub data Advice { clearance: Int, slips: List<Line> }
+// The clearance that she's told a pane needs, and the readings that this supposes are slips. It
+// supposes that the diagonals are right, even if one is in doubt.
+pub data Advice { clearance: Int, slips: List<Line>, has_doubted_diagonal: Bool }
 
 // A width or a height that's too long looks like a taper, and so like room that may not be there.
 // One that's too short is left as it is, since it already makes the glass smaller.
 pub fn advise(readings: Readings) -> Advice {
-  too_long = doubts(readings.entered())
-    .filter(it => it.line.direction is not :diagonal and it.length > it.expected)
+  doubted = doubts(readings.entered())
+  has_doubted_diagonal = doubted.any(it => it.line.direction is :diagonal)
+  too_long = doubted.filter(it => it.line.direction is not :diagonal and it.length > it.expected)
   var mended = copy readings
   for doubt in too_long { mended.set(doubt.line, doubt.expected) }
 
   (as_measured, if_slips) = (clearance_as_measured(readings), clearance_as_measured(mended))
-  if if_slips <= as_measured { return Advice { clearance: as_measured, slips: [] } }
+  if if_slips <= as_measured {
+    return Advice { clearance: as_measured, slips: [], has_doubted_diagonal }
+  }
 
-  Advice { clearance: if_slips, slips: too_long.map(it => it.line) }
+  Advice { clearance: if_slips, slips: too_long.map(it => it.line), has_doubted_diagonal }
 }
 
 pub fn may_bind(readings: Readings, clearance: Clearance) -> Bool {
