@@ -58,8 +58,29 @@ export query already_cut(staff: Staff, db: State, ids: Set<Text>) -> List<Group>
   grouped(ids.keys().filter_map(id => find_piece(staff, db, id, :cut)))
 }
 
-// `ticked` has each row as it was when she ticked it. They're cut in one change, so all are saved
-// or none is.
+// In stock order, and then those whose glass wasn't recorded.
+fn grouped(pieces: [Piece]) -> List<Group> {
+  in_order = pieces.sorted_by(it => (-it.square_millimetres(), it.version.sent, it.version.id[..]))
+  var glasses = Stock.all.map(glass => some(glass))
+  glasses.push(none)
+  groups = glasses.map(glass => Group(glass, in_order.filter(it => it.cutting.glass == glass)))
+  groups.filter(group => not group.pieces.is_empty())
+}
+
+// A hundredth of a square metre is 10,000 mm². Only the total is rounded, with halves up.
+fn Group.new(glass: Stock?, pieces: List<Piece>) -> Group {
+  total = pieces.sum(it => it.square_millimetres())
+  Group { glass, pieces, area: SquareMetres.units((total + 5_000) / 10_000) }
+}
+
+fn Piece.square_millimetres(self) -> Int { @cutting.width * @cutting.height }
+
+// ## Batches
+//
+// `ticked` has each row as it was when she ticked it. A batch is one change to the store, so all of
+// its panes are saved or none is.
+
+// Each pane goes through `bench.mark_cut`, so that it's cut and mailed just as it would be singly.
 export mutation mark_all_cut(staff: Staff, edit db: State, edit tx: Tx, ticked: List<Piece>) {
   claim succeeds
     == (1 <= ticked.size <= 50
@@ -71,21 +92,23 @@ export mutation mark_all_cut(staff: Staff, edit db: State, edit tx: Tx, ticked: 
     }
   }
 
-  claim if succeeds { cut_just(old db, db, ticked, tx.now) }
+  claim if succeeds { is_batch_done(old db, db, ticked, :cut, tx.now) }
 
   check_ticks(staff, db, ticked, "Nothing was cut")
 
   spec at_first = db
   spec now = tx.now
   for done, piece in ticked {
-    invariant cut_just(at_first, db, ticked[..done], now)
+    invariant is_batch_done(at_first, db, ticked[..done], :cut, now)
 
     // A pane that's given twice is refused here, since it's locked by then.
     bench.mark_cut(staff, edit db, edit tx, Seen.of(piece.version))
   }
 }
 
-// This is one change too, so the panes all end up in that glass or none is changed.
+// The bench has no call for one pane's glass, so this saves the rows itself. Its `decide` wouldn't
+// suit, since that can write letters, and would refuse a pane that's given twice. Here the second
+// time finds the pane already in that glass, and leaves it alone.
 export mutation change_glass(
   staff: Staff,
   edit db: State,
@@ -104,7 +127,10 @@ export mutation change_glass(
     }
   }
 
-  claim if succeeds { changed_just(old db, db, ticked, glass, tx.now) }
+  claim if succeeds {
+    is_batch_done(old db, db, ticked, :change_glass(glass), tx.now)
+  }
+
   claim if fails { identical(db, old db) }
   claim never uses pane_mail.tell_of_step
 
@@ -116,7 +142,7 @@ export mutation change_glass(
 
   spec at_first = db
   for done, piece in ticked {
-    invariant changed_just(at_first, db, ticked[..done], glass, tx.now)
+    invariant is_batch_done(at_first, db, ticked[..done], :change_glass(glass), tx.now)
 
     var found = access.any_pane(db, staff, piece.version.id)
     found.pane.change_glass(glass, tx.now)
@@ -142,6 +168,8 @@ fn names(pieces: [Piece]) -> Text {
   pieces.map(it => whose_pane(it.name, it.customer)).join(", ")
 }
 
+// ## What the batches' claims say
+
 spec fn are_distinct(pieces: [Piece]) -> Bool {
   every j in 0..pieces.size {
     every i in 0..j { pieces[i].version.id != pieces[j].version.id }
@@ -156,28 +184,15 @@ spec fn is_as_ticked(db: State, piece: Piece) -> Bool {
     and piece.needs_safety_glass == pane.details.needs_safety_glass()
 }
 
-// Whether each of these panes has been cut as it was approved, and no other has changed.
-pub spec fn cut_just(before: State, after: State, pieces: [Piece], now: Moment) -> Bool {
-  identical(after.names, before.names) and every id: Text {
-    if pieces.any(it => it.version.id == id) {
-      after.panes.row(id)?.owner == before.panes.row(id)?.owner
-        and before.saved_pane(id) is some(was)
-        and was.stage is :approved(cutting)
-        and after.saved_pane(id) is some(pane)
-        and identical(pane, Pane { ..was, stage: :cut(cutting), history: pane.history })
-        and identical(pane.history, was.history + [Entry { at: now, event: :cut }])
-    } else {
-      identical(after.panes.row(id), before.panes.row(id))
-    }
-  }
-}
+// What's done to each pane of a batch.
+type Batch = cut | change_glass(Stock)
 
-// Whether each of these panes is as it was but for its glass, and no other has changed.
-pub spec fn changed_just(
+// Whether that has been done to each of these panes, and no other has changed.
+spec fn is_batch_done(
   before: State,
   after: State,
   pieces: [Piece],
-  glass: Stock,
+  batch: Batch,
   now: Moment,
 ) -> Bool {
   identical(after.names, before.names) and every id: Text {
@@ -185,11 +200,20 @@ pub spec fn changed_just(
       after.panes.row(id)?.owner == before.panes.row(id)?.owner
         and before.saved_pane(id) is some(was)
         and after.saved_pane(id) is some(pane)
-        and is_reglazed(was, pane, glass, now)
+        and match batch {
+          :cut => is_cut_as_approved(was, pane, now)
+          :change_glass(glass) => is_reglazed(was, pane, glass, now)
+        }
     } else {
       identical(after.panes.row(id), before.panes.row(id))
     }
   }
+}
+
+spec fn is_cut_as_approved(was: Pane, pane: Pane, now: Moment) -> Bool {
+  :approved(cutting) = was.stage else return false
+  identical(pane, Pane { ..was, stage: :cut(cutting), history: pane.history })
+    and identical(pane.history, was.history + [Entry { at: now, event: :cut }])
 }
 
 // A pane gains one entry, unless it was already in that glass.
@@ -201,20 +225,3 @@ spec fn is_reglazed(was: Pane, pane: Pane, glass: Stock, now: Moment) -> Bool {
   identical(pane, Pane { ..was, stage, history: pane.history })
     and identical(pane.history, was.history + [Entry { at: now, event: :glass_changed(glass) }])
 }
-
-// In stock order, and then those whose glass wasn't recorded.
-fn grouped(pieces: [Piece]) -> List<Group> {
-  in_order = pieces.sorted_by(it => (-it.square_millimetres(), it.version.sent, it.version.id[..]))
-  var glasses = Stock.all.map(glass => some(glass))
-  glasses.push(none)
-  groups = glasses.map(glass => Group(glass, in_order.filter(it => it.cutting.glass == glass)))
-  groups.filter(group => not group.pieces.is_empty())
-}
-
-// A hundredth of a square metre is 10,000 mm². Only the total is rounded, with halves up.
-fn Group.new(glass: Stock?, pieces: List<Piece>) -> Group {
-  total = pieces.sum(it => it.square_millimetres())
-  Group { glass, pieces, area: SquareMetres.units((total + 5_000) / 10_000) }
-}
-
-fn Piece.square_millimetres(self) -> Int { @cutting.width * @cutting.height }
