@@ -103,6 +103,9 @@ export mutation mark_all_cut(staff: Staff, edit db: State, edit tx: Tx, ticked: 
 
     // A pane that's given twice is refused here, since it's locked by then.
     bench.mark_cut(staff, edit db, edit tx, Seen.of(piece.version))
+    prove at_first.saved_pane(piece.version.id) is some(was)
+      and db.saved_pane(piece.version.id) is some(pane)
+      and is_cut_as_approved(was, pane, now)
   }
 }
 
